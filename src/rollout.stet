@@ -1,0 +1,127 @@
+// The stages that one index or field goes through, and when it may move from one to the next.
+//
+// Two schema versions can commit at any time: the current one and the one before it. So a rollout
+// remembers its stage in both, and only takes steps that are safe while both are writing.
+
+// What a server does about an element at each stage. An element goes down this list as far as
+// `public`, and is removed by way of `write_only`, `delete_only` and `purge`.
+//
+// Servers treat `backfill` as `write_only`, and `purge` as `delete_only`. Each still takes a
+// version of its own, since publishing it is what shuts out the writers from two stages back, who
+// could otherwise undo the sweep behind its back.
+pub table Stage | label: Str    | deletes: Bool | writes: Bool | reads: Bool {
+  absent        | "absent"      | false         | false        | false
+  delete_only   | "delete-only" | true          | false        | false
+  write_only    | "write-only"  | true          | true         | false
+  backfill      | "backfill"    | true          | true         | false
+  public        | "public"      | true          | true         | true
+  purge         | "purge"       | true          | false        | false
+}
+
+// One of the two schema versions that may commit.
+pub type View = current | previous
+
+// How far a backfill or a purge has come. It visits the rows in the order of their keys.
+pub type Sweep = resume_at(Int) | finished
+
+const unswept = Sweep.resume_at(Int.min_value())
+
+pub fn Sweep.has_passed(self, key: Int) -> Bool {
+  match self {
+    :resume_at(next) => key < next
+    :finished => true
+  }
+}
+
+pub table can_follow(earlier: Stage, later: Stage) -> Bool {
+  :absent                  | :absent or :delete_only   => true
+  :delete_only             | :write_only or :purge     => true
+  :write_only or :backfill | :backfill or :delete_only => true
+  :backfill or :public     | :public                   => true
+  :public                  | :write_only               => true
+  :purge                   | :purge or :absent         => true
+  _                        | _                         => false
+}
+
+// What one version writes, the other deletes, and what one version reads, the other writes.
+claim every earlier: Stage, later: Stage {
+  if can_follow(earlier, later) {
+    (if earlier.writes or later.writes { earlier.deletes and later.deletes })
+      and (if earlier.reads or later.reads { earlier.writes and later.writes })
+  }
+}
+
+table following_stage(stage: Stage, is_wanted: Bool, is_swept: Bool) -> Stage {
+  :absent                  | true  | _     => :delete_only
+  :delete_only             | true  | _     => :write_only
+  :write_only              | true  | _     => :backfill
+  :backfill                | true  | false => :backfill
+  :backfill or :public     | true  | _     => :public
+  :public                  | false | _     => :write_only
+  :write_only or :backfill | false | _     => :delete_only
+  :delete_only             | false | _     => :purge
+  :purge                   | _     | false => :purge
+  :purge or :absent        | _     | _     => :absent
+}
+
+pub type Rollout {
+  pub readonly stage: Stage = :absent,
+  pub readonly previous_stage: Stage = :absent,
+  pub readonly is_wanted: Bool = true,
+  pub readonly sweep: Sweep = unswept,
+}
+  claim can_follow(@previous_stage, @stage)
+
+pub fn Rollout.new() -> Rollout { Rollout {} }
+
+pub fn Rollout.stage_in(self, view: View) -> Stage {
+  match view {
+    :current => @stage
+    :previous => @previous_stage
+  }
+}
+
+// Returns the stage that the next schema version would give the element.
+pub fn Rollout.next_stage(self) -> Stage {
+  following_stage(@stage, @is_wanted, @sweep is :finished)
+}
+
+pub fn Rollout.needs_sweep(self) -> Bool {
+  @stage is :backfill | :purge and @sweep is not :finished
+}
+
+// Returns whether the element can be taken out of its table.
+pub fn Rollout.is_gone(self) -> Bool { @stage is :absent and not @is_wanted }
+
+// Returns whether the row with this key has to have its index entry or field by now.
+pub fn Rollout.must_have(self, key: Int) -> Bool {
+  @stage.reads or @previous_stage.reads or (@stage is :backfill and @sweep.has_passed(key))
+}
+
+// Returns whether the row with this key can't have an index entry or field by now.
+pub fn Rollout.must_lack(self, key: Int) -> Bool {
+  not @stage.deletes or not @previous_stage.deletes or (@stage is :purge and @sweep.has_passed(key))
+}
+
+// Moves to the next schema version.
+pub fn Rollout.advance(edit self) {
+  // The version that was current keeps its stage.
+  claim @previous_stage == old @stage
+
+  // A new version promises nothing about a row that wasn't already true of it.
+  claim every key: Int {
+    if @must_have(key) { (old self).must_have(key) }
+  }
+
+  claim every key: Int {
+    if @must_lack(key) { (old self).must_lack(key) }
+  }
+
+  stage = @next_stage()
+  sweep = if stage == @stage { @sweep } else { unswept }
+  self = Rollout { stage, previous_stage: @stage, is_wanted: @is_wanted, sweep }
+}
+
+pub fn Rollout.reverse(edit self) { @is_wanted = false }
+
+pub fn Rollout.record_sweep(edit self, sweep: Sweep) { @sweep = sweep }

@@ -1,0 +1,34 @@
+// Rows, and the edits that transactions make to them.
+import sorted
+
+// A row's values by the name of their column. A column that isn't there is null.
+pub type Row = Map<Text, Text>
+
+// A table's rows by their keys.
+pub type Rows = sorted.SortedMap<Int, Row>
+
+// Values to set. None sets a column to null.
+pub type Cells = Map<Text, Text?>
+
+// An update leaves the columns that it doesn't name alone, so a server can't wipe out a field that
+// only newer servers can read.
+pub type Edit = put(Cells) | update(Cells) | delete
+
+pub fn value_in(row: read Row?, column: Str) -> read Text? { (try row).get(column) }
+
+// Returns what the edit makes of a row. None stands for a row that doesn't exist.
+pub fn Edit.applied_to(self, before: read Row?) -> Row? {
+  match self {
+    :put(cells) => with_cells(Row(), cells)
+    :update(cells) => with_cells(try before, cells)
+    :delete => none
+  }
+}
+
+fn with_cells(take row: Row, cells: Cells) -> Row {
+  for column, cell in cells {
+    if cell is some(value) { row[column] = value } else { row.swap_remove(column) }
+  }
+
+  row
+}

@@ -1,0 +1,62 @@
+import ./rows { Cells }
+
+fn named(name: Str) -> Cells { Map.of_pairs([(Text("name"), some(Text(name)))]) }
+
+// Returns a table with two rows, and an index that has been through this many versions.
+fn indexed_users(versions: Int) -> Table {
+  var users = Table { columns: ["name"] }
+  users.write(:current, 1, :put(named("Ann")))
+  users.write(:current, 2, :put(named("Bob")))
+  users.indexes["by_name"] = Index { column: "name" }
+  for _ in 0..versions { users.advance() }
+  users
+}
+
+fn Table.entries(self) -> List<(Text, Int)> { @indexes["by_name"].entries.keys() }
+
+test "a delete-only server adds no entry, but removes the one that a newer server wrote" {
+  var users = indexed_users(2)
+  users.write(:previous, 3, :put(named("Cy")))
+  users.write(:current, 4, :put(named("Di")))
+  expect users.entries() == [("Di", 4)]
+
+  users.write(:previous, 4, each(Edit.delete, Edit.update(named("Dee"))))
+  expect users.entries().is_empty()
+}
+
+test "a backfill covers rows that change ahead of it and behind it" {
+  var users = indexed_users(3)
+  users.sweep("by_name", 1)
+  expect users.entries() == [("Ann", 1)]
+
+  users.write(:previous, 0, :put(named("Bob")))
+  users.write(:previous, 1, :update(named("Amy")))
+  users.advance()
+  expect users.indexes["by_name"].rollout.stage == :backfill
+
+  users.sweep("by_name", 1)
+  users.advance()
+  expect users.indexes["by_name"].rollout.stage == :public
+  expect users.entries() == [("Amy", 1), ("Bob", 0), ("Bob", 2)]
+  expect users.indexes["by_name"].keys_with("Bob") == [0, 2]
+}
+
+test "a purge empties an index before the index is removed" {
+  var users = indexed_users(3)
+  users.sweep("by_name", 9)
+  users.indexes["by_name"].rollout.reverse()
+  users.advance()
+  users.advance()
+  users.sweep("by_name", 9)
+  expect users.entries().is_empty()
+
+  users.advance()
+  expect users.indexes.is_empty()
+}
+
+test "a null has no entry" {
+  var users = indexed_users(3)
+  users.sweep("by_name", 9)
+  users.write(:current, 1, :update(Map.of_pairs([("name", none)])))
+  expect users.entries() == [("Bob", 2)]
+}

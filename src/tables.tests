@@ -1,5 +1,8 @@
 import ./rows { Cells }
 
+const by_name = Element { kind: :index, name: "by_name" }
+const plan = Element { kind: :field, name: "plan" }
+
 fn named(name: Str) -> Cells { Map.of_pairs([(Text("name"), some(Text(name)))]) }
 
 // Returns a table with two rows, and an index that has been through this many versions.
@@ -26,7 +29,7 @@ test "a delete-only server adds no entry, but removes the one that a newer serve
 
 test "a backfill covers rows that change ahead of it and behind it" {
   var users = indexed_users(3)
-  users.sweep("by_name", 1)
+  users.sweep(by_name, 1)
   expect users.entries() == [("Ann", 1)]
 
   users.write(:previous, 0, :put(named("Bob")))
@@ -34,7 +37,7 @@ test "a backfill covers rows that change ahead of it and behind it" {
   users.advance()
   expect users.indexes["by_name"].rollout.stage == :backfill
 
-  users.sweep("by_name", 1)
+  users.sweep(by_name, 1)
   users.advance()
   expect users.indexes["by_name"].rollout.stage == :public
   expect users.entries() == [("Amy", 1), ("Bob", 0), ("Bob", 2)]
@@ -43,11 +46,11 @@ test "a backfill covers rows that change ahead of it and behind it" {
 
 test "a purge empties an index before the index is removed" {
   var users = indexed_users(3)
-  users.sweep("by_name", 9)
-  users.indexes["by_name"].rollout.reverse()
+  users.sweep(by_name, 9)
+  users.reverse(by_name)
   users.advance()
   users.advance()
-  users.sweep("by_name", 9)
+  users.sweep(by_name, 9)
   expect users.entries().is_empty()
 
   users.advance()
@@ -56,7 +59,52 @@ test "a purge empties an index before the index is removed" {
 
 test "a null has no entry" {
   var users = indexed_users(3)
-  users.sweep("by_name", 9)
+  users.sweep(by_name, 9)
   users.write(:current, 1, :update(Map.of_pairs([("name", none)])))
   expect users.entries() == [("Bob", 2)]
+}
+
+// Returns a table with one row, and a field that has been through this many versions.
+fn users_with_plan(versions: Int) -> Table {
+  var users = Table { columns: ["name"] }
+  users.write(:current, 1, :put(named("Ann")))
+  users.fields["plan"] = Field { default: "free" }
+  for _ in 0..versions { users.advance() }
+  users
+}
+
+fn Table.plans(self) -> List<Text?> { @rows.values().map(row => copy row.get("plan")) }
+
+test "a write-only server fills in a field that it can't read, and a delete-only one removes it" {
+  var users = users_with_plan(2)
+  users.write(:current, 2, :put(named("Bob")))
+  expect users.plans() == [none, "free"]
+  expect not users.shows(:current, "plan")
+
+  users.write(:previous, 2, :update(named("Rob")))
+  expect users.plans() == [none, none]
+}
+
+test "a lagging server keeps the value that a newer one gave a field" {
+  var users = users_with_plan(3)
+  users.sweep(plan, 9)
+  users.advance()
+  expect users.plans() == ["free"]
+  expect users.shows(:current, "plan") and not users.shows(:previous, "plan")
+
+  users.write(:current, 1, :update(Map.of_pairs([("plan", "gold")])))
+  users.write(:previous, 1, :update(named("Amy")))
+  expect users.plans() == ["gold"]
+}
+
+test "a purge takes a field out of the rows" {
+  var users = users_with_plan(3)
+  users.sweep(plan, 9)
+  users.reverse(plan)
+  users.advance()
+  users.advance()
+  users.sweep(plan, 9)
+  users.advance()
+  expect users.plans() == [none]
+  expect users.elements().is_empty()
 }

@@ -1,9 +1,4 @@
-import ./rows { Cells }
-
-const by_name = Element { kind: :index, name: "by_name" }
-const plan = Element { kind: :field, name: "plan" }
-
-fn named(name: Str) -> Cells { Map.of_pairs([(Text("name"), some(Text(name)))]) }
+import ./samples { by_name, cell, named, plan }
 
 // Returns a table with two rows, and an index that has been through this many versions.
 fn indexed_users(versions: Int) -> Table {
@@ -60,7 +55,7 @@ test "a purge empties an index before the index is removed" {
 test "a null has no entry" {
   var users = indexed_users(3)
   users.sweep(by_name, 9)
-  users.write(:current, 1, :update(Map.of_pairs([("name", none)])))
+  users.write(:current, 1, :update(cell("name", none)))
   expect users.entries() == [("Bob", 2)]
 }
 
@@ -92,7 +87,7 @@ test "a lagging server keeps the value that a newer one gave a field" {
   expect users.plans() == ["free"]
   expect users.shows(:current, "plan") and not users.shows(:previous, "plan")
 
-  users.write(:current, 1, :update(Map.of_pairs([("plan", "gold")])))
+  users.write(:current, 1, :update(cell("plan", "gold")))
   users.write(:previous, 1, :update(named("Amy")))
   expect users.plans() == ["gold"]
 }

@@ -1,0 +1,136 @@
+// All that is kept in files: the tables, and the schema version that fences off old writers.
+import ./fields { Field }
+import ./indexes { Index }
+import ./refusals { Refusal }
+import ./rollout { View }
+import ./rows { Edit }
+import ./tables { Element, Table }
+
+// A transaction's edits, by table and key.
+pub type Writes = Map<Text, Map<Int, Edit>>
+
+// Everything that can happen to a database.
+pub type Change =
+  | create_table(name: Text, columns: List<Text>)
+  | add_index(table: Text, name: Text, column: Text)
+  | add_field(table: Text, name: Text, default: Text)
+  | drop(table: Text, element: Element)
+  | publish
+  | sweep(table: Text, element: Element, size: Int)
+  | commit(version: Int, writes: Writes)
+
+pub type Database { pub readonly version: Int = 1, pub readonly tables: Map<Text, Table> = Map() }
+
+pub fn Database.new() -> Database { Database {} }
+
+// Returns the view of a server at this version, or refuses a version that may no longer be used.
+pub fn Database.view_at(self, version: Int) -> View {
+  if version == @version { return :current }
+  if version < @version and version + 1 == @version { return :previous }
+  fail Refusal.too_far_behind(version, @version)
+}
+
+pub fn Database.table(self, name: Str) -> read Table {
+  @tables.get(name) else fail Refusal.no_table(name)
+}
+
+// Makes a change, or refuses it.
+pub fn Database.apply(edit self, change: Change) {
+  // No transaction commits from more than one version behind, and a refusal changes nothing.
+  claim if succeeds and change is :commit(version, _) {
+    old @version - 1 <= version <= old @version
+  }
+
+  claim if fails { identical(self, old self) }
+
+  match change {
+    :create_table(name, columns) => @create_table(name, columns)
+    :add_index(table, name, column) => @add_index(table, name, column)
+    :add_field(table, name, default) => @add_field(table, name, default)
+    :drop(table, element) => @drop(table, element)
+    :publish => @publish()
+    :sweep(table, element, size) => @sweep(table, element, size)
+    :commit(version, writes) => @commit(version, writes)
+  }
+}
+
+fn Database.create_table(edit self, name: Str, columns: [Text]) {
+  if @tables.has(name) { fail Refusal.name_taken(name) }
+  var seen = Set<Text>()
+  for column in columns {
+    if not seen.add(column) { fail Refusal.name_taken(column) }
+  }
+
+  @tables[name] = Table { columns: copy columns }
+}
+
+fn Database.add_index(edit self, table_name: Str, name: Str, column: Str) {
+  table = @table(table_name)
+  if table.indexes.has(name) { fail Refusal.name_taken(name) }
+  if not table.shows(:current, column) { fail Refusal.no_column(column) }
+  if table.fields.get(column) is some(field) and not field.rollout.is_wanted {
+    fail Refusal.being_removed(column)
+  }
+
+  @tables[table_name].indexes[name] = Index { column }
+}
+
+fn Database.add_field(edit self, table_name: Str, name: Str, default: Str) {
+  table = @table(table_name)
+  if table.columns.has(name) or table.fields.has(name) { fail Refusal.name_taken(name) }
+  @tables[table_name].fields[name] = Field { default }
+}
+
+fn Database.drop(edit self, table_name: Str, element: Element) {
+  table = @table(table_name)
+  rollout = table.rollout_of(element) else fail no_element(element)
+  if not rollout.is_wanted { fail Refusal.being_removed(element.name) }
+  for name, index in table.indexes {
+    if element.kind is :field and index.column == element.name {
+      fail Refusal.field_is_indexed(element.name, name)
+    }
+  }
+
+  @tables[table_name].reverse(element)
+}
+
+// Makes the next schema version, in which each element that is ready takes one step. That is safe
+// at any time. Waiting for lagging servers only spares their transactions.
+fn Database.publish(edit self) {
+  for _, edit table in @tables { table.advance() }
+  @version += 1
+}
+
+fn Database.sweep(edit self, table_name: Str, element: Element, size: Int) {
+  if @table(table_name).rollout_of(element) is none { fail no_element(element) }
+  @tables[table_name].sweep(element, size)
+}
+
+fn Database.commit(edit self, version: Int, writes: Writes) {
+  view = @view_at(version)
+  for table_name, edits in writes {
+    table = @table(table_name)
+    for _, change in edits { check_edit(table, view, change) }
+  }
+
+  for table_name, edits in writes {
+    for key, change in edits { @tables[table_name].write(view, key, change) }
+  }
+}
+
+// Refuses an edit that names a column that its writer can't read, or clears a required field.
+pub fn check_edit(table: Table, view: View, change: Edit) {
+  if change is :put(cells) | :update(cells) {
+    for column, cell in cells {
+      if not table.shows(view, column) { fail Refusal.no_column(column) }
+      if cell is none and table.fields.has(column) { fail Refusal.required(column) }
+    }
+  }
+}
+
+fn no_element(element: Element) -> Refusal {
+  match element.kind {
+    :index => :no_index(element.name)
+    :field => :no_field(element.name)
+  }
+}

@@ -1,0 +1,56 @@
+import ./samples { by_name, cell, commit_at, plan, roll_out, two_users }
+
+test "a transaction commits from one version behind, but not from two" {
+  var database = two_users()
+  database.apply(:publish)
+  database.apply(commit_at(1, [(1, :delete)]))
+
+  database.apply(:publish)
+  expect database.apply(commit_at(1, [(2, :delete)])) fails Refusal.too_far_behind(1, 3)
+  expect database.tables["users"].rows.keys() == [2]
+}
+
+test "one bad edit refuses the whole commit" {
+  var database = two_users()
+  change = commit_at(1, [(1, :delete), (3, :put(cell("age", "9")))])
+  expect database.apply(change) fails Refusal.no_column("age")
+  expect database.tables["users"].rows.keys() == [1, 2]
+}
+
+test "a field can be set only by a version that reads it, and never to null" {
+  var database = two_users()
+  database.apply(:add_field("users", "plan", "free"))
+  roll_out(edit database, plan)
+
+  upgrade = Edit.update(cell("plan", "gold"))
+  expect database.apply(commit_at(4, [(1, upgrade)])) fails Refusal.no_column("plan")
+  database.apply(commit_at(5, [(1, upgrade)]))
+  expect database.apply(commit_at(5, [(1, :update(cell("plan", none)))])) fails Refusal.required(
+    "plan"
+  )
+}
+
+test "a field is indexed only while it's public, and outlasts its index" {
+  var database = two_users()
+  index_plan = Change.add_index("users", "by_name", "plan")
+  database.apply(:add_field("users", "plan", "free"))
+  expect database.apply(index_plan) fails Refusal.no_column("plan")
+
+  roll_out(edit database, plan)
+  database.apply(index_plan)
+  expect database.apply(:drop("users", plan)) fails Refusal.field_is_indexed("plan", "by_name")
+
+  database.apply(:drop("users", by_name))
+  database.apply(:publish)
+  database.apply(:drop("users", plan))
+  expect database.apply(index_plan) fails Refusal.being_removed("plan")
+}
+
+test "names are checked" {
+  var database = two_users()
+  expect database.apply(:create_table("users", [])) fails Refusal.name_taken("users")
+  expect database.apply(:create_table("pets", ["a", "a"])) fails Refusal.name_taken("a")
+  expect database.apply(:add_field("users", "name", "")) fails Refusal.name_taken("name")
+  expect database.apply(:add_field("pets", "age", "")) fails Refusal.no_table("pets")
+  expect database.apply(:drop("users", by_name)) fails Refusal.no_index("by_name")
+}

@@ -1,0 +1,26 @@
+// The reasons for which the engine turns a statement down. A refused statement changes nothing.
+
+pub type Refusal =
+  | too_far_behind(version: Int, current: Int)
+  | no_table(Text)
+  | no_column(Text)
+  | no_index(Text)
+  | no_field(Text)
+  | name_taken(Text)
+  | being_removed(Text)
+  | field_is_indexed(field: Text, index: Text)
+  | required(Text)
+
+pub fn Refusal.message(self) -> Text {
+  match self {
+    :too_far_behind(version, current) => "version {version} is too far behind version {current}"
+    :no_table(name) => "there is no table {name}"
+    :no_column(name) => "there is no readable column {name}"
+    :no_index(name) => "there is no index {name}"
+    :no_field(name) => "there is no required field {name}"
+    :name_taken(name) => "the name {name} is taken"
+    :being_removed(name) => "{name} is being removed"
+    :field_is_indexed(field, index) => "{field} is used by the index {index}"
+    :required(name) => "{name} is required, and can't be null"
+  }
+}

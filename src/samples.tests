@@ -1,0 +1,31 @@
+// Values that the tests of several modules start from.
+import ./databases { Change, Database }
+import ./rows { Cells, Edit }
+import ./tables { Element }
+
+pub const by_name = Element { kind: :index, name: "by_name" }
+pub const plan = Element { kind: :field, name: "plan" }
+
+pub fn cell(column: Str, value: Text?) -> Cells { Map.of_pairs([(Text(column), copy value)]) }
+
+pub fn named(name: Str) -> Cells { cell("name", Text(name)) }
+
+// Returns a commit of edits to the table of users.
+pub fn commit_at(version: Int, edits: [(Int, Edit)]) -> Change {
+  :commit(version, Map.of_pairs([("users", Map.of_pairs(copy edits))]))
+}
+
+// Returns a database at version 1 whose table of users has Ann at key 1 and Bob at key 2.
+pub fn two_users() -> Database {
+  var database = Database.new()
+  database.apply(:create_table("users", ["name"]))
+  database.apply(commit_at(1, [(1, :put(named("Ann"))), (2, :put(named("Bob")))]))
+  database
+}
+
+// Takes an element that has just been added all the way to public, which makes four versions.
+pub fn roll_out(edit database: Database, element: Element) {
+  for _ in 0..3 { database.apply(:publish) }
+  database.apply(:sweep("users", element, 100))
+  database.apply(:publish)
+}

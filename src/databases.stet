@@ -12,7 +12,7 @@ pub type Writes = Map<Text, Map<Int, Edit>>
 // Everything that can happen to a database.
 pub type Change =
   | create_table(name: Text, columns: List<Text>)
-  | add_index(table: Text, name: Text, column: Text)
+  | add_index(table: Text, name: Text, column: Text, is_unique: Bool)
   | add_field(table: Text, name: Text, default: Text)
   | drop(table: Text, element: Element)
   | publish
@@ -45,7 +45,7 @@ pub fn Database.apply(edit self, change: Change) {
 
   match change {
     :create_table(name, columns) => @create_table(name, columns)
-    :add_index(table, name, column) => @add_index(table, name, column)
+    :add_index(table, name, column, is_unique) => @add_index(table, name, column, is_unique)
     :add_field(table, name, default) => @add_field(table, name, default)
     :drop(table, element) => @drop(table, element)
     :publish => @publish()
@@ -64,7 +64,7 @@ fn Database.create_table(edit self, name: Str, columns: [Text]) {
   @tables[name] = Table { columns: copy columns }
 }
 
-fn Database.add_index(edit self, table_name: Str, name: Str, column: Str) {
+fn Database.add_index(edit self, table_name: Str, name: Str, column: Str, is_unique: Bool) {
   table = @table(table_name)
   if table.indexes.has(name) { fail Refusal.name_taken(name) }
   if not table.shows(:current, column) { fail Refusal.no_column(column) }
@@ -72,7 +72,7 @@ fn Database.add_index(edit self, table_name: Str, name: Str, column: Str) {
     fail Refusal.being_removed(column)
   }
 
-  @tables[table_name].indexes[name] = Index { column }
+  @tables[table_name].indexes[name] = Index { column, is_unique }
 }
 
 fn Database.add_field(edit self, table_name: Str, name: Str, default: Str) {
@@ -111,6 +111,7 @@ fn Database.commit(edit self, version: Int, writes: Writes) {
   for table_name, edits in writes {
     table = @table(table_name)
     for _, change in edits { check_edit(table, view, change) }
+    check_unique(table, view, edits)
   }
 
   for table_name, edits in writes {
@@ -125,6 +126,13 @@ pub fn check_edit(table: Table, view: View, change: Edit) {
       if not table.shows(view, column) { fail Refusal.no_column(column) }
       if cell is none and table.fields.has(column) { fail Refusal.required(column) }
     }
+  }
+}
+
+fn check_unique(table: Table, view: View, edits: Map<Int, Edit>) {
+  for name, index in table.indexes {
+    if not (index.is_unique and index.rollout.stage_in(view).writes) { continue }
+    if table.clash(view, index, edits) is some(value) { fail Refusal.duplicate(name, value) }
   }
 }
 

@@ -1,4 +1,4 @@
-import ./samples { by_name, cell, commit_at, plan, roll_out, two_users }
+import ./samples { by_name, cell, commit_at, named, plan, roll_out, two_users }
 
 test "a transaction commits from one version behind, but not from two" {
   var database = two_users()
@@ -32,7 +32,7 @@ test "a field can be set only by a version that reads it, and never to null" {
 
 test "a field is indexed only while it's public, and outlasts its index" {
   var database = two_users()
-  index_plan = Change.add_index("users", "by_name", "plan")
+  index_plan = Change.add_index("users", "by_name", "plan", false)
   database.apply(:add_field("users", "plan", "free"))
   expect database.apply(index_plan) fails Refusal.no_column("plan")
 
@@ -53,4 +53,36 @@ test "names are checked" {
   expect database.apply(:add_field("users", "name", "")) fails Refusal.name_taken("name")
   expect database.apply(:add_field("pets", "age", "")) fails Refusal.no_table("pets")
   expect database.apply(:drop("users", by_name)) fails Refusal.no_index("by_name")
+}
+
+const unique_names = Change.add_index("users", "by_name", "name", true)
+
+test "a unique index refuses a second row with a value, but lets two rows swap theirs" {
+  var database = two_users()
+  database.apply(unique_names)
+  roll_out(edit database, by_name)
+
+  expect database.apply(commit_at(5, [(3, :put(named("Ann")))])) fails Refusal.duplicate(
+    "by_name",
+    "Ann",
+  )
+  expect database.apply(commit_at(4, [
+    (3, :put(named("Cy"))),
+    (4, :put(named("Cy"))),
+  ])) fails Refusal.duplicate("by_name", "Cy")
+  database.apply(commit_at(5, [(1, :update(named("Bob"))), (2, :update(named("Ann")))]))
+  database.apply(commit_at(5, [(3, :put(named("Ann"))), (2, :delete)]))
+}
+
+test "a duplicate that a delete-only server slipped in reverses a unique index" {
+  var database = two_users()
+  database.apply(unique_names)
+  for _ in 0..2 { database.apply(:publish) }
+  database.apply(commit_at(3, [(3, :put(named("Cy")))]))
+  database.apply(commit_at(2, [(4, :put(named("Cy")))]))
+
+  database.apply(:publish)
+  database.apply(:sweep("users", by_name, 100))
+  database.apply(:publish)
+  expect database.tables["users"].indexes["by_name"].rollout.stage == :delete_only
 }

@@ -6,6 +6,7 @@ import ./rows { Row, value_in }
 
 pub data Index {
   column: Text,
+  is_unique: Bool = false,
   rollout: Rollout = Rollout.new(),
 
   // A value and a key for each row whose column isn't null.
@@ -27,4 +28,20 @@ pub fn Index.keys_with(self, value: Str) -> List<Int> {
   first = (Text(value), Int.min_value())
   last = (Text(value), Int.max_value())
   @entries.iter().at_least(first).at_most(last).map(((_, key), _) => key)
+}
+
+// Two rows that have the same value.
+pub data Duplicate { value: Text, first_key: Int, second_key: Int }
+
+pub fn Index.duplicates(self) -> List<Duplicate> {
+  var found = List<Duplicate>(), last: (Text, Int)? = none
+  for entry in @entries.iter() {
+    if last is some((value, first_key)) and value == entry.key.0 {
+      found.push(Duplicate { value, first_key, second_key: entry.key.1 })
+    }
+
+    last = entry.key
+  }
+
+  found
 }

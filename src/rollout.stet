@@ -87,7 +87,7 @@ pub fn Rollout.next_stage(self) -> Stage {
 }
 
 pub fn Rollout.needs_sweep(self) -> Bool {
-  @stage is :backfill | :purge and @sweep is not :finished
+  (@stage is :purge or (@stage is :backfill and @is_wanted)) and @sweep is not :finished
 }
 
 // Returns whether the element can be taken out of its table.

@@ -32,3 +32,6 @@ fn with_cells(take row: Row, cells: Cells) -> Row {
 
   row
 }
+
+// Spells a value as a script does.
+pub fn quoted(value: Str) -> Text { "\"" + value.replace(`\`, `\\`).replace(`"`, `\"`) + "\"" }

@@ -4,7 +4,7 @@ import sorted
 import ./fields { Field }
 import ./indexes { Index }
 import ./rollout { Rollout, Sweep, View }
-import ./rows { Edit, Row, Rows }
+import ./rows { Edit, Row, Rows, value_in }
 
 pub type Kind = index | field
 
@@ -89,11 +89,41 @@ pub fn Table.next_batch(self, sweep: Sweep, size: Int) -> Batch {
 }
 
 // Backfills or purges the next rows for an element. Rewriting a row at the current version does
-// either, since it adds what that version writes and removes what it only deletes.
+// either, since it adds what that version writes and removes what it only deletes. A backfill
+// that finds a duplicate in a unique index reverses the index.
 pub fn Table.sweep(edit self, element: Element, size: Int) {
   var rollout = @rollout_of(element) else panic("the element exists")
   batch = @next_batch(rollout.sweep, size)
   for key in batch.keys { @write(:current, key, :update(Map())) }
   rollout.record_sweep(batch.rest)
+  if element.kind is :index and @has_duplicate(@indexes[element.name], batch.keys) {
+    rollout.reverse()
+  }
+
   @set_rollout(element, rollout)
+}
+
+fn Table.has_duplicate(self, index: Index, keys: [Int]) -> Bool {
+  index.is_unique and keys.any(key => {
+    value_in(@rows.get(key), index.column) is some(value) and index.keys_with(value).size > 1
+  })
+}
+
+// Returns a value that these edits would give to a row while the index has it for another. A row
+// that keeps its value is let through, since a duplicate that's older than the index is for the
+// backfill to find.
+pub fn Table.clash(self, view: View, index: Index, edits: Map<Int, Edit>) -> Text? {
+  var holders = Map<Text, Int>(), gained = List<Text>()
+  for key, change in edits {
+    after = @row_after(view, key, change)
+    value = value_in(after, index.column) else continue
+    holders.increment(value)
+    if value_in(@rows.get(key), index.column) != value { gained.push(value) }
+  }
+
+  for value in gained {
+    if holders[value] > 1 or index.keys_with(value).any(key => not edits.has(key)) { return value }
+  }
+
+  none
 }

@@ -1,0 +1,64 @@
+import ./samples { by_name, named, plan, roll_out, two_users }
+
+// Returns a copy of a healthy table, to damage.
+fn finished_users() -> Table {
+  var database = two_users()
+  database.apply(:add_field("users", "plan", "free"))
+  roll_out(edit database, plan)
+  database.apply(:add_index("users", "by_name", "name", true))
+  roll_out(edit database, by_name)
+  database.tables["users"]
+}
+
+fn messages(table: Table) -> List<Text> { audit(table).map(finding => finding.message()) }
+
+expect audit(finished_users()).is_empty()
+
+test "an entry whose row is gone is orphaned" {
+  var users = finished_users()
+  _ = users.rows.remove(1)
+  expect messages(users) == [`by_name has an orphaned entry "Ann" -> 1`]
+}
+
+test "a row that changed behind its index has an orphaned entry and a missing one" {
+  var users = finished_users()
+  _ = users.rows.put(1, Map.of_pairs([("name", "Amy"), ("plan", "free")]))
+  expect messages(users)
+    == [`by_name has an orphaned entry "Ann" -> 1`, `by_name is missing the entry "Amy" -> 1`]
+}
+
+test "a row needs each public field, and can't have an unknown one" {
+  var users = finished_users()
+  _ = users.rows.put(2, Map.of_pairs([("name", "Bob"), ("age", "9")]))
+  expect messages(users)
+    == ["row 2 has an orphaned value for age", "row 2 is missing a value for plan"]
+}
+
+test "a readable unique index can't have a value twice" {
+  var users = finished_users()
+  users.write(:current, 3, :put(named("Ann")))
+  expect messages(users) == [`by_name has a duplicate entry "Ann" -> 3`]
+}
+
+test "a backfill answers only for the rows that it has passed" {
+  var users = copy two_users().tables["users"]
+  users.indexes["by_name"] = Index { column: "name" }
+  for _ in 0..3 { users.advance() }
+  users.sweep(by_name, 1)
+  expect audit(users).is_empty()
+
+  users.indexes["by_name"].entries.clear()
+  expect audit(users) == [:missing_entry("by_name", 1, "Ann")]
+}
+
+test "what an element has before anyone may write it is orphaned" {
+  var users = finished_users()
+  users.indexes["by_name"] = Index { column: "name", entries: users.indexes["by_name"].entries }
+  users.fields["plan"] = Field { default: "free" }
+  expect audit(users) == [
+    :orphaned_value("plan", 1),
+    :orphaned_value("plan", 2),
+    :orphaned_entry("by_name", 1, "Ann"),
+    :orphaned_entry("by_name", 2, "Bob"),
+  ]
+}

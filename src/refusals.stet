@@ -7,6 +7,10 @@ pub type Refusal =
   | no_column(Text)
   | no_index(Text)
   | no_field(Text)
+  | unreadable_index(Text)
+  | no_row(Int)
+  | row_exists(Int)
+  | conflict
   | name_taken(Text)
   | being_removed(Text)
   | field_is_indexed(field: Text, index: Text)
@@ -20,6 +24,10 @@ pub fn Refusal.message(self) -> Text {
     :no_column(name) => "there is no readable column {name}"
     :no_index(name) => "there is no index {name}"
     :no_field(name) => "there is no required field {name}"
+    :unreadable_index(name) => "there is no readable index {name}"
+    :no_row(key) => "there is no row {key}"
+    :row_exists(key) => "row {key} already exists"
+    :conflict => "another transaction changed what this one read"
     :name_taken(name) => "the name {name} is taken"
     :being_removed(name) => "{name} is being removed"
     :field_is_indexed(field, index) => "{field} is used by the index {index}"

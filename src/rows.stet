@@ -25,6 +25,21 @@ pub fn Edit.applied_to(self, before: read Row?) -> Row? {
   }
 }
 
+// Returns one edit that does this one and then a later one.
+pub fn Edit.followed_by(self, later: Edit) -> Edit {
+  :update(added) = later else return later
+  match self {
+    :put(cells) => :put(merged(cells, added))
+    :update(cells) => :update(merged(cells, added))
+    :delete => :delete
+  }
+}
+
+fn merged(take cells: Cells, added: Cells) -> Cells {
+  for column, cell in added { cells[column] = cell }
+  cells
+}
+
 fn with_cells(take row: Row, cells: Cells) -> Row {
   for column, cell in cells {
     if cell is some(value) { row[column] = value } else { row.swap_remove(column) }

@@ -3,6 +3,7 @@
 import sorted
 import ./fields { Field }
 import ./indexes { Index }
+import ./refusals { Refusal }
 import ./rollout { Rollout, Sweep, View }
 import ./rows { Edit, Row, Rows, value_in }
 
@@ -42,6 +43,18 @@ fn Table.set_rollout(edit self, element: Element, rollout: Rollout) {
 pub fn Table.shows(self, view: View, column: Str) -> Bool {
   @columns.has(column)
     or (@fields.get(column) is some(field) and field.rollout.stage_in(view).reads)
+}
+
+pub fn Table.visible_part(self, view: View, row: Row) -> Row {
+  row.filter((column, _) => @shows(view, column))
+}
+
+pub fn Table.readable_index(self, view: View, name: Str) -> read Index {
+  claim if succeeds { result.rollout.stage_in(view) is :public }
+
+  index = @indexes.get(name) else fail Refusal.unreadable_index(name)
+  if not index.rollout.stage_in(view).reads { fail Refusal.unreadable_index(name) }
+  index
 }
 
 // Returns the row that `write` would store.

@@ -1,0 +1,105 @@
+// A transaction keeps the schema version that it began with, and holds its edits until it commits.
+// It takes no locks. Instead it commits only if everything that it read still reads the same.
+import ./databases { Change, Database, Writes, check_edit }
+import ./refusals { Refusal }
+import ./rollout { View }
+import ./rows { Cells, Edit, Row }
+import ./tables { Table }
+
+pub type Query = by_key(Int) | by_index(name: Text, value: Text) | all
+
+// Rows in the order of their keys, with just the columns that their reader may see.
+pub type Answer = List<(Int, Row)>
+
+pub type Transaction {
+  pub readonly version: Int,
+  writes: Writes = Map(),
+
+  // What each query found in the committed rows.
+  reads: Map<(Text, Query), Answer> = Map(),
+}
+
+pub fn Transaction.new(version: Int) -> Transaction { Transaction { version } }
+
+// Answers a query from the committed rows and this transaction's own edits.
+pub fn Transaction.select(edit self, database: Database, table_name: Str, query: Query) -> Answer {
+  view = database.view_at(@version)
+  table = database.table(table_name)
+  committed = committed_answer(table, view, query)
+  if @reads.get_or_insert((Text(table_name), query), committed) != committed {
+    fail Refusal.conflict
+  }
+
+  edits = @writes.get(table_name) else return committed
+  with_edits(committed, table, view, query, edits)
+}
+
+pub fn Transaction.insert(edit self, database: Database, table: Str, key: Int, cells: Cells) {
+  if @has_row(database, table, key) { fail Refusal.row_exists(key) }
+  @add_edit(database, table, key, :put(cells))
+}
+
+pub fn Transaction.update(edit self, database: Database, table: Str, key: Int, cells: Cells) {
+  if not @has_row(database, table, key) { fail Refusal.no_row(key) }
+  @add_edit(database, table, key, :update(cells))
+}
+
+pub fn Transaction.delete(edit self, database: Database, table: Str, key: Int) {
+  if not @has_row(database, table, key) { fail Refusal.no_row(key) }
+  @add_edit(database, table, key, :delete)
+}
+
+// Returns the change to apply at once, or none if the transaction only read.
+pub fn Transaction.finish(take self, database: Database) -> Change? {
+  claim if succeeds { database.version - 1 <= old @version <= database.version }
+
+  view = database.view_at(@version)
+  for (table, query), answer in @reads {
+    if committed_answer(database.table(table), view, query) != answer { fail Refusal.conflict }
+  }
+
+  if @writes.is_empty() { none } else { :commit(@version, take @writes) }
+}
+
+fn Transaction.has_row(edit self, database: Database, table: Str, key: Int) -> Bool {
+  not @select(database, table, :by_key(key)).is_empty()
+}
+
+fn Transaction.add_edit(edit self, database: Database, table: Str, key: Int, change: Edit) {
+  check_edit(database.table(table), database.view_at(@version), change)
+  edit edits = @writes.get_or_insert(table, Map())
+  edits[key] = if edits.get(key) is some(earlier) { earlier.followed_by(change) } else { change }
+}
+
+fn committed_answer(table: Table, view: View, query: Query) -> Answer {
+  keys: List<Int> = match query {
+    :by_key(key) => if table.rows.has(key) { [key] } else { [] }
+    :by_index(name, value) => table.readable_index(view, name).keys_with(value)
+    :all => table.rows.keys()
+  }
+
+  keys.map(key => {
+    row = table.rows.get(key) else panic("no index entry outlives its row")
+    (key, table.visible_part(view, row))
+  })
+}
+
+fn with_edits(
+  take answer: Answer,
+  table: Table,
+  view: View,
+  query: Query,
+  edits: Map<Int, Edit>,
+) -> Answer {
+  answer.retain(((key, _)) => not edits.has(key))
+  edited_keys: List<Int> = if query is :by_key(key) { [key] } else { edits.keys() }
+  for key in edited_keys {
+    change = edits.get(key) else continue
+    row = table.row_after(view, key, change) else continue
+    if query is :by_index(name, value) and row.get(table.indexes[name].column) != value { continue }
+    answer.push((key, table.visible_part(view, row)))
+  }
+
+  answer.sort_by_int(((key, _)) => key)
+  answer
+}

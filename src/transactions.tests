@@ -1,0 +1,76 @@
+import ./samples { by_name, cell, commit_at, named, plan, roll_out, two_users }
+
+fn commit(edit database: Database, take transaction: Transaction) {
+  if transaction.finish(database) is some(change) { database.apply(change) }
+}
+
+// Returns a database at version 5, which is the first that reads the index.
+fn indexed_users() -> Database {
+  var database = two_users()
+  database.apply(:add_index("users", "by_name", "name", false))
+  roll_out(edit database, by_name)
+  database
+}
+
+fn Transaction.keys(edit self, database: Database, query: Query) -> List<Int> {
+  @select(database, "users", query).map(((key, _)) => key)
+}
+
+test "a transaction sees its own edits, and others see them once it commits" {
+  var database = indexed_users(), writer = Transaction(5)
+  writer.insert(database, "users", 0, named("Cy"))
+  writer.update(database, "users", 0, named("Bob"))
+  writer.delete(database, "users", 1)
+  expect writer.keys(database, :by_index("by_name", "Bob")) == [0, 2]
+  expect writer.keys(database, :all) == [0, 2]
+
+  var before = Transaction(5), after = Transaction(5)
+  expect before.keys(database, :all) == [1, 2]
+  commit(edit database, writer)
+  expect after.keys(database, :by_index("by_name", "Bob")) == [0, 2]
+}
+
+test "of two transactions that write one row, the second to commit is refused" {
+  var database = two_users(), first = Transaction(1), second = Transaction(1)
+  first.update(database, "users", 1, named("Amy"))
+  second.delete(database, "users", 1)
+  commit(edit database, first)
+  expect commit(edit database, second) fails Refusal.conflict
+}
+
+test "a row that joins a query's answer is a conflict" {
+  var database = indexed_users(), reader = Transaction(5)
+  query = each(Query.by_key(3), Query.by_index("by_name", "Cy"), Query.all)
+  _ = reader.keys(database, query)
+  database.apply(commit_at(5, [(3, :put(named("Cy")))]))
+  expect reader.keys(database, query) fails Refusal.conflict
+  expect commit(edit database, reader) fails Refusal.conflict
+}
+
+test "the version before an index is public can't read it" {
+  var reader = Transaction(4)
+  expect reader.keys(indexed_users(), :by_index("by_name", "Ann")) fails Refusal.unreadable_index(
+    "by_name"
+  )
+}
+
+test "a backfill isn't a conflict, and the field stays hidden from the open transaction" {
+  var database = two_users(), writer = Transaction(3)
+  database.apply(:add_field("users", "plan", "free"))
+  for _ in 0..2 { database.apply(:publish) }
+  writer.update(database, "users", 1, named("Amy"))
+  database.apply(:publish)
+  database.apply(:sweep("users", plan, 9))
+  expect writer.select(database, "users", :by_key(2)) == [(2, Map.of_pairs([("name", "Bob")]))]
+  expect writer.update(database, "users", 2, cell("plan", "gold")) fails Refusal.no_column("plan")
+
+  commit(edit database, writer)
+  expect database.tables["users"].rows.get(1) == Map.of_pairs([("name", "Amy"), ("plan", "free")])
+}
+
+test "a transaction that falls two versions behind can't read or commit" {
+  var database = two_users(), reader = Transaction(1)
+  for _ in 0..2 { database.apply(:publish) }
+  expect reader.keys(database, :all) fails Refusal.too_far_behind(1, 3)
+  expect commit(edit database, reader) fails Refusal.too_far_behind(1, 3)
+}

@@ -11,6 +11,7 @@ pub type Refusal =
   | no_row(Int)
   | row_exists(Int)
   | conflict
+  | wrong_batch
   | name_taken(Text)
   | being_removed(Text)
   | field_is_indexed(field: Text, index: Text)
@@ -28,6 +29,7 @@ pub fn Refusal.message(self) -> Text {
     :no_row(key) => "there is no row {key}"
     :row_exists(key) => "row {key} already exists"
     :conflict => "another transaction changed what this one read"
+    :wrong_batch => "those rows aren't the next to be swept"
     :name_taken(name) => "the name {name} is taken"
     :being_removed(name) => "{name} is being removed"
     :field_is_indexed(field, index) => "{field} is used by the index {index}"

@@ -2,6 +2,7 @@
 //
 // Two schema versions can commit at any time: the current one and the one before it. So a rollout
 // remembers its stage in both, and only takes steps that are safe while both are writing.
+import bytes { Bytes }
 
 // What a server does about an element at each stage. An element goes down this list as far as
 // `public`, and is removed by way of `write_only`, `delete_only` and `purge`.
@@ -71,6 +72,8 @@ pub type Rollout {
   pub readonly sweep: Sweep = unswept,
 }
   claim can_follow(@previous_stage, @stage)
+
+pub Rollout is Bytes
 
 pub fn Rollout.new() -> Rollout { Rollout {} }
 

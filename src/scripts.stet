@@ -1,0 +1,202 @@
+// Reads a script, which has one statement on each line.
+import scan { Scanner }
+import ./databases { Change }
+import ./rows { Cells }
+import ./tables { Element, Kind }
+import ./transactions { Query }
+
+// A length of time on the script's clock.
+pub type Ticks = Int where 1 <= it <= 1_000_000_000
+
+pub type Statement =
+  | alter(Change)
+  | start(server: Text)
+  | kill(server: Text)
+  | act(server: Text, action: Action)
+  | tick(Ticks)
+  | settle
+  | status
+  | audit
+  | dump(table: Text)
+
+// What a server can do.
+pub type Action = refresh(delay: Ticks?) | begin | commit | abort | access(table: Text, Access)
+
+pub type Access = select(Query) | insert(Int, Cells) | update(Int, Cells) | delete(Int)
+
+pub data SyntaxError { line: Int, column: Int, message: Text }
+
+const name_bytes = ascii_set_where(c => c is 'a'..='z' | 'A'..='Z' | '0'..='9' | '_')
+
+const bare_bytes = ascii_set_where(c => {
+  c is 'a'..='z' | 'A'..='Z' | '0'..='9' | '_' | '-' | '+' | '.' | '@' | ':' | '/'
+})
+
+pub fn parse(script: Str) -> List<Statement> {
+  var statements = List<Statement>()
+  for index, line in script.lines() {
+    var input = scan.new(line, scan.Comments { line: "#" })
+    if input.skip_to_token() is none { continue }
+    {
+      statements.push(statement(edit input))
+      input.expect_end()
+    } catch e {
+      fail SyntaxError { line: index + 1, column: e.column, message: e.message }
+    }
+  }
+
+  statements
+}
+
+fn statement(edit input: Scanner) -> Statement {
+  start = input.offset()
+  word = name(edit input, "a statement")
+  if input.eat_token(":") { return :act(word, action(edit input)) }
+
+  match word[..] {
+    "create" => :alter(new_table(edit input))
+    "want" => :alter(wanted(edit input))
+    "drop" => {
+      (table, element) = element(edit input)
+      :alter(:drop(table, element))
+    }
+    "start" => :start(name(edit input, "a server"))
+    "kill" => :kill(name(edit input, "a server"))
+    "tick" => :tick(if input.skip_to_token() is none { 1 } else { ticks(edit input) })
+    "settle" => :settle
+    "status" => :status
+    "audit" => :audit
+    "dump" => :dump(name(edit input, "a table"))
+    else => fail input.error_at(start, "expected a statement")
+  }
+}
+
+fn new_table(edit input: Scanner) -> Change {
+  keyword(edit input, "table")
+  table = name(edit input, "a table")
+  var columns = List<Text>()
+  while input.skip_to_token() is not none { columns.push(name(edit input, "a column")) }
+  :create_table(table, columns)
+}
+
+fn wanted(edit input: Scanner) -> Change {
+  is_unique = input.eat_keyword("unique", name_bytes)
+  start = token_start(edit input)
+  (table, element) = element(edit input)
+  match element.kind {
+    :index => {
+      keyword(edit input, "on")
+      :add_index(table, element.name, name(edit input, "a column"), is_unique)
+    }
+    :field => {
+      if is_unique { fail input.error_at(start, "only an index can be unique") }
+      keyword(edit input, "default")
+      :add_field(table, element.name, value(edit input))
+    }
+  }
+}
+
+// Reads "index users.by_name" or "field users.plan".
+fn element(edit input: Scanner) -> (Text, Element) {
+  start = token_start(edit input)
+  kind = Kind.from_name(input.eat_word(name_bytes))
+    else fail input.error_at(start, "expected index or field")
+  table = name(edit input, "a table")
+  input.expect_token(".")
+  (table, Element { kind, name: name(edit input, "a name") })
+}
+
+fn action(edit input: Scanner) -> Action {
+  start = token_start(edit input)
+  match input.eat_word(name_bytes) {
+    "refresh" =>
+      :refresh(if input.eat_keyword("after", name_bytes) { ticks(edit input) } else { none })
+    "begin" => :begin
+    "commit" => :commit
+    "abort" => :abort
+    "insert" => :access(name(edit input, "a table"), :insert(key(edit input), cells(edit input)))
+    "update" => :access(name(edit input, "a table"), :update(key(edit input), cells(edit input)))
+    "delete" => :access(name(edit input, "a table"), :delete(key(edit input)))
+    "get" => :access(name(edit input, "a table"), :select(:by_key(key(edit input))))
+    "scan" => :access(name(edit input, "a table"), :select(:all))
+    "find" => {
+      table = name(edit input, "a table")
+      input.expect_token(".")
+      :access(table, :select(:by_index(name(edit input, "an index"), value(edit input))))
+    }
+    else => fail input.error_at(start, "expected something that a server does")
+  }
+}
+
+fn cells(edit input: Scanner) -> Cells {
+  var found = Cells()
+  while input.skip_to_token() is not none {
+    start = input.offset()
+    column = name(edit input, "a column")
+    if found.has(column) { fail input.error_at(start, "{column} is given twice") }
+    input.expect_token("=")
+
+    // Otherwise "name= city=Oslo" would take "city" for the name.
+    if input.peek_byte() is some(next) and next.is_space() { fail input.error("expected a value") }
+    found[column] = if input.eat_keyword("null", bare_bytes) { none } else { value(edit input) }
+  }
+
+  found
+}
+
+fn value(edit input: Scanner) -> Text {
+  start = token_start(edit input)
+  if input.eat(`"`) { return rest_of_quoted(edit input) }
+  word = input.eat_word(bare_bytes)
+  if word.is_empty() or word == "null" { fail input.error_at(start, "expected a value") }
+  word
+}
+
+fn rest_of_quoted(edit input: Scanner) -> Text {
+  var text = ""
+  loop {
+    text.add(input.eat_chars_while(c => c is not '"' | '\\' and not c.is_unsafe_to_print()))
+    if input.eat(`"`) { return text }
+    if input.eat(`\"`) {
+      text.add(`"`)
+    } else if input.eat(`\\`) {
+      text.add(`\`)
+    } else {
+      fail input.error(match input.peek_byte() {
+        none => "expected a closing quote"
+        some('\\') => `expected \" or \\`
+        else => "a value can't hold a control character"
+      })
+    }
+  }
+}
+
+fn key(edit input: Scanner) -> Int {
+  start = token_start(edit input)
+  input.eat_word(bare_bytes).to_int()
+    else fail input.error_at(start, "expected a 64-bit whole number")
+}
+
+fn ticks(edit input: Scanner) -> Ticks {
+  start = token_start(edit input)
+  if input.eat_word(bare_bytes).to_int() is some(number) and Ticks.of(number) is some(count) {
+    return count
+  }
+
+  fail input.error_at(start, "expected a number of ticks from 1 to 1000000000")
+}
+
+fn name(edit input: Scanner, expected: Str) -> Text {
+  word = input.eat_word(name_bytes)
+  if word.is_empty() { fail input.error("expected {expected}") }
+  word
+}
+
+fn keyword(edit input: Scanner, word: Str) {
+  if not input.eat_keyword(word, name_bytes) { fail input.error("expected the word {word}") }
+}
+
+fn token_start(edit input: Scanner) -> Size {
+  _ = input.skip_to_token()
+  input.offset()
+}

@@ -1,0 +1,57 @@
+import ./rows { quoted }
+import ./samples { by_name, cell, named }
+
+fn mistake_in(script: Str) -> Text {
+  _ = parse(script) catch e { return "{e.line}:{e.column}: {e.message}" }
+  "none"
+}
+
+test "statements about the schema" {
+  expect parse("create table users name city") == [:alter(:create_table("users", ["name", "city"]))]
+  expect parse("want unique index users.by_name on name")
+    == [:alter(:add_index("users", "by_name", "name", true))]
+  expect parse(`want field users.plan default ""`) == [:alter(:add_field("users", "plan", ""))]
+  expect parse("drop index users.by_name") == [:alter(:drop("users", by_name))]
+}
+
+test "statements of servers" {
+  expect parse("a: refresh after 3") == [:act("a", :refresh(3))]
+  expect parse(`a: insert users -1 name="A # b"`)
+    == [:act("a", :access("users", :insert(-1, named("A # b"))))]
+  expect parse("a: update users 1 name=null")
+    == [:act("a", :access("users", :update(1, cell("name", none))))]
+  expect parse(`a: find users.by_name "null"`)
+    == [:act("a", :access("users", :select(:by_index("by_name", "null"))))]
+}
+
+test "blank lines and comments are skipped" {
+  expect parse("# first\n\n  tick # once\r\ntick 5\n") == [:tick(1), :tick(5)]
+}
+
+test "a mistake is reported with its place" {
+  expect mistake_in("tick\nfly") == "2:1: expected a statement"
+  expect mistake_in("tick 0") == "1:6: expected a number of ticks from 1 to 1000000000"
+  expect mistake_in("a: get t 9223372036854775808") == "1:10: expected a 64-bit whole number"
+  expect mistake_in("a: insert t 1 x=1 x=2") == "1:19: x is given twice"
+  expect mistake_in("a: insert t 1 x= y") == "1:17: expected a value"
+  expect mistake_in(`a: insert t 1 x="y`) == "1:19: expected a closing quote"
+  expect mistake_in("a: insert t 1 x=\"\t\"") == "1:18: a value can't hold a control character"
+  expect mistake_in("want field t.x default null") == "1:24: expected a value"
+  expect mistake_in("want unique field t.x default 1") == "1:13: only an index can be unique"
+  expect mistake_in("audit users") != "none"
+}
+
+test "a printed value reads back" (text: Text) {
+  line = "a: insert users 1 name={quoted(text)}"
+  if text.chars.any(c => c.is_unsafe_to_print() or c == '\n') {
+    expect parse(line) fails SyntaxError { .. }
+  } else {
+    expect parse(line) == [:act("a", :access("users", :insert(1, named(text))))]
+  }
+}
+
+test "a damaged line is read or refused, without a panic" (position: u8, added: Text) {
+  line = `a: update users 1 name="A\"n" city=Oslo plan=null`
+  at = Int(position) % line.size
+  _ = mistake_in(line[..at] + added + line[at + 1..])
+}

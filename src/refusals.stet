@@ -11,6 +11,8 @@ pub type Refusal =
   | no_row(Int)
   | row_exists(Int)
   | conflict
+  | in_transaction
+  | no_transaction
   | wrong_batch
   | name_taken(Text)
   | being_removed(Text)
@@ -30,6 +32,8 @@ pub fn Refusal.message(self) -> Text {
     :row_exists(key) => "row {key} already exists"
     :conflict => "another transaction changed what this one read"
     :wrong_batch => "those rows aren't the next to be swept"
+    :in_transaction => "a transaction is already open"
+    :no_transaction => "no transaction is open"
     :name_taken(name) => "the name {name} is taken"
     :being_removed(name) => "{name} is being removed"
     :field_is_indexed(field, index) => "{field} is used by the index {index}"

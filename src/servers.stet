@@ -1,0 +1,88 @@
+// An application server: the schema version that it knows, and the leases that it holds.
+import ./refusals { Refusal }
+import ./transactions { Transaction }
+
+// The engine's promise that a version can still commit before the tick `ends`.
+pub data Lease { version: Int, ends: Int }
+
+// A schema that has been read, and is still on its way to the server.
+data Refresh { lease: Lease, arrives: Int }
+
+pub type Server {
+  pub readonly lease: Lease,
+  pub readonly is_running: Bool = true,
+  incoming: List<Refresh> = [],
+  transaction: Transaction? = none,
+
+  // The lease that the open transaction began under. Nobody tells the engine about a kill, so this
+  // outlasts one, as the server's other leases do.
+  transaction_lease: Lease? = none,
+}
+
+pub fn Server.new(lease: Lease) -> Server { Server { lease } }
+
+// Takes a lease, unless it was overtaken by a later one. A server never goes back a version.
+pub fn Server.refresh(edit self, lease: Lease) {
+  claim @lease.version >= old @lease.version
+
+  if (lease.version, lease.ends) > (@lease.version, @lease.ends) { @lease = lease }
+}
+
+pub fn Server.refresh_later(edit self, lease: Lease, arrives: Int) {
+  @incoming.push(Refresh { lease, arrives })
+}
+
+// Takes the refreshes that are due, and returns whether there were any.
+pub fn Server.receive(edit self, now: Int) -> Bool {
+  if not @is_running { return false }
+  due = @incoming.filter(refresh => refresh.arrives <= now)
+  @incoming.retain(refresh => refresh.arrives > now)
+  for refresh in due { @refresh(refresh.lease) }
+  not due.is_empty()
+}
+
+pub fn Server.kill(edit self) {
+  @is_running = false
+  @transaction = none
+}
+
+pub fn Server.begin(edit self) {
+  if @transaction is not none { fail Refusal.in_transaction }
+  @transaction = Transaction(@lease.version)
+  @transaction_lease = @lease
+}
+
+pub fn Server.open_transaction(self) -> edit Transaction? { @transaction }
+
+// Hands over the open transaction, to be committed or dropped.
+pub fn Server.end(edit self) -> Transaction {
+  transaction = @transaction.take() else fail Refusal.no_transaction
+  @transaction_lease = none
+  transaction
+}
+
+pub fn Server.leases(self) -> List<Lease> {
+  var leases = @incoming.map(refresh => refresh.lease)
+  leases.push(@lease)
+  if @transaction_lease is some(lease) { leases.push(lease) }
+  leases
+}
+
+// Returns the tick until which this server keeps the engine from going past the current version.
+pub fn Server.holds_until(self, current_version: Int, now: Int) -> Int? {
+  claim (result is none)
+    == every lease in @leases() { lease.version >= current_version or lease.ends <= now }
+
+  var latest = now
+  for lease in @leases() {
+    if lease.version < current_version { latest = max(latest, lease.ends) }
+  }
+
+  if latest > now { latest } else { none }
+}
+
+// Returns the next tick at which a refresh arrives or a lease ends.
+pub fn Server.next_event(self, now: Int) -> Int? {
+  ticks = @incoming.map(refresh => refresh.arrives) + @leases().map(lease => lease.ends)
+  ticks.filter(tick => tick > now).min()
+}

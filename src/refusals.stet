@@ -11,6 +11,8 @@ pub type Refusal =
   | no_row(Int)
   | row_exists(Int)
   | conflict
+  | not_running(Text)
+  | already_running(Text)
   | in_transaction
   | no_transaction
   | wrong_batch
@@ -34,6 +36,8 @@ pub fn Refusal.message(self) -> Text {
     :wrong_batch => "those rows aren't the next to be swept"
     :in_transaction => "a transaction is already open"
     :no_transaction => "no transaction is open"
+    :not_running(name) => "server {name} isn't running"
+    :already_running(name) => "server {name} is already running"
     :name_taken(name) => "the name {name} is taken"
     :being_removed(name) => "{name} is being removed"
     :field_is_indexed(field, index) => "{field} is used by the index {index}"

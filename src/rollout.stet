@@ -89,6 +89,17 @@ pub fn Rollout.next_stage(self) -> Stage {
   following_stage(@stage, @is_wanted, @sweep is :finished)
 }
 
+// Returns the stages that are still to come, unless the element is reversed.
+pub fn Rollout.plan(self) -> List<Stage> {
+  var stages = List<Stage>(), stage = @stage
+  loop {
+    next = following_stage(stage, @is_wanted, true)
+    if next == stage { return stages }
+    stages.push(next)
+    stage = next
+  }
+}
+
 pub fn Rollout.needs_sweep(self) -> Bool {
   (@stage is :purge or (@stage is :backfill and @is_wanted)) and @sweep is not :finished
 }

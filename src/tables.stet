@@ -75,6 +75,10 @@ pub fn Table.write(edit self, view: View, key: Int, change: Edit) {
 pub fn Table.advance(edit self) {
   for _, edit field in @fields { field.rollout.advance() }
   for _, edit index in @indexes { index.rollout.advance() }
+  @remove_gone()
+}
+
+fn Table.remove_gone(edit self) {
   @fields.retain((_, field) => not field.rollout.is_gone())
   @indexes.retain((_, index) => not index.rollout.is_gone())
 }
@@ -84,6 +88,7 @@ pub fn Table.reverse(edit self, element: Element) {
   var rollout = @rollout_of(element) else panic("the element exists")
   rollout.reverse()
   @set_rollout(element, rollout)
+  @remove_gone()
 }
 
 // The rows that a sweep visits in one step, and where that leaves it.

@@ -1,0 +1,153 @@
+// Runs a script's statements against a database and its servers. It reaches no file: each statement
+// returns what to save and what to print.
+import ./audits { audit }
+import ./databases { Change, Database }
+import ./refusals { Refusal }
+import ./reports
+import ./scripts { Access, Action, Statement, Ticks }
+import ./servers { Lease, Server }
+import ./transactions { Transaction }
+
+pub data Settings { lease: Ticks }
+
+// The lines may be printed only once the changes are saved.
+pub data Outcome { changes: List<Change> = [], lines: List<Text> = [], has_findings: Bool = false }
+
+pub type Engine {
+  pub readonly database: Database,
+  settings: Settings,
+  servers: Map<Text, Server> = Map(),
+  now: Int = 0,
+
+  // What the statement that is running has done so far.
+  outcome: Outcome = Outcome {},
+}
+
+pub fn Engine.new(take database: Database, settings: Settings) -> Engine {
+  Engine { database, settings }
+}
+
+pub fn Engine.run(edit self, statement: Statement) -> Outcome {
+  @perform(statement) catch refusal {
+    speaker = if statement is :act(server, _) { "{server}: " } else { "" }
+    @say("{speaker}refused: {refusal.message()}")
+  }
+
+  replace(edit @outcome, Outcome {})
+}
+
+fn Engine.perform(edit self, statement: Statement) {
+  match statement {
+    :alter(change) => {
+      @apply(change)
+      @say(reports.alteration(@database, change))
+    }
+    :start(name) => @start(name)
+    :kill(name) => {
+      @check_running(name)
+      @servers[name].kill()
+      @say("{name}: killed")
+    }
+    :act(name, action) => {
+      @check_running(name)
+      for line in @act(name, action) { @say("{name}: {line}") }
+    }
+    :audit => @audit()
+    :tick(_) | :settle | :status | :dump(_) => @say("not available yet")
+  }
+}
+
+// Every change to the database goes through here, so that it's saved.
+fn Engine.apply(edit self, change: Change) {
+  @database.apply(change)
+  @outcome.changes.push(change)
+}
+
+fn Engine.say(edit self, take line: Text) { @outcome.lines.push(line) }
+
+fn Engine.new_lease(self) -> Lease {
+  Lease { version: @database.version, ends: @now + @settings.lease }
+}
+
+fn Engine.is_running(self, name: Str) -> Bool {
+  @servers.get(name) is some(server) and server.is_running
+}
+
+fn Engine.check_running(self, name: Str) {
+  if not @is_running(name) { fail Refusal.not_running(name) }
+}
+
+// Starting a killed server again tells the engine that the old one is gone, and ends its leases.
+fn Engine.start(edit self, name: Str) {
+  if @is_running(name) { fail Refusal.already_running(name) }
+  @servers[name] = Server(@new_lease())
+  @say("{name}: started at version {@database.version}")
+}
+
+fn Engine.act(edit self, name: Str, action: Action) -> List<Text> {
+  match action {
+    :refresh(none) => {
+      @servers[name].refresh(@new_lease())
+      ["at version {@database.version}"]
+    }
+    :refresh(some(delay)) => {
+      @servers[name].refresh_later(@new_lease(), @now + delay)
+      ["version {@database.version} will arrive at tick {@now + delay}"]
+    }
+    :begin => {
+      @servers[name].begin()
+      ["began at version {@servers[name].lease.version}"]
+    }
+    :commit => {
+      @commit(@servers[name].end())
+      ["committed"]
+    }
+    :abort => {
+      _ = @servers[name].end()
+      ["aborted"]
+    }
+    :access(table, access) => @access(name, table, access)
+  }
+}
+
+// Outside a transaction, a statement is a transaction of its own.
+fn Engine.access(edit self, name: Str, table: Str, access: Access) -> List<Text> {
+  if edit @servers[name].open_transaction() is some(open) {
+    return access_in(edit open, @database, table, access)
+  }
+
+  var transaction = Transaction(@servers[name].lease.version)
+  lines = access_in(edit transaction, @database, table, access)
+  @commit(transaction)
+  lines
+}
+
+fn access_in(
+  edit transaction: Transaction,
+  database: Database,
+  table: Str,
+  access: Access,
+) -> List<Text> {
+  match access {
+    :select(query) => return reports.answer(table, transaction.select(database, table, query))
+    :insert(key, cells) => transaction.insert(database, table, key, cells)
+    :update(key, cells) => transaction.update(database, table, key, cells)
+    :delete(key) => transaction.delete(database, table, key)
+  }
+
+  ["ok"]
+}
+
+fn Engine.commit(edit self, take transaction: Transaction) {
+  if transaction.finish(@database) is some(change) { @apply(change) }
+}
+
+fn Engine.audit(edit self) {
+  var lines = List<Text>()
+  for name, table in @database.tables {
+    lines += audit(table).map(finding => "audit: {name}: {finding.message()}")
+  }
+
+  @outcome.has_findings = not lines.is_empty()
+  @outcome.lines = if lines.is_empty() { ["audit: clean"] } else { lines }
+}

@@ -1,0 +1,16 @@
+// A transcript is a script with its output: each line that starts with "> " is a statement.
+import ./databases { Database }
+import ./engines { Engine, Settings }
+import ./scripts
+
+// Runs the statements on an empty database, and expects the rest of the transcript back.
+pub fn check_transcript(transcript: Str) {
+  var engine = Engine(Database.new(), Settings { lease: 10 }), lines = List<Text>()
+  for line in transcript.lines() {
+    source = line.strip_prefix("> ") else continue
+    lines.push(line)
+    for statement in scripts.parse(source) { lines += engine.run(statement).lines }
+  }
+
+  expect lines.join("\n") == transcript
+}

@@ -20,3 +20,4 @@
 7. The engine never leaves a server behind while its lease lasts, and never waits for it longer.
 
 ## Other rules that a user would notice
+- One run uses a folder at a time. A second is refused with exit code 3, and doesn't wait.

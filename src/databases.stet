@@ -3,7 +3,7 @@ import bytes { Bytes }
 import ./fields { Field }
 import ./indexes { Index }
 import ./refusals { Refusal }
-import ./rollout { View }
+import ./rollout { Rollout, View }
 import ./rows { Edit }
 import ./tables { Element, Table }
 
@@ -37,6 +37,20 @@ pub fn Database.view_at(self, version: Int) -> View {
 
 pub fn Database.table(self, name: Str) -> read Table {
   @tables.get(name) else fail Refusal.no_table(name)
+}
+
+// Where one index or field stands.
+pub data Progress { table: Text, element: Element, rollout: Rollout }
+
+pub fn Database.elements(self) -> List<Progress> {
+  var found = List<Progress>()
+  for name, table in @tables {
+    for (element, rollout) in table.elements() {
+      found.push(Progress { table: name, element, rollout })
+    }
+  }
+
+  found
 }
 
 // Makes a change, or refuses it.

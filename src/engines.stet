@@ -1,5 +1,7 @@
 // Runs a script's statements against a database and its servers. It reaches no file: each statement
 // returns what to save and what to print.
+part pacing
+
 import ./audits { audit }
 import ./databases { Change, Database }
 import ./refusals { Refusal }
@@ -8,7 +10,8 @@ import ./scripts { Access, Action, Statement, Ticks }
 import ./servers { Lease, Server }
 import ./transactions { Transaction }
 
-pub data Settings { lease: Ticks }
+pub type BatchSize = Int where it >= 1
+pub data Settings { lease: Ticks, batch: BatchSize }
 
 // The lines may be printed only once the changes are saved.
 pub data Outcome { changes: List<Change> = [], lines: List<Text> = [], has_findings: Bool = false }
@@ -53,7 +56,9 @@ fn Engine.perform(edit self, statement: Statement) {
       for line in @act(name, action) { @say("{name}: {line}") }
     }
     :audit => @audit()
-    :tick(_) | :settle | :status | :dump(_) => @say("not available yet")
+    :tick(count) => @pass_time(@now + count)
+    :settle => @pass_time(none)
+    :status | :dump(_) => @say("not available yet")
   }
 }
 

@@ -76,3 +76,110 @@ test "a change that's dropped before any server hears of it is withdrawn at once
     field users.plan is withdrawn
     """)
 }
+
+test "an index is rolled out past a slow server, a late refresh and a dead server" {
+  check_transcript("""
+    > create table users city
+    created table users
+    > start a
+    a: started at version 1
+    > start b
+    b: started at version 1
+    > want index users.by_city on city
+    plan for index users.by_city: delete-only, write-only, backfill, public
+    > tick 2
+    tick 1: version 2: index users.by_city is delete-only
+    tick 2: waiting for a until tick 10, b until tick 10
+    > a: refresh
+    a: at version 2
+    > b: refresh after 3
+    b: version 2 will arrive at tick 5
+    > tick 3
+    tick 3: waiting for b until tick 10
+    tick 5: b is at version 2
+    tick 5: version 3: index users.by_city is write-only
+    > a: refresh
+    a: at version 3
+    > a: insert users 1 city=Oslo
+    a: ok
+    > b: delete users 1
+    b: ok
+    > b: insert users 2 city=Oslo
+    b: ok
+    > kill b
+    b: killed
+    > tick 7
+    tick 6: waiting for b until tick 12
+    tick 12: version 4: index users.by_city is backfill
+    > a: find users.by_city Oslo
+    a: refused: there is no readable index by_city
+    > settle
+    tick 13: backfill of index users.by_city: 1 row, done
+    tick 13: waiting for a until tick 15
+    tick 15: version 5: index users.by_city is public
+    > a: refresh
+    a: at version 5
+    > a: find users.by_city Oslo
+    a: users 2 city="Oslo"
+    > audit
+    audit: clean
+    """)
+}
+
+test "a transaction that outlasts its lease is shut out, though its server refreshed" {
+  check_transcript("""
+    > create table users name
+    created table users
+    > start a
+    a: started at version 1
+    > a: begin
+    a: began at version 1
+    > a: insert users 1
+    a: ok
+    > want field users.plan default free
+    plan for field users.plan: delete-only, write-only, backfill, public
+    > tick
+    tick 1: version 2: field users.plan is delete-only
+    > a: refresh
+    a: at version 2
+    > tick 9
+    tick 2: waiting for a until tick 10
+    tick 10: version 3: field users.plan is write-only
+    > a: commit
+    a: refused: version 1 is too far behind version 3
+    > a: scan users
+    a: no rows
+    """)
+}
+
+test "the engine reverses a unique index when its backfill finds a duplicate" {
+  check_transcript("""
+    > create table users name
+    created table users
+    > start a
+    a: started at version 1
+    > a: insert users 1 name=Ann
+    a: ok
+    > a: insert users 2 name=Bob
+    a: ok
+    > a: insert users 3 name=Ann
+    a: ok
+    > tick 1000000000
+    > want unique index users.by_name on name
+    plan for index users.by_name: delete-only, write-only, backfill, public
+    > settle
+    tick 1000000001: version 2: index users.by_name is delete-only
+    tick 1000000002: version 3: index users.by_name is write-only
+    tick 1000000003: version 4: index users.by_name is backfill
+    tick 1000000004: backfill of index users.by_name: 2 rows
+    tick 1000000005: backfill of index users.by_name: 1 row
+    tick 1000000005: reversing index users.by_name: rows 1 and 3 both have "Ann"
+    tick 1000000005: version 5: index users.by_name is delete-only
+    tick 1000000006: version 6: index users.by_name is purge
+    tick 1000000007: purge of index users.by_name: 2 rows
+    tick 1000000008: purge of index users.by_name: 1 row, done
+    tick 1000000008: version 7: index users.by_name is absent
+    > audit
+    audit: clean
+    """)
+}

@@ -4,15 +4,16 @@
 import cli
 import io
 import system
-import ./engines { Engine, Settings }
+import ./engines { BatchSize, Engine, Settings }
 import ./scripts { Statement, SyntaxError, Ticks }
 import ./stores
 
 // Runs a script of transactions and schema changes against the tables that are kept in FOLDER.
 data Options {
-  folder: cli.File,   // where the tables are kept. It's created if it's missing
-  script: cli.File?,  // the script to run, if not standard input
-  lease: Ticks = 10,  // wait this many ticks for a server after it last read the schema
+  folder: cli.File,         // where the tables are kept. It's created if it's missing
+  script: cli.File?,        // the script to run, if not standard input
+  lease: Ticks = 10,        // wait this many ticks for a server after it last read the schema
+  batch: BatchSize = 1000,  // backfill or purge this many rows in a tick
 }
 
 Options is cli.Cli { folder as "FOLDER", script as "SCRIPT" }
@@ -32,7 +33,8 @@ fn read_script(file: cli.File?) -> List<Statement> {
 // files, so the run has to end.
 fn run(options: Options, statements: [Statement]) -> Bool {
   var (store, database) = stores.open(options.folder.path())
-  var engine = Engine(database, Settings { lease: options.lease }), is_clean = true
+  var engine = Engine(database, Settings { lease: options.lease, batch: options.batch })
+  var is_clean = true
   for statement in statements {
     outcome = engine.run(statement)
     store.save(outcome.changes, engine.database)

@@ -1,5 +1,5 @@
 // The words in which the engine shows rows and schemas.
-import ./databases { Change, Database }
+import ./databases { Change, Database, Progress }
 import ./rows { Row, quoted }
 import ./tables { Element }
 import ./transactions { Answer }
@@ -23,6 +23,21 @@ fn plan(database: Database, table: Str, element: Element) -> Text {
   name = element_name(table, element)
   rollout = database.tables[table].rollout_of(element) else return "{name} is withdrawn"
   "plan for {name}: {rollout.plan().map(stage => stage.label).join(", ")}"
+}
+
+// Describes a batch that has just been swept, given where its element stood before.
+pub fn sweep(database: Database, before: Progress, row_count: Int) -> List<Text> {
+  name = element_name(before.table, before.element)
+  table = database.tables[before.table]
+  rollout = table.rollout_of(before.element) else panic("a sweep removes no element")
+  progress = "{rollout.stage.label} of {name}: {row_count.with_noun("row", "rows")}"
+  if before.rollout.is_wanted and not rollout.is_wanted {
+    pair = table.indexes[before.element.name].duplicates()[0]
+    reason = "rows {pair.first_key} and {pair.second_key} both have {quoted(pair.value)}"
+    return [progress, "reversing {name}: {reason}"]
+  }
+
+  [if rollout.sweep is :finished { "{progress}, done" } else { progress }]
 }
 
 pub fn answer(table: Str, rows: Answer) -> List<Text> {

@@ -89,6 +89,8 @@ pub fn Rollout.next_stage(self) -> Stage {
   following_stage(@stage, @is_wanted, @sweep is :finished)
 }
 
+pub fn Rollout.is_ready(self) -> Bool { @next_stage() != @stage }
+
 // Returns the stages that are still to come, unless the element is reversed.
 pub fn Rollout.plan(self) -> List<Stage> {
   var stages = List<Stage>(), stage = @stage

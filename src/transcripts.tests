@@ -3,9 +3,10 @@ import ./databases { Database }
 import ./engines { Engine, Settings }
 import ./scripts
 
-// Runs the statements on an empty database, and expects the rest of the transcript back.
+// Runs the statements on an empty database, and expects the rest of the transcript back. A lease
+// lasts 10 ticks, and a batch is 2 rows.
 pub fn check_transcript(transcript: Str) {
-  var engine = Engine(Database.new(), Settings { lease: 10 }), lines = List<Text>()
+  var engine = Engine(Database.new(), Settings { lease: 10, batch: 2 }), lines = List<Text>()
   for line in transcript.lines() {
     source = line.strip_prefix("> ") else continue
     lines.push(line)

@@ -58,7 +58,8 @@ fn Engine.perform(edit self, statement: Statement) {
     :audit => @audit()
     :tick(count) => @pass_time(@now + count)
     :settle => @pass_time(none)
-    :status | :dump(_) => @say("not available yet")
+    :status => @outcome.lines = reports.status(@database, @servers, @now)
+    :dump(name) => @outcome.lines = reports.dump(name, @database.table(name))
   }
 }
 

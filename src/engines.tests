@@ -183,3 +183,54 @@ test "the engine reverses a unique index when its backfill finds a duplicate" {
     audit: clean
     """)
 }
+
+test "status and dump show two changes partway through their backfills" {
+  check_transcript("""
+    > create table users name
+    created table users
+    > dump users
+    no records
+    > start a
+    a: started at version 1
+    > a: insert users 1 name=Ann
+    a: ok
+    > a: insert users 2
+    a: ok
+    > a: insert users 3 name=Cy
+    a: ok
+    > tick 10
+    > want unique index users.by_name on name
+    plan for index users.by_name: delete-only, write-only, backfill, public
+    > want field users.plan default free
+    plan for field users.plan: delete-only, write-only, backfill, public
+    > tick 4
+    tick 11: version 2: field users.plan is delete-only
+    tick 11: version 2: index users.by_name is delete-only
+    tick 12: version 3: field users.plan is write-only
+    tick 12: version 3: index users.by_name is write-only
+    tick 13: version 4: field users.plan is backfill
+    tick 13: version 4: index users.by_name is backfill
+    tick 14: backfill of field users.plan: 2 rows
+    tick 14: backfill of index users.by_name: 2 rows
+    > drop field users.plan
+    plan for field users.plan: delete-only, purge, absent
+    > start b
+    b: started at version 4
+    > b: begin
+    b: began at version 4
+    > kill a
+    a: killed
+    > status
+    version 4, tick 14
+    table users (name): 3 rows
+      field plan default "free": backfill (write-only one version back), being removed
+      unique index by_name on name: backfill (write-only one version back), resumes at row 3
+    server a: killed, lease ended at tick 10
+    server b: version 4, lease ends at tick 24, transaction at version 4
+    > dump users
+    users 1 name="Ann" plan="free"
+    users 2 plan="free"
+    users 3 name="Cy"
+    users.by_name "Ann" -> 1
+    """)
+}

@@ -10,15 +10,14 @@ import ./tables { Element, Table }
 // A transaction's edits, by table and key.
 pub type Writes = Map<Text, Map<Int, Edit>>
 
-// Everything that can happen to a database. A sweep lists its rows, so that the log grows with the
-// work of replaying it, and a snapshot comes due before that work piles up.
+// Everything that can happen to a database.
 pub type Change =
   | create_table(name: Text, columns: List<Text>)
   | add_index(table: Text, name: Text, column: Text, is_unique: Bool)
   | add_field(table: Text, name: Text, default: Text)
   | drop(table: Text, element: Element)
   | publish
-  | sweep(table: Text, element: Element, keys: List<Int>)
+  | sweep(table: Text, element: Element, row_count: Size)
   | commit(version: Int, writes: Writes)
 
 pub type Database { pub readonly version: Int = 1, pub readonly tables: Map<Text, Table> = Map() }
@@ -68,7 +67,7 @@ pub fn Database.apply(edit self, change: Change) {
     :add_field(table, name, default) => @add_field(table, name, default)
     :drop(table, element) => @drop(table, element)
     :publish => @publish()
-    :sweep(table, element, keys) => @sweep(table, element, keys)
+    :sweep(table, element, row_count) => @sweep(table, element, row_count)
     :commit(version, writes) => @commit(version, writes)
   }
 }
@@ -120,11 +119,9 @@ fn Database.publish(edit self) {
   @version += 1
 }
 
-fn Database.sweep(edit self, table_name: Str, element: Element, keys: [Int]) {
-  table = @table(table_name)
-  rollout = table.rollout_of(element) else fail no_element(element)
-  if table.next_batch(rollout.sweep, keys.size).keys != keys { fail Refusal.wrong_batch }
-  @tables[table_name].sweep(element, keys.size)
+fn Database.sweep(edit self, table_name: Str, element: Element, row_count: Size) {
+  if @table(table_name).rollout_of(element) is none { fail no_element(element) }
+  @tables[table_name].sweep(element, row_count)
 }
 
 fn Database.commit(edit self, version: Int, writes: Writes) {

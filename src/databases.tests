@@ -82,14 +82,7 @@ test "a duplicate that a delete-only server slipped in reverses a unique index" 
   database.apply(commit_at(2, [(4, :put(named("Cy")))]))
 
   database.apply(:publish)
-  database.apply(:sweep("users", by_name, [1, 2, 3, 4]))
+  database.apply(:sweep("users", by_name, 4))
   database.apply(:publish)
   expect database.tables["users"].indexes["by_name"].rollout.stage == :delete_only
-}
-
-test "a sweep can't skip a row" {
-  var database = two_users()
-  database.apply(unique_names)
-  for _ in 0..3 { database.apply(:publish) }
-  expect database.apply(:sweep("users", by_name, [2])) fails Refusal.wrong_batch
 }

@@ -52,9 +52,9 @@ fn Engine.deliver_refreshes(edit self) {
 fn Engine.sweep(edit self) -> Bool {
   sweeping = @database.elements().filter(each => each.rollout.needs_sweep())
   for each in sweeping {
-    keys = @database.tables[each.table].next_batch(each.rollout.sweep, @settings.batch).keys
-    @apply(:sweep(each.table, each.element, keys)) catch _ { panic("that is the next batch") }
-    for line in reports.sweep(@database, each, keys.size) { @note(line) }
+    count = @database.tables[each.table].next_batch(each.rollout.sweep, @settings.batch).keys.size
+    @apply(:sweep(each.table, each.element, count)) catch _ { panic("the element exists") }
+    for line in reports.sweep(@database, each, count) { @note(line) }
   }
 
   not sweeping.is_empty()

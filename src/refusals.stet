@@ -15,7 +15,6 @@ pub type Refusal =
   | already_running(Text)
   | in_transaction
   | no_transaction
-  | wrong_batch
   | name_taken(Text)
   | being_removed(Text)
   | field_is_indexed(field: Text, index: Text)
@@ -33,7 +32,6 @@ pub fn Refusal.message(self) -> Text {
     :no_row(key) => "there is no row {key}"
     :row_exists(key) => "row {key} already exists"
     :conflict => "another transaction changed what this one read"
-    :wrong_batch => "those rows aren't the next to be swept"
     :in_transaction => "a transaction is already open"
     :no_transaction => "no transaction is open"
     :not_running(name) => "server {name} isn't running"

@@ -26,6 +26,6 @@ pub fn two_users() -> Database {
 // Takes an element that has just been added all the way to public, which makes four versions.
 pub fn roll_out(edit database: Database, element: Element) {
   for _ in 0..3 { database.apply(:publish) }
-  database.apply(:sweep("users", element, database.tables["users"].rows.keys()))
+  database.apply(:sweep("users", element, 100))
   database.apply(:publish)
 }

@@ -7,13 +7,18 @@ import ./databases { Change, Database }
 const snapshot_tag: u8 = 'S'
 const changes_tag: u8 = 'C'
 
-pub unique type Store { log: wal.BlockingLog }
+pub unique type Store {
+  log: wal.BlockingLog,
+
+  // The rows that were swept since the last snapshot that `save` wrote.
+  swept: Int,
+}
 
 // Opens the folder, or creates it, and keeps other runs out of it until this one ends.
 pub fn open(folder: Path) -> (Store, Database) {
-  var database = Database.new()
-  log = wal.open_blocking(folder, "tables", record => replay(edit database, record))
-  (Store { log }, database)
+  var database = Database.new(), swept = 0
+  log = wal.open_blocking(folder, "tables", record => replay(edit database, edit swept, record))
+  (Store { log, swept }, database)
 }
 
 // Saves changes, all or none, and returns once they're on disk. `database` already has them.
@@ -21,10 +26,28 @@ pub fn Store.save(edit self, changes: List<Change>, database: Database) {
   claim if succeeds and not changes.is_empty() { wal.BlockingLog.append returned _ }
 
   if changes.is_empty() { return }
+
+  // A sweep takes a few bytes to log and a long time to replay, so the log's size says nothing
+  // about it. Once much of the database has been swept, save the result in place of the steps.
+  @swept += rows_swept(changes)
+  if @swept > database.tables.map((_, table) => table.rows.size).sum() / 2 {
+    @log.append(snapshot_record(database))
+    @swept = 0
+  } else {
+    @log.append(changes_record(changes))
+  }
+
+  @log.checkpoint_if_due(put => put(snapshot_record(database)))
+}
+
+fn rows_swept(changes: [Change]) -> Int {
+  changes.sum(change => if change is :sweep(_, _, row_count) { row_count } else { 0 })
+}
+
+fn changes_record(changes: List<Change>) -> List<u8> {
   var record: List<u8> = [changes_tag]
   bytes.encode_to(changes, edit record)
-  @log.append(record)
-  @log.checkpoint_if_due(put => put(snapshot_record(database)))
+  record
 }
 
 fn snapshot_record(database: Database) -> List<u8> {
@@ -34,10 +57,11 @@ fn snapshot_record(database: Database) -> List<u8> {
 }
 
 // Returns false for a record that this program can't have written.
-fn replay(edit database: Database, record: [u8]) -> Bool {
+fn replay(edit database: Database, edit swept: Int, record: [u8]) -> Bool {
   tag = record.first() else return false
   if tag == snapshot_tag {
     database = bytes.try_decode<Database>(record[1..]) else return false
+    swept = 0
     return true
   }
 
@@ -47,5 +71,6 @@ fn replay(edit database: Database, record: [u8]) -> Bool {
     database.apply(change) catch _ { return false }
   }
 
+  swept += rows_swept(changes)
   true
 }

@@ -15,7 +15,7 @@ fn history() -> List<Change> {
     :publish,
     :publish,
     :publish,
-    :sweep("users", by_name, [1]),
+    :sweep("users", by_name, 1),
   ]
 }
 
@@ -37,6 +37,25 @@ test "a backfill is found where it stopped, from the log or from a snapshot" {
   (_, database) = open("db")
   expect bytes.encode(database) == saved
   expect database.tables["users"].indexes["by_name"].rollout.sweep == :resume_at(2)
+}
+
+// Sweeps one more row, and returns how many the store found that it had to replay.
+fn sweep_in_a_new_run() -> Int {
+  var (store, database) = open("db")
+  replayed = store.swept
+  change = Change.sweep("users", by_name, 1)
+  database.apply(change)
+  store.save([change], database)
+  replayed
+}
+
+test "sweeps don't pile up in the log" {
+  _ = save_history(1_000_000)
+  expect sweep_in_a_new_run() == 1
+
+  (store, database) = open("db")
+  expect store.swept == 0
+  expect database.tables["users"].indexes["by_name"].rollout.sweep == :finished
 }
 
 fn save_record(record: [u8]) {

@@ -1,5 +1,4 @@
-// A table's rows, indexes and required fields. Every change to a row goes through `write`, even a
-// sweep's.
+// A table's rows, indexes and required fields. Every change to a row goes through `write`.
 import sorted
 import ./fields { Field }
 import ./indexes { Index }
@@ -29,13 +28,6 @@ pub fn Table.rollout_of(self, element: Element) -> Rollout? {
   match element.kind {
     :index => @indexes.get(element.name)?.rollout
     :field => @fields.get(element.name)?.rollout
-  }
-}
-
-fn Table.set_rollout(edit self, element: Element, rollout: Rollout) {
-  match element.kind {
-    :index => @indexes[element.name].rollout = rollout
-    :field => @fields[element.name].rollout = rollout
   }
 }
 
@@ -85,9 +77,11 @@ fn Table.remove_gone(edit self) {
 
 // Has an element leave by stages, however far it has come.
 pub fn Table.reverse(edit self, element: Element) {
-  var rollout = @rollout_of(element) else panic("the element exists")
-  rollout.reverse()
-  @set_rollout(element, rollout)
+  match element.kind {
+    :index => @indexes[element.name].rollout.reverse()
+    :field => @fields[element.name].rollout.reverse()
+  }
+
   @remove_gone()
 }
 
@@ -106,24 +100,36 @@ pub fn Table.next_batch(self, sweep: Sweep, size: Int) -> Batch {
   Batch { keys, rest: :finished }
 }
 
-// Backfills or purges the next rows for an element. Rewriting a row at the current version does
-// either, since it adds what that version writes and removes what it only deletes. A backfill
-// that finds a duplicate in a unique index reverses the index.
+// Backfills or purges the next rows for an element. Treating a row as rewritten at the current
+// version does either, since that adds what the version writes and removes what it only deletes.
 pub fn Table.sweep(edit self, element: Element, size: Int) {
-  var rollout = @rollout_of(element) else panic("the element exists")
-  batch = @next_batch(rollout.sweep, size)
-  for key in batch.keys { @write(:current, key, :update(Map())) }
-  rollout.record_sweep(batch.rest)
-  if element.kind is :index and @has_duplicate(@indexes[element.name], batch.keys) {
-    rollout.reverse()
+  match element.kind {
+    :index => @sweep_index(element.name, size)
+    :field => @sweep_field(element.name, size)
   }
-
-  @set_rollout(element, rollout)
 }
 
-fn Table.has_duplicate(self, index: Index, keys: [Int]) -> Bool {
+// A backfill that finds a duplicate in a unique index reverses the index.
+fn Table.sweep_index(edit self, name: Str, size: Int) {
+  batch = @next_batch(@indexes[name].rollout.sweep, size)
+  edit index = @indexes[name]
+  for key in batch.keys {
+    index.maintain(:current, key, @rows.get(key), @rows.get(key))
+  }
+
+  index.rollout.record_sweep(batch.rest)
+  if has_duplicate(index, @rows, batch.keys) { index.rollout.reverse() }
+}
+
+fn Table.sweep_field(edit self, name: Str, size: Int) {
+  batch = @next_batch(@fields[name].rollout.sweep, size)
+  for key in batch.keys { @write(:current, key, :update(Map())) }
+  @fields[name].rollout.record_sweep(batch.rest)
+}
+
+fn has_duplicate(index: Index, rows: Rows, keys: [Int]) -> Bool {
   index.is_unique and keys.any(key => {
-    value_in(@rows.get(key), index.column) is some(value) and index.keys_with(value).size > 1
+    value_in(rows.get(key), index.column) is some(value) and index.keys_with(value).size > 1
   })
 }
 

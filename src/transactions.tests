@@ -60,7 +60,7 @@ test "a backfill isn't a conflict, and the field stays hidden from the open tran
   for _ in 0..2 { database.apply(:publish) }
   writer.update(database, "users", 1, named("Amy"))
   database.apply(:publish)
-  database.apply(:sweep("users", plan, [1, 2]))
+  database.apply(:sweep("users", plan, 2))
   expect writer.select(database, "users", :by_key(2)) == [(2, Map.of_pairs([("name", "Bob")]))]
   expect writer.update(database, "users", 2, cell("plan", "gold")) fails Refusal.no_column("plan")
 

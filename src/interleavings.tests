@@ -1,0 +1,267 @@
+// Runs long random scripts of three servers, and holds each line of output against the model.
+import bytes
+import random
+import ./databases { Database }
+import ./engines { Engine, Settings }
+import ./model { Operation, Users }
+import ./scripts
+
+const lease = 4
+
+// A schema version as a server read it, and the tick at which it did.
+data Reading { version: Int, tick: Int }
+
+data Open { reading: Reading, commits_before: Int, history: List<(Operation, List<Text>)> = [] }
+
+data Actor {
+  reading: Reading,
+  is_running: Bool = true,
+  open: Open? = none,
+  delayed: List<(Int, Reading)> = [],
+}
+
+type Trial {
+  engine: Engine,
+  replayed: Database = Database.new(),
+  users: Users = Users {},
+  actors: Map<Text, Actor> = Map(),
+  now: Int = 0,
+  commits: Int = 0,
+  is_unique: Bool = false,
+
+  // Each element's stage in each version, from version 1.
+  stages: List<Map<Text, Text>> = [Map()],
+}
+
+fn Trial.version(self) -> Int { @stages.size }
+
+fn Trial.reading(self) -> Reading { Reading { version: @version(), tick: @now } }
+
+fn Trial.readable(self, version: Int) -> List<Text> {
+  @stages[version - 1].filter((_, stage) => stage == "public").keys()
+}
+
+fn Trial.run(edit self, source: Str) -> List<Text> {
+  outcome = @engine.run(scripts.parse(source)[0])
+  for change in outcome.changes {
+    @replayed.apply(change) catch _ { panic("it didn't replay") }
+  }
+
+  outcome.lines
+}
+
+fn Trial.ask(edit self, server: Str, source: Str) -> List<Text> {
+  @run("{server}: {source}").map(line => Text(line.trim_prefix("{server}: ")))
+}
+
+// Checks that work is shut out exactly if it's two versions behind, and only after its lease.
+fn Trial.is_shut_out(self, reading: Reading, reply: [Text]) -> Bool {
+  is_behind = reading.version < @version() - 1
+  expect reply[0].contains("too far behind") == is_behind
+  if is_behind { expect @now >= reading.tick + lease }
+  is_behind
+}
+
+// Whatever commits has to have seen what it would see if it ran alone at that moment.
+fn Trial.commit(edit self, open: Open, reply: [Text]) {
+  if @is_shut_out(open.reading, reply) { return }
+  if reply[0].contains("another transaction") {
+    expect @commits > open.commits_before
+    return
+  }
+
+  var users = @users
+  for (operation, seen) in open.history {
+    expected = users.run(operation, @readable(open.reading.version))
+    if not seen[0].contains("already has") { expect seen == expected }
+  }
+
+  if reply[0].contains("already has") {
+    expect @is_unique and users.has_duplicate_name()
+  } else {
+    @users = users
+    @commits += 1
+  }
+}
+
+fn Trial.operate(edit self, server: Str, operation: Operation) {
+  reply = @ask(server, operation.source())
+  actor = @actors[server]
+  if actor.open is some(open) {
+    if @is_shut_out(open.reading, reply) { return }
+    if reply[0].contains("another transaction") {
+      expect @commits > open.commits_before
+    } else if edit @actors[server].open is some(record) {
+      record.history.push((operation, reply))
+    }
+  } else {
+    history = [(operation, copy reply)]
+    @commit(Open { reading: actor.reading, commits_before: @commits, history }, reply)
+  }
+}
+
+// Returns whether a lease on an old version is still running, even a dead server's.
+fn Trial.has_laggard(self) -> Bool {
+  @actors.any((_, actor) => {
+    var readings = actor.delayed.map(((_, reading)) => reading)
+    readings.push(actor.reading)
+    if actor.open is some(open) { readings.push(open.reading) }
+    readings.any(reading => reading.version < @version() and @now < reading.tick + lease)
+  })
+}
+
+fn Trial.tick(edit self) {
+  lines = @run("tick")
+  @now += 1
+  for _, edit actor in @actors {
+    if not actor.is_running { continue }
+    for (arrives, reading) in actor.delayed {
+      is_newer = (reading.version, reading.tick) > (actor.reading.version, actor.reading.tick)
+      if arrives == @now and is_newer { actor.reading = reading }
+    }
+
+    actor.delayed.retain(((arrives, _)) => arrives > @now)
+  }
+
+  var stages = @stages[@version() - 1], is_published = false
+  for line in lines {
+    match line.words().list() {
+      [_, _, "version", _, _, element, "is", stage] => {
+        expect not @has_laggard()
+        if stage == "public" { expect stages[element[2..]] == "backfill" }
+        stages[element[2..]] = stage
+        is_published = true
+      }
+      [_, _, "waiting", ..] => { expect @has_laggard() }
+      [_, _, "reversing", ..] => { expect @is_unique and @users.has_duplicate_name() }
+      else => {}
+    }
+  }
+
+  if is_published { @stages.push(stages) }
+}
+
+fn Trial.alter(edit self, edit rng: random.Rng) {
+  is_unique = rng.below(2) == 0
+  default = "p{rng.below(2)}"
+  match rng.below(9) {
+    0 | 1 => {
+      reply = @run("want {if is_unique { "unique" } else { "" }} index t.by_name on name")
+      if reply[0].starts_with("plan") { @is_unique = is_unique }
+    }
+    2 | 3 => if @run("want field t.plan default {default}")[0].starts_with("plan") {
+      @users.default_plan = default
+      for _, edit user in @users.by_key { user.plan = none }
+    }
+    4 | 5 => _ = @run("want index t.by_plan on plan")
+    6 => _ = @run("drop index t.by_name")
+    7 => _ = @run("drop index t.by_plan")
+    else => _ = @run("drop field t.plan")
+  }
+}
+
+fn random_operation(edit rng: random.Rng) -> Operation {
+  key = rng.below(6) - 1
+  word = "n{rng.below(7)}"
+  name: Text? = if rng.below(6) == 0 { none } else { word }
+  match rng.below(10) {
+    0 | 1 => :insert(key, name)
+    2 | 3 => :rename(key, name)
+    4 => :set_plan(key, "p{rng.below(3)}")
+    5 => :delete(key)
+    6 => :get(key)
+    7 => :find_name(word)
+    8 => :find_plan("p{rng.below(3)}")
+    else => :scan
+  }
+}
+
+fn Trial.act(edit self, server: Str, edit rng: random.Rng) {
+  if @actors.get(server)?.is_running != true {
+    _ = @run("start {server}")
+    @actors[server] = Actor { reading: @reading() }
+    return
+  }
+
+  match rng.below(40) {
+    0 => {
+      _ = @run("kill {server}")
+      @actors[server].is_running = false
+    }
+    1..=6 => {
+      _ = @ask(server, "refresh")
+      @actors[server].reading = @reading()
+    }
+    7..=9 => {
+      delay = 1 + rng.below(6)
+      _ = @ask(server, "refresh after {delay}")
+      @actors[server].delayed.push((@now + delay, @reading()))
+    }
+    10..=16 => if @actors[server].open.take() is some(open) {
+      reply = @ask(server, "commit")
+      @commit(open, reply)
+    } else {
+      _ = @ask(server, "begin")
+      @actors[server].open = Open { reading: @actors[server].reading, commits_before: @commits }
+    }
+    else => @operate(server, random_operation(edit rng))
+  }
+}
+
+// Looks at the stored records directly, as well as through the engine's own audit.
+fn Trial.check_records(edit self) {
+  expect @run("audit") == ["audit: clean"]
+  expect @engine.database.version == @version()
+
+  stored = @engine.database.tables["t"]
+  readable = @readable(@version())
+  expect stored.rows.keys() == @users.by_key.keys().sorted()
+  if @is_unique and readable.has("by_name") { expect not @users.has_duplicate_name() }
+  for name, index in stored.indexes {
+    right = @users.by_key.filter_map((key, user) => {
+      (if name == "by_name" { try user.name } else { @users.plan_of(user) }, key)
+    })
+
+    expect index.entries.keys().all(entry => right.has(entry))
+    if readable.has(name) { expect index.entries.size == right.size }
+  }
+}
+
+fn new_trial(batch: Int) -> Trial {
+  var trial = Trial { engine: Engine(Database.new(), Settings { lease, batch }) }
+  _ = trial.run("create table t name")
+  trial
+}
+
+test "random interleavings keep every rule" (seed: u32) {
+  var rng = random.new(u64(seed)), trial = new_trial(1 + rng.below(3))
+  for _ in 0..600 {
+    match rng.below(20) {
+      0 => trial.alter(edit rng)
+      1..=5 => trial.tick()
+      else => trial.act("s{rng.below(3)}", edit rng)
+    }
+
+    trial.check_records()
+  }
+
+  // Every change comes to an end, and the saved changes rebuild the same database.
+  _ = trial.run("settle")
+  expect trial.engine.database.elements().all(each => each.rollout.stage is :public)
+  expect trial.run("audit") == ["audit: clean"]
+  expect bytes.encode(trial.replayed) == bytes.encode(trial.engine.database)
+}
+
+test "many ticks at once do what they do one at a time" (seed: u32) {
+  var rng = random.new(u64(seed)), trial = new_trial(2)
+  for _ in 0..100 {
+    if rng.below(5) == 0 { trial.alter(edit rng) } else { trial.act("s{rng.below(3)}", edit rng) }
+    if rng.below(8) > 0 { continue }
+
+    var twin = copy trial.engine
+    count = 1 + rng.below(9)
+    _ = twin.run(:tick(count))
+    for _ in 0..count { trial.tick() }
+    expect twin.run(:status).lines == trial.run("status")
+  }
+}

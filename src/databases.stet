@@ -25,10 +25,20 @@ pub type Database { pub readonly version: Int = 1, pub readonly tables: Map<Text
 pub Change is Bytes { is_saved = true }
 pub Database is Bytes { is_saved = true }
 
-pub fn Database.new() -> Database { Database {} }
+pub spec fn Database.is_sound(self) -> Bool {
+  every _, table in @tables { table.is_sound() }
+}
+
+pub fn Database.new() -> Database {
+  claim result.is_sound()
+
+  Database {}
+}
 
 // Returns the view of a server at this version, or refuses a version that may no longer be used.
 pub fn Database.view_at(self, version: Int) -> View {
+  claim succeeds == (@version - 1 <= version <= @version)
+
   if version == @version { return :current }
   if version < @version and version + 1 == @version { return :previous }
   fail Refusal.too_far_behind(version, @version)
@@ -60,6 +70,10 @@ pub fn Database.apply(edit self, change: Change) {
   }
 
   claim if fails { identical(self, old self) }
+  claim @version == old @version + if change is :publish { 1 } else { 0 }
+
+  // No change, in any order and from either version, leaves anything missing or orphaned.
+  claim if (old self).is_sound() { @is_sound() }
 
   match change {
     :create_table(name, columns) => @create_table(name, columns)
@@ -125,6 +139,10 @@ fn Database.sweep(edit self, table_name: Str, element: Element, row_count: Size)
 }
 
 fn Database.commit(edit self, version: Int, writes: Writes) {
+  claim if (old self).is_sound() { @is_sound() }
+  claim if succeeds { old @version - 1 <= version <= old @version }
+  claim if fails { identical(self, old self) }
+
   view = @view_at(version)
   for table_name, edits in writes {
     table = @table(table_name)
@@ -132,13 +150,25 @@ fn Database.commit(edit self, version: Int, writes: Writes) {
     check_unique(table, view, edits)
   }
 
+  prove every table_name, edits in writes {
+    @tables.has(table_name)
+      and every _, change in edits { @tables[table_name].allows(view, change) }
+  }
+
   for table_name, edits in writes {
-    for key, change in edits { @tables[table_name].write(view, key, change) }
+    invariant if (old self).is_sound() { @is_sound() }
+    invariant every name: Text {
+      if _rest.has(name) { identical(@tables.get(name), (old @tables).get(name)) }
+    }
+
+    @tables[table_name].write_all(view, edits)
   }
 }
 
 // Refuses an edit that names a column that its writer can't read, or clears a required field.
 pub fn check_edit(table: Table, view: View, change: Edit) {
+  claim if succeeds { table.allows(view, change) }
+
   if change is :put(cells) | :update(cells) {
     for column, cell in cells {
       if not table.shows(view, column) { fail Refusal.no_column(column) }

@@ -1,11 +1,22 @@
 // A required field that is added to a table that already has rows. Its values are kept in the rows.
 import ./rollout { Rollout, View }
-import ./rows { Row }
+import ./rows { Row, Rows }
 
 pub data Field {
   // What a row gets if it's older than the field, or its writer gives no value.
   default: Text,
   rollout: Rollout = Rollout.new(),
+}
+
+// True if the row has a value for this field where it must, and none where it mustn't.
+pub spec fn Field.fits(self, name: Text, key: Int, row: Row) -> Bool {
+  if row.has(name) { not @rollout.must_lack(key) } else { not @rollout.must_have(key) }
+}
+
+pub spec fn Field.is_sound(self, name: Text, rows: Rows) -> Bool {
+  every key: Int {
+    if rows.get(key) is some(row) { @fits(name, key, row) }
+  }
 }
 
 // Does what a server with this view does to the field in a row that it stores.

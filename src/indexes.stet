@@ -2,7 +2,7 @@
 // each writer keeps them so.
 import sorted
 import ./rollout { Rollout, View }
-import ./rows { Row, value_in }
+import ./rows { Row, Rows, value_in }
 
 pub data Index {
   column: Text,
@@ -13,8 +13,48 @@ pub data Index {
   entries: sorted.SortedMap<(Text, Int), ()> = sorted.SortedMap.new(),
 }
 
+// True if any entry with this key matches the row, and there is one if there must be.
+pub spec fn Index.fits(self, key: Int, row: read Row?) -> Bool {
+  every value: Text {
+    if @entries.has((value, key)) {
+      value_in(row, @column) == value and not @rollout.must_lack(key)
+    } else {
+      not (value_in(row, @column) == value and @rollout.must_have(key))
+    }
+  }
+}
+
+pub spec fn Index.is_sound(self, rows: Rows) -> Bool {
+  @entries.is_valid() and every key: Int { @fits(key, rows.get(key)) }
+}
+
+// True if the index will be sound once this key has this row.
+pub spec fn Index.is_sound_but_for(self, rows: Rows, key: Int, row: read Row?) -> Bool {
+  @entries.is_valid()
+    and @fits(key, row)
+    and every other: Int { other == key or @fits(other, rows.get(other)) }
+}
+
 // Does what a server with this view does to the index when it changes a row.
 pub fn Index.maintain(edit self, view: View, key: Int, before: read Row?, after: read Row?) {
+  claim if (old @entries).is_valid() and (old self).fits(key, before) { @fits(key, after) }
+  claim @column == old @column and @rollout == old @rollout
+  claim if (old @entries).is_valid() { @entries.is_valid() }
+  claim if (old @entries).is_valid() {
+    every other: Int, value: Text {
+      @entries.has((value, other))
+        == if other != key {
+          (old @entries).has((value, other))
+        } else if @rollout.stage_in(view).writes and value_in(after, @column) == value {
+          true
+        } else if @rollout.stage_in(view).deletes and value_in(before, @column) == value {
+          false
+        } else {
+          (old @entries).has((value, other))
+        }
+    }
+  }
+
   stage = @rollout.stage_in(view)
   if stage.deletes and value_in(before, @column) is some(value) {
     _ = @entries.remove((value, key))

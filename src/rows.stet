@@ -16,8 +16,19 @@ pub type Edit = put(Cells) | update(Cells) | delete
 
 pub fn value_in(row: read Row?, column: Str) -> read Text? { (try row).get(column) }
 
+// True if the edit gives this column a value or a null.
+pub spec fn Edit.names(self, column: Text) -> Bool {
+  self is :put(cells) | :update(cells) and cells.has(column)
+}
+
 // Returns what the edit makes of a row. None stands for a row that doesn't exist.
 pub fn Edit.applied_to(self, before: read Row?) -> Row? {
+  claim every column: Text {
+    if result is some(row) and row.has(column) {
+      @names(column) or (before is some(was) and was.has(column))
+    }
+  }
+
   match self {
     :put(cells) => with_cells(Row(), cells)
     :update(cells) => with_cells(try before, cells)
@@ -41,6 +52,10 @@ fn merged(take cells: Cells, added: Cells) -> Cells {
 }
 
 fn with_cells(take row: Row, cells: Cells) -> Row {
+  claim every column: Text {
+    if result.has(column) { cells.has(column) or (old row).has(column) }
+  }
+
   for column, cell in cells {
     if cell is some(value) { row[column] = value } else { row.swap_remove(column) }
   }

@@ -19,6 +19,25 @@ pub data Table {
   indexes: Map<Text, Index> = Map(),
 }
 
+pub spec fn Table.knows(self, column: Text) -> Bool { @columns.has(column) or @fields.has(column) }
+
+// True if nothing in the table is missing or orphaned.
+pub spec fn Table.is_sound(self) -> Bool {
+  @rows.is_valid()
+    and (every _, index in @indexes { index.is_sound(@rows) })
+    and (every name, field in @fields { field.is_sound(name, @rows) and not @columns.has(name) })
+    and every key: Int, column: Text {
+      if @rows.get(key) is some(row) and row.has(column) { @knows(column) }
+    }
+}
+
+// True if the edit names only columns that a server with this view can read.
+pub spec fn Table.allows(self, view: View, change: Edit) -> Bool {
+  every column: Text {
+    if change.names(column) { @shows(view, column) }
+  }
+}
+
 pub fn Table.elements(self) -> List<(Element, Rollout)> {
   @fields.map((name, field) => (Element { kind: :field, name }, field.rollout))
     + @indexes.map((name, index) => (Element { kind: :index, name }, index.rollout))
@@ -51,6 +70,25 @@ pub fn Table.readable_index(self, view: View, name: Str) -> read Index {
 
 // Returns the row that `write` would store.
 pub fn Table.row_after(self, view: View, key: Int, change: Edit) -> Row? {
+  claim if change is :update(_) { (result is none) == (@rows.get(key) is none) }
+  claim if result is some(row) {
+    every name, field in @fields {
+      if field.rollout.stage_in(view).deletes {
+        row.has(name) == field.rollout.stage_in(view).writes
+      }
+    }
+  }
+
+  claim if result is some(row) {
+    every column: Text {
+      if row.has(column) {
+        change.names(column)
+          or (@rows.get(key) is some(was) and was.has(column))
+          or (@fields.get(column) is some(field) and field.rollout.stage_in(view).writes)
+      }
+    }
+  }
+
   var row = try change.applied_to(@rows.get(key))
   for name, field in @fields { field.maintain(view, name, edit row) }
   row
@@ -58,25 +96,87 @@ pub fn Table.row_after(self, view: View, key: Int, change: Edit) -> Row? {
 
 // Changes a row as a server with this view does.
 pub fn Table.write(edit self, view: View, key: Int, change: Edit) {
+  claim if (old self).is_sound() and (old self).allows(view, change) { @is_sound() }
+  claim if (old @rows).is_valid() and change is :update(_) {
+    @rows.has(key) == (old @rows).has(key)
+  }
+
+  claim @columns == old @columns and identical(@fields, old @fields)
+  claim if (old @rows).is_valid() {
+    every other: Int {
+      other == key or identical(@rows.get(other), (old @rows).get(other))
+    }
+  }
+
+  claim if (old @rows).is_valid() and @rows.get(key) is some(row) {
+    every name, field in @fields {
+      if field.rollout.stage_in(view).deletes {
+        row.has(name) == field.rollout.stage_in(view).writes
+      }
+    }
+  }
+
   after = @row_after(view, key, change)
-  for _, edit index in @indexes { index.maintain(view, key, @rows.get(key), after) }
-  if after is some(row) { _ = @rows.put(key, row) } else { _ = @rows.remove(key) }
+  store_row(edit @rows, edit @indexes, view, key, after)
+}
+
+fn store_row(edit rows: Rows, edit indexes: Map<Text, Index>, view: View, key: Int, after: Row?) {
+  claim if (old rows).is_valid() {
+    rows.is_valid() and identical(rows.get(key), after) and every other: Int {
+      other == key or identical(rows.get(other), (old rows).get(other))
+    }
+  }
+
+  claim if (old rows).is_valid() and (every _, index in old indexes { index.is_sound(old rows) }) {
+    every _, index in indexes { index.is_sound(rows) }
+  }
+
+  spec was_sound = rows.is_valid() and every _, index in indexes { index.is_sound(rows) }
+  for at in 0..indexes.size {
+    invariant indexes.size == (old indexes).size
+    invariant if was_sound {
+      every i in at..indexes.size { indexes.value_at(i).is_sound(rows) }
+    }
+
+    invariant if was_sound {
+      every i in 0..at { indexes.value_at(i).is_sound_but_for(rows, key, after) }
+    }
+
+    indexes.value_at(at).maintain(view, key, rows.get(key), after)
+  }
+
+  if after is some(row) { _ = rows.put(key, row) } else { _ = rows.remove(key) }
+}
+
+pub fn Table.write_all(edit self, view: View, edits: Map<Int, Edit>) {
+  claim if (old self).is_sound()
+      and (every _, change in edits { (old self).allows(view, change) }) {
+    @is_sound()
+  }
+
+  for key, change in edits { @write(view, key, change) }
 }
 
 // Moves to the next schema version.
 pub fn Table.advance(edit self) {
+  claim if (old self).is_sound() { @is_sound() }
+
   for _, edit field in @fields { field.rollout.advance() }
   for _, edit index in @indexes { index.rollout.advance() }
   @remove_gone()
 }
 
 fn Table.remove_gone(edit self) {
+  claim if (old self).is_sound() { @is_sound() }
+
   @fields.retain((_, field) => not field.rollout.is_gone())
   @indexes.retain((_, index) => not index.rollout.is_gone())
 }
 
 // Has an element leave by stages, however far it has come.
 pub fn Table.reverse(edit self, element: Element) {
+  claim if (old self).is_sound() { @is_sound() }
+
   match element.kind {
     :index => @indexes[element.name].rollout.reverse()
     :field => @fields[element.name].rollout.reverse()
@@ -89,9 +189,26 @@ pub fn Table.reverse(edit self, element: Element) {
 pub data Batch { keys: List<Int>, rest: Sweep }
 
 pub fn Table.next_batch(self, sweep: Sweep, size: Int) -> Batch {
+  // A sweep passes no row without visiting it.
+  claim if @rows.is_valid() {
+    every key: Int {
+      if @rows.has(key) and result.rest.has_passed(key) {
+        sweep.has_passed(key) or result.keys.has(key)
+      }
+    }
+  }
+
   var keys = List<Int>()
   if sweep is :resume_at(first) {
     for entry in @rows.iter().at_least(first) {
+      invariant if @rows.is_valid() {
+        every key: Int {
+          if @rows.has(key) and key >= first {
+            keys.has(key) or any later in _rest.entries() { later.key == key }
+          }
+        }
+      }
+
       if keys.size >= size { return Batch { keys, rest: :resume_at(entry.key) } }
       keys.push(entry.key)
     }
@@ -103,6 +220,8 @@ pub fn Table.next_batch(self, sweep: Sweep, size: Int) -> Batch {
 // Backfills or purges the next rows for an element. Treating a row as rewritten at the current
 // version does either, since that adds what the version writes and removes what it only deletes.
 pub fn Table.sweep(edit self, element: Element, size: Int) {
+  claim if (old self).is_sound() { @is_sound() }
+
   match element.kind {
     :index => @sweep_index(element.name, size)
     :field => @sweep_field(element.name, size)
@@ -111,9 +230,23 @@ pub fn Table.sweep(edit self, element: Element, size: Int) {
 
 // A backfill that finds a duplicate in a unique index reverses the index.
 fn Table.sweep_index(edit self, name: Str, size: Int) {
+  claim if (old self).is_sound() { @is_sound() }
+
   batch = @next_batch(@indexes[name].rollout.sweep, size)
   edit index = @indexes[name]
-  for key in batch.keys {
+  spec before = index
+  spec was_sound = (old self).is_sound()
+  for at, key in batch.keys {
+    invariant index.column == before.column and index.rollout == before.rollout
+    invariant if was_sound { index.is_sound(@rows) }
+    invariant if was_sound and index.rollout.stage.deletes {
+      every done: Int, value: Text {
+        if batch.keys[..at].has(done) and value_in(@rows.get(done), index.column) == value {
+          index.entries.has((value, done)) == index.rollout.stage.writes
+        }
+      }
+    }
+
     index.maintain(:current, key, @rows.get(key), @rows.get(key))
   }
 
@@ -122,8 +255,29 @@ fn Table.sweep_index(edit self, name: Str, size: Int) {
 }
 
 fn Table.sweep_field(edit self, name: Str, size: Int) {
+  claim if (old self).is_sound() { @is_sound() }
+
   batch = @next_batch(@fields[name].rollout.sweep, size)
-  for key in batch.keys { @write(:current, key, :update(Map())) }
+  spec was_sound = (old self).is_sound()
+  spec stage = @fields[name].rollout.stage
+  for at, key in batch.keys {
+    invariant identical(@fields, old @fields)
+    invariant if was_sound { @is_sound() }
+    invariant if was_sound {
+      every other: Int {
+        if @rows.has(other) { (old @rows).has(other) }
+      }
+    }
+
+    invariant if was_sound and stage.deletes {
+      every done in batch.keys[..at] {
+        if @rows.get(done) is some(row) { row.has(name) == stage.writes }
+      }
+    }
+
+    @write(:current, key, :update(Map()))
+  }
+
   @fields[name].rollout.record_sweep(batch.rest)
 }
 

@@ -235,7 +235,7 @@ fn new_trial(batch: Int) -> Trial {
 
 test "random interleavings keep every rule" (seed: u32) {
   var rng = random.new(u64(seed)), trial = new_trial(1 + rng.below(3))
-  for _ in 0..600 {
+  for _ in 0..2000 {
     match rng.below(20) {
       0 => trial.alter(edit rng)
       1..=5 => trial.tick()

@@ -20,7 +20,7 @@ Options is cli.Cli { folder as "FOLDER", script as "SCRIPT" }
 
 const audit_failed: u8 = 1
 const bad_script: u8 = 2
-const storage_failed: u8 = 3
+const run_failed: u8 = 3
 
 type NotText {}
 
@@ -38,7 +38,9 @@ fn run(options: Options, statements: [Statement]) -> Bool {
   for statement in statements {
     outcome = engine.run(statement)
     store.save(outcome.changes, engine.database)
-    for line in outcome.lines { Console.print(line) }
+
+    // This isn't buffered, so a kill can keep at most one saved statement from being reported.
+    if not outcome.lines.is_empty() { io.write_stdout(outcome.lines.join("\n") + "\n") }
     if outcome.has_findings { is_clean = false }
   }
 
@@ -59,6 +61,6 @@ fn main() -> u8 {
     })
   }
 
-  is_clean = run(options, statements) catch e { return report(storage_failed, "{e}") }
+  is_clean = run(options, statements) catch e { return report(run_failed, "{e}") }
   if is_clean { 0 } else { audit_failed }
 }

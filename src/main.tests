@@ -1,5 +1,10 @@
 // These tests run the real main on a simulated machine.
-import server/scenarios { CommandResult, check_all_or_nothing, check_concurrent, run_command }
+import bytes
+import server/scenarios {
+  CommandResult, check_all_or_nothing, check_concurrent, power_loss, run_command,
+}
+import ./databases { Database }
+import ./samples { by_name }
 
 const setup = """
   create table users name
@@ -18,6 +23,24 @@ const swap = """
 
 const show = "start a\na: scan users\naudit"
 
+// A stand-in for a faulty writer. It misspells Ann in her index entry, which is saved before the
+// rows.
+fn damage(_: Str) -> u8 {
+  {
+    var (store, database) = stores.open("db")
+    var saved = bytes.encode(database)
+    saved[saved.find_bytes("Ann") else panic("Ann is saved")] = 'I'
+    damaged = bytes.try_decode<Database>(saved) else panic("the layout is intact")
+
+    // A sweep this large is saved as a snapshot.
+    store.save([:sweep("users", by_name, 9)], damaged)
+  } catch _ {
+    return 1
+  }
+
+  0
+}
+
 // Runs a test's commands on a machine whose folder "db" has two users.
 fn with_users(scene: fn()) {
   files: List<(Str, [u8])> = [
@@ -25,7 +48,7 @@ fn with_users(scene: fn()) {
     ("show", show),
     ("leave", "start a\na: delete users 1"),
   ]
-  scenarios.run(main, autostart: false, files: files, () => {
+  scenarios.run(main, autostart: false, files: files, other_programs: damage, () => {
     expect run_command("db", input: setup).exit_code == 0
     scene()
   })
@@ -75,4 +98,57 @@ test "two runs on one folder don't mix" with scenarios {
   with_users(() => check_concurrent("db swap", "db leave", reads: ["db show"], busy: [
     "another process",
   ]))
+}
+
+const migrate = """
+  want unique index users.by_name on name
+  want field users.plan default free
+  tick
+  tick
+  tick
+  start a
+  a: insert users 0 name=Cy
+  tick
+  a: delete users 2
+  settle
+  """
+
+test "whatever interrupts a schema change, what was printed is kept and it carries on"
+    with scenarios {
+  with_users(() => {
+    first = simulate(() => run_command("db --batch 1", input: migrate))
+    power_loss()
+
+    found = run_command("db", input: "audit\nstatus\ndump users")
+    expect found.exit_code == 0
+    if first.stdout.contains("plan for field") { expect found.stdout.contains("field plan") }
+    if first.stdout.contains("a: ok") { expect found.stdout.contains("users 0") }
+    if first.stdout.contains("is public") { expect found.stdout.contains("name: public") }
+
+    // The second run makes whichever changes the first didn't get to.
+    expect run_command("db", input: migrate).exit_code == 0
+    expect run_command("db", input: "dump users\naudit").stdout == """
+      users 0 name="Cy" plan="free"
+      users 1 name="Ann" plan="free"
+      users.by_name "Ann" -> 1
+      users.by_name "Cy" -> 0
+      audit: clean
+
+      """
+  })
+}
+
+test "an audit reads the stored records, and exits with 1 if they disagree" with scenarios {
+  with_users(() => {
+    expect run_command("db", input: "want index users.by_name on name\nsettle").exit_code == 0
+    expect run_command("", program: "damage").exit_code == 0
+    expect run_command("db", input: "audit") == CommandResult {
+      exit_code: 1,
+      stdout: """
+        audit: users: by_name has an orphaned entry "Inn" -> 1
+        audit: users: by_name is missing the entry "Ann" -> 1
+
+        """,
+    }
+  })
 }

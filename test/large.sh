@@ -1,0 +1,46 @@
+#!/bin/sh
+# Changes the schema of a large table, and kills the real process in the middle of the backfill.
+set -eu
+
+rows=200000
+
+awk -v rows=$rows 'BEGIN {
+  print "create table users name city"
+  print "start a"
+  for (i = 0; i < rows; i++) {
+    if (i % 1000 == 0) print "a: begin"
+    print "a: insert users " i " name=user" i " city=city" i % 100
+    if (i % 1000 == 999) print "a: commit"
+  }
+}' | "$PROGRAM" db > out
+test "$(grep -c 'a: committed' out)" = $((rows / 1000))
+
+# This prints far more than a pipe holds, so it can't finish once its reader has stopped.
+awk 'BEGIN {
+  print "want unique index users.by_name on name"
+  print "want index users.by_city on city"
+  print "want field users.plan default free"
+  for (i = 0; i < 10000; i++) print "tick"
+}' > migrate
+mkfifo output
+"$PROGRAM" db migrate --batch 20 > output &
+pid=$!
+exec 3< output
+grep -m 50 backfill <&3 > out
+kill -9 $pid
+wait $pid || test $? = 137
+exec 3<&-
+
+printf 'audit\nstatus\n' | "$PROGRAM" db > out
+grep -q 'audit: clean' out
+test "$(grep -c 'resumes at row' out)" = 3
+
+printf 'settle\naudit\nstart a\na: find users.by_city city7\n' | "$PROGRAM" db > out
+test "$(grep -c 'is public' out)" = 3
+test "$(grep -c 'city="city7" name=.* plan="free"' out)" = $((rows / 100))
+
+printf 'drop index users.by_name\ndrop index users.by_city\ndrop field users.plan\nsettle\n' |
+  "$PROGRAM" db > out
+printf 'dump users\n' | "$PROGRAM" db > out
+test "$(wc -l < out)" -eq $rows
+test "$(grep -c plan= out)" = 0

@@ -21,3 +21,25 @@
 
 ## Other rules that a user would notice
 - One run uses a folder at a time. A second is refused with exit code 3, and doesn't wait.
+- Each statement is saved whole or not at all, before it prints. So a run that's killed during a
+  `settle` starts that `settle` over, while one that's killed between ticks loses nothing.
+- Damage to the files is refused with exit code 3. Damage to the very last record looks like a write
+  that a power cut tore, so that record is dropped, with a warning on standard error.
+- The clock starts at 0 in each run. A lease, a delay and a `tick` are from 1 to a billion ticks.
+- A new table is visible to every server at once, and takes no version.
+- Changes that are under way together share versions, and each moves as soon as it's ready.
+- A server whose lease has ended can still commit until it's two versions behind. From then on its
+  reads are refused too, until it refreshes.
+- A transaction is waited for under the lease that it began with, which a refresh doesn't extend. A
+  delayed refresh's lease runs from when it was asked for. Starting a killed server ends its leases.
+- A server has one transaction at a time. A refused statement leaves it open, and a refused commit ends
+  it. One that's still open when the script ends is dropped.
+- A transaction is refused if another has changed what it read, even if it only read.
+- A unique index refuses duplicates at commit, from its write-only stage on. Nulls aren't indexed, and
+  so are never duplicates.
+- An insert that leaves out a required field gets its default. Setting the field to null is refused.
+- A field can be indexed only once it's public, and dropped only once its indexes are gone. A table and
+  its first columns can't be dropped.
+- A dropped element's name is free again only when the element is absent.
+- Names are ASCII letters, digits and underscores, and case matters. A value can't hold a control
+  character.

@@ -2,7 +2,7 @@
 // each writer keeps them so.
 import sorted
 import ./rollout { Rollout, View }
-import ./rows { Row, Rows, value_in }
+import ./rows { Row, Rows, is_ascending, value_in }
 
 pub data Index {
   column: Text,
@@ -65,9 +65,24 @@ pub fn Index.maintain(edit self, view: View, key: Int, before: read Row?, after:
 
 // Returns the keys of the entries with this value, in order.
 pub fn Index.keys_with(self, value: Str) -> List<Int> {
+  claim if @entries.is_valid() {
+    every key: Int { result.has(key) == @entries.has((Text(value), key)) }
+  }
+
+  claim if @entries.is_valid() { is_ascending(result) }
+
   first = (Text(value), Int.min_value())
   last = (Text(value), Int.max_value())
-  @entries.iter().at_least(first).at_most(last).map(((_, key), _) => key)
+  matching = @entries.iter().at_least(first).at_most(last)
+  prove if @entries.is_valid() { sorted.is_ascending(matching.entries()) } by {
+    matching.is_ascending_when_valid()
+  }
+
+  prove if @entries.is_valid() {
+    every entry in matching.entries() { entry.key.0 == value }
+  }
+
+  matching.map(((_, key), _) => key)
 }
 
 // Two rows that have the same value.

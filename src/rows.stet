@@ -16,6 +16,13 @@ pub type Edit = put(Cells) | update(Cells) | delete
 
 pub fn value_in(row: read Row?, column: Str) -> read Text? { (try row).get(column) }
 
+// True if each key is less than every later one, so that none is repeated.
+pub spec fn is_ascending(keys: [Int]) -> Bool {
+  every later in 0..keys.size {
+    every earlier in 0..later { keys[earlier] < keys[later] }
+  }
+}
+
 // True if the edit gives this column a value or a null.
 pub spec fn Edit.names(self, column: Text) -> Bool {
   self is :put(cells) | :update(cells) and cells.has(column)

@@ -57,6 +57,10 @@ pub fn Table.shows(self, view: View, column: Str) -> Bool {
 }
 
 pub fn Table.visible_part(self, view: View, row: Row) -> Row {
+  claim every column: Text {
+    result.get(column) == if @shows(view, column) { row.get(column) } else { none }
+  }
+
   row.filter((column, _) => @shows(view, column))
 }
 

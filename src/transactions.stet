@@ -3,13 +3,38 @@
 import ./databases { Change, Database, Writes, check_edit }
 import ./refusals { Refusal }
 import ./rollout { View }
-import ./rows { Cells, Edit, Row }
+import ./rows { Cells, Edit, Row, is_ascending, value_in }
 import ./tables { Table }
 
 pub type Query = by_key(Int) | by_index(name: Text, value: Text) | all
 
 // Rows in the order of their keys, with just the columns that their reader may see.
 pub type Answer = List<(Int, Row)>
+
+// True if the table has a row with this key, and the query asks for it. This looks at the row
+// itself, and not at any index entry.
+spec fn Query.selects(self, table: Table, key: Int) -> Bool {
+  table.rows.has(key) and match self {
+    :by_key(wanted) => key == wanted
+    :by_index(name, value) => table.indexes.get(name) is some(index)
+      and value_in(table.rows.get(key), index.column) == value
+    :all => true
+  }
+}
+
+// True if the answer has the rows that the query selects and no others, once each and in order,
+// with the stored values of just the columns that this view can read.
+spec fn is_answer(answer: Answer, table: Table, view: View, query: Query) -> Bool {
+  keys = answer.map(((key, _)) => key)
+  is_ascending(keys)
+    and (every key: Int { keys.has(key) == query.selects(table, key) })
+    and every (key, row) in answer {
+      every column: Text {
+        row.get(column)
+          == if table.shows(view, column) { value_in(table.rows.get(key), column) } else { none }
+      }
+    }
+}
 
 pub type Transaction {
   pub readonly version: Int,
@@ -72,10 +97,22 @@ fn Transaction.add_edit(edit self, database: Database, table: Str, key: Int, cha
 }
 
 fn committed_answer(table: Table, view: View, query: Query) -> Answer {
+  claim if succeeds and table.is_sound() { is_answer(result, table, view, query) }
+
+  // Only an index that this version can't read is refused.
+  claim fails
+    == (query is :by_index(name, _)
+      and not (table.indexes.get(name) is some(index) and index.rollout.stage_in(view) is :public))
+
   keys: List<Int> = match query {
     :by_key(key) => if table.rows.has(key) { [key] } else { [] }
     :by_index(name, value) => table.readable_index(view, name).keys_with(value)
     :all => table.rows.keys()
+  }
+
+  prove if table.is_sound() { is_ascending(keys) } by { table.rows.is_ascending_when_valid() }
+  prove if table.is_sound() {
+    every key: Int { keys.has(key) == query.selects(table, key) }
   }
 
   keys.map(key => {

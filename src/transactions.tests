@@ -74,3 +74,14 @@ test "a transaction that falls two versions behind can't read or commit" {
   expect reader.keys(database, :all) fails Refusal.too_far_behind(1, 3)
   expect commit(edit database, reader) fails Refusal.too_far_behind(1, 3)
 }
+
+test "a find returns the rows that have the value, whatever their keys" {
+  var database = two_users(), reader = Transaction(5)
+  keys = [Int.min_value(), -2, 0, Int.max_value()]
+  database.apply(commit_at(1, keys.map(key => (key, :put(named("An"))))))
+  database.apply(:add_index("users", "by_name", "name", false))
+  roll_out(edit database, by_name)
+  expect reader.keys(database, :by_index("by_name", "An")) == keys
+  expect reader.keys(database, :by_index("by_name", "Ann")) == [1]
+  expect reader.keys(database, :by_index("by_name", "A")).is_empty()
+}

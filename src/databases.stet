@@ -29,6 +29,21 @@ pub spec fn Database.is_sound(self) -> Bool {
   every _, table in @tables { table.is_sound() }
 }
 
+// True if this database is the earlier one with all that a transaction wrote, and no other change
+// to any table's rows or schema.
+pub spec fn Database.has_only_writes(self, was: Database, version: Int, writes: Writes) -> Bool {
+  view: View = if version == was.version { :current } else { :previous }
+  every name: Text {
+    if writes.get(name) is some(edits) {
+      was.tables.has(name)
+        and @tables.has(name)
+        and @tables[name].has_only_edits(was.tables[name], view, edits)
+    } else {
+      identical(@tables.get(name), was.tables.get(name))
+    }
+  }
+}
+
 pub fn Database.new() -> Database {
   claim result.is_sound()
 
@@ -38,6 +53,7 @@ pub fn Database.new() -> Database {
 // Returns the view of a server at this version, or refuses a version that may no longer be used.
 pub fn Database.view_at(self, version: Int) -> View {
   claim succeeds == (@version - 1 <= version <= @version)
+  claim if succeeds { (result is :current) == (version == @version) }
 
   if version == @version { return :current }
   if version < @version and version + 1 == @version { return :previous }
@@ -74,6 +90,11 @@ pub fn Database.apply(edit self, change: Change) {
 
   // No change, in any order and from either version, leaves anything missing or orphaned.
   claim if (old self).is_sound() { @is_sound() }
+
+  // A commit stores all that it was given, and nothing else.
+  claim if succeeds and (old self).is_sound() and change is :commit(version, writes) {
+    @has_only_writes(old self, version, writes)
+  }
 
   match change {
     :create_table(name, columns) => @create_table(name, columns)
@@ -142,6 +163,7 @@ fn Database.commit(edit self, version: Int, writes: Writes) {
   claim if (old self).is_sound() { @is_sound() }
   claim if succeeds { old @version - 1 <= version <= old @version }
   claim if fails { identical(self, old self) }
+  claim if succeeds and (old self).is_sound() { @has_only_writes(old self, version, writes) }
 
   view = @view_at(version)
   for table_name, edits in writes {
@@ -158,7 +180,17 @@ fn Database.commit(edit self, version: Int, writes: Writes) {
   for table_name, edits in writes {
     invariant if (old self).is_sound() { @is_sound() }
     invariant every name: Text {
-      if _rest.has(name) { identical(@tables.get(name), (old @tables).get(name)) }
+      if _rest.has(name) or not writes.has(name) {
+        identical(@tables.get(name), (old @tables).get(name))
+      }
+    }
+
+    invariant if (old self).is_sound() {
+      every name, made in writes {
+        if not _rest.has(name) {
+          @tables.has(name) and @tables[name].has_only_edits((old @tables)[name], view, made)
+        }
+      }
     }
 
     @tables[table_name].write_all(view, edits)

@@ -1,4 +1,6 @@
-import ./samples { by_name, cell, commit_at, named, plan, roll_out, two_users }
+import ./samples {
+  by_name, cell, commit_at, commit_to, named, plan, roll_out, two_users, users_and_pets,
+}
 
 test "a transaction commits from one version behind, but not from two" {
   var database = two_users()
@@ -15,6 +17,29 @@ test "one bad edit refuses the whole commit" {
   change = commit_at(1, [(1, :delete), (3, :put(cell("age", "9")))])
   expect database.apply(change) fails Refusal.no_column("age")
   expect database.tables["users"].rows.keys() == [1, 2]
+}
+
+fn Database.names_in(self, table: Str) -> List<(Int, Text)> {
+  @tables[table].rows.iter().map((key, row) => (key, row["name"]))
+}
+
+test "a commit writes every table that it names" {
+  var database = users_and_pets()
+  database.apply(commit_to(1, [
+    ("users", 1, :delete),
+    ("users", 3, :put(named("Cy"))),
+    ("pets", 1, :update(named("Max"))),
+    ("pets", 2, :put(named("Tom"))),
+  ]))
+  expect database.names_in("users") == [(2, "Bob"), (3, "Cy")]
+  expect database.names_in("pets") == [(1, "Max"), (2, "Tom")]
+}
+
+test "a bad edit to a later table leaves the earlier one alone" {
+  var database = users_and_pets()
+  change = commit_to(1, [("users", 1, :delete), ("pets", 1, :update(cell("age", "9")))])
+  expect database.apply(change) fails Refusal.no_column("age")
+  expect database.names_in("users") == [(1, "Ann"), (2, "Bob")]
 }
 
 test "a field can be set only by a version that reads it, and never to null" {

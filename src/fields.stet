@@ -19,6 +19,15 @@ pub spec fn Field.is_sound(self, name: Text, rows: Rows) -> Bool {
   }
 }
 
+// The value that a server with this view stores, for a row that would otherwise have `given`.
+pub spec fn Field.stored_value(self, view: View, given: Text?) -> Text? {
+  match @rollout.stage_in(view) {
+    :absent => given
+    :delete_only | :purge => none
+    :write_only | :backfill | :public => given else @default
+  }
+}
+
 // Does what a server with this view does to the field in a row that it stores.
 pub fn Field.maintain(self, view: View, name: Str, edit row: Row) {
   stage = @rollout.stage_in(view)

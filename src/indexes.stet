@@ -35,10 +35,15 @@ pub spec fn Index.is_sound_but_for(self, rows: Rows, key: Int, row: read Row?) -
     and every other: Int { other == key or @fits(other, rows.get(other)) }
 }
 
+// True if the indexes differ at most in their entries.
+pub spec fn Index.is_defined_as(self, other: Index) -> Bool {
+  @column == other.column and @is_unique == other.is_unique and @rollout == other.rollout
+}
+
 // Does what a server with this view does to the index when it changes a row.
 pub fn Index.maintain(edit self, view: View, key: Int, before: read Row?, after: read Row?) {
   claim if (old @entries).is_valid() and (old self).fits(key, before) { @fits(key, after) }
-  claim @column == old @column and @rollout == old @rollout
+  claim @is_defined_as(old self)
   claim if (old @entries).is_valid() { @entries.is_valid() }
   claim if (old @entries).is_valid() {
     every other: Int, value: Text {

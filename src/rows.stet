@@ -28,11 +28,36 @@ pub spec fn Edit.names(self, column: Text) -> Bool {
   self is :put(cells) | :update(cells) and cells.has(column)
 }
 
+// True if there is a row after the edit, given whether there was one before it.
+pub spec fn Edit.leaves_row(self, had_row: Bool) -> Bool {
+  match self {
+    :put(_) => true
+    :update(_) => had_row
+    :delete => false
+  }
+}
+
+// The value that the edit leaves in a column of such a row, given the one that was there.
+pub spec fn Edit.leaves_value(self, column: Text, before: Text?) -> Text? {
+  match self {
+    :put(cells) => if cells.has(column) { cells[column] } else { none }
+    :update(cells) => if cells.has(column) { cells[column] } else { before }
+    :delete => none
+  }
+}
+
 // Returns what the edit makes of a row. None stands for a row that doesn't exist.
 pub fn Edit.applied_to(self, before: read Row?) -> Row? {
   claim every column: Text {
     if result is some(row) and row.has(column) {
       @names(column) or (before is some(was) and was.has(column))
+    }
+  }
+
+  claim (result is not none) == @leaves_row(before is not none)
+  claim if result is some(row) {
+    every column: Text {
+      row.get(column) == @leaves_value(column, value_in(before, column))
     }
   }
 
@@ -60,7 +85,7 @@ fn merged(take cells: Cells, added: Cells) -> Cells {
 
 fn with_cells(take row: Row, cells: Cells) -> Row {
   claim every column: Text {
-    if result.has(column) { cells.has(column) or (old row).has(column) }
+    result.get(column) == if cells.has(column) { cells[column] } else { (old row).get(column) }
   }
 
   for column, cell in cells {

@@ -1,5 +1,5 @@
 // Values that the tests of several modules start from.
-import ./databases { Change, Database }
+import ./databases { Change, Database, Writes }
 import ./rows { Cells, Edit }
 import ./tables { Element }
 
@@ -15,11 +15,26 @@ pub fn commit_at(version: Int, edits: [(Int, Edit)]) -> Change {
   :commit(version, Map.of_pairs([("users", Map.of_pairs(copy edits))]))
 }
 
+// Returns a commit of edits, each of which names its table.
+pub fn commit_to(version: Int, edits: [(Text, Int, Edit)]) -> Change {
+  var writes = Writes()
+  for (table, key, change) in edits { writes.get_or_insert(table, Map())[key] = change }
+  :commit(version, writes)
+}
+
 // Returns a database at version 1 whose table of users has Ann at key 1 and Bob at key 2.
 pub fn two_users() -> Database {
   var database = Database.new()
   database.apply(:create_table("users", ["name"]))
   database.apply(commit_at(1, [(1, :put(named("Ann"))), (2, :put(named("Bob")))]))
+  database
+}
+
+// Returns `two_users` with a second table, of pets, which has Rex at key 1.
+pub fn users_and_pets() -> Database {
+  var database = two_users()
+  database.apply(:create_table("pets", ["name"]))
+  database.apply(commit_to(1, [("pets", 1, :put(named("Rex")))]))
   database
 }
 

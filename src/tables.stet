@@ -38,6 +38,48 @@ pub spec fn Table.allows(self, view: View, change: Edit) -> Bool {
   }
 }
 
+// The stored value of a column. It's none if that's null, or there's no such row.
+pub spec fn Table.value(self, key: Int, column: Text) -> Text? { value_in(@rows.get(key), column) }
+
+// The same, once a server with this view has made the edit to that row.
+pub spec fn Table.value_after(self, view: View, key: Int, change: Edit, column: Text) -> Text? {
+  if not change.leaves_row(@rows.has(key)) { return none }
+  given = change.leaves_value(column, @value(key, column))
+  if @fields.get(column) is some(field) { field.stored_value(view, given) } else { given }
+}
+
+// True if the tables have the same columns, fields and indexes, at the same stages.
+pub spec fn Table.has_schema_of(self, other: Table) -> Bool {
+  @columns == other.columns
+    and identical(@fields, other.fields)
+    and has_same_indexes(@indexes, other.indexes)
+}
+
+spec fn has_same_indexes(now: Map<Text, Index>, was: Map<Text, Index>) -> Bool {
+  now.size == was.size and every at in 0..now.size {
+    now.key_at(at) == was.key_at(at) and now.value_at(at).is_defined_as(was.value_at(at))
+  }
+}
+
+// True if the row with this key is what the edit makes of the one in the earlier table.
+pub spec fn Table.has_edit(self, was: Table, view: View, key: Int, change: Edit) -> Bool {
+  @rows.has(key) == change.leaves_row(was.rows.has(key)) and every column: Text {
+    @value(key, column) == was.value_after(view, key, change, column)
+  }
+}
+
+// True if this table is the earlier one with all of these edits, and no other change to its rows
+// or its schema.
+pub spec fn Table.has_only_edits(self, was: Table, view: View, edits: Map<Int, Edit>) -> Bool {
+  @has_schema_of(was) and every key: Int {
+    if edits.get(key) is some(change) {
+      @has_edit(was, view, key, change)
+    } else {
+      identical(@rows.get(key), was.rows.get(key))
+    }
+  }
+}
+
 pub fn Table.elements(self) -> List<(Element, Rollout)> {
   @fields.map((name, field) => (Element { kind: :field, name }, field.rollout))
     + @indexes.map((name, index) => (Element { kind: :index, name }, index.rollout))
@@ -74,7 +116,13 @@ pub fn Table.readable_index(self, view: View, name: Str) -> read Index {
 
 // Returns the row that `write` would store.
 pub fn Table.row_after(self, view: View, key: Int, change: Edit) -> Row? {
-  claim if change is :update(_) { (result is none) == (@rows.get(key) is none) }
+  claim (result is not none) == change.leaves_row(@rows.get(key) is not none)
+  claim if @rows.is_valid() {
+    every column: Text {
+      value_in(result, column) == @value_after(view, key, change, column)
+    }
+  }
+
   claim if result is some(row) {
     every name, field in @fields {
       if field.rollout.stage_in(view).deletes {
@@ -101,11 +149,8 @@ pub fn Table.row_after(self, view: View, key: Int, change: Edit) -> Row? {
 // Changes a row as a server with this view does.
 pub fn Table.write(edit self, view: View, key: Int, change: Edit) {
   claim if (old self).is_sound() and (old self).allows(view, change) { @is_sound() }
-  claim if (old @rows).is_valid() and change is :update(_) {
-    @rows.has(key) == (old @rows).has(key)
-  }
-
-  claim @columns == old @columns and identical(@fields, old @fields)
+  claim if (old @rows).is_valid() { @rows.is_valid() and @has_edit(old self, view, key, change) }
+  claim @has_schema_of(old self)
   claim if (old @rows).is_valid() {
     every other: Int {
       other == key or identical(@rows.get(other), (old @rows).get(other))
@@ -135,9 +180,11 @@ fn store_row(edit rows: Rows, edit indexes: Map<Text, Index>, view: View, key: I
     every _, index in indexes { index.is_sound(rows) }
   }
 
+  claim has_same_indexes(indexes, old indexes)
+
   spec was_sound = rows.is_valid() and every _, index in indexes { index.is_sound(rows) }
   for at in 0..indexes.size {
-    invariant indexes.size == (old indexes).size
+    invariant has_same_indexes(indexes, old indexes)
     invariant if was_sound {
       every i in at..indexes.size { indexes.value_at(i).is_sound(rows) }
     }
@@ -158,7 +205,23 @@ pub fn Table.write_all(edit self, view: View, edits: Map<Int, Edit>) {
     @is_sound()
   }
 
-  for key, change in edits { @write(view, key, change) }
+  claim if (old @rows).is_valid() { @has_only_edits(old self, view, edits) }
+
+  for key, change in edits {
+    invariant @has_schema_of(old self)
+    invariant if (old @rows).is_valid() { @rows.is_valid() }
+    invariant if (old @rows).is_valid() {
+      every other: Int {
+        if edits.get(other) is some(made) and not _rest.has(other) {
+          @has_edit(old self, view, other, made)
+        } else {
+          identical(@rows.get(other), (old @rows).get(other))
+        }
+      }
+    }
+
+    @write(view, key, change)
+  }
 }
 
 // Moves to the next schema version.

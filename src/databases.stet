@@ -44,6 +44,11 @@ pub spec fn Database.has_only_writes(self, was: Database, version: Int, writes: 
   }
 }
 
+// True if every table of the earlier database is still there, with its rows and readable values.
+pub spec fn Database.keeps_data_of(self, was: Database) -> Bool {
+  every name, table in was.tables { @tables.has(name) and @tables[name].keeps_data_of(table) }
+}
+
 pub fn Database.new() -> Database {
   claim result.is_sound()
 
@@ -95,6 +100,9 @@ pub fn Database.apply(edit self, change: Change) {
   claim if succeeds and (old self).is_sound() and change is :commit(version, writes) {
     @has_only_writes(old self, version, writes)
   }
+
+  // No step of a schema change adds a row, loses one, or alters a value that anyone can read.
+  claim if (old self).is_sound() and change is not :commit(_, _) { @keeps_data_of(old self) }
 
   match change {
     :create_table(name, columns) => @create_table(name, columns)

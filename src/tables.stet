@@ -80,6 +80,16 @@ pub spec fn Table.has_only_edits(self, was: Table, view: View, edits: Map<Int, E
   }
 }
 
+// True if this table has the same rows as the earlier one, with the same value in each column that
+// either version could read.
+pub spec fn Table.keeps_data_of(self, was: Table) -> Bool {
+  (every key: Int { @rows.has(key) == was.rows.has(key) }) and every key: Int, column: Text {
+    if was.shows(:current, column) or was.shows(:previous, column) {
+      @value(key, column) == was.value(key, column)
+    }
+  }
+}
+
 pub fn Table.elements(self) -> List<(Element, Rollout)> {
   @fields.map((name, field) => (Element { kind: :field, name }, field.rollout))
     + @indexes.map((name, index) => (Element { kind: :index, name }, index.rollout))
@@ -227,6 +237,7 @@ pub fn Table.write_all(edit self, view: View, edits: Map<Int, Edit>) {
 // Moves to the next schema version.
 pub fn Table.advance(edit self) {
   claim if (old self).is_sound() { @is_sound() }
+  claim identical(@rows, old @rows)
 
   for _, edit field in @fields { field.rollout.advance() }
   for _, edit index in @indexes { index.rollout.advance() }
@@ -243,6 +254,7 @@ fn Table.remove_gone(edit self) {
 // Has an element leave by stages, however far it has come.
 pub fn Table.reverse(edit self, element: Element) {
   claim if (old self).is_sound() { @is_sound() }
+  claim identical(@rows, old @rows)
 
   match element.kind {
     :index => @indexes[element.name].rollout.reverse()
@@ -287,7 +299,7 @@ pub fn Table.next_batch(self, sweep: Sweep, size: Int) -> Batch {
 // Backfills or purges the next rows for an element. Treating a row as rewritten at the current
 // version does either, since that adds what the version writes and removes what it only deletes.
 pub fn Table.sweep(edit self, element: Element, size: Int) {
-  claim if (old self).is_sound() { @is_sound() }
+  claim if (old self).is_sound() { @is_sound() and @keeps_data_of(old self) }
 
   match element.kind {
     :index => @sweep_index(element.name, size)
@@ -298,6 +310,7 @@ pub fn Table.sweep(edit self, element: Element, size: Int) {
 // A backfill that finds a duplicate in a unique index reverses the index.
 fn Table.sweep_index(edit self, name: Str, size: Int) {
   claim if (old self).is_sound() { @is_sound() }
+  claim identical(@rows, old @rows)
 
   batch = @next_batch(@indexes[name].rollout.sweep, size)
   edit index = @indexes[name]
@@ -322,20 +335,15 @@ fn Table.sweep_index(edit self, name: Str, size: Int) {
 }
 
 fn Table.sweep_field(edit self, name: Str, size: Int) {
-  claim if (old self).is_sound() { @is_sound() }
+  claim if (old self).is_sound() { @is_sound() and @keeps_data_of(old self) }
 
   batch = @next_batch(@fields[name].rollout.sweep, size)
   spec was_sound = (old self).is_sound()
   spec stage = @fields[name].rollout.stage
   for at, key in batch.keys {
     invariant identical(@fields, old @fields)
-    invariant if was_sound { @is_sound() }
-    invariant if was_sound {
-      every other: Int {
-        if @rows.has(other) { (old @rows).has(other) }
-      }
-    }
-
+    invariant @columns == old @columns
+    invariant if was_sound { @is_sound() and @keeps_data_of(old self) }
     invariant if was_sound and stage.deletes {
       every done in batch.keys[..at] {
         if @rows.get(done) is some(row) { row.has(name) == stage.writes }

@@ -35,8 +35,12 @@
 - A server has one transaction at a time. A refused statement leaves it open, and a refused commit ends
   it. One that's still open when the script ends is dropped.
 - A transaction is refused if another has changed what it read, even if it only read.
-- A unique index refuses duplicates at commit, from its write-only stage on. Nulls aren't indexed, and
-  so are never duplicates.
+- A unique index checks a commit if it's write-only, backfill or public in the writer's version. It
+  refuses one that gives a row a new value which another row would have too, if that other row has its
+  entry in the index or is written by the same commit. So a value that only an older row has, not yet
+  filled in, is accepted, and so is a row that keeps its value. The backfill then reverses the index,
+  if the duplicate is still there when it has reached both rows.
+- Nulls aren't indexed, and so are never duplicates.
 - An insert that leaves out a required field gets its default. Setting the field to null is refused.
 - A field can be indexed only once it's public, and dropped only once its indexes are gone. A table and
   its first columns can't be dropped.

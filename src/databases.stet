@@ -29,15 +29,31 @@ pub spec fn Database.is_sound(self) -> Bool {
   every _, table in @tables { table.is_sound() }
 }
 
+// The view of a version that may commit.
+pub spec fn Database.view_of(self, version: Int) -> View {
+  if version == @version { :current } else { :previous }
+}
+
+// True if there's no reason to refuse a commit.
+pub spec fn Database.accepts(self, version: Int, writes: Writes) -> Bool {
+  view = @view_of(version)
+  @version - 1 <= version <= @version and every name, edits in writes {
+    @tables.get(name) is some(table)
+      and (every _, change in edits {
+        table.allows(view, change) and not table.clears_field(change)
+      })
+      and not is_duplicate(table, view, edits)
+  }
+}
+
 // True if this database is the earlier one with all that a transaction wrote, and no other change
 // to any table's rows or schema.
 pub spec fn Database.has_only_writes(self, was: Database, version: Int, writes: Writes) -> Bool {
-  view: View = if version == was.version { :current } else { :previous }
   every name: Text {
     if writes.get(name) is some(edits) {
       was.tables.has(name)
         and @tables.has(name)
-        and @tables[name].has_only_edits(was.tables[name], view, edits)
+        and @tables[name].has_only_edits(was.tables[name], was.view_of(version), edits)
     } else {
       identical(@tables.get(name), was.tables.get(name))
     }
@@ -58,7 +74,7 @@ pub fn Database.new() -> Database {
 // Returns the view of a server at this version, or refuses a version that may no longer be used.
 pub fn Database.view_at(self, version: Int) -> View {
   claim succeeds == (@version - 1 <= version <= @version)
-  claim if succeeds { (result is :current) == (version == @version) }
+  claim if succeeds { result == @view_of(version) }
 
   if version == @version { return :current }
   if version < @version and version + 1 == @version { return :previous }
@@ -96,7 +112,12 @@ pub fn Database.apply(edit self, change: Change) {
   // No change, in any order and from either version, leaves anything missing or orphaned.
   claim if (old self).is_sound() { @is_sound() }
 
-  // A commit stores all that it was given, and nothing else.
+  // A commit is refused only for a reason, and otherwise stores all that it was given, and nothing
+  // else.
+  claim if (old self).is_sound() and change is :commit(version, writes) {
+    succeeds == (old self).accepts(version, writes)
+  }
+
   claim if succeeds and (old self).is_sound() and change is :commit(version, writes) {
     @has_only_writes(old self, version, writes)
   }
@@ -171,6 +192,7 @@ fn Database.commit(edit self, version: Int, writes: Writes) {
   claim if (old self).is_sound() { @is_sound() }
   claim if succeeds { old @version - 1 <= version <= old @version }
   claim if fails { identical(self, old self) }
+  claim if (old self).is_sound() { succeeds == (old self).accepts(version, writes) }
   claim if succeeds and (old self).is_sound() { @has_only_writes(old self, version, writes) }
 
   view = @view_at(version)
@@ -207,7 +229,7 @@ fn Database.commit(edit self, version: Int, writes: Writes) {
 
 // Refuses an edit that names a column that its writer can't read, or clears a required field.
 pub fn check_edit(table: Table, view: View, change: Edit) {
-  claim if succeeds { table.allows(view, change) }
+  claim succeeds == (table.allows(view, change) and not table.clears_field(change))
 
   if change is :put(cells) | :update(cells) {
     for column, cell in cells {
@@ -217,7 +239,18 @@ pub fn check_edit(table: Table, view: View, change: Edit) {
   }
 }
 
+// True if a unique index has to refuse the edits. One that their writer doesn't write yet can't.
+spec fn is_duplicate(table: Table, view: View, edits: Map<Int, Edit>) -> Bool {
+  any _, index in table.indexes {
+    index.is_unique
+      and index.rollout.stage_in(view) is :write_only | :backfill | :public
+      and table.has_clash(view, index, edits)
+  }
+}
+
 fn check_unique(table: Table, view: View, edits: Map<Int, Edit>) {
+  claim if table.is_sound() { fails == is_duplicate(table, view, edits) }
+
   for name, index in table.indexes {
     if not (index.is_unique and index.rollout.stage_in(view).writes) { continue }
     if table.clash(view, index, edits) is some(value) { fail Refusal.duplicate(name, value) }

@@ -111,3 +111,83 @@ test "a duplicate that a delete-only server slipped in reverses a unique index" 
   database.apply(:publish)
   expect database.tables["users"].indexes["by_name"].rollout.stage == :delete_only
 }
+
+// Returns a database at version 3, whose unique index is write-only and has no entry yet.
+fn before_backfill() -> Database {
+  var database = two_users()
+  database.apply(unique_names)
+  for _ in 0..2 { database.apply(:publish) }
+  database
+}
+
+test "a value that only an older row has is accepted, and the backfill then reverses the index" {
+  var database = before_backfill()
+  database.apply(commit_at(3, [(each(0, 3), :put(named("Bob")))]))
+
+  database.apply(:publish)
+  batch = each(1, 3)
+  for _ in 0..3 by batch { database.apply(:sweep("users", by_name, batch)) }
+  database.apply(:publish)
+  expect database.tables["users"].indexes["by_name"].rollout.stage == :delete_only
+}
+
+test "a backfill protects the values that it has filled in, and not yet the others" {
+  var database = before_backfill()
+  database.apply(:publish)
+  database.apply(:sweep("users", by_name, 1))
+
+  version = each(3, 4)
+  expect database.apply(commit_at(version, [(0, :put(named("Ann")))])) fails Refusal.duplicate(
+    "by_name",
+    "Ann",
+  )
+  database.apply(commit_at(version, [(0, :put(named("Bob")))]))
+}
+
+test "a write-only index refuses the value of a row that was written before, or in the same commit" {
+  var database = before_backfill()
+  database.apply(commit_at(3, [(3, :put(named("Cy")))]))
+  expect database.apply(commit_at(3, [(4, :put(named("Cy")))])) fails Refusal.duplicate(
+    "by_name",
+    "Cy",
+  )
+
+  change = commit_at(3, [(1, :update(named("Ann"))), (4, :put(named("Ann")))])
+  expect database.apply(change) fails Refusal.duplicate("by_name", "Ann")
+}
+
+test "a row may keep a duplicate value until the backfill finds it" {
+  var database = before_backfill()
+  database.apply(commit_at(3, [(3, :put(named("Ann")))]))
+  database.apply(commit_at(3, [(1, :update(named("Ann")))]))
+  expect database.tables["users"].indexes["by_name"].keys_with("Ann") == [1, 3]
+}
+
+test "a unique index refuses a duplicate in a commit that writes two tables" {
+  var database = users_and_pets()
+  database.apply(unique_names)
+  roll_out(edit database, by_name)
+
+  var edits: List<(Text, Int, Edit)> = [("users", 3, :put(named("Ann")))]
+  edits.insert(each(0, 1), ("pets", 1, :delete))
+  expect database.apply(commit_to(5, edits)) fails Refusal.duplicate("by_name", "Ann")
+  expect database.names_in("pets") == [(1, "Rex")]
+}
+
+test "a unique index on an added field refuses a duplicate, even one that the default makes" {
+  var database = two_users()
+  database.apply(:add_field("users", "plan", "free"))
+  roll_out(edit database, plan)
+  database.apply(commit_at(5, [(1, :update(cell("plan", "gold")))]))
+  database.apply(:add_index("users", "by_plan", "plan", true))
+  roll_out(edit database, Element { kind: :index, name: "by_plan" })
+
+  expect database.apply(commit_at(9, [(2, :update(cell("plan", "gold")))])) fails Refusal.duplicate(
+    "by_plan",
+    "gold",
+  )
+  expect database.apply(commit_at(9, [(3, :put(named("Cy")))])) fails Refusal.duplicate(
+    "by_plan",
+    "free",
+  )
+}

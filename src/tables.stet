@@ -38,6 +38,12 @@ pub spec fn Table.allows(self, view: View, change: Edit) -> Bool {
   }
 }
 
+// True if the edit sets a required field to null.
+pub spec fn Table.clears_field(self, change: Edit) -> Bool {
+  change is :put(cells) | :update(cells)
+    and any column, cell in cells { cell is none and @fields.has(column) }
+}
+
 // The stored value of a column. It's none if that's null, or there's no such row.
 pub spec fn Table.value(self, key: Int, column: Text) -> Text? { value_in(@rows.get(key), column) }
 
@@ -362,20 +368,88 @@ fn has_duplicate(index: Index, rows: Rows, keys: [Int]) -> Bool {
   })
 }
 
+// True if the edits give a row a new value, which another row has too. That other row has to be
+// one that they also write, or else have its entry in the index.
+pub spec fn Table.has_clash(self, view: View, index: Index, edits: Map<Int, Edit>) -> Bool {
+  any key, change in edits {
+    @value_after(view, key, change, index.column) is some(value)
+      and @value(key, index.column) != value
+      and ((any other, made in edits {
+        other != key and @value_after(view, other, made, index.column) == value
+      })
+        or any entry in index.entries.entries() {
+          entry.key.0 == value and not edits.has(entry.key.1)
+        })
+  }
+}
+
 // Returns a value that these edits would give to a row while the index has it for another. A row
 // that keeps its value is let through, since a duplicate that's older than the index is for the
 // backfill to find.
 pub fn Table.clash(self, view: View, index: Index, edits: Map<Int, Edit>) -> Text? {
+  claim if @rows.is_valid() and index.entries.is_valid() {
+    (result is not none) == @has_clash(view, index, edits)
+  }
+
   var holders = Map<Text, Int>(), gained = List<Text>()
   for key, change in edits {
+    invariant every _, count in holders { count >= 1 }
+    invariant if @rows.is_valid() {
+      every value: Text {
+        holders.has(value) == any done, made in edits {
+          not _rest.has(done) and @value_after(view, done, made, index.column) == value
+        }
+      }
+    }
+
+    invariant if @rows.is_valid() {
+      every done, made in edits {
+        if not _rest.has(done) and @value_after(view, done, made, index.column) is some(value) {
+          holders.has(value)
+            and (holders[value] > 1) == any other, also in edits {
+              other != done
+                and not _rest.has(other)
+                and @value_after(view, other, also, index.column) == value
+            }
+        }
+      }
+    }
+
+    invariant if @rows.is_valid() {
+      every value: Text {
+        gained.has(value) == any done, made in edits {
+          not _rest.has(done)
+            and @value_after(view, done, made, index.column) == value
+            and @value(done, index.column) != value
+        }
+      }
+    }
+
     after = @row_after(view, key, change)
     value = value_in(after, index.column) else continue
     holders.increment(value)
     if value_in(@rows.get(key), index.column) != value { gained.push(value) }
   }
 
-  for value in gained {
+  for at, value in gained {
+    invariant if index.entries.is_valid() {
+      every checked in gained[..at] {
+        holders.get(checked) == 1 and every key: Int {
+          if index.entries.has((checked, key)) { edits.has(key) }
+        }
+      }
+    }
+
     if holders[value] > 1 or index.keys_with(value).any(key => not edits.has(key)) { return value }
+  }
+
+  prove if @rows.is_valid() and index.entries.is_valid() {
+    every key, change in edits {
+      if @value_after(view, key, change, index.column) is some(value)
+          and @value(key, index.column) != value {
+        gained.has(value) and holders.get(value) == 1
+      }
+    }
   }
 
   none

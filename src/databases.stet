@@ -5,7 +5,7 @@ import ./indexes { Index }
 import ./refusals { Refusal }
 import ./rollout { Rollout, View }
 import ./rows { Edit }
-import ./tables { Element, Table }
+import ./tables { Element, Table, edits_keep_unique }
 
 // A transaction's edits, by table and key.
 pub type Writes = Map<Text, Map<Int, Edit>>
@@ -29,6 +29,10 @@ pub spec fn Database.is_sound(self) -> Bool {
   every _, table in @tables { table.is_sound() }
 }
 
+pub spec fn Database.keeps_unique(self) -> Bool {
+  every _, table in @tables { table.keeps_unique() }
+}
+
 // The view of a version that may commit.
 pub spec fn Database.view_of(self, version: Int) -> View {
   if version == @version { :current } else { :previous }
@@ -42,7 +46,7 @@ pub spec fn Database.accepts(self, version: Int, writes: Writes) -> Bool {
       and (every _, change in edits {
         table.allows(view, change) and not table.clears_field(change)
       })
-      and not is_duplicate(table, view, edits)
+      and not table.is_duplicate(view, edits)
   }
 }
 
@@ -66,7 +70,7 @@ pub spec fn Database.keeps_data_of(self, was: Database) -> Bool {
 }
 
 pub fn Database.new() -> Database {
-  claim result.is_sound()
+  claim result.is_sound() and result.keeps_unique()
 
   Database {}
 }
@@ -111,6 +115,9 @@ pub fn Database.apply(edit self, change: Change) {
 
   // No change, in any order and from either version, leaves anything missing or orphaned.
   claim if (old self).is_sound() { @is_sound() }
+
+  // Nor does any let a duplicate into a unique index that is, or may become, readable.
+  claim if (old self).is_sound() and (old self).keeps_unique() { @keeps_unique() }
 
   // A commit is refused only for a reason, and otherwise stores all that it was given, and nothing
   // else.
@@ -190,6 +197,7 @@ fn Database.sweep(edit self, table_name: Str, element: Element, row_count: Size)
 
 fn Database.commit(edit self, version: Int, writes: Writes) {
   claim if (old self).is_sound() { @is_sound() }
+  claim if (old self).is_sound() and (old self).keeps_unique() { @keeps_unique() }
   claim if succeeds { old @version - 1 <= version <= old @version }
   claim if fails { identical(self, old self) }
   claim if (old self).is_sound() { succeeds == (old self).accepts(version, writes) }
@@ -225,6 +233,14 @@ fn Database.commit(edit self, version: Int, writes: Writes) {
 
     @tables[table_name].write_all(view, edits)
   }
+
+  prove if (old self).is_sound() and (old self).keeps_unique() {
+    every name, _ in writes { @tables[name].keeps_unique() }
+  } by {
+    prove every name, made in writes { @tables[name].keeps_unique() } by {
+      edits_keep_unique((old @tables)[name], @tables[name], view, made)
+    }
+  }
 }
 
 // Refuses an edit that names a column that its writer can't read, or clears a required field.
@@ -239,17 +255,8 @@ pub fn check_edit(table: Table, view: View, change: Edit) {
   }
 }
 
-// True if a unique index has to refuse the edits. One that their writer doesn't write yet can't.
-spec fn is_duplicate(table: Table, view: View, edits: Map<Int, Edit>) -> Bool {
-  any _, index in table.indexes {
-    index.is_unique
-      and index.rollout.stage_in(view) is :write_only | :backfill | :public
-      and table.has_clash(view, index, edits)
-  }
-}
-
 fn check_unique(table: Table, view: View, edits: Map<Int, Edit>) {
-  claim if table.is_sound() { fails == is_duplicate(table, view, edits) }
+  claim if table.is_sound() { fails == table.is_duplicate(view, edits) }
 
   for name, index in table.indexes {
     if not (index.is_unique and index.rollout.stage_in(view).writes) { continue }

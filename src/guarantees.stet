@@ -1,5 +1,5 @@
-// What soundness means to a user, in terms of the stored records alone. A new database is sound,
-// and `Database.apply` keeps it so.
+// What `is_sound` and `keeps_unique` mean to a user, in terms of the stored records alone. Both are
+// true of a new database, and `Database.apply` keeps them so.
 import ./databases { Database }
 import ./rollout { View }
 
@@ -31,6 +31,28 @@ pub proof fn a_readable_index_is_complete(
           and if table.rows.get(key) is some(row) and row.get(index.column) is some(value) {
             index.entries.has((value, key))
           }
+      }
+    }
+  }
+}
+
+// If either version can read a unique index, no two rows have the same value in its column.
+pub proof fn a_readable_unique_index_has_no_duplicates(
+  database: Database,
+  table_name: Text,
+  view: View,
+  key: Int,
+  other: Int,
+  value: Text,
+) {
+  require database.keeps_unique() and key != other
+  claim if database.tables.get(table_name) is some(table) {
+    every _, index in table.indexes {
+      if index.is_unique
+          and index.rollout.stage_in(view) is :public
+          and table.rows.get(key) is some(row)
+          and table.rows.get(other) is some(other_row) {
+        not (row.get(index.column) == value and other_row.get(index.column) == value)
       }
     }
   }

@@ -35,6 +35,19 @@ pub spec fn Index.is_sound_but_for(self, rows: Rows, key: Int, row: read Row?) -
     and every other: Int { other == key or @fits(other, rows.get(other)) }
 }
 
+// True unless the index is unique, and vouches for two rows that have the same value.
+pub spec fn Index.keeps_unique(self, rows: Rows) -> Bool {
+  every key: Int, other: Int, value: Text {
+    if @is_unique
+        and key != other
+        and @rollout.vouches_for(key)
+        and @rollout.vouches_for(other)
+        and value_in(rows.get(key), @column) == value {
+      value_in(rows.get(other), @column) != value
+    }
+  }
+}
+
 // True if the indexes differ at most in their entries.
 pub spec fn Index.is_defined_as(self, other: Index) -> Bool {
   @column == other.column and @is_unique == other.is_unique and @rollout == other.rollout

@@ -119,10 +119,25 @@ pub fn Rollout.must_lack(self, key: Int) -> Bool {
   not @stage.deletes or not @previous_stage.deletes or (@stage is :purge and @sweep.has_passed(key))
 }
 
+// True if a unique index vouches that this row shares its value with no other that it vouches for.
+// A backfill that has been reversed no longer vouches for the rows that it passed.
+pub spec fn Rollout.vouches_for(self, key: Int) -> Bool {
+  @must_have(key) and (@is_wanted or @stage.reads or @previous_stage.reads)
+}
+
+// True if this is the earlier rollout, one version on.
+pub spec fn Rollout.follows(self, was: Rollout) -> Bool {
+  @stage == was.next_stage()
+    and @previous_stage == was.stage
+    and @is_wanted == was.is_wanted
+    and @sweep == if @stage == was.stage { was.sweep } else { unswept }
+}
+
 // Moves to the next schema version.
 pub fn Rollout.advance(edit self) {
   // The version that was current keeps its stage.
   claim @previous_stage == old @stage
+  claim @follows(old self)
 
   // A new version promises nothing about a row that wasn't already true of it.
   claim every key: Int {
@@ -131,6 +146,10 @@ pub fn Rollout.advance(edit self) {
 
   claim every key: Int {
     if @must_lack(key) { (old self).must_lack(key) }
+  }
+
+  claim every key: Int {
+    if @vouches_for(key) { (old self).vouches_for(key) }
   }
 
   stage = @next_stage()

@@ -31,6 +31,19 @@ pub spec fn Table.is_sound(self) -> Bool {
     }
 }
 
+// True if the column is here to stay, so that no backfill or purge will change it.
+pub spec fn Table.is_settled(self, column: Text) -> Bool {
+  @columns.has(column)
+    or (@fields.get(column) is some(field)
+      and field.rollout.stage is :public
+      and field.rollout.is_wanted)
+}
+
+// True if no unique index has let a duplicate through, and no field's sweep can make one.
+pub spec fn Table.keeps_unique(self) -> Bool {
+  every _, index in @indexes { @is_settled(index.column) and index.keeps_unique(@rows) }
+}
+
 // True if the edit names only columns that a server with this view can read.
 pub spec fn Table.allows(self, view: View, change: Edit) -> Bool {
   every column: Text {
@@ -243,15 +256,43 @@ pub fn Table.write_all(edit self, view: View, edits: Map<Int, Edit>) {
 // Moves to the next schema version.
 pub fn Table.advance(edit self) {
   claim if (old self).is_sound() { @is_sound() }
+  claim if (old self).is_sound() and (old self).keeps_unique() { @keeps_unique() }
   claim identical(@rows, old @rows)
 
   for _, edit field in @fields { field.rollout.advance() }
+  prove every name: Text { @fields.has(name) == (old @fields).has(name) }
+  prove every name, field in @fields { field.rollout.follows((old @fields)[name].rollout) }
+
   for _, edit index in @indexes { index.rollout.advance() }
+  prove every name, index in @indexes {
+    (old @indexes).get(name) is some(was)
+      and index.rollout.follows(was.rollout)
+      and identical(index, Index { ..was, rollout: index.rollout })
+  }
+
+  prove if (old self).is_sound() {
+    every _, index in @indexes { index.is_sound(@rows) }
+  }
+
+  prove if (old self).is_sound() {
+    every name, field in @fields { field.is_sound(name, @rows) }
+  }
+
+  prove if (old self).is_sound() { @is_sound() }
+  prove if (old self).keeps_unique() {
+    every _, index in @indexes { @is_settled(index.column) }
+  }
+
+  prove if (old self).keeps_unique() {
+    every _, index in @indexes { index.keeps_unique(@rows) }
+  }
+
   @remove_gone()
 }
 
 fn Table.remove_gone(edit self) {
   claim if (old self).is_sound() { @is_sound() }
+  claim if (old self).is_sound() and (old self).keeps_unique() { @keeps_unique() }
 
   @fields.retain((_, field) => not field.rollout.is_gone())
   @indexes.retain((_, index) => not index.rollout.is_gone())
@@ -261,6 +302,12 @@ fn Table.remove_gone(edit self) {
 pub fn Table.reverse(edit self, element: Element) {
   claim if (old self).is_sound() { @is_sound() }
   claim identical(@rows, old @rows)
+  claim if (old self).is_sound()
+      and (old self).keeps_unique()
+      and (element.kind is :index
+        or every _, index in old @indexes { index.column != element.name }) {
+    @keeps_unique()
+  }
 
   match element.kind {
     :index => @indexes[element.name].rollout.reverse()
@@ -306,6 +353,7 @@ pub fn Table.next_batch(self, sweep: Sweep, size: Int) -> Batch {
 // version does either, since that adds what the version writes and removes what it only deletes.
 pub fn Table.sweep(edit self, element: Element, size: Int) {
   claim if (old self).is_sound() { @is_sound() and @keeps_data_of(old self) }
+  claim if (old self).is_sound() and (old self).keeps_unique() { @keeps_unique() }
 
   match element.kind {
     :index => @sweep_index(element.name, size)
@@ -316,6 +364,7 @@ pub fn Table.sweep(edit self, element: Element, size: Int) {
 // A backfill that finds a duplicate in a unique index reverses the index.
 fn Table.sweep_index(edit self, name: Str, size: Int) {
   claim if (old self).is_sound() { @is_sound() }
+  claim if (old self).is_sound() and (old self).keeps_unique() { @keeps_unique() }
   claim identical(@rows, old @rows)
 
   batch = @next_batch(@indexes[name].rollout.sweep, size)
@@ -323,7 +372,7 @@ fn Table.sweep_index(edit self, name: Str, size: Int) {
   spec before = index
   spec was_sound = (old self).is_sound()
   for at, key in batch.keys {
-    invariant index.column == before.column and index.rollout == before.rollout
+    invariant index.is_defined_as(before)
     invariant if was_sound { index.is_sound(@rows) }
     invariant if was_sound and index.rollout.stage.deletes {
       every done: Int, value: Text {
@@ -342,13 +391,13 @@ fn Table.sweep_index(edit self, name: Str, size: Int) {
 
 fn Table.sweep_field(edit self, name: Str, size: Int) {
   claim if (old self).is_sound() { @is_sound() and @keeps_data_of(old self) }
+  claim if (old self).is_sound() and (old self).keeps_unique() { @keeps_unique() }
 
   batch = @next_batch(@fields[name].rollout.sweep, size)
   spec was_sound = (old self).is_sound()
   spec stage = @fields[name].rollout.stage
   for at, key in batch.keys {
-    invariant identical(@fields, old @fields)
-    invariant @columns == old @columns
+    invariant @has_schema_of(old self)
     invariant if was_sound { @is_sound() and @keeps_data_of(old self) }
     invariant if was_sound and stage.deletes {
       every done in batch.keys[..at] {
@@ -363,6 +412,18 @@ fn Table.sweep_field(edit self, name: Str, size: Int) {
 }
 
 fn has_duplicate(index: Index, rows: Rows, keys: [Int]) -> Bool {
+  claim if index.is_unique and index.entries.is_valid() and not result {
+    every key in keys {
+      every other: Int {
+        if value_in(rows.get(key), index.column) is some(value)
+            and index.entries.has((value, key))
+            and index.entries.has((value, other)) {
+          other == key
+        }
+      }
+    }
+  }
+
   index.is_unique and keys.any(key => {
     value_in(rows.get(key), index.column) is some(value) and index.keys_with(value).size > 1
   })
@@ -380,6 +441,62 @@ pub spec fn Table.has_clash(self, view: View, index: Index, edits: Map<Int, Edit
         or any entry in index.entries.entries() {
           entry.key.0 == value and not edits.has(entry.key.1)
         })
+  }
+}
+
+// True if a unique index has to refuse the edits. One that their writer doesn't write yet can't.
+pub spec fn Table.is_duplicate(self, view: View, edits: Map<Int, Edit>) -> Bool {
+  any _, index in @indexes {
+    index.is_unique
+      and index.rollout.stage_in(view) is :write_only | :backfill | :public
+      and @has_clash(view, index, edits)
+  }
+}
+
+// Edits that no unique index has to refuse can't make a duplicate among the rows that it vouches
+// for.
+pub proof fn edits_keep_unique(was: Table, now: Table, view: View, edits: Map<Int, Edit>) {
+  require was.is_sound() and was.keeps_unique() and not was.is_duplicate(view, edits)
+  require now.has_only_edits(was, view, edits)
+  claim now.keeps_unique()
+
+  prove every _, index in was.indexes { index.keeps_unique(now.rows) } by {
+    edits_keep_index_unique(was, now, view, edits, index)
+  }
+}
+
+proof fn edits_keep_index_unique(
+  was: Table,
+  now: Table,
+  view: View,
+  edits: Map<Int, Edit>,
+  index: Index,
+) {
+  require was.rows.is_valid() and index.is_sound(was.rows) and index.keeps_unique(was.rows)
+  require now.has_only_edits(was, view, edits)
+  require not (index.is_unique
+    and index.rollout.stage_in(view).writes
+    and was.has_clash(view, index, edits))
+  claim index.keeps_unique(now.rows)
+
+  // A row that gains a value has it to itself, among those that the index vouches for.
+  prove every key: Int, other: Int, value: Text {
+    if index.is_unique
+        and key != other
+        and index.rollout.vouches_for(other)
+        and now.value(key, index.column) == value
+        and was.value(key, index.column) != value {
+      now.value(other, index.column) != value
+    }
+  } by {
+    prove index.rollout.stage_in(view).writes
+    prove edits.has(key)
+    prove was.value_after(view, key, edits[key], index.column) == value
+    prove if edits.has(other) {
+      was.value_after(view, other, edits[other], index.column) != value
+    }
+
+    prove if not edits.has(other) { not index.entries.has((value, other)) }
   }
 }
 

@@ -43,11 +43,33 @@ pub type Transaction {
   // What each query found in the committed rows.
   reads: Map<(Text, Query), Answer> = Map(),
 }
+  // A transaction keeps its version, and never forgets or revises what it has read.
+  claim every method {
+    @version == old @version and every asked, answer in old @reads {
+      @reads.has(asked) and identical(@reads[asked], answer)
+    }
+  }
+
+// True if the transaction has a record of this query, and would get the same answer now.
+spec fn Transaction.has_current_read(
+  self,
+  database: Database,
+  table_name: Text,
+  query: Query,
+) -> Bool {
+  @reads.get((table_name, query)) is some(answer)
+    and database.tables.get(table_name) is some(table)
+    and committed_answer(table, database.view_of(@version), query) returns now
+    and now == answer
+}
 
 pub fn Transaction.new(version: Int) -> Transaction { Transaction { version } }
 
 // Answers a query from the committed rows and this transaction's own edits.
 pub fn Transaction.select(edit self, database: Database, table_name: Str, query: Query) -> Answer {
+  claim if succeeds { @has_current_read(database, Text(table_name), query) }
+  claim identical(@writes, old @writes)
+
   view = database.view_at(@version)
   table = database.table(table_name)
   committed = committed_answer(table, view, query)
@@ -60,23 +82,43 @@ pub fn Transaction.select(edit self, database: Database, table_name: Str, query:
 }
 
 pub fn Transaction.insert(edit self, database: Database, table: Str, key: Int, cells: Cells) {
+  claim if succeeds { @has_current_read(database, Text(table), :by_key(key)) }
+
   if @has_row(database, table, key) { fail Refusal.row_exists(key) }
   @add_edit(database, table, key, :put(cells))
 }
 
 pub fn Transaction.update(edit self, database: Database, table: Str, key: Int, cells: Cells) {
+  claim if succeeds { @has_current_read(database, Text(table), :by_key(key)) }
+
   if not @has_row(database, table, key) { fail Refusal.no_row(key) }
   @add_edit(database, table, key, :update(cells))
 }
 
 pub fn Transaction.delete(edit self, database: Database, table: Str, key: Int) {
+  claim if succeeds { @has_current_read(database, Text(table), :by_key(key)) }
+
   if not @has_row(database, table, key) { fail Refusal.no_row(key) }
   @add_edit(database, table, key, :delete)
 }
 
 // Returns the change to apply at once, or none if the transaction only read.
 pub fn Transaction.finish(take self, database: Database) -> Change? {
-  claim if succeeds { database.version - 1 <= old @version <= database.version }
+  // It's refused exactly if it's too far behind, or if anything that it read, from any table, would
+  // read differently now.
+  claim succeeds
+    == (database.version - 1 <= old @version <= database.version
+      and every (table, query), _ in old @reads {
+        (old self).has_current_read(database, table, query)
+      })
+
+  // It hands over all of its edits, under the version that it began with.
+  claim if succeeds {
+    match result {
+      none => (old @writes).is_empty()
+      some(change) => identical(change, Change.commit(old @version, old @writes))
+    }
+  }
 
   view = database.view_at(@version)
   for (table, query), answer in @reads {

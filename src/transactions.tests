@@ -1,4 +1,6 @@
-import ./samples { by_name, cell, commit_at, named, plan, roll_out, two_users }
+import ./samples {
+  by_name, cell, commit_at, commit_to, named, plan, roll_out, two_users, users_and_pets,
+}
 
 fn commit(edit database: Database, take transaction: Transaction) {
   if transaction.finish(database) is some(change) { database.apply(change) }
@@ -45,6 +47,25 @@ test "a row that joins a query's answer is a conflict" {
   database.apply(commit_at(5, [(3, :put(named("Cy")))]))
   expect reader.keys(database, query) fails Refusal.conflict
   expect commit(edit database, reader) fails Refusal.conflict
+}
+
+test "of two transactions that each read the table that the other writes, the second is refused" {
+  var database = users_and_pets(), first = Transaction(1), second = Transaction(1)
+  query = each(Query.by_key(1), Query.all)
+  _ = first.select(database, "users", query)
+  _ = second.select(database, "pets", query)
+  first.delete(database, "pets", 1)
+  second.delete(database, "users", 1)
+  commit(edit database, first)
+  expect commit(edit database, second) fails Refusal.conflict
+}
+
+test "a change to a row or a table that a transaction didn't read is no conflict" {
+  var database = users_and_pets(), writer = Transaction(1)
+  writer.update(database, "users", 1, named("Amy"))
+  database.apply(commit_to(1, [("users", 2, :delete), ("pets", 1, :delete)]))
+  commit(edit database, writer)
+  expect database.tables["users"].rows.get(1) == Map.of_pairs([("name", "Amy")])
 }
 
 test "the version before an index is public can't read it" {

@@ -68,8 +68,22 @@ pub fn Edit.applied_to(self, before: read Row?) -> Row? {
   }
 }
 
+// True if this edit leaves what the first would, followed by the second.
+pub spec fn Edit.is_both(self, first: Edit, second: Edit) -> Bool {
+  (every had_row: Bool {
+    @leaves_row(had_row) == second.leaves_row(first.leaves_row(had_row))
+  })
+    and every column: Text, before: Text? {
+      self is :delete
+        or @leaves_value(column, before)
+          == second.leaves_value(column, first.leaves_value(column, before))
+    }
+}
+
 // Returns one edit that does this one and then a later one.
 pub fn Edit.followed_by(self, later: Edit) -> Edit {
+  claim result.is_both(self, later)
+
   :update(added) = later else return later
   match self {
     :put(cells) => :put(merged(cells, added))
@@ -79,6 +93,11 @@ pub fn Edit.followed_by(self, later: Edit) -> Edit {
 }
 
 fn merged(take cells: Cells, added: Cells) -> Cells {
+  claim every column: Text {
+    result.get(column)
+      == if added.has(column) { added.get(column) } else { (old cells).get(column) }
+  }
+
   for column, cell in added { cells[column] = cell }
   cells
 }

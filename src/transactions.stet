@@ -65,10 +65,31 @@ spec fn Transaction.has_current_read(
 
 pub fn Transaction.new(version: Int) -> Transaction { Transaction { version } }
 
+// The edit that the transaction holds for a row, if any.
+spec fn Transaction.edit_of(self, table: Text, key: Int) -> Edit? {
+  (try @writes.get(table)).get(key)
+}
+
+// True if this transaction is the earlier one with this edit after its others.
+spec fn Transaction.has_added(self, was: Transaction, table: Text, key: Int, change: Edit) -> Bool {
+  @edit_of(table, key) is some(held)
+    and (if was.edit_of(table, key) is some(earlier) {
+      held.is_both(earlier, change)
+    } else {
+      identical(held, change)
+    })
+    and every name: Text, other: Int {
+      (name == table and other == key) or identical(@edit_of(name, other), was.edit_of(name, other))
+    }
+}
+
 // Answers a query from the committed rows and this transaction's own edits.
 pub fn Transaction.select(edit self, database: Database, table_name: Str, query: Query) -> Answer {
   claim if succeeds { @has_current_read(database, Text(table_name), query) }
   claim identical(@writes, old @writes)
+  claim if succeeds and database.is_sound() and not @writes.has(table_name) {
+    is_answer(result, database.tables[table_name], database.view_of(@version), query)
+  }
 
   view = database.view_at(@version)
   table = database.table(table_name)
@@ -82,6 +103,8 @@ pub fn Transaction.select(edit self, database: Database, table_name: Str, query:
 }
 
 pub fn Transaction.insert(edit self, database: Database, table: Str, key: Int, cells: Cells) {
+  claim if succeeds { @has_added(old self, Text(table), key, :put(cells)) }
+  claim if fails { identical(@writes, old @writes) }
   claim if succeeds { @has_current_read(database, Text(table), :by_key(key)) }
 
   if @has_row(database, table, key) { fail Refusal.row_exists(key) }
@@ -89,6 +112,8 @@ pub fn Transaction.insert(edit self, database: Database, table: Str, key: Int, c
 }
 
 pub fn Transaction.update(edit self, database: Database, table: Str, key: Int, cells: Cells) {
+  claim if succeeds { @has_added(old self, Text(table), key, :update(cells)) }
+  claim if fails { identical(@writes, old @writes) }
   claim if succeeds { @has_current_read(database, Text(table), :by_key(key)) }
 
   if not @has_row(database, table, key) { fail Refusal.no_row(key) }
@@ -96,6 +121,8 @@ pub fn Transaction.update(edit self, database: Database, table: Str, key: Int, c
 }
 
 pub fn Transaction.delete(edit self, database: Database, table: Str, key: Int) {
+  claim if succeeds { @has_added(old self, Text(table), key, :delete) }
+  claim if fails { identical(@writes, old @writes) }
   claim if succeeds { @has_current_read(database, Text(table), :by_key(key)) }
 
   if not @has_row(database, table, key) { fail Refusal.no_row(key) }
@@ -133,6 +160,9 @@ fn Transaction.has_row(edit self, database: Database, table: Str, key: Int) -> B
 }
 
 fn Transaction.add_edit(edit self, database: Database, table: Str, key: Int, change: Edit) {
+  claim if succeeds { @has_added(old self, Text(table), key, change) }
+  claim if fails { identical(@writes, old @writes) }
+
   check_edit(database.table(table), database.view_at(@version), change)
   edit edits = @writes.get_or_insert(table, Map())
   edits[key] = if edits.get(key) is some(earlier) { earlier.followed_by(change) } else { change }

@@ -106,3 +106,19 @@ test "a find returns the rows that have the value, whatever their keys" {
   expect reader.keys(database, :by_index("by_name", "Ann")) == [1]
   expect reader.keys(database, :by_index("by_name", "A")).is_empty()
 }
+
+test "a row's edits add up, and one that's inserted again starts afresh" {
+  var database = Database.new(), writer = Transaction(1)
+  database.apply(:create_table("users", ["name", "city"]))
+  database.apply(commit_at(1, [(1, :put(cell("city", "Oslo"))), (2, :put(cell("city", "Rome")))]))
+  writer.update(database, "users", 1, named("Ann"))
+  writer.update(database, "users", 1, cell("city", none))
+  writer.delete(database, "users", 2)
+  writer.insert(database, "users", 2, named("Bob"))
+
+  expected: Answer = [(1, Map.of_pairs([("name", "Ann")])), (2, Map.of_pairs([("name", "Bob")]))]
+  expect writer.select(database, "users", :all) == expected
+  commit(edit database, writer)
+  var reader = Transaction(1)
+  expect reader.select(database, "users", :all) == expected
+}

@@ -21,12 +21,37 @@ pub fn Finding.message(self) -> Text {
   }
 }
 
+// What the audit takes for granted: the maps are in order, and no field has a column's name.
+spec fn is_well_formed(table: Table) -> Bool {
+  table.rows.is_valid()
+    and (every _, index in table.indexes { index.entries.is_valid() })
+    and every name, _ in table.fields { not table.columns.has(name) }
+}
+
 // A row that a backfill has yet to reach isn't missing anything, and what a purge has yet to reach
 // isn't orphaned, so a table can be audited at any stage.
 pub fn audit(table: Table) -> List<Finding> {
+  // It overlooks nothing that's missing or orphaned.
+  claim if is_well_formed(table) and result.is_empty() { table.is_sound() }
+
   var findings = unknown_columns(table)
-  for name, field in table.fields { findings += audit_field(table, name, field) }
+  spec columns_are_known = findings.is_empty()
+  for name, field in table.fields {
+    invariant if findings.is_empty() { columns_are_known }
+    invariant if is_well_formed(table) and findings.is_empty() {
+      every done, each in table.fields { _rest.has(done) or each.is_sound(done, table.rows) }
+    }
+
+    findings += audit_field(table, name, field)
+  }
+
+  spec fields_are_sound = findings.is_empty()
   for name, index in table.indexes {
+    invariant if findings.is_empty() { fields_are_sound }
+    invariant if is_well_formed(table) and findings.is_empty() {
+      every done, each in table.indexes { _rest.has(done) or each.is_sound(table.rows) }
+    }
+
     findings += orphaned_entries(table, name, index)
     findings += missing_entries(table, name, index)
     findings += duplicate_entries(name, index)
@@ -36,9 +61,27 @@ pub fn audit(table: Table) -> List<Finding> {
 }
 
 fn unknown_columns(table: Table) -> List<Finding> {
+  claim if table.rows.is_valid() and result.is_empty() {
+    every row in table.rows.entries() {
+      every column, _ in row.value { table.knows(column) }
+    }
+  }
+
   var findings = List<Finding>()
   for row in table.rows.iter() {
+    invariant if table.rows.is_valid() and findings.is_empty() {
+      every each in table.rows.entries() {
+        (any later in _rest.entries() { identical(later, each) })
+          or every column, _ in each.value { table.knows(column) }
+      }
+    }
+
+    spec was_empty = findings.is_empty()
     for column, _ in row.value {
+      invariant if findings.is_empty() {
+        was_empty and every done, _ in row.value { _rest.has(done) or table.knows(done) }
+      }
+
       if not table.columns.has(column) and not table.fields.has(column) {
         findings.push(:orphaned_value(column, row.key))
       }
@@ -49,6 +92,10 @@ fn unknown_columns(table: Table) -> List<Finding> {
 }
 
 fn audit_field(table: Table, name: Str, field: Field) -> List<Finding> {
+  claim if table.rows.is_valid() and result.is_empty() {
+    every row in table.rows.entries() { field.fits(Text(name), row.key, row.value) }
+  }
+
   var findings = List<Finding>()
   for row in table.rows.iter() {
     if row.value.has(name) {
@@ -62,6 +109,13 @@ fn audit_field(table: Table, name: Str, field: Field) -> List<Finding> {
 }
 
 fn orphaned_entries(table: Table, name: Str, index: Index) -> List<Finding> {
+  claim if index.entries.is_valid() and result.is_empty() {
+    every entry in index.entries.entries() {
+      table.value(entry.key.1, index.column) == entry.key.0
+        and not index.rollout.must_lack(entry.key.1)
+    }
+  }
+
   var findings = List<Finding>()
   for entry in index.entries.iter() {
     (value, key) = entry.key
@@ -74,6 +128,14 @@ fn orphaned_entries(table: Table, name: Str, index: Index) -> List<Finding> {
 }
 
 fn missing_entries(table: Table, name: Str, index: Index) -> List<Finding> {
+  claim if table.rows.is_valid() and result.is_empty() {
+    every row in table.rows.entries() {
+      if row.value.get(index.column) is some(value) and index.rollout.must_have(row.key) {
+        index.entries.has((value, row.key))
+      }
+    }
+  }
+
   var findings = List<Finding>()
   for row in table.rows.iter() {
     value = row.value.get(index.column) else continue

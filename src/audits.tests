@@ -62,3 +62,14 @@ test "what an element has before anyone may write it is orphaned" {
     :orphaned_entry("by_name", 2, "Bob"),
   ]
 }
+
+test "a duplicate is found in an index that only one of the two versions can read" {
+  var users = finished_users()
+  users.write(:current, 3, :put(named("Ann")))
+  users.reverse(by_name)
+  users.advance()
+  expect audit(users) == [:duplicate_entry("by_name", 3, "Ann")]
+
+  users.advance()
+  expect audit(users).is_empty()
+}

@@ -2,7 +2,7 @@
 // returns what to save and what to print.
 part pacing
 
-import ./audits { audit }
+import ./audits { Finding, audit }
 import ./databases { Change, Database }
 import ./refusals { Refusal }
 import ./reports
@@ -149,11 +149,19 @@ fn Engine.commit(edit self, take transaction: Transaction) {
 }
 
 fn Engine.audit(edit self) {
+  // It reports every finding in every table.
+  claim @outcome.has_findings == any _, table in @database.tables { not audit(table).is_empty() }
+  claim every name, table in @database.tables {
+    every finding in audit(table) { @outcome.lines.has(audit_line(name, finding)) }
+  }
+
   var lines = List<Text>()
   for name, table in @database.tables {
-    lines += audit(table).map(finding => "audit: {name}: {finding.message()}")
+    lines += audit(table).map(finding => audit_line(name, finding))
   }
 
   @outcome.has_findings = not lines.is_empty()
   @outcome.lines = if lines.is_empty() { ["audit: clean"] } else { lines }
 }
+
+fn audit_line(table: Str, finding: Finding) -> Text { "audit: {table}: {finding.message()}" }

@@ -23,13 +23,14 @@ const swap = """
 
 const show = "start a\na: scan users\naudit"
 
-// A stand-in for a faulty writer. It misspells Ann in her index entry, which is saved before the
-// rows.
+// A stand-in for a faulty writer. It misspells Ann and Rex in their index entries, which are saved
+// before the rows.
 fn damage(_: Str) -> u8 {
   {
     var (store, database) = stores.open("db")
     var saved = bytes.encode(database)
     saved[saved.find_bytes("Ann") else panic("Ann is saved")] = 'I'
+    if saved.find_bytes("Rex") is some(at) { saved[at] = 'T' }
     damaged = bytes.try_decode<Database>(saved) else panic("the layout is intact")
 
     // A sweep this large is saved as a snapshot.
@@ -150,5 +151,37 @@ test "an audit reads the stored records, and exits with 1 if they disagree" with
 
         """,
     }
+  })
+}
+
+const more_tables = """
+  create table pets name
+  create table toys name
+  start a
+  a: insert pets 1 name=Rex
+  want index users.by_name on name
+  want index pets.by_name on name
+  settle
+  """
+
+test "an audit reports every table, and a later clean one doesn't clear the exit code"
+    with scenarios {
+  with_users(() => {
+    expect run_command("db", input: more_tables).exit_code == 0
+    expect run_command("", program: "damage").exit_code == 0
+    expect run_command("db", input: "audit") == CommandResult {
+      exit_code: 1,
+      stdout: """
+        audit: users: by_name has an orphaned entry "Inn" -> 1
+        audit: users: by_name is missing the entry "Ann" -> 1
+        audit: pets: by_name has an orphaned entry "Tex" -> 1
+        audit: pets: by_name is missing the entry "Rex" -> 1
+
+        """,
+    }
+
+    repair = "audit\ndrop index users.by_name\ndrop index pets.by_name\nsettle\naudit"
+    repaired = run_command("db", input: repair)
+    expect repaired.exit_code == 1 and repaired.stdout.ends_with("audit: clean\n")
   })
 }

@@ -26,11 +26,21 @@ pub type Engine {
   outcome: Outcome = Outcome {},
 }
 
+// True if every lease that hasn't ended is on a version that can still commit.
+pub spec fn Engine.honors_leases(self) -> Bool {
+  every _, server in @servers { not server.lags(@database.version - 1, @now) }
+}
+
 pub fn Engine.new(take database: Database, settings: Settings) -> Engine {
+  claim result.honors_leases()
+
   Engine { database, settings }
 }
 
 pub fn Engine.run(edit self, statement: Statement) -> Outcome {
+  // No server is left behind while its lease lasts. A script has no way to ask for a version.
+  claim if (old self).honors_leases() and statement is not :alter(:publish) { @honors_leases() }
+
   @perform(statement) catch refusal {
     speaker = if statement is :act(server, _) { "{server}: " } else { "" }
     @say("{speaker}refused: {refusal.message()}")
@@ -91,6 +101,8 @@ fn Engine.start(edit self, name: Str) {
 }
 
 fn Engine.act(edit self, name: Str, action: Action) -> List<Text> {
+  claim if (old self).honors_leases() { @honors_leases() }
+
   match action {
     :refresh(none) => {
       @servers[name].refresh(@new_lease())

@@ -3,6 +3,8 @@ part of engines
 
 // Lets time pass until the tick `end`, or if there's none, until every schema change is over.
 fn Engine.pass_time(edit self, end: Int?) {
+  claim if (old self).honors_leases() { @honors_leases() }
+
   var is_stuck = false, last_wait = ""
   while if end is some(last) { @now < last } else { @is_changing() } {
     // After a tick in which nothing could be done, skip to the next at which something might be.
@@ -31,18 +33,26 @@ fn Engine.is_version_due(self) -> Bool { @database.elements().any(each => each.r
 
 // Describes the servers that a new version would leave two behind while their leases last.
 fn Engine.laggards(self) -> List<Text> {
+  claim result.is_empty()
+    == every _, server in @servers { not server.lags(@database.version, @now) }
+
   @servers.filter_map((name, server) => {
     "{name} until tick {try server.holds_until(@database.version, @now)}"
   })
 }
 
 fn Engine.next_event(self, end: Int?) -> Int {
+  claim if end is none or (end is some(last) and @now < last) { result > @now }
+
   var ticks = @servers.filter_map((_, server) => server.next_event(@now))
   if end is some(last) { ticks.push(last) }
   ticks.min() else panic("a change that's stuck is waiting for a lease")
 }
 
 fn Engine.deliver_refreshes(edit self) {
+  claim if (old self).honors_leases() { @honors_leases() }
+  claim @now == old @now
+
   for name in @servers.keys() {
     if @servers[name].receive(@now) { @note("{name} is at version {@servers[name].lease.version}") }
   }
@@ -50,6 +60,8 @@ fn Engine.deliver_refreshes(edit self) {
 
 // Takes each backfill and purge one batch further, and returns whether there were any.
 fn Engine.sweep(edit self) -> Bool {
+  claim @database.version == old @database.version
+
   sweeping = @database.elements().filter(each => each.rollout.needs_sweep())
   for each in sweeping {
     count = @database.tables[each.table].next_batch(each.rollout.sweep, @settings.batch).keys.size
@@ -61,6 +73,8 @@ fn Engine.sweep(edit self) -> Bool {
 }
 
 fn Engine.publish(edit self) {
+  claim @database.version == old @database.version + 1
+
   moving = @database.elements().filter(each => each.rollout.is_ready())
   @apply(:publish) catch _ { panic("a new version is never refused") }
   for each in moving {

@@ -5,6 +5,9 @@ import ./transactions { Transaction }
 // The engine's promise that a version can still commit before the tick `ends`.
 pub data Lease { version: Int, ends: Int }
 
+// True if the lease is on a version before this one, and hasn't ended.
+spec fn Lease.lags(self, version: Int, now: Int) -> Bool { @version < version and now < @ends }
+
 // A schema that has been read, and is still on its way to the server.
 data Refresh { lease: Lease, arrives: Int }
 
@@ -17,6 +20,13 @@ pub type Server {
   // The lease that the open transaction began under. Nobody tells the engine about a kill, so this
   // outlasts one, as the server's other leases do.
   transaction_lease: Lease? = none,
+}
+
+// True if any of the server's leases lags.
+pub spec fn Server.lags(self, version: Int, now: Int) -> Bool {
+  @lease.lags(version, now)
+    or (@transaction_lease is some(lease) and lease.lags(version, now))
+    or any refresh in @incoming { refresh.lease.lags(version, now) }
 }
 
 pub fn Server.new(lease: Lease) -> Server { Server { lease } }
@@ -34,6 +44,10 @@ pub fn Server.refresh_later(edit self, lease: Lease, arrives: Int) {
 
 // Takes the refreshes that are due, and returns whether there were any.
 pub fn Server.receive(edit self, now: Int) -> Bool {
+  claim every version: Int {
+    if @lags(version, now) { (old self).lags(version, now) }
+  }
+
   if not @is_running { return false }
   due = @incoming.filter(refresh => refresh.arrives <= now)
   @incoming.retain(refresh => refresh.arrives > now)
@@ -62,6 +76,13 @@ pub fn Server.end(edit self) -> Transaction {
 }
 
 pub fn Server.leases(self) -> List<Lease> {
+  claim every lease: Lease {
+    result.has(lease)
+      == (lease == @lease
+        or @transaction_lease == lease
+        or any refresh in @incoming { refresh.lease == lease })
+  }
+
   var leases = @incoming.map(refresh => refresh.lease)
   leases.push(@lease)
   if @transaction_lease is some(lease) { leases.push(lease) }
@@ -70,6 +91,7 @@ pub fn Server.leases(self) -> List<Lease> {
 
 // Returns the tick until which this server keeps the engine from going past the current version.
 pub fn Server.holds_until(self, current_version: Int, now: Int) -> Int? {
+  claim (result is not none) == @lags(current_version, now)
   claim (result is none)
     == every lease in @leases() { lease.version >= current_version or lease.ends <= now }
 

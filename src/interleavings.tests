@@ -1,4 +1,5 @@
-// Runs long random scripts of three servers, and holds each line of output against the model.
+// Runs long random scripts of three servers and two tables, and holds each line of output against
+// the model.
 import bytes
 import random
 import ./databases { Database }
@@ -7,11 +8,18 @@ import ./model { Operation, Users }
 import ./scripts
 
 const lease = 4
+const table_names: List<Text> = ["t", "u"]
+
+// Few enough that operations often meet, with both ends of the range among them.
+const keys = [Int.min_value(), -2, -1, 0, 1, Int.max_value()]
 
 // A schema version as a server read it, and the tick at which it did.
 data Reading { version: Int, tick: Int }
 
-data Open { reading: Reading, commits_before: Int, history: List<(Operation, List<Text>)> = [] }
+// An operation, and what it printed.
+data Step { table: Text, operation: Operation, seen: List<Text> }
+
+data Open { reading: Reading, commits_before: Int, history: List<Step> = [] }
 
 data Actor {
   reading: Reading,
@@ -23,11 +31,10 @@ data Actor {
 type Trial {
   engine: Engine,
   replayed: Database = Database.new(),
-  users: Users = Users {},
+  tables: Map<Text, Users> = Map(),
   actors: Map<Text, Actor> = Map(),
   now: Int = 0,
   commits: Int = 0,
-  is_unique: Bool = false,
 
   // Each element's stage in each version, from version 1.
   stages: List<Map<Text, Text>> = [Map()],
@@ -37,8 +44,9 @@ fn Trial.version(self) -> Int { @stages.size }
 
 fn Trial.reading(self) -> Reading { Reading { version: @version(), tick: @now } }
 
-fn Trial.readable(self, version: Int) -> List<Text> {
-  @stages[version - 1].filter((_, stage) => stage == "public").keys()
+fn Trial.readable(self, version: Int, table: Str) -> List<Text> {
+  public = @stages[version - 1].filter((_, stage) => stage == "public").keys()
+  public.filter_map(element => Text(try element.strip_prefix("{table}.")))
 }
 
 fn Trial.run(edit self, source: Str) -> List<Text> {
@@ -70,33 +78,33 @@ fn Trial.commit(edit self, open: Open, reply: [Text]) {
     return
   }
 
-  var users = @users
-  for (operation, seen) in open.history {
-    expected = users.run(operation, @readable(open.reading.version))
-    if not seen[0].contains("already has") { expect seen == expected }
+  var tables = @tables
+  for step in open.history {
+    expected = tables[step.table].run(step.operation, @readable(open.reading.version, step.table))
+    if not step.seen[0].contains("already has") { expect step.seen == expected }
   }
 
-  if reply[0].contains("already has") {
-    expect @is_unique and users.has_duplicate_name()
+  if reply[0].words().list() is ["refused:", index, "already", "has", _] {
+    expect open.history.any(step => tables[step.table].violates(index))
   } else {
-    @users = users
+    @tables = tables
     @commits += 1
   }
 }
 
-fn Trial.operate(edit self, server: Str, operation: Operation) {
-  reply = @ask(server, operation.source())
+fn Trial.operate(edit self, server: Str, table: Str, operation: Operation) {
+  reply = @ask(server, operation.source(table))
+  step = Step { table, operation, seen: reply }
   actor = @actors[server]
   if actor.open is some(open) {
     if @is_shut_out(open.reading, reply) { return }
     if reply[0].contains("another transaction") {
       expect @commits > open.commits_before
     } else if edit @actors[server].open is some(record) {
-      record.history.push((operation, reply))
+      record.history.push(step)
     }
   } else {
-    history = [(operation, copy reply)]
-    @commit(Open { reading: actor.reading, commits_before: @commits, history }, reply)
+    @commit(Open { reading: actor.reading, commits_before: @commits, history: [step] }, reply)
   }
 }
 
@@ -128,12 +136,15 @@ fn Trial.tick(edit self) {
     match line.words().list() {
       [_, _, "version", _, _, element, "is", stage] => {
         expect not @has_laggard()
-        if stage == "public" { expect stages[element[2..]] == "backfill" }
-        stages[element[2..]] = stage
+        if stage == "public" { expect stages[element] == "backfill" }
+        stages[element] = stage
         is_published = true
       }
       [_, _, "waiting", ..] => { expect @has_laggard() }
-      [_, _, "reversing", ..] => { expect @is_unique and @users.has_duplicate_name() }
+      [_, _, "reversing", _, element, ..] => {
+        (table, some(index)) = element.trim_suffix(":").cut('.') else panic("it names its table")
+        expect @tables[table].violates(index)
+      }
       else => {}
     }
   }
@@ -141,37 +152,45 @@ fn Trial.tick(edit self) {
   if is_published { @stages.push(stages) }
 }
 
+// Asks for a change to the schema, and returns whether the engine planned it.
+fn Trial.request(edit self, source: Str) -> Bool { @run(source)[0].starts_with("plan") }
+
+fn Trial.want_index(edit self, table: Str, column: Str, is_unique: Bool) {
+  kind = if is_unique { "unique index" } else { "index" }
+  if @request("want {kind} {table}.by_{column} on {column}") {
+    @tables[table].is_unique["by_{column}"] = is_unique
+  }
+}
+
 fn Trial.alter(edit self, edit rng: random.Rng) {
+  table = table_names[rng.below(table_names.size)]
   is_unique = rng.below(2) == 0
   default = "p{rng.below(2)}"
   match rng.below(9) {
-    0 | 1 => {
-      reply = @run("want {if is_unique { "unique" } else { "" }} index t.by_name on name")
-      if reply[0].starts_with("plan") { @is_unique = is_unique }
+    0 | 1 => @want_index(table, "name", is_unique)
+    2 | 3 => if @request("want field {table}.plan default {default}") {
+      @tables[table].default_plan = default
+      for _, edit user in @tables[table].by_key { user.plan = none }
     }
-    2 | 3 => if @run("want field t.plan default {default}")[0].starts_with("plan") {
-      @users.default_plan = default
-      for _, edit user in @users.by_key { user.plan = none }
-    }
-    4 | 5 => _ = @run("want index t.by_plan on plan")
-    6 => _ = @run("drop index t.by_name")
-    7 => _ = @run("drop index t.by_plan")
-    else => _ = @run("drop field t.plan")
+    4 | 5 => @want_index(table, "plan", is_unique)
+    6 => _ = @request("drop index {table}.by_name")
+    7 => _ = @request("drop index {table}.by_plan")
+    else => _ = @request("drop field {table}.plan")
   }
 }
 
 fn random_operation(edit rng: random.Rng) -> Operation {
-  key = rng.below(6) - 1
+  key = keys[rng.below(keys.size)]
   word = "n{rng.below(7)}"
   name: Text? = if rng.below(6) == 0 { none } else { word }
   match rng.below(10) {
     0 | 1 => :insert(key, name)
     2 | 3 => :rename(key, name)
-    4 => :set_plan(key, "p{rng.below(3)}")
+    4 => :set_plan(key, "p{rng.below(5)}")
     5 => :delete(key)
     6 => :get(key)
     7 => :find_name(word)
-    8 => :find_plan("p{rng.below(3)}")
+    8 => :find_plan("p{rng.below(5)}")
     else => :scan
   }
 }
@@ -204,7 +223,7 @@ fn Trial.act(edit self, server: Str, edit rng: random.Rng) {
       _ = @ask(server, "begin")
       @actors[server].open = Open { reading: @actors[server].reading, commits_before: @commits }
     }
-    else => @operate(server, random_operation(edit rng))
+    else => @operate(server, table_names[rng.below(table_names.size)], random_operation(edit rng))
   }
 }
 
@@ -213,29 +232,33 @@ fn Trial.check_records(edit self) {
   expect @run("audit") == ["audit: clean"]
   expect @engine.database.version == @version()
 
-  stored = @engine.database.tables["t"]
-  readable = @readable(@version())
-  expect stored.rows.keys() == @users.by_key.keys().sorted()
-  if @is_unique and readable.has("by_name") { expect not @users.has_duplicate_name() }
-  for name, index in stored.indexes {
-    right = @users.by_key.filter_map((key, user) => {
-      (if name == "by_name" { try user.name } else { @users.plan_of(user) }, key)
-    })
-
-    expect index.entries.keys().all(entry => right.has(entry))
-    if readable.has(name) { expect index.entries.size == right.size }
+  for table, users in @tables {
+    stored = @engine.database.tables[table]
+    readable = @readable(@version(), table)
+    expect stored.rows.keys() == users.by_key.keys().sorted()
+    for name, index in stored.indexes {
+      right = users.entries(name)
+      expect index.entries.keys().all(entry => right.has(entry))
+      if readable.has(name) {
+        expect index.entries.size == right.size and not users.violates(name)
+      }
+    }
   }
 }
 
 fn new_trial(batch: Int) -> Trial {
   var trial = Trial { engine: Engine(Database.new(), Settings { lease, batch }) }
-  _ = trial.run("create table t name")
+  for table in table_names {
+    _ = trial.run("create table {table} name")
+    trial.tables[table] = Users { table }
+  }
+
   trial
 }
 
 test "random interleavings keep every rule" (seed: u32) {
   var rng = random.new(u64(seed)), trial = new_trial(1 + rng.below(3))
-  for _ in 0..2000 {
+  for _ in 0..4000 {
     match rng.below(20) {
       0 => trial.alter(edit rng)
       1..=5 => trial.tick()
@@ -254,7 +277,7 @@ test "random interleavings keep every rule" (seed: u32) {
 
 test "many ticks at once do what they do one at a time" (seed: u32) {
   var rng = random.new(u64(seed)), trial = new_trial(2)
-  for _ in 0..100 {
+  for _ in 0..200 {
     if rng.below(5) == 0 { trial.alter(edit rng) } else { trial.act("s{rng.below(3)}", edit rng) }
     if rng.below(8) > 0 { continue }
 

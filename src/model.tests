@@ -1,4 +1,4 @@
-// A slow, plain account of what a script should see. It has one table with a column `name`, a field
+// A slow, plain account of what a script should see. Each table has a column `name`, a field
 // `plan` and no indexes. All that it knows of stages is what the engine has announced.
 
 pub type Operation =
@@ -11,23 +11,30 @@ pub type Operation =
   | find_plan(Text)
   | scan
 
-pub fn Operation.source(self) -> Text {
+pub fn Operation.source(self, table: Str) -> Text {
   match self {
-    :insert(key, name) => "insert t {key} name={name else "null"}"
-    :rename(key, name) => "update t {key} name={name else "null"}"
-    :set_plan(key, plan) => "update t {key} plan={plan}"
-    :delete(key) => "delete t {key}"
-    :get(key) => "get t {key}"
-    :find_name(name) => "find t.by_name {name}"
-    :find_plan(plan) => "find t.by_plan {plan}"
-    :scan => "scan t"
+    :insert(key, name) => "insert {table} {key} name={name else "null"}"
+    :rename(key, name) => "update {table} {key} name={name else "null"}"
+    :set_plan(key, plan) => "update {table} {key} plan={plan}"
+    :delete(key) => "delete {table} {key}"
+    :get(key) => "get {table} {key}"
+    :find_name(name) => "find {table}.by_name {name}"
+    :find_plan(plan) => "find {table}.by_plan {plan}"
+    :scan => "scan {table}"
   }
 }
 
 // `plan` is none until a script sets it.
 pub data User { name: Text?, plan: Text? = none }
 
-pub data Users { by_key: Map<Int, User> = Map(), default_plan: Text = "" }
+pub data Users {
+  table: Text,
+  by_key: Map<Int, User> = Map(),
+  default_plan: Text = "",
+
+  // Whether each index was unique when it was last asked for.
+  is_unique: Map<Text, Bool> = Map(),
+}
 
 // Carries out an operation with nobody else about, for a server that may read these elements.
 pub fn Users.run(edit self, operation: Operation, readable: [Text]) -> List<Text> {
@@ -59,9 +66,17 @@ pub fn Users.run(edit self, operation: Operation, readable: [Text]) -> List<Text
 
 pub fn Users.plan_of(self, user: User) -> Text { user.plan else @default_plan }
 
-pub fn Users.has_duplicate_name(self) -> Bool {
-  names = @by_key.values().filter_map(user => user.name)
-  Set.of(names).size < names.size
+// Returns the value and the key of each entry that a complete index would have.
+pub fn Users.entries(self, index: Str) -> List<(Text, Int)> {
+  @by_key.filter_map((key, user) => {
+    (if index == "by_name" { try user.name } else { @plan_of(user) }, key)
+  })
+}
+
+// Returns whether the index is meant to be unique, and two rows have the same value for it.
+pub fn Users.violates(self, index: Str) -> Bool {
+  values = @entries(index).map(((value, _)) => value)
+  @is_unique.get(index) == true and Set.of(values).size < values.size
 }
 
 fn Users.show(self, sees_plan: Bool, matches: fn(Int, User) -> Bool) -> List<Text> {
@@ -69,7 +84,7 @@ fn Users.show(self, sees_plan: Bool, matches: fn(Int, User) -> Bool) -> List<Tex
   for key in @by_key.keys().sorted() {
     user = @by_key[key]
     if not matches(key, user) { continue }
-    var line = "t {key}"
+    var line = "{@table} {key}"
     if user.name is some(name) { line.add(" name=\"{name}\"") }
     if sees_plan { line.add(" plan=\"{@plan_of(user)}\"") }
     lines.push(line)

@@ -38,6 +38,9 @@ type Trial {
 
   // Each element's stage in each version, from version 1.
   stages: List<Map<Text, Text>> = [Map()],
+
+  // The elements that have nothing to wait for but the next version.
+  due: Set<Text> = Set(),
 }
 
 fn Trial.version(self) -> Int { @stages.size }
@@ -47,6 +50,11 @@ fn Trial.reading(self) -> Reading { Reading { version: @version(), tick: @now } 
 fn Trial.readable(self, version: Int, table: Str) -> List<Text> {
   public = @stages[version - 1].filter((_, stage) => stage == "public").keys()
   public.filter_map(element => Text(try element.strip_prefix("{table}.")))
+}
+
+fn Trial.is_changing(self) -> Bool {
+  not @due.is_empty()
+    or @stages[@version() - 1].any((_, stage) => stage == "backfill" or stage == "purge")
 }
 
 fn Trial.run(edit self, source: Str) -> List<Text> {
@@ -118,7 +126,7 @@ fn Trial.has_laggard(self) -> Bool {
   })
 }
 
-fn Trial.tick(edit self) {
+fn Trial.tick(edit self) -> List<Text> {
   lines = @run("tick")
   @now += 1
   for _, edit actor in @actors {
@@ -131,29 +139,53 @@ fn Trial.tick(edit self) {
     actor.delayed.retain(((arrives, _)) => arrives > @now)
   }
 
-  var stages = @stages[@version() - 1], is_published = false
+  var moved = Map<Text, Text>()
   for line in lines {
     match line.words().list() {
-      [_, _, "version", _, _, element, "is", stage] => {
-        expect not @has_laggard()
-        if stage == "public" { expect stages[element] == "backfill" }
-        stages[element] = stage
-        is_published = true
-      }
-      [_, _, "waiting", ..] => { expect @has_laggard() }
+      [_, _, "version", _, _, element, "is", stage] => moved[element] = stage
+      [_, _, "waiting", ..] => { expect @has_laggard() and not @due.is_empty() }
+      [_, _, "backfill" | "purge", "of", _, element, _, _, "done"] =>
+        @due.add(element.trim_suffix(":"))
       [_, _, "reversing", _, element, ..] => {
         (table, some(index)) = element.trim_suffix(":").cut('.') else panic("it names its table")
         expect @tables[table].violates(index)
+        @due.add("{table}.{index}")
       }
       else => {}
     }
   }
 
-  if is_published { @stages.push(stages) }
+  // All that is due moves in the first tick in which no lease stands in its way, and not before.
+  expect Set.of(moved.keys()) == if @has_laggard() { Set() } else { @due }
+  if not moved.is_empty() { @record_version(moved) }
+  lines
+}
+
+// Takes note of a new version, given the stages that it announced.
+fn Trial.record_version(edit self, moved: Map<Text, Text>) {
+  var stages = @stages[@version() - 1]
+  for element, stage in moved {
+    if stage == "public" { expect stages[element] == "backfill" }
+    stages[element] = stage
+    if stage != "delete-only" and stage != "write-only" { @due.swap_remove(element) }
+  }
+
+  @stages.push(stages)
 }
 
 // Asks for a change to the schema, and returns whether the engine planned it.
-fn Trial.request(edit self, source: Str) -> Bool { @run(source)[0].starts_with("plan") }
+fn Trial.request(edit self, source: Str) -> Bool {
+  match @run(source)[0].words().list() {
+    ["plan", "for", _, element, ..] => {
+      @due.add(element.trim_suffix(":"))
+      return true
+    }
+    [_, element, "is", "withdrawn"] => @due.swap_remove(element)
+    else => {}
+  }
+
+  false
+}
 
 fn Trial.want_index(edit self, table: Str, column: Str, is_unique: Bool) {
   kind = if is_unique { "unique index" } else { "index" }
@@ -261,7 +293,7 @@ test "random interleavings keep every rule" (seed: u32) {
   for _ in 0..4000 {
     match rng.below(20) {
       0 => trial.alter(edit rng)
-      1..=5 => trial.tick()
+      1..=5 => _ = trial.tick()
       else => trial.act("s{rng.below(3)}", edit rng)
     }
 
@@ -275,16 +307,21 @@ test "random interleavings keep every rule" (seed: u32) {
   expect bytes.encode(trial.replayed) == bytes.encode(trial.engine.database)
 }
 
-test "many ticks at once do what they do one at a time" (seed: u32) {
+// A wait is reported once in a statement, and so more often when each tick is one.
+fn without_waits(lines: [Text]) -> List<Text> { lines.filter(line => not line.contains("waiting")) }
+
+test "many ticks at once, or a settle, do what they do one at a time" (seed: u32) {
   var rng = random.new(u64(seed)), trial = new_trial(2)
   for _ in 0..200 {
     if rng.below(5) == 0 { trial.alter(edit rng) } else { trial.act("s{rng.below(3)}", edit rng) }
     if rng.below(8) > 0 { continue }
 
-    var twin = copy trial.engine
-    count = 1 + rng.below(9)
-    _ = twin.run(:tick(count))
-    for _ in 0..count { trial.tick() }
+    var twin = copy trial.engine, lines = List<Text>()
+    count = rng.below(10)
+    at_once = twin.run(if count == 0 { :settle } else { :tick(count) }).lines
+    for _ in 0..count { lines += trial.tick() }
+    while count == 0 and trial.is_changing() { lines += trial.tick() }
+    expect without_waits(at_once) == without_waits(lines)
     expect twin.run(:status).lines == trial.run("status")
   }
 }

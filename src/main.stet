@@ -6,7 +6,7 @@ import io
 import system
 import ./engines { BatchSize, Engine, Settings }
 import ./scripts { Statement, SyntaxError, Ticks }
-import ./stores
+import ./stores { Store }
 
 // Runs a script of transactions and schema changes against the tables that are kept in FOLDER.
 data Options {
@@ -32,6 +32,15 @@ fn read_script(file: cli.File?) -> List<Statement> {
 // Returns whether every audit was clean. If a save fails, the engine's memory is ahead of the
 // files, so the run has to end.
 fn run(options: Options, statements: [Statement]) -> Bool {
+  // Each statement's changes are saved, and nothing is printed until that has succeeded.
+  claim before Store.save(_, changes, _) {
+    last Engine.run returned outcome and identical(changes, outcome.changes)
+  }
+
+  claim before io.write_stdout(_) {
+    Store.save.calls.size == Engine.run.calls.size and Store.save never failed
+  }
+
   var (store, database) = stores.open(options.folder.path())
   var engine = Engine(database, Settings { lease: options.lease, batch: options.batch })
   var is_clean = true

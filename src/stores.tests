@@ -1,7 +1,10 @@
 import bytes
 import error
+import random
 import system { FakeDisk }
+import ./engines { Engine, Settings }
 import ./samples { by_name, commit_at, named }
+import ./scripts
 
 with Fs, Disk, FileInfo, FileControl = FakeDisk.new()
 
@@ -39,6 +42,51 @@ test "a backfill is found where it stopped, from the log or from a snapshot" {
   expect database.tables["users"].indexes["by_name"].rollout.sweep == :resume_at(2)
 }
 
+fn random_lines(edit rng: random.Rng) -> Text {
+  table = if rng.below(2) == 0 { "t" } else { "u" }
+  key = rng.below(8) - 4
+  name = "n{rng.below(9)}"
+  match rng.below(16) {
+    0 => "want unique index {table}.by_name on name"
+    1 => "want field {table}.plan default free"
+    2 => "want index {table}.by_plan on plan"
+    3 => "drop index {table}.by_name\ndrop index {table}.by_plan"
+    4 => "drop field {table}.plan"
+    5 => "settle"
+    6..=8 => "tick"
+    9 | 10 => "a: refresh"
+    11 => "a: delete {table} {key}"
+    12 => "a: update {table} {key} name=null plan={name}"
+    else => "a: begin\na: insert t {key} name={name}\na: insert u {key} name={name}\na: commit"
+  }
+}
+
+// Expects the folder to hold these bytes of a database, runs some statements, and returns the new
+// ones.
+fn run_at_random(edit rng: random.Rng, expected: [u8]) -> List<u8> {
+  var (store, database) = open("db")
+  expect bytes.encode(database) == expected
+  if rng.below(3) == 0 { store.log.set_checkpoint_size(1) }
+
+  var script = "create table t name\ncreate table u name\nstart a"
+  for _ in 0..rng.below(20) { script.add("\n{random_lines(edit rng)}") }
+  var engine = Engine(database, Settings { lease: 2, batch: 1 + rng.below(3) })
+  for statement in scripts.parse(script) {
+    outcome = engine.run(statement)
+    store.save(outcome.changes, engine.database)
+  }
+
+  bytes.encode(engine.database)
+}
+
+test "each run finds the database that the last one left, at whatever stage" (seed: u32) {
+  var rng = random.new(u64(seed)), saved = bytes.encode(Database.new())
+  for _ in 0..10 {
+    saved = run_at_random(edit rng, saved)
+    Disk.restart(rng.below(9))
+  }
+}
+
 // Sweeps one more row, and returns how many the store found that it had to replay.
 fn sweep_in_a_new_run() -> Int {
   var (store, database) = open("db")
@@ -65,6 +113,9 @@ fn save_record(record: [u8]) {
 
 test "a record that can't be replayed is reported, and not skipped" {
   impossible: List<Change> = [commit_at(7, [])]
-  save_record(each(copy "Sx".bytes, copy "?".bytes, concat(["C", bytes.encode(impossible)])))
+  save_record(each(copy "Sx".bytes, copy "?".bytes, copy "Cx".bytes, concat([
+    "C",
+    bytes.encode(impossible),
+  ])))
   expect open("db") fails error.Error { cause: :damaged, .. }
 }

@@ -69,6 +69,25 @@ pub spec fn Database.keeps_data_of(self, was: Database) -> Bool {
   every name, table in was.tables { @tables.has(name) and @tables[name].keeps_data_of(table) }
 }
 
+// True if the schema is as a change to it asked. Sweeps and commits ask nothing of it.
+spec fn Database.has_carried_out(self, was: Database, change: Change) -> Bool {
+  match change {
+    :create_table(name, columns) => @tables.get(name) is some(table) and table.columns == columns
+    :add_index(table, name, column, is_unique) => @tables.get(table)?.indexes.get(name)
+        is some(index)
+      and index.column == column
+      and index.is_unique == is_unique
+      and index.rollout == Rollout.new()
+    :add_field(table, name, default) => @tables.get(table)?.fields.get(name) == Field { default }
+    :drop(name, element) =>
+      @tables.get(name) is some(table) and table.rollout_of(element)?.is_wanted != true
+    :publish => every name, table in was.tables {
+      @tables.has(name) and @tables[name].follows(table)
+    }
+    :sweep(_, _, _) | :commit(_, _) => true
+  }
+}
+
 pub fn Database.new() -> Database {
   claim result.is_sound() and result.keeps_unique()
 
@@ -131,6 +150,8 @@ pub fn Database.apply(edit self, change: Change) {
 
   // No step of a schema change adds a row, loses one, or alters a value that anyone can read.
   claim if (old self).is_sound() and change is not :commit(_, _) { @keeps_data_of(old self) }
+
+  claim if succeeds { @has_carried_out(old self, change) }
 
   match change {
     :create_table(name, columns) => @create_table(name, columns)

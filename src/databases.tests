@@ -191,3 +191,27 @@ test "a unique index on an added field refuses a duplicate, even one that the de
     "free",
   )
 }
+
+// Does what the engine does in a tick, one row at a time.
+fn Database.step(edit self) {
+  for each in @elements() {
+    if each.rollout.needs_sweep() { @apply(:sweep(each.table, each.element, 1)) }
+  }
+
+  @apply(:publish)
+}
+
+test "an index and a field that are dropped at any stage leave nothing behind" {
+  var database = users_and_pets()
+  database.apply(unique_names)
+  database.apply(:add_field("users", "plan", "free"))
+  for _ in 0..each(0..=6) { database.step() }
+  database.apply(commit_at(database.version - each(0, 1), [(0, :put(named("Cy")))]))
+
+  database.apply(:drop("users", by_name))
+  database.apply(:drop("users", plan))
+  for _ in 0..6 { database.step() }
+  expect database.elements().is_empty()
+  expect database.tables["users"].rows.values().map(row => row.keys())
+    == [["name"], ["name"], ["name"]]
+}

@@ -48,6 +48,13 @@ pub spec fn Index.keeps_unique(self, rows: Rows) -> Bool {
   }
 }
 
+// True if two entries have the same value.
+pub spec fn Index.has_shared_value(self) -> Bool {
+  not every value: Text, key: Int, other: Int {
+    key == other or not (@entries.has((value, key)) and @entries.has((value, other)))
+  }
+}
+
 // True if the indexes differ at most in their entries.
 pub spec fn Index.is_defined_as(self, other: Index) -> Bool {
   @column == other.column and @is_unique == other.is_unique and @rollout == other.rollout

@@ -109,6 +109,19 @@ pub spec fn Table.keeps_data_of(self, was: Table) -> Bool {
   }
 }
 
+// True if each element of the earlier table has taken its next step, or has left if that was its
+// last.
+pub spec fn Table.follows(self, was: Table) -> Bool {
+  every element: Element {
+    if was.rollout_of(element) is some(earlier)
+        and (earlier.is_wanted or earlier.next_stage() is not :absent) {
+      @rollout_of(element) is some(rollout) and rollout.follows(earlier)
+    } else {
+      @rollout_of(element) is none
+    }
+  }
+}
+
 pub fn Table.elements(self) -> List<(Element, Rollout)> {
   @fields.map((name, field) => (Element { kind: :field, name }, field.rollout))
     + @indexes.map((name, index) => (Element { kind: :index, name }, index.rollout))
@@ -255,6 +268,7 @@ pub fn Table.write_all(edit self, view: View, edits: Map<Int, Edit>) {
 
 // Moves to the next schema version.
 pub fn Table.advance(edit self) {
+  claim @follows(old self)
   claim if (old self).is_sound() { @is_sound() }
   claim if (old self).is_sound() and (old self).keeps_unique() { @keeps_unique() }
   claim identical(@rows, old @rows)
@@ -264,6 +278,7 @@ pub fn Table.advance(edit self) {
   prove every name, field in @fields { field.rollout.follows((old @fields)[name].rollout) }
 
   for _, edit index in @indexes { index.rollout.advance() }
+  prove every name: Text { @indexes.has(name) == (old @indexes).has(name) }
   prove every name, index in @indexes {
     (old @indexes).get(name) is some(was)
       and index.rollout.follows(was.rollout)
@@ -291,6 +306,11 @@ pub fn Table.advance(edit self) {
 }
 
 fn Table.remove_gone(edit self) {
+  claim every element: Element {
+    @rollout_of(element)
+      == if (old self).rollout_of(element) is some(was) and not was.is_gone() { was } else { none }
+  }
+
   claim if (old self).is_sound() { @is_sound() }
   claim if (old self).is_sound() and (old self).keeps_unique() { @keeps_unique() }
 
@@ -300,6 +320,7 @@ fn Table.remove_gone(edit self) {
 
 // Has an element leave by stages, however far it has come.
 pub fn Table.reverse(edit self, element: Element) {
+  claim @rollout_of(element)?.is_wanted != true
   claim if (old self).is_sound() { @is_sound() }
   claim identical(@rows, old @rows)
   claim if (old self).is_sound()
@@ -367,6 +388,13 @@ fn Table.sweep_index(edit self, name: Str, size: Int) {
   claim if (old self).is_sound() and (old self).keeps_unique() { @keeps_unique() }
   claim identical(@rows, old @rows)
 
+  // Only a real duplicate reverses the index.
+  claim if (old self).is_sound()
+      and (old @indexes)[name].rollout.is_wanted
+      and not @indexes[name].rollout.is_wanted {
+    @indexes[name].is_unique and @indexes[name].has_shared_value()
+  }
+
   batch = @next_batch(@indexes[name].rollout.sweep, size)
   edit index = @indexes[name]
   spec before = index
@@ -412,6 +440,7 @@ fn Table.sweep_field(edit self, name: Str, size: Int) {
 }
 
 fn has_duplicate(index: Index, rows: Rows, keys: [Int]) -> Bool {
+  claim if index.entries.is_valid() and result { index.is_unique and index.has_shared_value() }
   claim if index.is_unique and index.entries.is_valid() and not result {
     every key in keys {
       every other: Int {
@@ -420,6 +449,16 @@ fn has_duplicate(index: Index, rows: Rows, keys: [Int]) -> Bool {
             and index.entries.has((value, other)) {
           other == key
         }
+      }
+    }
+  }
+
+  prove if index.entries.is_valid() {
+    every value: Text {
+      if index.keys_with(value) returns found and found.size > 1 {
+        found[0] != found[1]
+          and index.entries.has((value, found[0]))
+          and index.entries.has((value, found[1]))
       }
     }
   }

@@ -91,6 +91,20 @@ test "a script or an option that can't be used exits with 2" with scenarios {
   })
 }
 
+test "--lease and --batch set the pace, and otherwise it's 10 ticks and all of a small table"
+    with scenarios {
+  with_users(() => {
+    paced =
+      run_command("db --lease 3 --batch 1", input: "start a\nwant field users.x default 1\nsettle")
+    expect paced.stdout.contains("waiting for a until tick 3\n")
+    expect paced.stdout.contains("backfill of field users.x: 1 row\n")
+
+    plain = run_command("db", input: "start a\nwant field users.y default 1\nsettle")
+    expect plain.stdout.contains("waiting for a until tick 10\n")
+    expect plain.stdout.contains("backfill of field users.y: 2 rows, done\n")
+  })
+}
+
 test "whatever fails, a transaction is saved whole or not at all" with scenarios {
   with_users(() => check_all_or_nothing("db swap", reads: ["db show"]))
 }

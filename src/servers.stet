@@ -56,6 +56,9 @@ pub fn Server.receive(edit self, now: Int) -> Bool {
 }
 
 pub fn Server.kill(edit self) {
+  // Nobody tells the engine, so every lease stands.
+  claim every version: Int, now: Int { @lags(version, now) == (old self).lags(version, now) }
+
   @is_running = false
   @transaction = none
 }

@@ -40,3 +40,11 @@ test "a kill loses the transaction and the refreshes, but the leases have to run
   expect server.end() fails Refusal.no_transaction
   expect server.holds_until(2, 5) == 10
 }
+
+test "a transaction's lease has to run out even if its server refreshed before it was killed" {
+  var server = Server(first)
+  server.begin()
+  server.refresh(second)
+  server.kill()
+  expect server.holds_until(2, 5) == 10
+}

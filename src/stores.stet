@@ -24,6 +24,9 @@ pub fn open(folder: Path) -> (Store, Database) {
 // Saves changes, all or none, and returns once they're on disk. `database` already has them.
 pub fn Store.save(edit self, changes: List<Change>, database: Database) {
   claim if succeeds and not changes.is_empty() { wal.BlockingLog.append returned _ }
+  claim before wal.BlockingLog.append(_, record) {
+    record == changes_record(changes) or record == snapshot_record(database)
+  }
 
   if changes.is_empty() { return }
 

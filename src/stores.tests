@@ -113,9 +113,14 @@ fn save_record(record: [u8]) {
 
 test "a record that can't be replayed is reported, and not skipped" {
   impossible: List<Change> = [commit_at(7, [])]
-  save_record(each(copy "Sx".bytes, copy "?".bytes, copy "Cx".bytes, concat([
-    "C",
-    bytes.encode(impossible),
-  ])))
+  save_record(
+    each(
+      copy "Sx".bytes,
+      concat(["?", bytes.encode(history())]),
+      copy "?".bytes,
+      copy "Cx".bytes,
+      concat(["C", bytes.encode(impossible)]),
+    )
+  )
   expect open("db") fails error.Error { cause: :damaged, .. }
 }

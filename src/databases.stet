@@ -236,6 +236,10 @@ fn Database.commit(edit self, version: Int, writes: Writes) {
       and every _, change in edits { @tables[table_name].allows(view, change) }
   }
 
+  prove if @is_sound() {
+    every table_name, edits in writes { not @tables[table_name].is_duplicate(view, edits) }
+  }
+
   for table_name, edits in writes {
     invariant if (old self).is_sound() { @is_sound() }
     invariant every name: Text {
@@ -255,12 +259,11 @@ fn Database.commit(edit self, version: Int, writes: Writes) {
     @tables[table_name].write_all(view, edits)
   }
 
-  prove if (old self).is_sound() and (old self).keeps_unique() {
-    every name, _ in writes { @tables[name].keeps_unique() }
+  spec was_unique = (old self).is_sound() and (old self).keeps_unique()
+  prove every name, _ in writes {
+    if was_unique { @tables[name].keeps_unique() }
   } by {
-    prove every name, made in writes { @tables[name].keeps_unique() } by {
-      edits_keep_unique((old @tables)[name], @tables[name], view, made)
-    }
+    edits_keep_unique((old @tables)[name], @tables[name], view, writes[name])
   }
 }
 

@@ -99,12 +99,8 @@ pub fn Server.holds_until(self, current_version: Int, now: Int) -> Int? {
     == every lease in @leases() { lease.version >= current_version or lease.ends <= now }
 
   leases = @leases()
-  prove leases.has(@lease) and every refresh in @incoming { leases.has(refresh.lease) }
-  prove if @transaction_lease is some(lease) { leases.has(lease) }
-
   var latest = now
   for at, lease in leases {
-    invariant latest >= now
     invariant (latest > now) == any seen in leases[..at] { seen.lags(current_version, now) }
 
     if lease.version < current_version { latest = max(latest, lease.ends) }

@@ -28,16 +28,6 @@ fn has_duplicate(index: Index, rows: Rows, keys: [Int]) -> Bool {
     }
   }
 
-  prove if index.entries.is_valid() {
-    every value: Text {
-      if index.keys_with(value) returns found and found.size > 1 {
-        found[0] != found[1]
-          and index.entries.has((value, found[0]))
-          and index.entries.has((value, found[1]))
-      }
-    }
-  }
-
   index.is_unique and keys.any(key => {
     value_in(rows.get(key), index.column) is some(value) and index.keys_with(value).size > 1
   })
@@ -102,15 +92,6 @@ proof fn edits_keep_index_unique(
         and was.value(key, index.column) != value {
       now.value(other, index.column) != value
     }
-  } by {
-    prove index.rollout.stage_in(view).writes
-    prove edits.has(key)
-    prove was.value_after(view, key, edits[key], index.column) == value
-    prove if edits.has(other) {
-      was.value_after(view, other, edits[other], index.column) != value
-    }
-
-    prove if not edits.has(other) { not index.entries.has((value, other)) }
   }
 }
 

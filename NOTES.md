@@ -18,6 +18,8 @@
 5. A transaction commits whole or not at all, and as if it had run alone.
 6. Whatever was reported as done survives a kill or a power cut, and a change carries on from there.
 7. The engine never leaves a server behind while its lease lasts, and never waits for it longer.
+8. While anybody can read a unique index, no two rows have the same value in its column.
+9. A schema change never adds a row, loses one, or alters a value that anybody can read.
 
 ## Other rules that a user would notice
 - One run uses a folder at a time. A second is refused with exit code 3, and doesn't wait.

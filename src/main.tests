@@ -1,7 +1,8 @@
 // These tests run the real main on a simulated machine.
 import bytes
 import server/scenarios {
-  CommandResult, check_all_or_nothing, check_concurrent, power_loss, run_command,
+  CommandResult, check_all_or_nothing, check_concurrent, power_loss, read_file_bytes, run_command,
+  write_file,
 }
 import ./databases { Database }
 import ./samples { by_name }
@@ -113,6 +114,16 @@ test "two runs on one folder don't mix" with scenarios {
   with_users(() => check_concurrent("db swap", "db leave", reads: ["db show"], busy: [
     "another process",
   ]))
+}
+
+test "a log that was cut short is refused, and not opened without its last rows" with scenarios {
+  with_users(() => {
+    log = read_file_bytes("db/tables.0") else panic("the log starts in this file")
+    write_file("db/tables.0", log[..each(0, log.find_bytes("Ann") else panic("Ann is saved"))])
+
+    found = run_command("db show")
+    expect found.exit_code == 3 and found.stdout == "" and found.stderr.contains("damaged")
+  })
 }
 
 const migrate = """

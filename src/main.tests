@@ -1,5 +1,6 @@
 // These tests run the real main on a simulated machine.
 import bytes
+import random
 import server/scenarios {
   CommandResult, check_all_or_nothing, check_concurrent, power_loss, read_file_bytes, run_command,
   write_file,
@@ -123,6 +124,53 @@ test "a log that was cut short is refused, and not opened without its last rows"
 
     found = run_command("db show")
     expect found.exit_code == 3 and found.stdout == "" and found.stderr.contains("damaged")
+  })
+}
+
+fn folder_contents() -> Map<Text, List<u8>> {
+  var found = Map<Text, List<u8>>()
+  scenarios.main_host().edit_disk(disk => {
+    found = disk.files.filter((path, _) => path.starts_with("db/"))
+  })
+
+  found
+}
+
+// Returns a file that's cut short, has lost its end to zeros, has a wrong bit, or is out of date.
+fn spoiled(edit rng: random.Rng, take file: List<u8>, older: [u8]) -> List<u8> {
+  // A log is padded with zeros.
+  at = rng.below(1 + (file.find_last_where(byte => byte != 0) else 0))
+  match rng.below(4) {
+    0 => file.truncate(at)
+    1 => for edit byte in file[at..] { byte = 0 }
+    2 => file[at] ^= 1
+    else => return copy older
+  }
+
+  file
+}
+
+test "whatever befalls one file, a run finds all that was saved or is refused" (seed: u32)
+    with scenarios {
+  with_users(() => {
+    var rng = random.new(u64(seed))
+    older = folder_contents()
+    expect run_command(["db swap", "db leave"][rng.below(2)]).exit_code == 0
+    saved = run_command("db show").stdout
+
+    files = folder_contents()
+    path = files.key_at(rng.below(files.size))
+    write_file(path, spoiled(edit rng, files[path], older[path]))
+
+    // Being refused once doesn't make the loss acceptable.
+    for _ in 0..2 {
+      found = run_command("db show")
+      if found.exit_code == 0 {
+        expect found.stdout == saved
+      } else {
+        expect found.exit_code == 3 and found.stdout == "" and found.stderr.contains("damaged")
+      }
+    }
   })
 }
 

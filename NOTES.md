@@ -25,8 +25,10 @@
 - One run uses a folder at a time. A second is refused with exit code 3, and doesn't wait.
 - Each statement is saved whole or not at all, before it prints. So a run that's killed during a
   `settle` starts that `settle` over, while one that's killed between ticks loses nothing.
-- Damage to the files is refused with exit code 3. The exception is damage at the very end of the log
-  that can't be told from a write torn by a power cut, where the last record is dropped.
+- Damage to the files is refused with exit code 3. That includes a log with fewer changes than the
+  last run to finish noted in tables.count. Removing that file accepts what's left. A run that's killed
+  or fails notes nothing, so until a later one saves something and finishes, cutting its records off the
+  log looks like a write torn by a power cut, and isn't refused.
 - The clock starts at 0 in each run. A lease, a delay and a `tick` are from 1 to a billion ticks.
 - A new table is visible to every server at once, and takes no version.
 - Changes that are under way together share versions, and each moves as soon as it's ready.

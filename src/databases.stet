@@ -20,7 +20,13 @@ pub type Change =
   | sweep(table: Text, element: Element, row_count: Size)
   | commit(version: Int, writes: Writes)
 
-pub type Database { pub readonly version: Int = 1, pub readonly tables: Map<Text, Table> = Map() }
+pub type Database {
+  pub readonly version: Int = 1,
+  pub readonly tables: Map<Text, Table> = Map(),
+
+  // How many changes it has had, so that one which has lost some can be told apart.
+  pub readonly change_count: Int = 0,
+}
 
 pub Change is Bytes { is_saved = true }
 pub Database is Bytes { is_saved = true }
@@ -131,6 +137,7 @@ pub fn Database.apply(edit self, change: Change) {
 
   claim if fails { identical(self, old self) }
   claim @version == old @version + if change is :publish { 1 } else { 0 }
+  claim if succeeds { @change_count == old @change_count + 1 }
 
   // No change, in any order and from either version, leaves anything missing or orphaned.
   claim if (old self).is_sound() { @is_sound() }
@@ -162,6 +169,8 @@ pub fn Database.apply(edit self, change: Change) {
     :sweep(table, element, row_count) => @sweep(table, element, row_count)
     :commit(version, writes) => @commit(version, writes)
   }
+
+  @change_count += 1
 }
 
 fn Database.create_table(edit self, name: Str, columns: [Text]) {

@@ -53,6 +53,7 @@ fn run(options: Options, statements: [Statement]) -> Bool {
     if outcome.has_findings { is_clean = false }
   }
 
+  store.close()
   is_clean
 }
 

@@ -127,6 +127,17 @@ test "a log that was cut short is refused, and not opened without its last rows"
   })
 }
 
+test "a log that's wholly emptied is refused, until its count is removed" with scenarios {
+  with_users(() => {
+    write_file("db/tables.0", "")
+    write_file("db/tables.1", "")
+    expect run_command("db show").stderr.contains("the log is damaged: it has 0 of its 3 changes")
+
+    _ = scenarios.main_host().edit_disk(disk => disk.files.swap_remove("db/tables.count"))
+    expect run_command("db", input: "status").stdout == "version 1, tick 0\n"
+  })
+}
+
 fn folder_contents() -> Map<Text, List<u8>> {
   var found = Map<Text, List<u8>>()
   scenarios.main_host().edit_disk(disk => {

@@ -1,5 +1,11 @@
 // Keeps a database in a folder, as a snapshot followed by a log of the changes made since.
+//
+// A log that has lost its end looks like one whose last write was torn by a power cut. So a run
+// ends by noting in a file of its own how many changes the log has, and a log with fewer is
+// refused.
 import bytes
+import error
+import io
 import server/wal
 import ./databases { Change, Database }
 
@@ -7,18 +13,39 @@ import ./databases { Change, Database }
 const snapshot_tag: u8 = 'S'
 const changes_tag: u8 = 'C'
 
+const remedy: LogLine = "Restore a backup, or remove tables.count to go on with what's left"
+
 pub unique type Store {
   log: wal.BlockingLog,
+  count_file: Path,
 
   // The rows that were swept since the last snapshot that `save` wrote.
   swept: Int,
+
+  // The database's count of changes when this run last saved it.
+  saved_count: Int? = none,
 }
 
 // Opens the folder, or creates it, and keeps other runs out of it until this one ends.
 pub fn open(folder: Path) -> (Store, Database) {
   var database = Database.new(), swept = 0
   log = wal.open_blocking(folder, "tables", record => replay(edit database, edit swept, record))
-  (Store { log, swept }, database)
+  count_file: Path = "{folder}/tables.count"
+  check_count(count_file, database.change_count)
+  (Store { log, count_file, swept }, database)
+}
+
+fn check_count(count_file: Path, found: Int) {
+  noted = io.read(count_file) catch io.Error { reason: :missing, .. } { return }
+  expected = noted.trim().to_int() else fail error.other("tables.count is damaged. {remedy}")
+  if found < expected {
+    fail error.other("the log is damaged: it has {found} of its {expected} changes. {remedy}")
+  }
+}
+
+// Ends a run. One that saved nothing leaves the count as it was.
+pub fn Store.close(take self) {
+  if @saved_count is some(count) { io.save(@count_file, "{count}\n") }
 }
 
 // Saves changes, all or none, and returns once they're on disk. `database` already has them.
@@ -40,6 +67,7 @@ pub fn Store.save(edit self, changes: List<Change>, database: Database) {
     @log.append(changes_record(changes))
   }
 
+  @saved_count = database.change_count
   @log.checkpoint_if_due(put => put(snapshot_record(database)))
 }
 

@@ -76,6 +76,8 @@ fn run_at_random(edit rng: random.Rng, expected: [u8]) -> List<u8> {
     store.save(outcome.changes, engine.database)
   }
 
+  // Some runs are killed before they can end.
+  if rng.below(2) == 0 { store.close() }
   bytes.encode(engine.database)
 }
 

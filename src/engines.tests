@@ -126,6 +126,27 @@ test "an index is rolled out past a slow server, a late refresh and a dead serve
     """)
 }
 
+test "a server that has caught up isn't waited for, though an older refresh is still on its way" {
+  check_transcript("""
+    > create table users name
+    created table users
+    > start a
+    a: started at version 1
+    > a: refresh after 3
+    a: version 1 will arrive at tick 3
+    > want index users.by_name on name
+    plan for index users.by_name: delete-only, write-only, backfill, public
+    > tick
+    tick 1: version 2: index users.by_name is delete-only
+    > a: refresh
+    a: at version 2
+    > tick 2
+    tick 2: version 3: index users.by_name is write-only
+    tick 3: a is at version 2
+    tick 3: waiting for a until tick 11
+    """)
+}
+
 test "a transaction that outlasts its lease is shut out, though its server refreshed" {
   check_transcript("""
     > create table users name

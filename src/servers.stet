@@ -98,6 +98,12 @@ pub fn Server.holds_until(self, current_version: Int, now: Int) -> Int? {
   claim (result is none)
     == every lease in @leases() { lease.version >= current_version or lease.ends <= now }
 
+  // Nobody waits for a server that has caught up, along with its transaction.
+  claim if result is not none {
+    @lease.version < current_version
+      or (@transaction_lease is some(lease) and lease.version < current_version)
+  }
+
   leases = @leases()
   var latest = now
   for at, lease in leases {

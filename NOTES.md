@@ -35,7 +35,8 @@
 - A server whose lease has ended can still commit until it's two versions behind. From then on its
   reads are refused too, until it refreshes.
 - A transaction is waited for under the lease that it began with, which a refresh doesn't extend. A
-  delayed refresh's lease runs from when it was asked for. Starting a killed server ends its leases.
+  delayed refresh's lease runs from when it was asked for, and stops counting once its server has a
+  later version. Starting a killed server ends its leases.
 - A server has one transaction at a time. A refused statement leaves it open, and a refused commit ends
   it. One that's still open when the script ends is dropped.
 - A transaction is refused if another has changed what it read, even if it only read.

@@ -120,6 +120,7 @@ fn Trial.operate(edit self, server: Str, table: Str, operation: Operation) {
 fn Trial.has_laggard(self) -> Bool {
   @actors.any((_, actor) => {
     var readings = actor.delayed.map(((_, reading)) => reading)
+    readings.retain(reading => reading.version >= actor.reading.version)
     readings.push(actor.reading)
     if actor.open is some(open) { readings.push(open.reading) }
     readings.any(reading => reading.version < @version() and @now < reading.tick + lease)

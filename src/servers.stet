@@ -22,11 +22,14 @@ pub type Server {
   transaction_lease: Lease? = none,
 }
 
+// Returns false for a refresh that a later version has overtaken, which the server will never use.
+fn Server.may_use(self, refresh: Refresh) -> Bool { refresh.lease.version >= @lease.version }
+
 // True if any of the server's leases lags.
 pub spec fn Server.lags(self, version: Int, now: Int) -> Bool {
   @lease.lags(version, now)
     or (@transaction_lease is some(lease) and lease.lags(version, now))
-    or any refresh in @incoming { refresh.lease.lags(version, now) }
+    or any refresh in @incoming { @may_use(refresh) and refresh.lease.lags(version, now) }
 }
 
 pub fn Server.new(lease: Lease) -> Server { Server { lease } }
@@ -83,10 +86,10 @@ pub fn Server.leases(self) -> List<Lease> {
     result.has(lease)
       == (lease == @lease
         or @transaction_lease == lease
-        or any refresh in @incoming { refresh.lease == lease })
+        or any refresh in @incoming { @may_use(refresh) and refresh.lease == lease })
   }
 
-  var leases = @incoming.map(refresh => refresh.lease)
+  var leases = @incoming.filter(refresh => @may_use(refresh)).map(refresh => refresh.lease)
   leases.push(@lease)
   if @transaction_lease is some(lease) { leases.push(lease) }
   leases

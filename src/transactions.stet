@@ -11,29 +11,45 @@ pub type Query = by_key(Int) | by_index(name: Text, value: Text) | all
 // Rows in the order of their keys, with just the columns that their reader may see.
 pub type Answer = List<(Int, Row)>
 
-// True if the table has a row with this key, and the query asks for it. This looks at the row
-// itself, and not at any index entry.
-spec fn Query.selects(self, table: Table, key: Int) -> Bool {
-  table.rows.has(key) and match self {
+fn keys_of(answer: Answer) -> List<Int> { answer.map(((key, _)) => key) }
+
+// A table as one transaction sees it: through its version, and with its own edits, if it has any.
+spec data Sight { table: Table, view: View, edits: Map<Int, Edit>? = none }
+
+spec fn Sight.has_row(self, key: Int) -> Bool {
+  is_stored = @table.rows.has(key)
+  if @edits?.get(key) is some(change) { change.leaves_row(is_stored) } else { is_stored }
+}
+
+spec fn Sight.value(self, key: Int, column: Text) -> Text? {
+  change = @edits?.get(key) else return @table.value(key, column)
+  @table.value_after(@view, key, change, column)
+}
+
+// True if there's a row with this key, and the query asks for it. This looks at the row itself, and
+// not at any index entry.
+spec fn Sight.selects(self, query: Query, key: Int) -> Bool {
+  @has_row(key) and match query {
     :by_key(wanted) => key == wanted
-    :by_index(name, value) => table.indexes.get(name) is some(index)
-      and value_in(table.rows.get(key), index.column) == value
+    :by_index(name, value) =>
+      @table.indexes.get(name) is some(index) and @value(key, index.column) == value
     :all => true
   }
 }
 
-// True if the answer has the rows that the query selects and no others, once each and in order,
-// with the stored values of just the columns that this view can read.
-spec fn is_answer(answer: Answer, table: Table, view: View, query: Query) -> Bool {
-  keys = answer.map(((key, _)) => key)
+// True if the row has this key's values for just the columns that can be read.
+spec fn Sight.shows(self, key: Int, row: Row) -> Bool {
+  every column: Text {
+    row.get(column) == if @table.shows(@view, column) { @value(key, column) } else { none }
+  }
+}
+
+// True if the answer has the rows that the query selects and no others, once each and in order.
+spec fn is_answer(answer: Answer, sight: Sight, query: Query) -> Bool {
+  keys = keys_of(answer)
   is_ascending(keys)
-    and (every key: Int { keys.has(key) == query.selects(table, key) })
-    and every (key, row) in answer {
-      every column: Text {
-        row.get(column)
-          == if table.shows(view, column) { value_in(table.rows.get(key), column) } else { none }
-      }
-    }
+    and (every key: Int { keys.has(key) == sight.selects(query, key) })
+    and every (key, row) in answer { sight.shows(key, row) }
 }
 
 pub type Transaction {
@@ -65,6 +81,14 @@ spec fn Transaction.has_current_read(
 
 pub fn Transaction.new(version: Int) -> Transaction { Transaction { version } }
 
+spec fn Transaction.sight(self, database: Database, table: Text) -> Sight {
+  Sight {
+    table: database.tables[table],
+    view: database.view_of(@version),
+    edits: @writes.get(table),
+  }
+}
+
 // The edit that the transaction holds for a row, if any.
 spec fn Transaction.edit_of(self, table: Text, key: Int) -> Edit? {
   (try @writes.get(table)).get(key)
@@ -87,8 +111,8 @@ spec fn Transaction.has_added(self, was: Transaction, table: Text, key: Int, cha
 pub fn Transaction.select(edit self, database: Database, table_name: Str, query: Query) -> Answer {
   claim if succeeds { @has_current_read(database, Text(table_name), query) }
   claim identical(@writes, old @writes)
-  claim if succeeds and database.is_sound() and not @writes.has(table_name) {
-    is_answer(result, database.tables[table_name], database.view_of(@version), query)
+  claim if succeeds and database.is_sound() {
+    is_answer(result, @sight(database, Text(table_name)), query)
   }
 
   view = database.view_at(@version)
@@ -99,7 +123,8 @@ pub fn Transaction.select(edit self, database: Database, table_name: Str, query:
   }
 
   edits = @writes.get(table_name) else return committed
-  with_edits(committed, table, view, query, edits)
+  edited_keys: List<Int> = if query is :by_key(key) { [key] } else { edits.keys() }
+  answer_among(keys_of(committed) + edited_keys, table, view, query, edits)
 }
 
 pub fn Transaction.insert(edit self, database: Database, table: Str, key: Int, cells: Cells) {
@@ -169,7 +194,7 @@ fn Transaction.add_edit(edit self, database: Database, table: Str, key: Int, cha
 }
 
 fn committed_answer(table: Table, view: View, query: Query) -> Answer {
-  claim if succeeds and table.is_sound() { is_answer(result, table, view, query) }
+  claim if succeeds and table.is_sound() { is_answer(result, Sight { table, view }, query) }
 
   // Only an index that this version can't read is refused.
   claim fails
@@ -184,7 +209,7 @@ fn committed_answer(table: Table, view: View, query: Query) -> Answer {
 
   prove if table.is_sound() { is_ascending(keys) } by { table.rows.is_ascending_when_valid() }
   prove if table.is_sound() {
-    every key: Int { keys.has(key) == query.selects(table, key) }
+    every key: Int { keys.has(key) == Sight { table, view }.selects(query, key) }
   }
 
   keys.map(key => {
@@ -193,22 +218,70 @@ fn committed_answer(table: Table, view: View, query: Query) -> Answer {
   })
 }
 
-fn with_edits(
-  take answer: Answer,
+// Answers a query from an edited table, by looking at just the rows with these keys.
+fn answer_among(
+  take keys: List<Int>,
   table: Table,
   view: View,
   query: Query,
   edits: Map<Int, Edit>,
 ) -> Answer {
-  answer.retain(((key, _)) => not edits.has(key))
-  edited_keys: List<Int> = if query is :by_key(key) { [key] } else { edits.keys() }
-  for key in edited_keys {
-    change = edits.get(key) else continue
-    row = table.row_after(view, key, change) else continue
-    if query is :by_index(name, value) and row.get(table.indexes[name].column) != value { continue }
-    answer.push((key, table.visible_part(view, row)))
+  spec sight = Sight { table, view, edits }
+  claim if table.rows.is_valid()
+      and (every key: Int {
+        if sight.selects(query, key) { (old keys).has(key) }
+      }) {
+    is_answer(result, sight, query)
   }
 
-  answer.sort_by_int(((key, _)) => key)
+  keys.sort()
+  keys.dedup()
+  prove is_ascending(keys)
+  prove every key: Int { keys.has(key) == (old keys).has(key) }
+  var answer = Answer()
+  for at, key in keys {
+    invariant is_ascending(keys_of(answer))
+    invariant every (found, _) in answer {
+      every later in at..keys.size { found < keys[later] }
+    }
+
+    invariant if table.rows.is_valid() {
+      every (found, row) in answer { sight.selects(query, found) and sight.shows(found, row) }
+    }
+
+    invariant if table.rows.is_valid() {
+      every done in keys[..at] {
+        if sight.selects(query, done) { keys_of(answer).has(done) }
+      }
+    }
+
+    if selected_row(table, view, query, edits, key) is some(row) { answer.push((key, row)) }
+  }
+
   answer
+}
+
+// Returns the visible part of the row with this key, if the query asks for it once it's edited.
+fn selected_row(table: Table, view: View, query: Query, edits: Map<Int, Edit>, key: Int) -> Row? {
+  claim if table.rows.is_valid() {
+    (result is not none) == Sight { table, view, edits }.selects(query, key)
+  }
+
+  claim if table.rows.is_valid() and result is some(row) {
+    Sight { table, view, edits }.shows(key, row)
+  }
+
+  row = if edits.get(key) is some(change) {
+    try table.row_after(view, key, change)
+  } else {
+    try table.rows.get(key)
+  }
+
+  is_selected = match query {
+    :by_key(wanted) => key == wanted
+    :by_index(name, value) => row.get(table.indexes[name].column) == value
+    :all => true
+  }
+
+  if is_selected { table.visible_part(view, row) } else { none }
 }

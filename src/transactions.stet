@@ -8,6 +8,13 @@ import ./tables { Table }
 
 pub type Query = by_key(Int) | by_index(name: Text, value: Text) | all
 
+// True unless the query needs an index that this view can't read.
+spec fn Query.is_readable(self, table: Table, view: View) -> Bool {
+  if self is :by_index(name, _) {
+    table.indexes.get(name) is some(index) and index.rollout.stage_in(view) is :public
+  }
+}
+
 // Rows in the order of their keys, with just the columns that their reader may see.
 pub type Answer = List<(Int, Row)>
 
@@ -89,6 +96,23 @@ spec fn Transaction.sight(self, database: Database, table: Text) -> Sight {
   }
 }
 
+// True if there's no reason to refuse a query.
+spec fn Transaction.may_ask(self, database: Database, table_name: Text, query: Query) -> Bool {
+  database.version - 1 <= @version <= database.version
+    and database.tables.get(table_name) is some(table)
+    and query.is_readable(table, database.view_of(@version))
+    and if @reads.has((table_name, query)) { @has_current_read(database, table_name, query) }
+}
+
+// True if there's no reason to refuse an edit. An insert needs a free key, and the others a row.
+spec fn Transaction.accepts(self, database: Database, table: Text, key: Int, change: Edit) -> Bool {
+  if not @may_ask(database, table, :by_key(key)) { return false }
+  sight = @sight(database, table)
+  sight.has_row(key) == (change is not :put(_))
+    and sight.table.allows(sight.view, change)
+    and not sight.table.clears_field(change)
+}
+
 // The edit that the transaction holds for a row, if any.
 spec fn Transaction.edit_of(self, table: Text, key: Int) -> Edit? {
   (try @writes.get(table)).get(key)
@@ -109,6 +133,7 @@ spec fn Transaction.has_added(self, was: Transaction, table: Text, key: Int, cha
 
 // Answers a query from the committed rows and this transaction's own edits.
 pub fn Transaction.select(edit self, database: Database, table_name: Str, query: Query) -> Answer {
+  claim succeeds == (old self).may_ask(database, Text(table_name), query)
   claim if succeeds { @has_current_read(database, Text(table_name), query) }
   claim identical(@writes, old @writes)
   claim if succeeds and database.is_sound() {
@@ -128,6 +153,10 @@ pub fn Transaction.select(edit self, database: Database, table_name: Str, query:
 }
 
 pub fn Transaction.insert(edit self, database: Database, table: Str, key: Int, cells: Cells) {
+  claim if database.is_sound() {
+    succeeds == (old self).accepts(database, Text(table), key, :put(cells))
+  }
+
   claim if succeeds { @has_added(old self, Text(table), key, :put(cells)) }
   claim if fails { identical(@writes, old @writes) }
   claim if succeeds { @has_current_read(database, Text(table), :by_key(key)) }
@@ -137,6 +166,10 @@ pub fn Transaction.insert(edit self, database: Database, table: Str, key: Int, c
 }
 
 pub fn Transaction.update(edit self, database: Database, table: Str, key: Int, cells: Cells) {
+  claim if database.is_sound() {
+    succeeds == (old self).accepts(database, Text(table), key, :update(cells))
+  }
+
   claim if succeeds { @has_added(old self, Text(table), key, :update(cells)) }
   claim if fails { identical(@writes, old @writes) }
   claim if succeeds { @has_current_read(database, Text(table), :by_key(key)) }
@@ -146,6 +179,10 @@ pub fn Transaction.update(edit self, database: Database, table: Str, key: Int, c
 }
 
 pub fn Transaction.delete(edit self, database: Database, table: Str, key: Int) {
+  claim if database.is_sound() {
+    succeeds == (old self).accepts(database, Text(table), key, :delete)
+  }
+
   claim if succeeds { @has_added(old self, Text(table), key, :delete) }
   claim if fails { identical(@writes, old @writes) }
   claim if succeeds { @has_current_read(database, Text(table), :by_key(key)) }
@@ -195,11 +232,7 @@ fn Transaction.add_edit(edit self, database: Database, table: Str, key: Int, cha
 
 fn committed_answer(table: Table, view: View, query: Query) -> Answer {
   claim if succeeds and table.is_sound() { is_answer(result, Sight { table, view }, query) }
-
-  // Only an index that this version can't read is refused.
-  claim fails
-    == (query is :by_index(name, _)
-      and not (table.indexes.get(name) is some(index) and index.rollout.stage_in(view) is :public))
+  claim succeeds == query.is_readable(table, view)
 
   keys: List<Int> = match query {
     :by_key(key) => if table.rows.has(key) { [key] } else { [] }

@@ -1,6 +1,7 @@
 // A transaction keeps the schema version that it began with, and holds its edits until it commits.
 // It takes no locks. Instead it commits only if everything that it read still reads the same.
 import ./databases { Change, Database, Writes, check_edit }
+import ./lookups { Lookup }
 import ./refusals { Refusal }
 import ./rollout { View }
 import ./rows { Cells, Edit, Row, is_ascending, value_in }
@@ -65,7 +66,14 @@ pub type Transaction {
 
   // What each query found in the committed rows.
   reads: Map<(Text, Query), Answer> = Map(),
+
+  // One for each table and column that a find has searched since the table was edited.
+  lookups: Map<(Text, Text), Lookup> = Map(),
 }
+  claim every (table, column), lookup in @lookups {
+    @writes.get(table) is some(edits) and lookup.covers(column, edits)
+  }
+
   // A transaction keeps its version, and never forgets or revises what it has read.
   claim every method {
     @version == old @version and every asked, answer in old @reads {
@@ -136,7 +144,7 @@ pub fn Transaction.select(edit self, database: Database, table_name: Str, query:
   claim succeeds == (old self).may_ask(database, Text(table_name), query)
   claim if succeeds { @has_current_read(database, Text(table_name), query) }
   claim identical(@writes, old @writes)
-  claim if succeeds and database.is_sound() {
+  claim if succeeds and database.is_sound() and database.keeps_unique() {
     is_answer(result, @sight(database, Text(table_name)), query)
   }
 
@@ -147,13 +155,44 @@ pub fn Transaction.select(edit self, database: Database, table_name: Str, query:
     fail Refusal.conflict
   }
 
-  edits = @writes.get(table_name) else return committed
-  edited_keys: List<Int> = if query is :by_key(key) { [key] } else { edits.keys() }
-  answer_among(keys_of(committed) + edited_keys, table, view, query, edits)
+  if not @writes.has(table_name) { return committed }
+  edited_keys: List<Int> = match query {
+    :by_key(key) => [key]
+    :by_index(name, value) => @keys_given(table, table_name, table.indexes[name].column, value)
+    :all => @writes[table_name].keys()
+  }
+
+  answer_among(keys_of(committed) + edited_keys, table, view, query, @writes[table_name])
+}
+
+// Returns the keys of the rows to which this transaction's edits may give a value.
+fn Transaction.keys_given(
+  edit self,
+  table: Table,
+  table_name: Text,
+  column: Text,
+  value: Text,
+) -> List<Int> {
+  claim identical(@writes, old @writes) and identical(@reads, old @reads)
+  claim if table.is_sound() and table.is_settled(column) {
+    every view: View, key: Int {
+      if @edit_of(table_name, key) is some(change)
+          and table.value_after(view, key, change, column) == value {
+        result.has(key) or table.value(key, column) == value
+      }
+    }
+  }
+
+  searched = (table_name, column)
+  if not @lookups.has(searched) { @lookups[searched] = Lookup(column, @writes[table_name]) }
+  lookup = @lookups[searched]
+  var keys = lookup.keys_with(:sets(value))
+  if table.fields.get(column)?.default == value { keys += lookup.keys_with(:clears) }
+  keys
 }
 
 pub fn Transaction.insert(edit self, database: Database, table: Str, key: Int, cells: Cells) {
-  claim if database.is_sound() {
+  claim if database.is_sound() and database.keeps_unique() {
     succeeds == (old self).accepts(database, Text(table), key, :put(cells))
   }
 
@@ -166,7 +205,7 @@ pub fn Transaction.insert(edit self, database: Database, table: Str, key: Int, c
 }
 
 pub fn Transaction.update(edit self, database: Database, table: Str, key: Int, cells: Cells) {
-  claim if database.is_sound() {
+  claim if database.is_sound() and database.keeps_unique() {
     succeeds == (old self).accepts(database, Text(table), key, :update(cells))
   }
 
@@ -179,7 +218,7 @@ pub fn Transaction.update(edit self, database: Database, table: Str, key: Int, c
 }
 
 pub fn Transaction.delete(edit self, database: Database, table: Str, key: Int) {
-  claim if database.is_sound() {
+  claim if database.is_sound() and database.keeps_unique() {
     succeeds == (old self).accepts(database, Text(table), key, :delete)
   }
 
@@ -218,6 +257,13 @@ pub fn Transaction.finish(take self, database: Database) -> Change? {
 }
 
 fn Transaction.has_row(edit self, database: Database, table: Str, key: Int) -> Bool {
+  claim succeeds == (old self).may_ask(database, Text(table), :by_key(key))
+  claim if succeeds { @has_current_read(database, Text(table), :by_key(key)) }
+  claim identical(@writes, old @writes)
+  claim if succeeds and database.is_sound() and database.keeps_unique() {
+    result == @sight(database, Text(table)).has_row(key)
+  }
+
   not @select(database, table, :by_key(key)).is_empty()
 }
 
@@ -227,7 +273,21 @@ fn Transaction.add_edit(edit self, database: Database, table: Str, key: Int, cha
 
   check_edit(database.table(table), database.view_at(@version), change)
   edit edits = @writes.get_or_insert(table, Map())
-  edits[key] = if edits.get(key) is some(earlier) { earlier.followed_by(change) } else { change }
+  combined = if edits.get(key) is some(earlier) { earlier.followed_by(change) } else { change }
+  for (searched, column), edit lookup in @lookups {
+    if searched == table { lookup.record(column, key, edits.get(key), combined) }
+  }
+
+  prove every (searched, column), lookup in @lookups {
+    (old @lookups).get((searched, column)) is some(was)
+      and if searched == table {
+        lookup.has_recorded(was, column, key, combined)
+      } else {
+        identical(lookup, was)
+      }
+  }
+
+  edits[key] = combined
 }
 
 fn committed_answer(table: Table, view: View, query: Query) -> Answer {

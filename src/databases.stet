@@ -56,6 +56,27 @@ pub spec fn Database.accepts(self, version: Int, writes: Writes) -> Bool {
   }
 }
 
+// True if there's no reason to refuse a change.
+spec fn Database.allows(self, change: Change) -> Bool {
+  match change {
+    :create_table(name, columns) => not @tables.has(name)
+      and every at, column in columns { not columns[..at].has(column) }
+    :add_index(table_name, name, column, _) => @tables.get(table_name) is some(table)
+      and not table.indexes.has(name)
+      and table.is_settled(column)
+    :add_field(table_name, name, _) =>
+      @tables.get(table_name) is some(table) and not table.knows(name)
+    :drop(name, element) => @tables.get(name) is some(table)
+      and table.rollout_of(element)?.is_wanted == true
+      and (element.kind is :index
+        or every _, index in table.indexes { index.column != element.name })
+    :publish => true
+    :sweep(name, element, _) =>
+      @tables.get(name) is some(table) and table.rollout_of(element) is not none
+    :commit(version, writes) => @accepts(version, writes)
+  }
+}
+
 // True if this database is the earlier one with all that a transaction wrote, and no other change
 // to any table's rows or schema.
 pub spec fn Database.has_only_writes(self, was: Database, version: Int, writes: Writes) -> Bool {
@@ -145,12 +166,10 @@ pub fn Database.apply(edit self, change: Change) {
   // Nor does any let a duplicate into a unique index that is, or may become, readable.
   claim if (old self).is_sound() and (old self).keeps_unique() { @keeps_unique() }
 
-  // A commit is refused only for a reason, and otherwise stores all that it was given, and nothing
-  // else.
-  claim if (old self).is_sound() and change is :commit(version, writes) {
-    succeeds == (old self).accepts(version, writes)
-  }
+  // A change is refused exactly if there's a reason.
+  claim if (old self).is_sound() { succeeds == (old self).allows(change) }
 
+  // A commit stores all that it was given, and nothing else.
   claim if succeeds and (old self).is_sound() and change is :commit(version, writes) {
     @has_only_writes(old self, version, writes)
   }

@@ -80,6 +80,24 @@ test "names are checked" {
   expect database.apply(:drop("users", by_name)) fails Refusal.no_index("by_name")
 }
 
+test "a name that's in use can't be given to a new table or index, however that differs" {
+  var database = Database.new()
+  database.apply(:create_table("users", ["name", "city"]))
+  database.apply(:add_index("users", "by_name", "name", false))
+  expect database.apply(:create_table("users", ["age"])) fails Refusal.name_taken("users")
+
+  by_city = Change.add_index("users", "by_name", "city", false)
+  expect database.apply(by_city) fails Refusal.name_taken("by_name")
+}
+
+test "a column may have two indexes, and one may have its name" {
+  var database = two_users()
+  database.apply(:add_index("users", "by_name", "name", false))
+  database.apply(:add_index("users", "name", "name", true))
+  database.apply(:drop("users", Element { kind: :index, name: "name" }))
+  expect database.tables["users"].indexes.keys() == ["by_name"]
+}
+
 const unique_names = Change.add_index("users", "by_name", "name", true)
 
 test "a unique index refuses a second row with a value, but lets two rows swap theirs" {

@@ -115,6 +115,22 @@ spec fn Database.has_carried_out(self, was: Database, change: Change) -> Bool {
   }
 }
 
+// True if no table's schema has changed in a way that the change didn't ask for.
+spec fn Database.has_done_only(self, was: Database, change: Change) -> Bool {
+  every name, earlier in was.tables {
+    @tables.get(name) is some(table) and match change {
+      :publish => table.keeps_definitions_of(earlier)
+      :add_index(named, index, _, _) if named == name =>
+        table.has_moved_only(earlier, Element { kind: :index, name: index })
+      :add_field(named, field, _) if named == name =>
+        table.has_moved_only(earlier, Element { kind: :field, name: field })
+      :drop(named, element) | :sweep(named, element, _) if named == name =>
+        table.has_moved_only(earlier, element)
+      else => table.has_schema_of(earlier)
+    }
+  }
+}
+
 pub fn Database.new() -> Database {
   claim result.is_sound() and result.keeps_unique()
 
@@ -177,7 +193,9 @@ pub fn Database.apply(edit self, change: Change) {
   // No step of a schema change adds a row, loses one, or alters a value that anyone can read.
   claim if (old self).is_sound() and change is not :commit(_, _) { @keeps_data_of(old self) }
 
+  // The schema changes as it was asked to, and in no other way.
   claim if succeeds { @has_carried_out(old self, change) }
+  claim if succeeds and (old self).is_sound() { @has_done_only(old self, change) }
 
   match change {
     :create_table(name, columns) => @create_table(name, columns)

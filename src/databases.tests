@@ -98,6 +98,14 @@ test "a column may have two indexes, and one may have its name" {
   expect database.tables["users"].indexes.keys() == ["by_name"]
 }
 
+test "dropping a field leaves an index of the same name alone" {
+  var database = two_users()
+  database.apply(:add_field("users", "plan", "free"))
+  database.apply(:add_index("users", "plan", "name", false))
+  database.apply(:drop("users", plan))
+  expect database.elements().map(each => each.element) == [Element { kind: :index, name: "plan" }]
+}
+
 const unique_names = Change.add_index("users", "by_name", "name", true)
 
 test "a unique index refuses a second row with a value, but lets two rows swap theirs" {

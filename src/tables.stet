@@ -98,6 +98,29 @@ pub spec fn Table.keeps_data_of(self, was: Table) -> Bool {
   }
 }
 
+// True if the tables have the same columns, and define alike each element that they both have.
+pub spec fn Table.keeps_definitions_of(self, was: Table) -> Bool {
+  @columns == was.columns
+    and (every name, field in @fields {
+      if was.fields.get(name) is some(earlier) { field.default == earlier.default }
+    })
+    and every name, index in @indexes {
+      if was.indexes.get(name) is some(earlier) {
+        index.column == earlier.column and index.is_unique == earlier.is_unique
+      }
+    }
+}
+
+// True if the tables' schemas differ at most in where this one element stands, and in leaving out
+// those that are gone.
+pub spec fn Table.has_moved_only(self, was: Table, element: Element) -> Bool {
+  @keeps_definitions_of(was) and every other: Element {
+    other == element
+      or @rollout_of(other) == was.rollout_of(other)
+      or (@rollout_of(other) is none and was.rollout_of(other)?.is_gone() == true)
+  }
+}
+
 // True if each element of the earlier table has taken its next step, or has left if that was its
 // last.
 pub spec fn Table.follows(self, was: Table) -> Bool {
@@ -258,6 +281,7 @@ pub fn Table.write_all(edit self, view: View, edits: Map<Int, Edit>) {
 // Moves to the next schema version.
 pub fn Table.advance(edit self) {
   claim @follows(old self)
+  claim @keeps_definitions_of(old self)
   claim if (old self).is_sound() { @is_sound() }
   claim if (old self).is_sound() and (old self).keeps_unique() { @keeps_unique() }
   claim identical(@rows, old @rows)
@@ -302,6 +326,7 @@ fn Table.remove_gone(edit self) {
 
   claim if (old self).is_sound() { @is_sound() }
   claim if (old self).is_sound() and (old self).keeps_unique() { @keeps_unique() }
+  claim @keeps_definitions_of(old self)
 
   @fields.retain((_, field) => not field.rollout.is_gone())
   @indexes.retain((_, index) => not index.rollout.is_gone())
@@ -310,6 +335,7 @@ fn Table.remove_gone(edit self) {
 // Has an element leave by stages, however far it has come.
 pub fn Table.reverse(edit self, element: Element) {
   claim @rollout_of(element)?.is_wanted != true
+  claim @has_moved_only(old self, element)
   claim if (old self).is_sound() { @is_sound() }
   claim identical(@rows, old @rows)
   claim if (old self).is_sound()
@@ -362,6 +388,7 @@ pub fn Table.next_batch(self, sweep: Sweep, size: Int) -> Batch {
 // Backfills or purges the next rows for an element. Treating a row as rewritten at the current
 // version does either, since that adds what the version writes and removes what it only deletes.
 pub fn Table.sweep(edit self, element: Element, size: Int) {
+  claim @has_moved_only(old self, element)
   claim if (old self).is_sound() { @is_sound() and @keeps_data_of(old self) }
   claim if (old self).is_sound() and (old self).keeps_unique() { @keeps_unique() }
 
@@ -373,6 +400,7 @@ pub fn Table.sweep(edit self, element: Element, size: Int) {
 
 // A backfill that finds a duplicate in a unique index reverses the index.
 fn Table.sweep_index(edit self, name: Str, size: Int) {
+  claim @has_moved_only(old self, Element { kind: :index, name })
   claim if (old self).is_sound() { @is_sound() }
   claim if (old self).is_sound() and (old self).keeps_unique() { @keeps_unique() }
   claim identical(@rows, old @rows)
@@ -407,6 +435,7 @@ fn Table.sweep_index(edit self, name: Str, size: Int) {
 }
 
 fn Table.sweep_field(edit self, name: Str, size: Int) {
+  claim @has_moved_only(old self, Element { kind: :field, name })
   claim if (old self).is_sound() { @is_sound() and @keeps_data_of(old self) }
   claim if (old self).is_sound() and (old self).keeps_unique() { @keeps_unique() }
 

@@ -89,11 +89,13 @@ pub spec fn Table.has_only_edits(self, was: Table, view: View, edits: Map<Int, E
 }
 
 // True if this table has the same rows as the earlier one, with the same value in each column that
-// either version could read.
+// either version could read. Any other value that's new is its field's default.
 pub spec fn Table.keeps_data_of(self, was: Table) -> Bool {
   (every key: Int { @rows.has(key) == was.rows.has(key) }) and every key: Int, column: Text {
     if was.shows(:current, column) or was.shows(:previous, column) {
       @value(key, column) == was.value(key, column)
+    } else if @value(key, column) is some(value) {
+      was.value(key, column) == value or was.fields.get(column)?.default == value
     }
   }
 }

@@ -28,16 +28,31 @@ spec fn is_well_formed(table: Table) -> Bool {
     and every name, _ in table.fields { not table.columns.has(name) }
 }
 
+spec fn shows_duplicate(index: Index) -> Bool {
+  index.is_unique
+    and (index.rollout.stage is :public or index.rollout.previous_stage is :public)
+    and index.has_shared_value()
+}
+
 // A row that a backfill has yet to reach isn't missing anything, and what a purge has yet to reach
 // isn't orphaned, so a table can be audited at any stage.
 pub fn audit(table: Table) -> List<Finding> {
   // It overlooks nothing that's missing or orphaned.
   claim if is_well_formed(table) and result.is_empty() { table.is_sound() }
 
+  // Nor does it overlook a duplicate in a unique index that either version can read.
+  claim if is_well_formed(table) and result.is_empty() {
+    every _, index in table.indexes { not shows_duplicate(index) }
+  }
+
+  // It raises no false alarm.
+  claim if table.is_sound() and table.keeps_unique() { result.is_empty() }
+
   var findings = unknown_columns(table)
   spec columns_are_known = findings.is_empty()
   for name, field in table.fields {
     invariant if findings.is_empty() { columns_are_known }
+    invariant if table.is_sound() and table.keeps_unique() { findings.is_empty() }
     invariant if is_well_formed(table) and findings.is_empty() {
       every done, each in table.fields { _rest.has(done) or each.is_sound(done, table.rows) }
     }
@@ -48,8 +63,11 @@ pub fn audit(table: Table) -> List<Finding> {
   spec fields_are_sound = findings.is_empty()
   for name, index in table.indexes {
     invariant if findings.is_empty() { fields_are_sound }
+    invariant if table.is_sound() and table.keeps_unique() { findings.is_empty() }
     invariant if is_well_formed(table) and findings.is_empty() {
-      every done, each in table.indexes { _rest.has(done) or each.is_sound(table.rows) }
+      every done, each in table.indexes {
+        _rest.has(done) or (each.is_sound(table.rows) and not shows_duplicate(each))
+      }
     }
 
     findings += orphaned_entries(table, name, index)
@@ -61,6 +79,7 @@ pub fn audit(table: Table) -> List<Finding> {
 }
 
 fn unknown_columns(table: Table) -> List<Finding> {
+  claim if table.is_sound() { result.is_empty() }
   claim if table.rows.is_valid() and result.is_empty() {
     every row in table.rows.entries() {
       every column, _ in row.value { table.knows(column) }
@@ -76,8 +95,12 @@ fn unknown_columns(table: Table) -> List<Finding> {
       }
     }
 
+    invariant if table.is_sound() { findings.is_empty() }
+
+    prove if table.rows.is_valid() { identical(table.rows.get(row.key), row.value) }
     spec was_empty = findings.is_empty()
     for column, _ in row.value {
+      invariant if table.is_sound() { findings.is_empty() }
       invariant if findings.is_empty() {
         was_empty and every done, _ in row.value { _rest.has(done) or table.knows(done) }
       }
@@ -92,6 +115,7 @@ fn unknown_columns(table: Table) -> List<Finding> {
 }
 
 fn audit_field(table: Table, name: Str, field: Field) -> List<Finding> {
+  claim if table.rows.is_valid() and field.is_sound(Text(name), table.rows) { result.is_empty() }
   claim if table.rows.is_valid() and result.is_empty() {
     every row in table.rows.entries() { field.fits(Text(name), row.key, row.value) }
   }
@@ -109,6 +133,7 @@ fn audit_field(table: Table, name: Str, field: Field) -> List<Finding> {
 }
 
 fn orphaned_entries(table: Table, name: Str, index: Index) -> List<Finding> {
+  claim if index.is_sound(table.rows) { result.is_empty() }
   claim if index.entries.is_valid() and result.is_empty() {
     every entry in index.entries.entries() {
       table.value(entry.key.1, index.column) == entry.key.0
@@ -118,7 +143,17 @@ fn orphaned_entries(table: Table, name: Str, index: Index) -> List<Finding> {
 
   var findings = List<Finding>()
   for entry in index.entries.iter() {
+    invariant if index.is_sound(table.rows) { findings.is_empty() }
+    invariant if index.entries.is_valid() and findings.is_empty() {
+      every each in index.entries.entries() {
+        (any later in _rest.entries() { identical(later, each) })
+          or (table.value(each.key.1, index.column) == each.key.0
+            and not index.rollout.must_lack(each.key.1))
+      }
+    }
+
     (value, key) = entry.key
+    prove if index.entries.is_valid() { index.entries.has((value, key)) }
     if index.rollout.must_lack(key) or value_in(table.rows.get(key), index.column) != value {
       findings.push(:orphaned_entry(name, key, value))
     }
@@ -128,6 +163,7 @@ fn orphaned_entries(table: Table, name: Str, index: Index) -> List<Finding> {
 }
 
 fn missing_entries(table: Table, name: Str, index: Index) -> List<Finding> {
+  claim if table.rows.is_valid() and index.is_sound(table.rows) { result.is_empty() }
   claim if table.rows.is_valid() and result.is_empty() {
     every row in table.rows.entries() {
       if row.value.get(index.column) is some(value) and index.rollout.must_have(row.key) {
@@ -149,6 +185,8 @@ fn missing_entries(table: Table, name: Str, index: Index) -> List<Finding> {
 
 // Until a unique index is readable, duplicates are for its backfill to find.
 fn duplicate_entries(name: Str, index: Index) -> List<Finding> {
+  claim if index.entries.is_valid() { result.is_empty() == not shows_duplicate(index) }
+
   is_readable = index.rollout.stage.reads or index.rollout.previous_stage.reads
   if not (index.is_unique and is_readable) { return [] }
   index.duplicates().map(pair => :duplicate_entry(name, pair.second_key, pair.value))

@@ -114,13 +114,47 @@ pub fn Index.keys_with(self, value: Str) -> List<Int> {
 pub data Duplicate { value: Text, first_key: Int, second_key: Int }
 
 pub fn Index.duplicates(self) -> List<Duplicate> {
+  claim if @entries.is_valid() { result.is_empty() == not @has_shared_value() }
+
   var found = List<Duplicate>(), last: (Text, Int)? = none
+  spec all = @entries.entries()
   for entry in @entries.iter() {
+    invariant if @entries.is_valid() {
+      done = all.size - _rest.entries().size
+      0 <= done <= all.size
+        and identical(_rest.entries(), all[done..])
+        and (if done == 0 { last is none } else { last == all[done - 1].key })
+        and found.is_empty() == every at in 1..done { all[at - 1].key.0 != all[at].key.0 }
+    }
+
     if last is some((value, first_key)) and value == entry.key.0 {
       found.push(Duplicate { value, first_key, second_key: entry.key.1 })
     }
 
     last = entry.key
+  }
+
+  // The entries are in order, so those that share a value are side by side.
+  prove if @entries.is_valid() { sorted.is_ascending(all) } by {
+    @entries.is_ascending_when_valid()
+  }
+
+  prove if @entries.is_valid() {
+    every later in 0..all.size {
+      every earlier in 0..later {
+        if all[earlier].key.0 == all[later].key.0 { all[later - 1].key.0 == all[later].key.0 }
+      }
+    }
+  }
+
+  prove if @entries.is_valid() {
+    every at in 1..all.size {
+      (value, key) = all[at - 1].key
+      other = all[at].key.1
+      if all[at].key.0 == value {
+        key != other and @entries.has((value, key)) and @entries.has((value, other))
+      }
+    }
   }
 
   found

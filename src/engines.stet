@@ -31,6 +31,9 @@ pub spec fn Engine.honors_leases(self) -> Bool {
   every _, server in @servers { not server.lags(@database.version - 1, @now) }
 }
 
+// How many of the database's changes aren't waiting in the outcome.
+spec fn Engine.changes_returned(self) -> Int { @database.change_count - @outcome.changes.size }
+
 pub fn Engine.new(take database: Database, settings: Settings) -> Engine {
   claim result.honors_leases()
 
@@ -40,6 +43,9 @@ pub fn Engine.new(take database: Database, settings: Settings) -> Engine {
 pub fn Engine.run(edit self, statement: Statement) -> Outcome {
   // No server is left behind while its lease lasts. A script has no way to ask for a version.
   claim if (old self).honors_leases() and statement is not :alter(:publish) { @honors_leases() }
+
+  // It returns as many changes to be saved as it made.
+  claim (old self).changes_returned() + result.changes.size == @database.change_count
 
   @perform(statement) catch refusal {
     speaker = if statement is :act(server, _) { "{server}: " } else { "" }
@@ -75,11 +81,19 @@ fn Engine.perform(edit self, statement: Statement) {
 
 // Every change to the database goes through here, so that it's saved.
 fn Engine.apply(edit self, change: Change) {
+  claim @changes_returned() == (old self).changes_returned()
+  claim if succeeds { identical(@outcome.changes, old @outcome.changes + [change]) }
+
   @database.apply(change)
   @outcome.changes.push(change)
 }
 
 fn Engine.say(edit self, take line: Text) { @outcome.lines.push(line) }
+
+// True if the lease is on the current version, and has its whole length still to run.
+spec fn Engine.is_fresh(self, lease: Lease) -> Bool {
+  lease.version == @database.version and lease.ends - @now == @settings.lease
+}
 
 fn Engine.new_lease(self) -> Lease {
   Lease { version: @database.version, ends: @now + @settings.lease }
@@ -95,13 +109,30 @@ fn Engine.check_running(self, name: Str) {
 
 // Starting a killed server again tells the engine that the old one is gone, and ends its leases.
 fn Engine.start(edit self, name: Str) {
+  claim if succeeds { @is_fresh(@servers[name].lease) }
+
   if @is_running(name) { fail Refusal.already_running(name) }
   @servers[name] = Server(@new_lease())
   @say("{name}: started at version {@database.version}")
 }
 
 fn Engine.act(edit self, name: Str, action: Action) -> List<Text> {
+  claim @changes_returned() == (old self).changes_returned()
   claim if (old self).honors_leases() { @honors_leases() }
+
+  // A server changes nothing while it's working more than one version behind.
+  claim if (old @servers).get(name) is some(server)
+      and server.working_version() < old @database.version - 1 {
+    identical(@database, old @database)
+  }
+
+  // A refresh, even a delayed one, takes out a whole lease, unless the server had a later one.
+  claim if action is :refresh(_)
+      and (old @servers).get(name) is some(server)
+      and server.lease.version <= @database.version
+      and server.lease.ends <= @now + @settings.lease {
+    any lease in @servers[name].leases() { @is_fresh(lease) }
+  }
 
   match action {
     :refresh(none) => {
@@ -157,6 +188,8 @@ fn access_in(
 }
 
 fn Engine.commit(edit self, take transaction: Transaction) {
+  claim @changes_returned() == (old self).changes_returned()
+
   if transaction.finish(@database) is some(change) { @apply(change) }
 }
 

@@ -3,10 +3,13 @@ part of engines
 
 // Lets time pass until the tick `end`, or if there's none, until every schema change is over.
 fn Engine.pass_time(edit self, end: Int?) {
+  claim @changes_returned() == (old self).changes_returned()
   claim if (old self).honors_leases() { @honors_leases() }
 
   var is_stuck = false, last_wait = ""
   while if end is some(last) { @now < last } else { @is_changing() } {
+    invariant @changes_returned() == (old self).changes_returned()
+
     // After a tick in which nothing could be done, skip to the next at which something might be.
     @now = if is_stuck { @next_event(end) } else { @now + 1 }
     @deliver_refreshes()
@@ -60,6 +63,7 @@ fn Engine.deliver_refreshes(edit self) {
 
 // Takes each backfill and purge one batch further, and returns whether there were any.
 fn Engine.sweep(edit self) -> Bool {
+  claim @changes_returned() == (old self).changes_returned()
   claim @database.version == old @database.version
 
   sweeping = @database.elements().filter(each => each.rollout.needs_sweep())

@@ -32,11 +32,17 @@ pub spec fn Server.lags(self, version: Int, now: Int) -> Bool {
     or any refresh in @incoming { @may_use(refresh) and refresh.lease.lags(version, now) }
 }
 
+// The version of the open transaction, or if there's none, of the server.
+pub spec fn Server.working_version(self) -> Int { @transaction?.version else @lease.version }
+
 pub fn Server.new(lease: Lease) -> Server { Server { lease } }
 
 // Takes a lease, unless it was overtaken by a later one. A server never goes back a version.
 pub fn Server.refresh(edit self, lease: Lease) {
   claim @lease.version >= old @lease.version
+
+  // An open transaction keeps its version and its lease.
+  claim identical(self, Server { ..old self, lease: @lease })
 
   if (lease.version, lease.ends) > (@lease.version, @lease.ends) { @lease = lease }
 }
@@ -67,6 +73,10 @@ pub fn Server.kill(edit self) {
 }
 
 pub fn Server.begin(edit self) {
+  claim if succeeds {
+    @transaction?.version == @lease.version and @transaction_lease == @lease
+  }
+
   if @transaction is not none { fail Refusal.in_transaction }
   @transaction = Transaction(@lease.version)
   @transaction_lease = @lease

@@ -8,6 +8,11 @@
 - **Are the servers real processes?** No. They are actors in a script, on a clock that the script
   advances, so that an interleaving can be repeated. The tables, the schema and the progress of each
   change are in files. Servers, leases and open transactions end with the run.
+- **Must a change finish while rows keep arriving?** A backfill or a purge goes on to the table's last
+  key, including rows added since it began. So it doesn't finish for as long as servers add a batch of
+  higher keys in every tick. The alternative is to stop at the key that was last when it began.
+- **Should `#` start a comment in the middle of a word?** It does, so `lang=C# city=Oslo` stores "C" and
+  no city, and a value with `#` needs quotes. The alternative is to refuse such a script.
 
 ## Rules that must always hold
 1. A transaction that is more than one schema version behind can't commit.
@@ -44,7 +49,7 @@
   refuses one that gives a row a new value which another row would have too, if that other row has its
   entry in the index or is written by the same commit. So a value that only an older row has, not yet
   filled in, is accepted, and so is a row that keeps its value. The backfill then reverses the index,
-  if the duplicate is still there when it has reached both rows.
+  if it reaches one of the two rows while the other has its entry.
 - Nulls aren't indexed, and so are never duplicates.
 - An insert that leaves out a required field gets its default. Setting the field to null is refused.
 - A field can be indexed only once it's public, and dropped only once its indexes are gone. A table and

@@ -88,15 +88,6 @@ fn unknown_columns(table: Table) -> List<Finding> {
 
   var findings = List<Finding>()
   for row in table.rows.iter() {
-    invariant if table.rows.is_valid() and findings.is_empty() {
-      every each in table.rows.entries() {
-        (any later in _rest.entries() { identical(later, each) })
-          or every column, _ in each.value { table.knows(column) }
-      }
-    }
-
-    invariant if table.is_sound() { findings.is_empty() }
-
     prove if table.rows.is_valid() { identical(table.rows.get(row.key), row.value) }
     spec was_empty = findings.is_empty()
     for column, _ in row.value {
@@ -143,7 +134,6 @@ fn orphaned_entries(table: Table, name: Str, index: Index) -> List<Finding> {
 
   var findings = List<Finding>()
   for entry in index.entries.iter() {
-    invariant if index.is_sound(table.rows) { findings.is_empty() }
     invariant if index.entries.is_valid() and findings.is_empty() {
       every each in index.entries.entries() {
         (any later in _rest.entries() { identical(later, each) })

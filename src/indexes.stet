@@ -135,9 +135,7 @@ pub fn Index.duplicates(self) -> List<Duplicate> {
   }
 
   // The entries are in order, so those that share a value are side by side.
-  prove if @entries.is_valid() { sorted.is_ascending(all) } by {
-    @entries.is_ascending_when_valid()
-  }
+  prove if @entries.is_valid() { sorted.is_ascending(all) }
 
   prove if @entries.is_valid() {
     every later in 0..all.size {

@@ -121,11 +121,11 @@ spec fn Database.has_done_only(self, was: Database, change: Change) -> Bool {
     @tables.get(name) is some(table) and match change {
       :publish => table.keeps_definitions_of(earlier)
       :add_index(named, index, _, _) if named == name =>
-        table.has_moved_only(earlier, Element { kind: :index, name: index })
+        table.has_touched_only(earlier, Element { kind: :index, name: index })
       :add_field(named, field, _) if named == name =>
-        table.has_moved_only(earlier, Element { kind: :field, name: field })
+        table.has_touched_only(earlier, Element { kind: :field, name: field })
       :drop(named, element) | :sweep(named, element, _) if named == name =>
-        table.has_moved_only(earlier, element)
+        table.has_touched_only(earlier, element)
       else => table.has_schema_of(earlier)
     }
   }
@@ -196,6 +196,9 @@ pub fn Database.apply(edit self, change: Change) {
   // The schema changes as it was asked to, and in no other way.
   claim if succeeds { @has_carried_out(old self, change) }
   claim if succeeds and (old self).is_sound() { @has_done_only(old self, change) }
+  claim if succeeds and (old self).is_sound() and change is :sweep(name, element, _) {
+    @tables[name].reverses_only_for_duplicate((old @tables)[name], element)
+  }
 
   match change {
     :create_table(name, columns) => @create_table(name, columns)

@@ -113,14 +113,31 @@ pub spec fn Table.keeps_definitions_of(self, was: Table) -> Bool {
     }
 }
 
-// True if the tables' schemas differ at most in where this one element stands, and in leaving out
-// those that are gone.
-pub spec fn Table.has_moved_only(self, was: Table, element: Element) -> Bool {
-  @keeps_definitions_of(was) and every other: Element {
-    other == element
-      or @rollout_of(other) == was.rollout_of(other)
-      or (@rollout_of(other) is none and was.rollout_of(other)?.is_gone() == true)
-  }
+// True if the tables' schemas differ only in this element, and in leaving out those that are gone.
+// Even this one keeps its stages if a server may know of it, since only a new version changes
+// those.
+pub spec fn Table.has_touched_only(self, was: Table, element: Element) -> Bool {
+  @keeps_definitions_of(was)
+    and (if was.rollout_of(element) is some(earlier) and earlier.stage is not :absent {
+      @rollout_of(element) is some(rollout)
+        and rollout.stage == earlier.stage
+        and rollout.previous_stage == earlier.previous_stage
+    })
+    and every other: Element {
+      other == element
+        or @rollout_of(other) == was.rollout_of(other)
+        or (@rollout_of(other) is none and was.rollout_of(other)?.is_gone() == true)
+    }
+}
+
+// True unless the element has been reversed without being a unique index that has a duplicate.
+pub spec fn Table.reverses_only_for_duplicate(self, was: Table, element: Element) -> Bool {
+  @rollout_of(element)?.is_wanted == was.rollout_of(element)?.is_wanted
+    or (element.kind is :index
+      and @indexes.get(element.name) is some(index)
+      and not index.rollout.is_wanted
+      and index.is_unique
+      and index.has_shared_value())
 }
 
 // True if each element of the earlier table has taken its next step, or has left if that was its
@@ -337,7 +354,7 @@ fn Table.remove_gone(edit self) {
 // Has an element leave by stages, however far it has come.
 pub fn Table.reverse(edit self, element: Element) {
   claim @rollout_of(element)?.is_wanted != true
-  claim @has_moved_only(old self, element)
+  claim @has_touched_only(old self, element)
   claim if (old self).is_sound() { @is_sound() }
   claim identical(@rows, old @rows)
   claim if (old self).is_sound()
@@ -390,7 +407,8 @@ pub fn Table.next_batch(self, sweep: Sweep, size: Int) -> Batch {
 // Backfills or purges the next rows for an element. Treating a row as rewritten at the current
 // version does either, since that adds what the version writes and removes what it only deletes.
 pub fn Table.sweep(edit self, element: Element, size: Int) {
-  claim @has_moved_only(old self, element)
+  claim if (old self).is_sound() { @reverses_only_for_duplicate(old self, element) }
+  claim @has_touched_only(old self, element)
   claim if (old self).is_sound() { @is_sound() and @keeps_data_of(old self) }
   claim if (old self).is_sound() and (old self).keeps_unique() { @keeps_unique() }
 
@@ -402,16 +420,12 @@ pub fn Table.sweep(edit self, element: Element, size: Int) {
 
 // A backfill that finds a duplicate in a unique index reverses the index.
 fn Table.sweep_index(edit self, name: Str, size: Int) {
-  claim @has_moved_only(old self, Element { kind: :index, name })
+  claim @has_touched_only(old self, Element { kind: :index, name })
   claim if (old self).is_sound() { @is_sound() }
   claim if (old self).is_sound() and (old self).keeps_unique() { @keeps_unique() }
   claim identical(@rows, old @rows)
-
-  // Only a real duplicate reverses the index.
-  claim if (old self).is_sound()
-      and (old @indexes)[name].rollout.is_wanted
-      and not @indexes[name].rollout.is_wanted {
-    @indexes[name].is_unique and @indexes[name].has_shared_value()
+  claim if (old self).is_sound() {
+    @reverses_only_for_duplicate(old self, Element { kind: :index, name })
   }
 
   batch = @next_batch(@indexes[name].rollout.sweep, size)
@@ -437,7 +451,8 @@ fn Table.sweep_index(edit self, name: Str, size: Int) {
 }
 
 fn Table.sweep_field(edit self, name: Str, size: Int) {
-  claim @has_moved_only(old self, Element { kind: :field, name })
+  claim @has_touched_only(old self, Element { kind: :field, name })
+  claim @fields[name].rollout.is_wanted == (old @fields)[name].rollout.is_wanted
   claim if (old self).is_sound() { @is_sound() and @keeps_data_of(old self) }
   claim if (old self).is_sound() and (old self).keeps_unique() { @keeps_unique() }
 

@@ -83,6 +83,42 @@ test "a script with a mistake isn't run at all" with scenarios {
   })
 }
 
+test "a # inside a word is refused, and doesn't drop the rest of its line" with scenarios {
+  with_users(() => {
+    (line, column) = each(("a: update users 1 name=C# city=Oslo", 25), ("a: delete users 2#3", 18))
+    before = run_command("db show")
+    expect run_command("db", input: "start a\na: insert users 3\n{line}") == CommandResult {
+      exit_code: 2,
+      stderr: "steps: line 3, column {column}: a value with # needs quotes\n",
+    }
+
+    expect run_command("db show") == before
+  })
+}
+
+test "a # starts a comment after a space or a tab, and is text inside quotes" with scenarios {
+  script = """
+    #people
+    create table t lang city #two columns
+      # indented
+    start a\t# after a tab
+    a: insert t -1 lang="C#" city=Oslo # fine
+    a: scan t
+    """
+
+  with_users(() => {
+    expect run_command("db", input: script) == CommandResult {
+      stdout: """
+        created table t
+        a: started at version 1
+        a: ok
+        a: t -1 city="Oslo" lang="C#"
+
+        """,
+    }
+  })
+}
+
 test "a script or an option that can't be used exits with 2" with scenarios {
   with_users(() => {
     expect run_command("db x")

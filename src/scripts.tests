@@ -1,3 +1,4 @@
+import random
 import ./rows { quoted }
 import ./samples { by_name, cell, named }
 
@@ -54,4 +55,69 @@ test "a damaged line is read or refused, without a panic" (position: u8, added: 
   line = `a: update users 1 name="A\"n" city=Oslo plan=null`
   at = Int(position) % line.size
   _ = mistake_in(line[..at] + added + line[at + 1..])
+}
+
+const sample_lines: List<Text> = [
+  "create table t x y",
+  "want unique index t.i on x",
+  "want field t.f default d",
+  "drop field t.f",
+  "start a",
+  "kill a",
+  "tick 12",
+  "settle",
+  "status",
+  "audit",
+  "dump t",
+  "a: refresh after 12",
+  "a: begin",
+  "a: commit",
+  "a: abort",
+  `a: insert t -12 x="A\"\\" y=Oslo`,
+  `a: update t +12 x=null y="C#"`,
+  "a: delete t -12",
+  "a: get t -12",
+  "a: scan t",
+  "a: find t.i Oslo",
+]
+
+const typos: List<Text> = ["", "#", "#", "#", " ", "\t", "\r", "\u{c}", `"`, `\`, "-", "1", "x"]
+
+// Returns a statement in which a few characters have been added, replaced or left out.
+fn mistyped_line(edit rng: random.Rng) -> Text {
+  var line = sample_lines[rng.below(sample_lines.size)]
+  for _ in 0..=rng.below(3) {
+    at = rng.below(line.size + 1)
+    replaced = if at < line.size { rng.below(2) } else { 0 }
+    line = line[..at] + typos[rng.below(typos.size)] + line[at + replaced..]
+  }
+
+  line
+}
+
+fn may_have_comment(line: Str) -> Bool {
+  line.starts_with("#") or line.contains(" #") or line.contains("\t#")
+}
+
+// No statement can hold a control character, so one that's accepted hasn't been read.
+test "nothing in a line is ignored but spacing and a comment" (seed: u32) {
+  var rng = random.new(u64(seed))
+  for _ in 0..100 {
+    line = mistyped_line(edit rng)
+    for at in 0..=line.size {
+      marked = line[..at] + "\u{1}" + line[at..]
+      if mistake_in(marked) == "none" { expect may_have_comment(line[..at]) }
+    }
+  }
+}
+
+test "a comment changes no statement, whatever it holds" (seed: u32) {
+  var rng = random.new(u64(seed))
+  for _ in 0..100 {
+    line = mistyped_line(edit rng)
+    statements = parse(line) catch _ { continue }
+    for blank in [" ", "\t"] {
+      expect parse("{line}{blank}#{mistyped_line(edit rng)}") == statements
+    }
+  }
 }

@@ -11,8 +11,6 @@
 - **Must a change finish while rows keep arriving?** A backfill or a purge goes on to the table's last
   key, including rows added since it began. So it doesn't finish for as long as servers add a batch of
   higher keys in every tick. The alternative is to stop at the key that was last when it began.
-- **Should `#` start a comment in the middle of a word?** It does, so `lang=C# city=Oslo` stores "C" and
-  no city, and a value with `#` needs quotes. The alternative is to refuse such a script.
 
 ## Rules that must always hold
 1. A transaction that is more than one schema version behind can't commit.
@@ -25,6 +23,8 @@
 7. The engine never leaves a server behind while its lease lasts, and never waits for it longer.
 8. While anybody can read a unique index, no two rows have the same value in its column.
 9. A schema change never adds a row, loses one, or alters a value that anybody can read.
+10. A script that's accepted has had nothing ignored but spacing and comments. A `#` outside quotes
+    has to start its line or follow a space or a tab.
 
 ## Other rules that a user would notice
 - One run uses a folder at a time. A second is refused with exit code 3, and doesn't wait.

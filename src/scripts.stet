@@ -32,12 +32,15 @@ const bare_bytes = ascii_set_where(c => {
   c is 'a'..='z' | 'A'..='Z' | '0'..='9' | '_' | '-' | '+' | '.' | '@' | ':' | '/'
 })
 
+const quote_or_hash = ascii_set(`"#`)
+
 pub fn parse(script: Str) -> List<Statement> {
   var statements = List<Statement>()
   for index, line in script.lines() {
     var input = scan.new(line, scan.Comments { line: "#" })
-    if input.skip_to_token() is none { continue }
     {
+      if line.has('#') { check_comment_start(line) }
+      if input.skip_to_token() is none { continue }
       statements.push(statement(edit input))
       input.expect_end()
     } catch e {
@@ -47,6 +50,25 @@ pub fn parse(script: Str) -> List<Statement> {
 
   statements
 }
+
+// The scanner takes the first # outside quotes for a comment, so refuse one that can't start one.
+fn check_comment_start(line: Str) {
+  var input = scan.new(line)
+  loop {
+    _ = input.eat_until_one_of(quote_or_hash)
+    if not input.eat(`"`) { break }
+
+    // Reading the statement will report this mistake, or an earlier one.
+    _ = rest_of_quoted(edit input) catch _ { return }
+  }
+
+  if input.peek_byte() == '#' and not is_set_apart(line, input.offset()) {
+    fail input.error("a value with # needs quotes")
+  }
+}
+
+// Returns whether this offset is at the start of the line, or comes after a space or a tab.
+fn is_set_apart(line: Str, at: Size) -> Bool { at == 0 or line[at - 1] is ' ' | '\t' }
 
 fn statement(edit input: Scanner) -> Statement {
   start = input.offset()

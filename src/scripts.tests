@@ -42,6 +42,30 @@ test "a mistake is reported with its place" {
   expect mistake_in("audit users") != "none"
 }
 
+test "a # that's outside quotes and follows no space or tab is reported where it stands" {
+  (before, after) = each(
+    ("a: insert t 1 x=", "fff"),
+    ("a: insert t 1 x=null", ""),
+    (`a: insert t 1 x="é #\"\\"`, " y=2"),
+    (`a: insert t 1 x=" #" y=C`, " # a comment"),
+    ("want field t.f default C", ""),
+    ("a: find t.i C", ""),
+    ("create table t x", " y"),
+    ("a: ins", "ert t 1"),
+    ("tick", "5"),
+    ("tick\r", ""),
+    ("\u{c}", ""),
+  )
+
+  expect mistake_in("{before}#{after}")
+    == "1:{before.char_count() + 1}: a value with # needs quotes"
+}
+
+test "a # after a space is a comment, even if it was meant for the value" {
+  expect parse("a: insert users 1 name=Issue #42")
+    == [:act("a", :access("users", :insert(1, named("Issue"))))]
+}
+
 test "a printed value reads back" (text: Text) {
   line = "a: insert users 1 name={quoted(text)}"
   if text.chars.any(c => c.is_unsafe_to_print() or c == '\n') {

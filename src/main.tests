@@ -119,6 +119,18 @@ test "a # starts a comment after a space or a tab, and is text inside quotes" wi
   })
 }
 
+test "a table's name that runs into a key is refused" with scenarios {
+  with_users(() => {
+    expect run_command("db", input: "create table t\nstart a\na: insert t -1").exit_code == 0
+    expect run_command("db", input: "start a\na: delete t-1\n") == CommandResult {
+      exit_code: 2,
+      stderr: "steps: line 2, column 12: expected a space before the key\n",
+    }
+
+    expect run_command("db", input: "start a\na: delete t -1").stdout.ends_with("a: ok\n")
+  })
+}
+
 test "a script or an option that can't be used exits with 2" with scenarios {
   with_users(() => {
     expect run_command("db x")

@@ -145,3 +145,25 @@ test "a comment changes no statement, whatever it holds" (seed: u32) {
     }
   }
 }
+
+fn key_of(access: Access) -> Int? {
+  match access {
+    :select(:by_key(key)) | :insert(key, _) | :update(key, _) | :delete(key) => key
+    :select(_) => none
+  }
+}
+
+test "a statement about one row has a whole word for its table, and the next for its key" (
+  seed: u32,
+) {
+  var rng = random.new(u64(seed))
+  for _ in 0..1000 {
+    line = mistyped_line(edit rng)
+    statements = parse(line) catch _ { continue }
+    if statements is [:act(_, :access(table, access))] and key_of(access) is some(key) {
+      (_, some(action)) = line.cut(':') else panic("it names its server")
+      words = action.words().list()
+      expect words[1] == table and words[2].to_int() == key
+    }
+  }
+}

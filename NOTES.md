@@ -57,3 +57,5 @@
 - A dropped element's name is free again only when the element is absent.
 - Names are ASCII letters, digits and underscores, and case matters. A value can't hold a control
   character.
+- Unlike a key, a value needs no space before it if it can't be part of the name or the keyword that it
+  follows. So `find t.i-1` looks for "-1" in t.i.

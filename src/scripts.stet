@@ -195,8 +195,15 @@ fn rest_of_quoted(edit input: Scanner) -> Text {
 
 fn key(edit input: Scanner) -> Int {
   start = token_start(edit input)
-  input.eat_word(bare_bytes).to_int()
+  number = input.eat_word(bare_bytes).to_int()
     else fail input.error_at(start, "expected a 64-bit whole number")
+
+  // Otherwise the mistyped name "t-1" would be row -1 of t.
+  if not is_set_apart(input.text, start) {
+    fail input.error_at(start, "expected a space before the key")
+  }
+
+  number
 }
 
 fn ticks(edit input: Scanner) -> Ticks {

@@ -66,6 +66,17 @@ test "a # after a space is a comment, even if it was meant for the value" {
     == [:act("a", :access("users", :insert(1, named("Issue"))))]
 }
 
+test "a key needs a space or a tab just before it" {
+  head = "a: {each("insert", "update", "delete", "get")} t"
+  key = each("-1", "+1")
+  for gap in ["", "\r", " \u{c}"] {
+    expect mistake_in("{head}{gap}{key}")
+      == "1:{head.size + gap.size + 1}: expected a space before the key"
+  }
+
+  expect parse("{head}\t{key}") == parse("{head} {key}")
+}
+
 test "a printed value reads back" (text: Text) {
   line = "a: insert users 1 name={quoted(text)}"
   if text.chars.any(c => c.is_unsafe_to_print() or c == '\n') {

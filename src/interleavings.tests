@@ -28,13 +28,18 @@ data Actor {
   delayed: List<(Int, Reading)> = [],
 }
 
+// A backfill or a purge that's under way. It has no last key if it began on an empty table.
+data Walk { next_key: Int = Int.min_value(), last_key: Int? }
+
 type Trial {
   engine: Engine,
+  batch: Int,
   replayed: Database = Database.new(),
   tables: Map<Text, Users> = Map(),
   actors: Map<Text, Actor> = Map(),
   now: Int = 0,
   commits: Int = 0,
+  walks: Map<Text, Walk> = Map(),
 
   // Each element's stage in each version, from version 1.
   stages: List<Map<Text, Text>> = [Map()],
@@ -127,8 +132,38 @@ fn Trial.has_laggard(self) -> Bool {
   })
 }
 
+// Returns the keys of an element's table, in order.
+fn Trial.keys_for(self, element: Str) -> List<Int> {
+  @tables[element.cut('.').0].by_key.keys().sorted()
+}
+
+// In every tick, each sweep does a batch of the rows up to its last key, and is done if that leaves
+// none.
+fn Trial.check_sweeps(edit self, lines: [Text]) {
+  var expected = List<Text>()
+  for element, walk in replace(edit @walks, Map()) {
+    ahead =
+      @keys_for(element).filter(key => walk.last_key is some(last) and walk.next_key <= key <= last)
+    count = min(ahead.size, @batch).with_noun("row", "rows")
+    if lines.any(line => line.contains("reversing index {element}:")) {
+      expected.push("{element}: {count}")
+    } else if ahead.get(@batch) is some(next_key) {
+      expected.push("{element}: {count}")
+      @walks[element] = Walk { ..walk, next_key }
+    } else {
+      expected.push("{element}: {count}, done")
+    }
+  }
+
+  // Such a line is "tick 4: backfill of index t.by_name: 2 rows".
+  printed =
+    lines.filter(line => line.contains(" of ")).map(line => line.words().list()[5..].join(" "))
+  expect printed.sorted() == expected.sorted()
+}
+
 fn Trial.tick(edit self) -> List<Text> {
   lines = @run("tick")
+  @check_sweeps(lines)
   @now += 1
   for _, edit actor in @actors {
     if not actor.is_running { continue }
@@ -169,6 +204,9 @@ fn Trial.record_version(edit self, moved: Map<Text, Text>) {
     if stage == "public" { expect stages[element] == "backfill" }
     stages[element] = stage
     if stage != "delete-only" and stage != "write-only" { @due.swap_remove(element) }
+    if stage == "backfill" or stage == "purge" {
+      @walks[element] = Walk { last_key: @keys_for(element).max() }
+    }
   }
 
   @stages.push(stages)
@@ -179,6 +217,7 @@ fn Trial.request(edit self, source: Str) -> Bool {
   match @run(source)[0].words().list() {
     ["plan", "for", _, element, ..] => {
       @due.add(element.trim_suffix(":"))
+      @walks.swap_remove(element.trim_suffix(":"))
       return true
     }
     [_, element, "is", "withdrawn"] => @due.swap_remove(element)
@@ -280,7 +319,7 @@ fn Trial.check_records(edit self) {
 }
 
 fn new_trial(batch: Int) -> Trial {
-  var trial = Trial { engine: Engine(Database.new(), Settings { lease, batch }) }
+  var trial = Trial { engine: Engine(Database.new(), Settings { lease, batch }), batch }
   for table in table_names {
     _ = trial.run("create table {table} name")
     trial.tables[table] = Users { table }

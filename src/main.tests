@@ -331,6 +331,51 @@ test "rising keys delay neither a backfill nor a purge, even in a later run" wit
   })
 }
 
+// The script beside this folder says what it has been through.
+const old_folder: [(Str, [u8])] = embed "../test/old_folder/db/"
+
+test "a folder whose sweeps had no last key opens as it was reported, and carries on"
+    with scenarios {
+  with_users(() => {
+    for (name, contents) in old_folder { write_file("db/{name}", contents) }
+    check_run(
+      "db",
+      """
+        > status
+        version 11, tick 0
+        table t (x): 6 rows
+          field f default "d": backfill (write-only one version back), resumes at row 2
+        table u (): 20 rows
+        > dump t
+        t 1 f="d" x="p"
+        t 2 x="q"
+        t 3 x="r"
+        t 4 x="s"
+        t 5 x="t"
+        t 6 f="d" x="u"
+        > settle
+        tick 1: backfill of field t.f: 5 rows, done
+        tick 1: version 12: field t.f is public
+        > audit
+        audit: clean
+        """,
+    )
+
+    // The next sweep has a last key.
+    expect run_command("db", input: "drop field t.f\ntick 3\nstart a\na: insert t 7").exit_code == 0
+    check_run(
+      "db",
+      """
+        > settle
+        tick 1: purge of field t.f: 6 rows, done
+        tick 1: version 16: field t.f is absent
+        > audit
+        audit: clean
+        """,
+    )
+  })
+}
+
 const migrate = """
   want unique index users.by_name on name
   want field users.plan default free

@@ -8,9 +8,6 @@
 - **Are the servers real processes?** No. They are actors in a script, on a clock that the script
   advances, so that an interleaving can be repeated. The tables, the schema and the progress of each
   change are in files. Servers, leases and open transactions end with the run.
-- **Must a change finish while rows keep arriving?** A backfill or a purge goes on to the table's last
-  key, including rows added since it began. So it doesn't finish for as long as servers add a batch of
-  higher keys in every tick. The alternative is to stop at the key that was last when it began.
 
 ## Rules that must always hold
 1. A transaction that is more than one schema version behind can't commit.
@@ -25,6 +22,9 @@
 9. A schema change never adds a row, loses one, or alters a value that anybody can read.
 10. A script that's accepted has had nothing ignored but spacing and comments. A `#` outside quotes
     has to start its line or follow a space or a tab.
+11. Rows added above its last key never delay a backfill or a purge.
+12. Those rows are as safe as any others, whichever permitted version wrote them: a public index or
+    field covers every row, a public unique index has no duplicates, and an absent one leaves nothing.
 
 ## Other rules that a user would notice
 - One run uses a folder at a time. A second is refused with exit code 3, and doesn't wait.
@@ -34,9 +34,16 @@
   last run to finish noted in tables.count. Removing that file accepts what's left. A run that's killed
   or fails notes nothing, so until a later one saves something and finishes, cutting its records off the
   log looks like a write torn by a power cut, and isn't refused.
+- A folder from before sweeps had a last key opens with all that it reported. A backfill or a purge that
+  it left under way goes on to the end of the table. Once this program has published a version or saved a
+  snapshot with an index or a field, an earlier build refuses the folder.
 - The clock starts at 0 in each run. A lease, a delay and a `tick` are from 1 to a billion ticks.
 - A new table is visible to every server at once, and takes no version.
 - Changes that are under way together share versions, and each moves as soon as it's ready.
+- A sweep neither visits nor counts a row above its last key, though an audit checks it. It says "done"
+  in the tick that leaves no row ahead of it up to that key, even if that key's row has been deleted. If
+  the table was empty, its first tick says "0 rows, done", whatever was inserted since.
+- A purge that follows a dropped or reversed backfill has a last key of its own.
 - A server whose lease has ended can still commit until it's two versions behind. From then on its
   reads are refused too, until it refreshes.
 - A transaction is waited for under the lease that it began with, which a refresh doesn't extend. A
@@ -49,7 +56,7 @@
   refuses one that gives a row a new value which another row would have too, if that other row has its
   entry in the index or is written by the same commit. So a value that only an older row has, not yet
   filled in, is accepted, and so is a row that keeps its value. The backfill then reverses the index,
-  if it reaches one of the two rows while the other has its entry.
+  if it reaches one of the two rows while the other has its entry, as any row above its last key does.
 - Nulls aren't indexed, and so are never duplicates.
 - An insert that leaves out a required field gets its default. Setting the field to null is refused.
 - A field can be indexed only once it's public, and dropped only once its indexes are gone. A table and

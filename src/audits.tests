@@ -40,7 +40,7 @@ test "a readable unique index can't have a value twice" {
   expect messages(users) == [`by_name has a duplicate entry "Ann" -> 3`]
 }
 
-test "a backfill answers only for the rows that it has passed" {
+test "a backfill doesn't answer for the rows that it has yet to reach" {
   var users = copy two_users().tables["users"]
   users.indexes["by_name"] = Index { column: "name" }
   for _ in 0..3 { users.advance() }
@@ -49,6 +49,20 @@ test "a backfill answers only for the rows that it has passed" {
 
   users.indexes["by_name"].entries.clear()
   expect audit(users) == [:missing_entry("by_name", 1, "Ann")]
+}
+
+test "a row above the last key needs its entry in a backfill, and can't have one in a purge" {
+  var users = copy two_users().tables["users"]
+  users.indexes["by_name"] = Index { column: "name" }
+  for _ in 0..3 { users.advance() }
+  _ = users.rows.put(3, Map.of_pairs([("name", "Cy")]))
+  expect audit(users) == [:missing_entry("by_name", 3, "Cy")]
+
+  users.reverse(by_name)
+  for _ in 0..2 { users.advance() }
+  users.write(:current, 4, :put(named("Di")))
+  _ = users.indexes["by_name"].entries.put(("Di", 4), ())
+  expect audit(users) == [:orphaned_entry("by_name", 4, "Di")]
 }
 
 test "what an element has before anyone may write it is orphaned" {

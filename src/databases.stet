@@ -11,12 +11,16 @@ import ./tables { Element, Table, edits_keep_unique }
 pub type Writes = Map<Text, Map<Int, Edit>>
 
 // Everything that can happen to a database.
+//
+// `publish_unbounded` is only found in logs from before sweeps had a last key. The sweeps that it
+// begins go on to the end of the table, so that the rest of such a log replays as it first ran.
 pub type Change =
   | create_table(name: Text, columns: List<Text>)
   | add_index(table: Text, name: Text, column: Text, is_unique: Bool)
   | add_field(table: Text, name: Text, default: Text)
   | drop(table: Text, element: Element)
-  | publish
+  | publish_bounded
+  | publish_unbounded
   | sweep(table: Text, element: Element, row_count: Size)
   | commit(version: Int, writes: Writes)
 
@@ -28,7 +32,11 @@ pub type Database {
   pub readonly change_count: Int = 0,
 }
 
-pub Change is Bytes { is_saved = true }
+pub Change is Bytes {
+  is_saved = true
+  publish_unbounded as "publish"
+}
+
 pub Database is Bytes { is_saved = true }
 
 pub spec fn Database.is_sound(self) -> Bool {
@@ -70,7 +78,7 @@ spec fn Database.allows(self, change: Change) -> Bool {
       and table.rollout_of(element)?.is_wanted == true
       and (element.kind is :index
         or every _, index in table.indexes { index.column != element.name })
-    :publish => true
+    :publish_bounded | :publish_unbounded => true
     :sweep(name, element, _) =>
       @tables.get(name) is some(table) and table.rollout_of(element) is not none
     :commit(version, writes) => @accepts(version, writes)
@@ -108,8 +116,8 @@ spec fn Database.has_carried_out(self, was: Database, change: Change) -> Bool {
     :add_field(table, name, default) => @tables.get(table)?.fields.get(name) == Field { default }
     :drop(name, element) =>
       @tables.get(name) is some(table) and table.rollout_of(element)?.is_wanted != true
-    :publish => every name, table in was.tables {
-      @tables.has(name) and @tables[name].follows(table)
+    :publish_bounded | :publish_unbounded => every name, table in was.tables {
+      @tables.has(name) and @tables[name].follows(table, table.last_key(change is :publish_bounded))
     }
     :sweep(_, _, _) | :commit(_, _) => true
   }
@@ -119,7 +127,7 @@ spec fn Database.has_carried_out(self, was: Database, change: Change) -> Bool {
 spec fn Database.has_done_only(self, was: Database, change: Change) -> Bool {
   every name, earlier in was.tables {
     @tables.get(name) is some(table) and match change {
-      :publish => table.keeps_definitions_of(earlier)
+      :publish_bounded | :publish_unbounded => table.keeps_definitions_of(earlier)
       :add_index(named, index, _, _) if named == name =>
         table.has_touched_only(earlier, Element { kind: :index, name: index })
       :add_field(named, field, _) if named == name =>
@@ -173,7 +181,8 @@ pub fn Database.apply(edit self, change: Change) {
   }
 
   claim if fails { identical(self, old self) }
-  claim @version == old @version + if change is :publish { 1 } else { 0 }
+  claim @version
+    == old @version + if change is :publish_bounded | :publish_unbounded { 1 } else { 0 }
   claim if succeeds { @change_count == old @change_count + 1 }
 
   // No change, in any order and from either version, leaves anything missing or orphaned.
@@ -205,7 +214,8 @@ pub fn Database.apply(edit self, change: Change) {
     :add_index(table, name, column, is_unique) => @add_index(table, name, column, is_unique)
     :add_field(table, name, default) => @add_field(table, name, default)
     :drop(table, element) => @drop(table, element)
-    :publish => @publish()
+    :publish_bounded => @publish(is_bounded: true)
+    :publish_unbounded => @publish(is_bounded: false)
     :sweep(table, element, row_count) => @sweep(table, element, row_count)
     :commit(version, writes) => @commit(version, writes)
   }
@@ -255,8 +265,8 @@ fn Database.drop(edit self, table_name: Str, element: Element) {
 
 // Makes the next schema version, in which each element that is ready takes one step. That is safe
 // at any time. Waiting for lagging servers only spares their transactions.
-fn Database.publish(edit self) {
-  for _, edit table in @tables { table.advance() }
+fn Database.publish(edit self, is_bounded: Bool) {
+  for _, edit table in @tables { table.advance(is_bounded) }
   @version += 1
 }
 

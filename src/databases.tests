@@ -4,10 +4,10 @@ import ./samples {
 
 test "a transaction commits from one version behind, but not from two" {
   var database = two_users()
-  database.apply(:publish)
+  database.apply(:publish_bounded)
   database.apply(commit_at(1, [(1, :delete)]))
 
-  database.apply(:publish)
+  database.apply(:publish_bounded)
   expect database.apply(commit_at(1, [(2, :delete)])) fails Refusal.too_far_behind(1, 3)
   expect database.tables["users"].rows.keys() == [2]
 }
@@ -66,7 +66,7 @@ test "a field is indexed only while it's public, and outlasts its index" {
   expect database.apply(:drop("users", plan)) fails Refusal.field_is_indexed("plan", "by_name")
 
   database.apply(:drop("users", by_name))
-  database.apply(:publish)
+  database.apply(:publish_bounded)
   database.apply(:drop("users", plan))
   expect database.apply(index_plan) fails Refusal.being_removed("plan")
 }
@@ -128,13 +128,13 @@ test "a unique index refuses a second row with a value, but lets two rows swap t
 test "a duplicate that a delete-only server slipped in reverses a unique index" {
   var database = two_users()
   database.apply(unique_names)
-  for _ in 0..2 { database.apply(:publish) }
+  for _ in 0..2 { database.apply(:publish_bounded) }
   database.apply(commit_at(3, [(3, :put(named("Cy")))]))
   database.apply(commit_at(2, [(4, :put(named("Cy")))]))
 
-  database.apply(:publish)
+  database.apply(:publish_bounded)
   database.apply(:sweep("users", by_name, 4))
-  database.apply(:publish)
+  database.apply(:publish_bounded)
   expect database.tables["users"].indexes["by_name"].rollout.stage == :delete_only
 }
 
@@ -142,7 +142,7 @@ test "a duplicate that a delete-only server slipped in reverses a unique index" 
 fn before_backfill() -> Database {
   var database = two_users()
   database.apply(unique_names)
-  for _ in 0..2 { database.apply(:publish) }
+  for _ in 0..2 { database.apply(:publish_bounded) }
   database
 }
 
@@ -150,16 +150,16 @@ test "a value that only an older row has is accepted, and the backfill then reve
   var database = before_backfill()
   database.apply(commit_at(3, [(each(0, 3), :put(named("Bob")))]))
 
-  database.apply(:publish)
+  database.apply(:publish_bounded)
   batch = each(1, 3)
   for _ in 0..3 by batch { database.apply(:sweep("users", by_name, batch)) }
-  database.apply(:publish)
+  database.apply(:publish_bounded)
   expect database.tables["users"].indexes["by_name"].rollout.stage == :delete_only
 }
 
 test "a backfill protects the values that it has filled in, and not yet the others" {
   var database = before_backfill()
-  database.apply(:publish)
+  database.apply(:publish_bounded)
   database.apply(:sweep("users", by_name, 1))
 
   version = each(3, 4)
@@ -224,7 +224,7 @@ fn Database.step(edit self) {
     if each.rollout.needs_sweep() { @apply(:sweep(each.table, each.element, 1)) }
   }
 
-  @apply(:publish)
+  @apply(:publish_bounded)
 }
 
 test "an index and a field that are dropped at any stage leave nothing behind" {

@@ -42,7 +42,10 @@ pub fn Engine.new(take database: Database, settings: Settings) -> Engine {
 
 pub fn Engine.run(edit self, statement: Statement) -> Outcome {
   // No server is left behind while its lease lasts. A script has no way to ask for a version.
-  claim if (old self).honors_leases() and statement is not :alter(:publish) { @honors_leases() }
+  claim if (old self).honors_leases()
+      and statement is not :alter(:publish_bounded | :publish_unbounded) {
+    @honors_leases()
+  }
 
   // It returns as many changes to be saved as it made.
   claim (old self).changes_returned() + result.changes.size == @database.change_count

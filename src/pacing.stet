@@ -68,7 +68,7 @@ fn Engine.sweep(edit self) -> Bool {
 
   sweeping = @database.elements().filter(each => each.rollout.needs_sweep())
   for each in sweeping {
-    count = @database.tables[each.table].next_batch(each.rollout.sweep, @settings.batch).keys.size
+    count = @database.tables[each.table].next_batch(each.rollout, @settings.batch).keys.size
     @apply(:sweep(each.table, each.element, count)) catch _ { panic("the element exists") }
     for line in reports.sweep(@database, each, count) { @note(line) }
   }
@@ -80,7 +80,7 @@ fn Engine.publish(edit self) {
   claim @database.version == old @database.version + 1
 
   moving = @database.elements().filter(each => each.rollout.is_ready())
-  @apply(:publish) catch _ { panic("a new version is never refused") }
+  @apply(:publish_bounded) catch _ { panic("a new version is never refused") }
   for each in moving {
     name = reports.element_name(each.table, each.element)
     @note("version {@database.version}: {name} is {each.rollout.next_stage().label}")

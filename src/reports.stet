@@ -17,7 +17,8 @@ pub fn alteration(database: Database, change: Change) -> Text {
     :add_index(table, name, _, _) => plan(database, table, Element { kind: :index, name })
     :add_field(table, name, _) => plan(database, table, Element { kind: :field, name })
     :drop(table, element) => plan(database, table, element)
-    :publish | :sweep(_, _, _) | :commit(_, _) => panic("a script can't ask for these")
+    :publish_bounded | :publish_unbounded | :sweep(_, _, _) | :commit(_, _) =>
+      panic("a script can't ask for these")
   }
 }
 

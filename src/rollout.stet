@@ -70,6 +70,11 @@ pub type Rollout {
   pub readonly previous_stage: Stage = :absent,
   pub readonly is_wanted: Bool = true,
   pub readonly sweep: Sweep = unswept,
+
+  // Where a sweep stops: the table's highest key when this stage began, or none if it was empty.
+  // Any row above that is newer, and both versions already write it as the sweep would. A stage
+  // that was saved without a last key gets the default, and so goes on to the end of the table.
+  pub readonly last_key: Int? = Int.max_value(),
 }
   claim can_follow(@previous_stage, @stage)
 
@@ -109,14 +114,19 @@ pub fn Rollout.needs_sweep(self) -> Bool {
 // Returns whether the element can be taken out of its table.
 pub fn Rollout.is_gone(self) -> Bool { @stage is :absent and not @is_wanted }
 
+// Returns whether a sweep has yet to visit the row with this key.
+pub fn Rollout.is_ahead(self, key: Int) -> Bool {
+  not @sweep.has_passed(key) and @last_key is some(last) and key <= last
+}
+
 // Returns whether the row with this key has to have its index entry or field by now.
 pub fn Rollout.must_have(self, key: Int) -> Bool {
-  @stage.reads or @previous_stage.reads or (@stage is :backfill and @sweep.has_passed(key))
+  @stage.reads or @previous_stage.reads or (@stage is :backfill and not @is_ahead(key))
 }
 
 // Returns whether the row with this key can't have an index entry or field by now.
 pub fn Rollout.must_lack(self, key: Int) -> Bool {
-  not @stage.deletes or not @previous_stage.deletes or (@stage is :purge and @sweep.has_passed(key))
+  not @stage.deletes or not @previous_stage.deletes or (@stage is :purge and not @is_ahead(key))
 }
 
 // True if a unique index vouches that this row shares its value with no other that it vouches for.
@@ -126,35 +136,35 @@ pub spec fn Rollout.vouches_for(self, key: Int) -> Bool {
 }
 
 // True if this is the earlier rollout, one version on.
-pub spec fn Rollout.follows(self, was: Rollout) -> Bool {
+pub spec fn Rollout.follows(self, was: Rollout, last_key: Int?) -> Bool {
   @stage == was.next_stage()
     and @previous_stage == was.stage
     and @is_wanted == was.is_wanted
     and @sweep == if @stage == was.stage { was.sweep } else { unswept }
+    and @last_key == if @stage == was.stage { was.last_key } else { last_key }
 }
 
-// Moves to the next schema version.
-pub fn Rollout.advance(edit self) {
+// Moves to the next schema version. If that begins a stage, it gets this last key.
+pub fn Rollout.advance(edit self, last_key: Int?) {
   // The version that was current keeps its stage.
   claim @previous_stage == old @stage
-  claim @follows(old self)
+  claim @follows(old self, last_key)
 
-  // A new version promises nothing about a row that wasn't already true of it.
+  // Up to the last key, a new version promises nothing about a row that wasn't already true of it.
   claim every key: Int {
-    if @must_have(key) { (old self).must_have(key) }
-  }
-
-  claim every key: Int {
-    if @must_lack(key) { (old self).must_lack(key) }
-  }
-
-  claim every key: Int {
-    if @vouches_for(key) { (old self).vouches_for(key) }
+    if last_key is some(last) and key <= last {
+      (if @must_have(key) { (old self).must_have(key) })
+        and (if @must_lack(key) { (old self).must_lack(key) })
+        and (if @vouches_for(key) { (old self).vouches_for(key) })
+    }
   }
 
   stage = @next_stage()
-  sweep = if stage == @stage { @sweep } else { unswept }
-  self = Rollout { stage, previous_stage: @stage, is_wanted: @is_wanted, sweep }
+  self = if stage == @stage {
+    Rollout { ..self, previous_stage: stage }
+  } else {
+    Rollout { ..self, stage, previous_stage: @stage, sweep: unswept, last_key }
+  }
 }
 
 pub fn Rollout.reverse(edit self) { @is_wanted = false }

@@ -4,14 +4,14 @@ fn run_to_end(edit rollout: Rollout) -> List<Stage> {
   loop {
     if rollout.needs_sweep() { rollout.record_sweep(:finished) }
     if rollout.next_stage() == rollout.stage { return stages }
-    rollout.advance()
+    rollout.advance(last_key: 9)
     stages.push(rollout.stage)
   }
 }
 
 fn after_versions(count: Int) -> Rollout {
   var rollout = Rollout.new()
-  for _ in 0..count { rollout.advance() }
+  for _ in 0..count { rollout.advance(last_key: 9) }
   rollout
 }
 
@@ -24,11 +24,11 @@ test "an element is deleted, then written, then read, and leaves the way it came
   expect rollout.is_gone()
 }
 
-test "a backfill keeps its stage and its place while other changes make new versions" {
+test "a backfill keeps its stage, place and last key while other changes make new versions" {
   var rollout = after_versions(3)
   rollout.record_sweep(:resume_at(5))
-  rollout.advance()
-  expect rollout.stage == :backfill
+  rollout.advance(last_key: 20)
+  expect rollout.stage == :backfill and rollout.last_key == 9
   expect rollout.must_have(4) and not rollout.must_have(5)
 }
 
@@ -36,8 +36,8 @@ test "a reversed backfill is purged from the first row" {
   var rollout = after_versions(3)
   rollout.record_sweep(:finished)
   rollout.reverse()
-  rollout.advance()
-  rollout.advance()
+  rollout.advance(last_key: 9)
+  rollout.advance(last_key: 9)
   expect rollout.stage == :purge and rollout.needs_sweep()
   expect not rollout.must_lack(Int.min_value())
 }

@@ -40,7 +40,7 @@ pub fn users_and_pets() -> Database {
 
 // Takes an element that has just been added all the way to public, which makes four versions.
 pub fn roll_out(edit database: Database, element: Element) {
-  for _ in 0..3 { database.apply(:publish) }
+  for _ in 0..3 { database.apply(:publish_bounded) }
   database.apply(:sweep("users", element, 100))
-  database.apply(:publish)
+  database.apply(:publish_bounded)
 }

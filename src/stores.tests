@@ -15,9 +15,9 @@ fn history() -> List<Change> {
     commit_at(1, [(1, :put(named("Ann"))), (2, :put(named("Bob")))]),
     :add_index("users", "by_name", "name", true),
     :add_field("users", "plan", "free"),
-    :publish,
-    :publish,
-    :publish,
+    :publish_bounded,
+    :publish_bounded,
+    :publish_bounded,
     :sweep("users", by_name, 1),
   ]
 }
@@ -40,6 +40,28 @@ test "a backfill is found where it stopped, from the log or from a snapshot" {
   (_, database) = open("db")
   expect bytes.encode(database) == saved
   expect database.tables["users"].indexes["by_name"].rollout.sweep == :resume_at(2)
+}
+
+// Runs a script without closing the store, and returns what it printed.
+fn unfinished_run(script: Str, ends_with_snapshot: Bool = false) -> List<Text> {
+  var (store, database) = open("db")
+  var engine = Engine(database, Settings { lease: 1, batch: 1 }), lines = List<Text>()
+  for statement in scripts.parse(script) {
+    outcome = engine.run(statement)
+    store.save(outcome.changes, engine.database)
+    lines += outcome.lines
+  }
+
+  if ends_with_snapshot { store.log.append(snapshot_record(engine.database)) }
+  lines
+}
+
+test "a last key survives a power cut, in the log or a snapshot, and so does having none" {
+  (rows, visited) = each(("", "0 rows"), ("a: insert t 1", "1 row"))
+  script = "create table t\nstart a\n{rows}\nwant field t.f default d\ntick 3\na: insert t 2"
+  _ = unfinished_run(script, ends_with_snapshot: each(false, true))
+  Disk.restart(each(0..3))
+  expect unfinished_run("tick")[0] == "tick 1: backfill of field t.f: {visited}, done"
 }
 
 fn random_lines(edit rng: random.Rng) -> Text {

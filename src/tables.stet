@@ -141,12 +141,12 @@ pub spec fn Table.reverses_only_for_duplicate(self, was: Table, element: Element
 }
 
 // True if each element of the earlier table has taken its next step, or has left if that was its
-// last.
-pub spec fn Table.follows(self, was: Table) -> Bool {
+// last. Each stage that has begun has this last key.
+pub spec fn Table.follows(self, was: Table, last_key: Int?) -> Bool {
   every element: Element {
     if was.rollout_of(element) is some(earlier)
         and (earlier.is_wanted or earlier.next_stage() is not :absent) {
-      @rollout_of(element) is some(rollout) and rollout.follows(earlier)
+      @rollout_of(element) is some(rollout) and rollout.follows(earlier, last_key)
     } else {
       @rollout_of(element) is none
     }
@@ -297,23 +297,37 @@ pub fn Table.write_all(edit self, view: View, edits: Map<Int, Edit>) {
   }
 }
 
+// Returns the last key for a stage that begins now. Only an old log has stages that aren't bounded.
+pub fn Table.last_key(self, is_bounded: Bool) -> Int? {
+  claim if @rows.is_valid() {
+    every key: Int {
+      if @rows.has(key) { result is some(last) and key <= last }
+    }
+  }
+
+  if is_bounded { @rows.last()?.key } else { Int.max_value() }
+}
+
 // Moves to the next schema version.
-pub fn Table.advance(edit self) {
-  claim @follows(old self)
+pub fn Table.advance(edit self, is_bounded: Bool = true) {
+  claim @follows(old self, (old self).last_key(is_bounded))
   claim @keeps_definitions_of(old self)
   claim if (old self).is_sound() { @is_sound() }
   claim if (old self).is_sound() and (old self).keeps_unique() { @keeps_unique() }
   claim identical(@rows, old @rows)
 
-  for _, edit field in @fields { field.rollout.advance() }
+  last_key = @last_key(is_bounded)
+  for _, edit field in @fields { field.rollout.advance(last_key) }
   prove every name: Text { @fields.has(name) == (old @fields).has(name) }
-  prove every name, field in @fields { field.rollout.follows((old @fields)[name].rollout) }
+  prove every name, field in @fields {
+    field.rollout.follows((old @fields)[name].rollout, last_key)
+  }
 
-  for _, edit index in @indexes { index.rollout.advance() }
+  for _, edit index in @indexes { index.rollout.advance(last_key) }
   prove every name: Text { @indexes.has(name) == (old @indexes).has(name) }
   prove every name, index in @indexes {
     (old @indexes).get(name) is some(was)
-      and index.rollout.follows(was.rollout)
+      and index.rollout.follows(was.rollout, last_key)
       and identical(index, Index { ..was, rollout: index.rollout })
   }
 
@@ -330,7 +344,7 @@ pub fn Table.advance(edit self) {
     every _, index in @indexes { @is_settled(index.column) }
   }
 
-  prove if (old self).keeps_unique() {
+  prove if (old self).is_sound() and (old self).keeps_unique() {
     every _, index in @indexes { index.keeps_unique(@rows) }
   }
 
@@ -375,22 +389,22 @@ pub fn Table.reverse(edit self, element: Element) {
 // The rows that a sweep visits in one step, and where that leaves it.
 pub data Batch { keys: List<Int>, rest: Sweep }
 
-pub fn Table.next_batch(self, sweep: Sweep, size: Int) -> Batch {
+pub fn Table.next_batch(self, rollout: Rollout, size: Int) -> Batch {
   // A sweep passes no row without visiting it.
   claim if @rows.is_valid() {
     every key: Int {
       if @rows.has(key) and result.rest.has_passed(key) {
-        sweep.has_passed(key) or result.keys.has(key)
+        not rollout.is_ahead(key) or result.keys.has(key)
       }
     }
   }
 
   var keys = List<Int>()
-  if sweep is :resume_at(first) {
-    for entry in @rows.iter().at_least(first) {
+  if rollout.sweep is :resume_at(first) and rollout.last_key is some(last) {
+    for entry in @rows.iter().at_least(first).at_most(last) {
       invariant if @rows.is_valid() {
         every key: Int {
-          if @rows.has(key) and key >= first {
+          if @rows.has(key) and first <= key <= last {
             keys.has(key) or any later in _rest.entries() { later.key == key }
           }
         }
@@ -428,7 +442,7 @@ fn Table.sweep_index(edit self, name: Str, size: Int) {
     @reverses_only_for_duplicate(old self, Element { kind: :index, name })
   }
 
-  batch = @next_batch(@indexes[name].rollout.sweep, size)
+  batch = @next_batch(@indexes[name].rollout, size)
   edit index = @indexes[name]
   spec before = index
   spec was_sound = (old self).is_sound()
@@ -456,7 +470,7 @@ fn Table.sweep_field(edit self, name: Str, size: Int) {
   claim if (old self).is_sound() { @is_sound() and @keeps_data_of(old self) }
   claim if (old self).is_sound() and (old self).keeps_unique() { @keeps_unique() }
 
-  batch = @next_batch(@fields[name].rollout.sweep, size)
+  batch = @next_batch(@fields[name].rollout, size)
   spec was_sound = (old self).is_sound()
   spec stage = @fields[name].rollout.stage
   for at, key in batch.keys {

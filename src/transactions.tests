@@ -78,9 +78,9 @@ test "the version before an index is public can't read it" {
 test "a backfill isn't a conflict, and the field stays hidden from the open transaction" {
   var database = two_users(), writer = Transaction(3)
   database.apply(:add_field("users", "plan", "free"))
-  for _ in 0..2 { database.apply(:publish) }
+  for _ in 0..2 { database.apply(:publish_bounded) }
   writer.update(database, "users", 1, named("Amy"))
-  database.apply(:publish)
+  database.apply(:publish_bounded)
   database.apply(:sweep("users", plan, 2))
   expect writer.select(database, "users", :by_key(2)) == [(2, Map.of_pairs([("name", "Bob")]))]
   expect writer.update(database, "users", 2, cell("plan", "gold")) fails Refusal.no_column("plan")
@@ -91,7 +91,7 @@ test "a backfill isn't a conflict, and the field stays hidden from the open tran
 
 test "a transaction that falls two versions behind can't read or commit" {
   var database = two_users(), reader = Transaction(1)
-  for _ in 0..2 { database.apply(:publish) }
+  for _ in 0..2 { database.apply(:publish_bounded) }
   expect reader.keys(database, :all) fails Refusal.too_far_behind(1, 3)
   expect commit(edit database, reader) fails Refusal.too_far_behind(1, 3)
 }

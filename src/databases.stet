@@ -209,6 +209,11 @@ pub fn Database.apply(edit self, change: Change) {
     @tables[name].reverses_only_for_duplicate((old @tables)[name], element)
   }
 
+  // No row above its last key keeps a sweep from finishing.
+  claim if succeeds and (old self).is_sound() and change is :sweep(name, element, _) {
+    @tables[name].stops_at_last_key(element)
+  }
+
   match change {
     :create_table(name, columns) => @create_table(name, columns)
     :add_index(table, name, column, is_unique) => @add_index(table, name, column, is_unique)

@@ -79,6 +79,9 @@ fn Engine.sweep(edit self) -> Bool {
 fn Engine.publish(edit self) {
   claim @database.version == old @database.version + 1
 
+  // Every sweep that the engine begins has a last key.
+  claim before Engine.apply(_, change) { change is :publish_bounded }
+
   moving = @database.elements().filter(each => each.rollout.is_ready())
   @apply(:publish_bounded) catch _ { panic("a new version is never refused") }
   for each in moving {

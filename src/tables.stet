@@ -114,14 +114,15 @@ pub spec fn Table.keeps_definitions_of(self, was: Table) -> Bool {
 }
 
 // True if the tables' schemas differ only in this element, and in leaving out those that are gone.
-// Even this one keeps its stages if a server may know of it, since only a new version changes
-// those.
+// Even this one keeps its stages and its last key if a server may know of it, since only a new
+// version changes those.
 pub spec fn Table.has_touched_only(self, was: Table, element: Element) -> Bool {
   @keeps_definitions_of(was)
     and (if was.rollout_of(element) is some(earlier) and earlier.stage is not :absent {
       @rollout_of(element) is some(rollout)
         and rollout.stage == earlier.stage
         and rollout.previous_stage == earlier.previous_stage
+        and rollout.last_key == earlier.last_key
     })
     and every other: Element {
       other == element
@@ -138,6 +139,13 @@ pub spec fn Table.reverses_only_for_duplicate(self, was: Table, element: Element
       and not index.rollout.is_wanted
       and index.is_unique
       and index.has_shared_value())
+}
+
+// True if the element's sweep is finished, or is at a row that isn't above its last key.
+pub spec fn Table.stops_at_last_key(self, element: Element) -> Bool {
+  if @rollout_of(element) is some(rollout) and rollout.sweep is :resume_at(next) {
+    @rows.has(next) and rollout.last_key is some(last) and next <= last
+  }
 }
 
 // True if each element of the earlier table has taken its next step, or has left if that was its
@@ -305,6 +313,8 @@ pub fn Table.last_key(self, is_bounded: Bool) -> Int? {
     }
   }
 
+  claim if @rows.is_valid() and is_bounded and result is some(last) { @rows.has(last) }
+
   if is_bounded { @rows.last()?.key } else { Int.max_value() }
 }
 
@@ -390,13 +400,25 @@ pub fn Table.reverse(edit self, element: Element) {
 pub data Batch { keys: List<Int>, rest: Sweep }
 
 pub fn Table.next_batch(self, rollout: Rollout, size: Int) -> Batch {
-  // A sweep passes no row without visiting it.
+  // A sweep passes no row up to its last key without visiting it.
   claim if @rows.is_valid() {
     every key: Int {
       if @rows.has(key) and result.rest.has_passed(key) {
         not rollout.is_ahead(key) or result.keys.has(key)
       }
     }
+  }
+
+  // It neither visits nor counts a row above its last key.
+  claim if @rows.is_valid() {
+    every key in result.keys {
+      @rows.has(key) and rollout.last_key is some(last) and key <= last
+    }
+  }
+
+  // It goes on only after a whole batch, and only for the sake of a row up to its last key.
+  claim if @rows.is_valid() and result.rest is :resume_at(next) {
+    result.keys.size >= size and @rows.has(next) and rollout.last_key is some(last) and next <= last
   }
 
   var keys = List<Int>()
@@ -422,6 +444,7 @@ pub fn Table.next_batch(self, rollout: Rollout, size: Int) -> Batch {
 // version does either, since that adds what the version writes and removes what it only deletes.
 pub fn Table.sweep(edit self, element: Element, size: Int) {
   claim if (old self).is_sound() { @reverses_only_for_duplicate(old self, element) }
+  claim if (old self).is_sound() { @stops_at_last_key(element) }
   claim @has_touched_only(old self, element)
   claim if (old self).is_sound() { @is_sound() and @keeps_data_of(old self) }
   claim if (old self).is_sound() and (old self).keeps_unique() { @keeps_unique() }

@@ -1,13 +1,7 @@
 # Notes
 
 ## Open questions about the spec
-- **When does the engine reverse a change?** The spec doesn't say. Here it does so when the backfill
-  of a unique index finds two rows with one value, and when a script drops the element. A slow or
-  dead server never causes a reversal: the engine waits for its lease, and then goes on.
-- **What are older rows filled with?** A required field has to name a default.
-- **Are the servers real processes?** No. They are actors in a script, on a clock that the script
-  advances, so that an interleaving can be repeated. The tables, the schema and the progress of each
-  change are in files. Servers, leases and open transactions end with the run.
+None.
 
 ## Rules that must always hold
 1. A transaction that is more than one schema version behind can't commit.
@@ -27,6 +21,11 @@
     field covers every row, a public unique index has no duplicates, and an absent one leaves nothing.
 
 ## Other rules that a user would notice
+- The engine reverses a change only when the backfill of a unique index finds two rows with one value, or
+  a script drops the element. For a slow or dead server, it waits for the lease, and then goes on.
+- A required field has to name a default, which fills the older rows.
+- Servers are actors in a script, on a clock that the script advances. The tables, the schema and the
+  progress of each change are in files. Servers, leases and open transactions end with the run.
 - One run uses a folder at a time. A second is refused with exit code 3, and doesn't wait.
 - Each statement is saved whole or not at all, before it prints. So a run that's killed during a
   `settle` starts that `settle` over, while one that's killed between ticks loses nothing.

@@ -12,16 +12,21 @@ None.
 5. A transaction commits whole or not at all, and as if it had run alone.
 6. Whatever was reported as done survives a kill or a power cut, and a change carries on from there.
 7. The engine never leaves a server behind while its lease lasts, and never waits for it longer.
-8. While anybody can read a unique index, no two rows have the same value in its column.
+8. While anybody can read a unique index, no two rows agree in all of its columns, unless one of those
+   is null.
 9. A schema change never adds a row, loses one, or alters a value that anybody can read.
 10. A script that's accepted has had nothing ignored but spacing and comments. A `#` outside quotes
     has to start its line or follow a space or a tab.
 11. Rows added above its last key never delay a backfill or a purge.
 12. Those rows are as safe as any others, whichever permitted version wrote them: a public index or
     field covers every row, a public unique index has no duplicates, and an absent one leaves nothing.
+13. A find returns exactly the rows that the same reader's scan would show with those leading values,
+    whatever their later columns hold.
+14. Every rule about indexes holds for several columns, whichever permitted version changed whichever
+    column.
 
 ## Other rules that a user would notice
-- The engine reverses a change only when the backfill of a unique index finds two rows with one value, or
+- The engine reverses a change only when the backfill of a unique index finds a duplicate, or
   a script drops the element. For a slow or dead server, it waits for the lease, and then goes on.
 - A required field has to name a default, which fills the older rows.
 - Servers are actors in a script, on a clock that the script advances. The tables, the schema and the
@@ -33,9 +38,10 @@ None.
   last run to finish noted in tables.count. Removing that file accepts what's left. A run that's killed
   or fails notes nothing, so until a later one saves something and finishes, cutting its records off the
   log looks like a write torn by a power cut, and isn't refused.
-- A folder from before sweeps had a last key opens with all that it reported. A backfill or a purge that
-  it left under way goes on to the end of the table. Once this program has published a version or saved a
-  snapshot with an index or a field, an earlier build refuses the folder.
+- An older folder opens with all that it reported, and its changes carry on. If it's from before sweeps
+  had a last key, a backfill or a purge that it left under way goes on to the end of the table.
+- Once this program has added an index or saved a snapshot with one, any earlier build refuses the folder.
+  A build from before last keys also does after a new version, or a snapshot with a field.
 - The clock starts at 0 in each run. A lease, a delay and a `tick` are from 1 to a billion ticks.
 - A new table is visible to every server at once, and takes no version.
 - Changes that are under way together share versions, and each moves as soon as it's ready.
@@ -56,12 +62,19 @@ None.
   entry in the index or is written by the same commit. So a value that only an older row has, not yet
   filled in, is accepted, and so is a row that keeps its value. The backfill then reverses the index,
   if it reaches one of the two rows while the other has its entry, as any row above its last key does.
-- Nulls aren't indexed, and so are never duplicates.
+- An index has 1 to 16 different columns, and a row's value for it is what the row has in all of them,
+  compared column by column. A row whose first column is null has no entry. A later null is part of the
+  entry, sorts first, and keeps the row from being a duplicate.
+- If several of an index's columns can't be indexed, the refusal names the first.
+- A find gives values for one or more leading columns, and can't ask for a null. Too many values are
+  refused, but only once the server is known to be able to read the index.
+- A write, a backfill's visit to a row, or a find doesn't go through the rows that share only some of
+  its values.
 - An insert that leaves out a required field gets its default. Setting the field to null is refused.
 - A field can be indexed only once it's public, and dropped only once its indexes are gone. A table and
   its first columns can't be dropped.
 - A dropped element's name is free again only when the element is absent.
 - Names are ASCII letters, digits and underscores, and case matters. A value can't hold a control
   character.
-- Unlike a key, a value needs no space before it if it can't be part of the name or the keyword that it
-  follows. So `find t.i-1` looks for "-1" in t.i.
+- Like a key, each value of a `find` and the value after `default` needs a space or a tab before it. So
+  `find t.i-1` and `default-1` make a script unreadable.

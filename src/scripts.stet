@@ -113,7 +113,7 @@ fn wanted(edit input: Scanner) -> Change {
     :field => {
       if is_unique { fail input.error_at(start, "only an index can be unique") }
       keyword(edit input, "default")
-      :add_field(table, element.name, value(edit input))
+      :add_field(table, element.name, spaced_value(edit input))
     }
   }
 }
@@ -144,7 +144,7 @@ fn action(edit input: Scanner) -> Action {
     "find" => {
       table = name(edit input, "a table")
       input.expect_token(".")
-      :access(table, :select(:by_index(name(edit input, "an index"), value(edit input))))
+      :access(table, :select(:by_index(name(edit input, "an index"), spaced_value(edit input))))
     }
     else => fail input.error_at(start, "expected something that a server does")
   }
@@ -172,6 +172,17 @@ fn value(edit input: Scanner) -> Text {
   word = input.eat_word(bare_bytes)
   if word.is_empty() or word == "null" { fail input.error_at(start, "expected a value") }
   word
+}
+
+// Reads a value that's a word of its own. Otherwise the mistyped name "t.i-1" would find "-1".
+fn spaced_value(edit input: Scanner) -> Text {
+  start = token_start(edit input)
+  text = value(edit input)
+  if not is_set_apart(input.text, start) {
+    fail input.error_at(start, "expected a space before the value")
+  }
+
+  text
 }
 
 fn rest_of_quoted(edit input: Scanner) -> Text {

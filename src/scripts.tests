@@ -77,6 +77,17 @@ test "a key needs a space or a tab just before it" {
   expect parse("{head}\t{key}") == parse("{head} {key}")
 }
 
+test "a default, or a value to find, needs a space or a tab just before it" {
+  head = each("want field t.f default", "a: find t.i")
+  word = each("-1", `"q"`)
+  for gap in ["", "\r", " \u{c}"] {
+    expect mistake_in("{head}{gap}{word}")
+      == "1:{head.size + gap.size + 1}: expected a space before the value"
+  }
+
+  expect parse("{head}\t{word}") == parse("{head} {word}")
+}
+
 test "a printed value reads back" (text: Text) {
   line = "a: insert users 1 name={quoted(text)}"
   if text.chars.any(c => c.is_unsafe_to_print() or c == '\n') {

@@ -1,21 +1,23 @@
 // Compares a table's stored records with each other, and with what its schema promises.
+import ./columns { Values, values_in }
 import ./fields { Field }
 import ./indexes { Index }
-import ./rows { quoted, value_in }
 import ./tables { Table }
 
 pub type Finding =
-  | orphaned_entry(index: Text, key: Int, value: Text)
-  | missing_entry(index: Text, key: Int, value: Text)
-  | duplicate_entry(index: Text, key: Int, value: Text)
+  | orphaned_entry(index: Text, key: Int, values: Values)
+  | missing_entry(index: Text, key: Int, values: Values)
+  | duplicate_entry(index: Text, key: Int, values: Values)
   | orphaned_value(column: Text, key: Int)
   | missing_value(field: Text, key: Int)
 
 pub fn Finding.message(self) -> Text {
   match self {
-    :orphaned_entry(index, key, value) => "{index} has an orphaned entry {quoted(value)} -> {key}"
-    :missing_entry(index, key, value) => "{index} is missing the entry {quoted(value)} -> {key}"
-    :duplicate_entry(index, key, value) => "{index} has a duplicate entry {quoted(value)} -> {key}"
+    :orphaned_entry(index, key, values) =>
+      "{index} has an orphaned entry {values.spelled()} -> {key}"
+    :missing_entry(index, key, values) => "{index} is missing the entry {values.spelled()} -> {key}"
+    :duplicate_entry(index, key, values) =>
+      "{index} has a duplicate entry {values.spelled()} -> {key}"
     :orphaned_value(column, key) => "row {key} has an orphaned value for {column}"
     :missing_value(field, key) => "row {key} is missing a value for {field}"
   }
@@ -127,7 +129,7 @@ fn orphaned_entries(table: Table, name: Str, index: Index) -> List<Finding> {
   claim if index.is_sound(table.rows) { result.is_empty() }
   claim if index.entries.is_valid() and result.is_empty() {
     every entry in index.entries.entries() {
-      table.value(entry.key.1, index.column) == entry.key.0
+      table.values(entry.key.1, index.columns) == entry.key.0
         and not index.rollout.must_lack(entry.key.1)
     }
   }
@@ -137,15 +139,15 @@ fn orphaned_entries(table: Table, name: Str, index: Index) -> List<Finding> {
     invariant if index.entries.is_valid() and findings.is_empty() {
       every each in index.entries.entries() {
         (any later in _rest.entries() { identical(later, each) })
-          or (table.value(each.key.1, index.column) == each.key.0
+          or (table.values(each.key.1, index.columns) == each.key.0
             and not index.rollout.must_lack(each.key.1))
       }
     }
 
-    (value, key) = entry.key
-    prove if index.entries.is_valid() { index.entries.has((value, key)) }
-    if index.rollout.must_lack(key) or value_in(table.rows.get(key), index.column) != value {
-      findings.push(:orphaned_entry(name, key, value))
+    (values, key) = entry.key
+    prove if index.entries.is_valid() { index.entries.has((values, key)) }
+    if index.rollout.must_lack(key) or index.columns.read(table.rows.get(key)) != values {
+      findings.push(:orphaned_entry(name, key, values))
     }
   }
 
@@ -156,17 +158,17 @@ fn missing_entries(table: Table, name: Str, index: Index) -> List<Finding> {
   claim if table.rows.is_valid() and index.is_sound(table.rows) { result.is_empty() }
   claim if table.rows.is_valid() and result.is_empty() {
     every row in table.rows.entries() {
-      if row.value.get(index.column) is some(value) and index.rollout.must_have(row.key) {
-        index.entries.has((value, row.key))
+      if values_in(row.value, index.columns) is some(values) and index.rollout.must_have(row.key) {
+        index.entries.has((values, row.key))
       }
     }
   }
 
   var findings = List<Finding>()
   for row in table.rows.iter() {
-    value = row.value.get(index.column) else continue
-    if index.rollout.must_have(row.key) and not index.entries.has((value, row.key)) {
-      findings.push(:missing_entry(name, row.key, value))
+    values = index.columns.read(row.value) else continue
+    if index.rollout.must_have(row.key) and not index.entries.has((values, row.key)) {
+      findings.push(:missing_entry(name, row.key, values))
     }
   }
 
@@ -179,5 +181,5 @@ fn duplicate_entries(name: Str, index: Index) -> List<Finding> {
 
   is_readable = index.rollout.stage.reads or index.rollout.previous_stage.reads
   if not (index.is_unique and is_readable) { return [] }
-  index.duplicates().map(pair => :duplicate_entry(name, pair.second_key, pair.value))
+  index.duplicates().map(pair => :duplicate_entry(name, pair.second_key, pair.values))
 }

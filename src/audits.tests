@@ -1,11 +1,12 @@
-import ./samples { by_name, named, plan, roll_out, two_users }
+import ./columns { Columns }
+import ./samples { by_name, cell, just, named, on, plan, roll_out, two_users }
 
 // Returns a copy of a healthy table, to damage.
 fn finished_users() -> Table {
   var database = two_users()
   database.apply(:add_field("users", "plan", "free"))
   roll_out(edit database, plan)
-  database.apply(:add_index("users", "by_name", "name", true))
+  database.apply(:add_index("users", "by_name", on("name"), true))
   roll_out(edit database, by_name)
   database.tables["users"]
 }
@@ -42,38 +43,42 @@ test "a readable unique index can't have a value twice" {
 
 test "a backfill doesn't answer for the rows that it has yet to reach" {
   var users = copy two_users().tables["users"]
-  users.indexes["by_name"] = Index { column: "name" }
+  users.indexes["by_name"] = Index { columns: on("name") }
   for _ in 0..3 { users.advance() }
   users.sweep(by_name, 1)
   expect audit(users).is_empty()
 
   users.indexes["by_name"].entries.clear()
-  expect audit(users) == [:missing_entry("by_name", 1, "Ann")]
+  expect audit(users) == [:missing_entry("by_name", 1, just("Ann"))]
 }
 
 test "a row above the last key needs its entry in a backfill, and can't have one in a purge" {
   var users = copy two_users().tables["users"]
-  users.indexes["by_name"] = Index { column: "name" }
+  users.indexes["by_name"] = Index { columns: on("name") }
   for _ in 0..3 { users.advance() }
   _ = users.rows.put(3, Map.of_pairs([("name", "Cy")]))
-  expect audit(users) == [:missing_entry("by_name", 3, "Cy")]
+  expect audit(users) == [:missing_entry("by_name", 3, just("Cy"))]
 
   users.reverse(by_name)
   for _ in 0..2 { users.advance() }
   users.write(:current, 4, :put(named("Di")))
-  _ = users.indexes["by_name"].entries.put(("Di", 4), ())
-  expect audit(users) == [:orphaned_entry("by_name", 4, "Di")]
+  _ = users.indexes["by_name"].entries.put((just("Di"), 4), ())
+  expect audit(users) == [:orphaned_entry("by_name", 4, just("Di"))]
 }
 
 test "what an element has before anyone may write it is orphaned" {
   var users = finished_users()
-  users.indexes["by_name"] = Index { column: "name", entries: users.indexes["by_name"].entries }
+  users.indexes["by_name"] = Index {
+    columns: on("name"),
+    entries: users.indexes["by_name"].entries,
+  }
+
   users.fields["plan"] = Field { default: "free" }
   expect audit(users) == [
     :orphaned_value("plan", 1),
     :orphaned_value("plan", 2),
-    :orphaned_entry("by_name", 1, "Ann"),
-    :orphaned_entry("by_name", 2, "Bob"),
+    :orphaned_entry("by_name", 1, just("Ann")),
+    :orphaned_entry("by_name", 2, just("Bob")),
   ]
 }
 
@@ -82,8 +87,40 @@ test "a duplicate is found in an index that only one of the two versions can rea
   users.write(:current, 3, :put(named("Ann")))
   users.reverse(by_name)
   users.advance()
-  expect audit(users) == [:duplicate_entry("by_name", 3, "Ann")]
+  expect audit(users) == [:duplicate_entry("by_name", 3, just("Ann"))]
 
   users.advance()
   expect audit(users).is_empty()
+}
+
+// Returns a table with a public unique index on two columns, and two rows of acme with no email.
+fn tenant_users() -> Table {
+  var users = Table { columns: ["tenant", "email"] }
+  for key in 1..=2 { users.write(:current, key, :put(cell("tenant", "acme"))) }
+  users.indexes["by_name"] = Index {
+    columns: Columns { first: "tenant", rest: ["email"] },
+    is_unique: true,
+  }
+
+  for _ in 0..3 { users.advance() }
+  users.sweep(by_name, 9)
+  users.advance()
+  users
+}
+
+test "an entry that's wrong only in a later column is found" {
+  var users = tenant_users()
+  _ = users.rows.put(1, Map.of_pairs([("tenant", "acme"), ("email", "")]))
+  expect messages(users) == [
+    `by_name has an orphaned entry "acme" null -> 1`,
+    `by_name is missing the entry "acme" "" -> 1`,
+  ]
+}
+
+test "entries that agree in every column are duplicates, unless they have a null" {
+  var users = tenant_users()
+  expect audit(users).is_empty()
+
+  for key in 1..=2 { users.write(:current, key, :update(cell("email", "null"))) }
+  expect messages(users) == [`by_name has a duplicate entry "acme" "null" -> 2`]
 }

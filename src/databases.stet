@@ -1,5 +1,6 @@
 // All that is kept in files: the tables, and the schema version that fences off old writers.
 import bytes { Bytes }
+import ./columns { Columns }
 import ./fields { Field }
 import ./indexes { Index }
 import ./refusals { Refusal }
@@ -16,7 +17,7 @@ pub type Writes = Map<Text, Map<Int, Edit>>
 // begins go on to the end of the table, so that the rest of such a log replays as it first ran.
 pub type Change =
   | create_table(name: Text, columns: List<Text>)
-  | add_index(table: Text, name: Text, column: Text, is_unique: Bool)
+  | add_index(table: Text, name: Text, columns: Columns, is_unique: Bool)
   | add_field(table: Text, name: Text, default: Text)
   | drop(table: Text, element: Element)
   | publish_bounded
@@ -69,15 +70,15 @@ spec fn Database.allows(self, change: Change) -> Bool {
   match change {
     :create_table(name, columns) => not @tables.has(name)
       and every at, column in columns { not columns[..at].has(column) }
-    :add_index(table_name, name, column, _) => @tables.get(table_name) is some(table)
+    :add_index(table_name, name, columns, _) => @tables.get(table_name) is some(table)
       and not table.indexes.has(name)
-      and table.is_settled(column)
+      and table.are_settled(columns)
     :add_field(table_name, name, _) =>
       @tables.get(table_name) is some(table) and not table.knows(name)
     :drop(name, element) => @tables.get(name) is some(table)
       and table.rollout_of(element)?.is_wanted == true
       and (element.kind is :index
-        or every _, index in table.indexes { index.column != element.name })
+        or every _, index in table.indexes { not index.columns.has(element.name) })
     :publish_bounded | :publish_unbounded => true
     :sweep(name, element, _) =>
       @tables.get(name) is some(table) and table.rollout_of(element) is not none
@@ -108,9 +109,9 @@ pub spec fn Database.keeps_data_of(self, was: Database) -> Bool {
 spec fn Database.has_carried_out(self, was: Database, change: Change) -> Bool {
   match change {
     :create_table(name, columns) => @tables.get(name) is some(table) and table.columns == columns
-    :add_index(table, name, column, is_unique) => @tables.get(table)?.indexes.get(name)
+    :add_index(table, name, columns, is_unique) => @tables.get(table)?.indexes.get(name)
         is some(index)
-      and index.column == column
+      and index.columns == columns
       and index.is_unique == is_unique
       and index.rollout == Rollout.new()
     :add_field(table, name, default) => @tables.get(table)?.fields.get(name) == Field { default }
@@ -216,7 +217,7 @@ pub fn Database.apply(edit self, change: Change) {
 
   match change {
     :create_table(name, columns) => @create_table(name, columns)
-    :add_index(table, name, column, is_unique) => @add_index(table, name, column, is_unique)
+    :add_index(table, name, columns, is_unique) => @add_index(table, name, columns, is_unique)
     :add_field(table, name, default) => @add_field(table, name, default)
     :drop(table, element) => @drop(table, element)
     :publish_bounded => @publish(is_bounded: true)
@@ -238,15 +239,19 @@ fn Database.create_table(edit self, name: Str, columns: [Text]) {
   @tables[name] = Table { columns: copy columns }
 }
 
-fn Database.add_index(edit self, table_name: Str, name: Str, column: Str, is_unique: Bool) {
+fn Database.add_index(edit self, table_name: Str, name: Str, columns: Columns, is_unique: Bool) {
   table = @table(table_name)
   if table.indexes.has(name) { fail Refusal.name_taken(name) }
+  check_indexable(table, columns.first)
+  for column in columns.rest { check_indexable(table, column) }
+  @tables[table_name].indexes[name] = Index { columns, is_unique }
+}
+
+fn check_indexable(table: Table, column: Str) {
   if not table.shows(:current, column) { fail Refusal.no_column(column) }
   if table.fields.get(column) is some(field) and not field.rollout.is_wanted {
     fail Refusal.being_removed(column)
   }
-
-  @tables[table_name].indexes[name] = Index { column, is_unique }
 }
 
 fn Database.add_field(edit self, table_name: Str, name: Str, default: Str) {
@@ -260,7 +265,7 @@ fn Database.drop(edit self, table_name: Str, element: Element) {
   rollout = table.rollout_of(element) else fail no_element(element)
   if not rollout.is_wanted { fail Refusal.being_removed(element.name) }
   for name, index in table.indexes {
-    if element.kind is :field and index.column == element.name {
+    if element.kind is :field and index.columns.has(element.name) {
       fail Refusal.field_is_indexed(element.name, name)
     }
   }

@@ -1,5 +1,5 @@
 import ./samples {
-  by_name, cell, commit_at, commit_to, named, plan, roll_out, two_users, users_and_pets,
+  by_name, cell, commit_at, commit_to, just, named, on, plan, roll_out, two_users, users_and_pets,
 }
 
 test "a transaction commits from one version behind, but not from two" {
@@ -57,7 +57,7 @@ test "a field can be set only by a version that reads it, and never to null" {
 
 test "a field is indexed only while it's public, and outlasts its index" {
   var database = two_users()
-  index_plan = Change.add_index("users", "by_name", "plan", false)
+  index_plan = Change.add_index("users", "by_name", on("plan"), false)
   database.apply(:add_field("users", "plan", "free"))
   expect database.apply(index_plan) fails Refusal.no_column("plan")
 
@@ -83,17 +83,17 @@ test "names are checked" {
 test "a name that's in use can't be given to a new table or index, however that differs" {
   var database = Database.new()
   database.apply(:create_table("users", ["name", "city"]))
-  database.apply(:add_index("users", "by_name", "name", false))
+  database.apply(:add_index("users", "by_name", on("name"), false))
   expect database.apply(:create_table("users", ["age"])) fails Refusal.name_taken("users")
 
-  by_city = Change.add_index("users", "by_name", "city", false)
+  by_city = Change.add_index("users", "by_name", on("city"), false)
   expect database.apply(by_city) fails Refusal.name_taken("by_name")
 }
 
 test "a column may have two indexes, and one may have its name" {
   var database = two_users()
-  database.apply(:add_index("users", "by_name", "name", false))
-  database.apply(:add_index("users", "name", "name", true))
+  database.apply(:add_index("users", "by_name", on("name"), false))
+  database.apply(:add_index("users", "name", on("name"), true))
   database.apply(:drop("users", Element { kind: :index, name: "name" }))
   expect database.tables["users"].indexes.keys() == ["by_name"]
 }
@@ -101,12 +101,12 @@ test "a column may have two indexes, and one may have its name" {
 test "dropping a field leaves an index of the same name alone" {
   var database = two_users()
   database.apply(:add_field("users", "plan", "free"))
-  database.apply(:add_index("users", "plan", "name", false))
+  database.apply(:add_index("users", "plan", on("name"), false))
   database.apply(:drop("users", plan))
   expect database.elements().map(each => each.element) == [Element { kind: :index, name: "plan" }]
 }
 
-const unique_names = Change.add_index("users", "by_name", "name", true)
+const unique_names = Change.add_index("users", "by_name", on("name"), true)
 
 test "a unique index refuses a second row with a value, but lets two rows swap theirs" {
   var database = two_users()
@@ -115,12 +115,12 @@ test "a unique index refuses a second row with a value, but lets two rows swap t
 
   expect database.apply(commit_at(5, [(3, :put(named("Ann")))])) fails Refusal.duplicate(
     "by_name",
-    "Ann",
+    just("Ann"),
   )
   expect database.apply(commit_at(4, [
     (3, :put(named("Cy"))),
     (4, :put(named("Cy"))),
-  ])) fails Refusal.duplicate("by_name", "Cy")
+  ])) fails Refusal.duplicate("by_name", just("Cy"))
   database.apply(commit_at(5, [(1, :update(named("Bob"))), (2, :update(named("Ann")))]))
   database.apply(commit_at(5, [(3, :put(named("Ann"))), (2, :delete)]))
 }
@@ -165,7 +165,7 @@ test "a backfill protects the values that it has filled in, and not yet the othe
   version = each(3, 4)
   expect database.apply(commit_at(version, [(0, :put(named("Ann")))])) fails Refusal.duplicate(
     "by_name",
-    "Ann",
+    just("Ann"),
   )
   database.apply(commit_at(version, [(0, :put(named("Bob")))]))
 }
@@ -175,18 +175,18 @@ test "a write-only index refuses the value of a row that was written before, or 
   database.apply(commit_at(3, [(3, :put(named("Cy")))]))
   expect database.apply(commit_at(3, [(4, :put(named("Cy")))])) fails Refusal.duplicate(
     "by_name",
-    "Cy",
+    just("Cy"),
   )
 
   change = commit_at(3, [(1, :update(named("Ann"))), (4, :put(named("Ann")))])
-  expect database.apply(change) fails Refusal.duplicate("by_name", "Ann")
+  expect database.apply(change) fails Refusal.duplicate("by_name", just("Ann"))
 }
 
 test "a row may keep a duplicate value until the backfill finds it" {
   var database = before_backfill()
   database.apply(commit_at(3, [(3, :put(named("Ann")))]))
   database.apply(commit_at(3, [(1, :update(named("Ann")))]))
-  expect database.tables["users"].indexes["by_name"].keys_with("Ann") == [1, 3]
+  expect database.tables["users"].indexes["by_name"].keys_with(just("Ann")) == [1, 3]
 }
 
 test "a unique index refuses a duplicate in a commit that writes two tables" {
@@ -196,7 +196,7 @@ test "a unique index refuses a duplicate in a commit that writes two tables" {
 
   var edits: List<(Text, Int, Edit)> = [("users", 3, :put(named("Ann")))]
   edits.insert(each(0, 1), ("pets", 1, :delete))
-  expect database.apply(commit_to(5, edits)) fails Refusal.duplicate("by_name", "Ann")
+  expect database.apply(commit_to(5, edits)) fails Refusal.duplicate("by_name", just("Ann"))
   expect database.names_in("pets") == [(1, "Rex")]
 }
 
@@ -205,16 +205,16 @@ test "a unique index on an added field refuses a duplicate, even one that the de
   database.apply(:add_field("users", "plan", "free"))
   roll_out(edit database, plan)
   database.apply(commit_at(5, [(1, :update(cell("plan", "gold")))]))
-  database.apply(:add_index("users", "by_plan", "plan", true))
+  database.apply(:add_index("users", "by_plan", on("plan"), true))
   roll_out(edit database, Element { kind: :index, name: "by_plan" })
 
   expect database.apply(commit_at(9, [(2, :update(cell("plan", "gold")))])) fails Refusal.duplicate(
     "by_plan",
-    "gold",
+    just("gold"),
   )
   expect database.apply(commit_at(9, [(3, :put(named("Cy")))])) fails Refusal.duplicate(
     "by_plan",
-    "free",
+    just("free"),
   )
 }
 
@@ -240,4 +240,20 @@ test "an index and a field that are dropped at any stage leave nothing behind" {
   expect database.elements().is_empty()
   expect database.tables["users"].rows.values().map(row => row.keys())
     == [["name"], ["name"], ["name"]]
+}
+
+test "each of an index's columns is checked in order, and kept from being dropped" {
+  var database = two_users()
+  database.apply(:add_field("users", "plan", "free"))
+  roll_out(edit database, plan)
+  unknown =
+    Change.add_index("users", "i", Columns { first: "name", rest: ["plan", "x", "y"] }, false)
+  expect database.apply(unknown) fails Refusal.no_column("x")
+
+  database.apply(:add_index("users", "by_name", Columns { first: "name", rest: ["plan"] }, false))
+  expect database.apply(:drop("users", plan)) fails Refusal.field_is_indexed("plan", "by_name")
+
+  database.apply(:drop("users", by_name))
+  database.apply(:drop("users", plan))
+  expect database.apply(unknown) fails Refusal.being_removed("plan")
 }

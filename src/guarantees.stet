@@ -1,21 +1,37 @@
 // What `is_sound` and `keeps_unique` mean to a user, in terms of the stored records alone. Both are
 // true of a new database, and `Database.apply` keeps them so.
+import ./columns { Columns, Values }
 import ./databases { Database }
 import ./rollout { View }
+import ./rows { Row }
 
-// No index entry outlives its row, or the value that the row had.
-pub proof fn no_entry_is_orphaned(database: Database, table_name: Text, key: Int, value: Text) {
+// True if the row has these values in these columns, null for null and text for text.
+spec fn has_values(row: Row, columns: Columns, values: Values) -> Bool {
+  row.get(columns.first) == values.first
+    and columns.rest.size == values.rest.size
+    and every at, value in values.rest {
+      if value.is_set {
+        row.get(columns.rest[at]) == value.text
+      } else {
+        not row.has(columns.rest[at])
+      }
+    }
+}
+
+// No index entry outlives its row, or any value that the row had.
+pub proof fn no_entry_is_orphaned(database: Database, table_name: Text, key: Int, values: Values) {
   require database.is_sound()
   claim if database.tables.get(table_name) is some(table) {
     every _, index in table.indexes {
-      if index.entries.has((value, key)) {
-        table.rows.get(key) is some(row) and row.get(index.column) == value
+      if index.entries.has((values, key)) {
+        table.rows.get(key) is some(row) and has_values(row, index.columns, values)
       }
     }
   }
 }
 
-// If either version can read an index, both write it, and it has an entry for every row's value.
+// If either version can read an index, both write it, and it has an entry for every row whose
+// first column isn't null.
 pub proof fn a_readable_index_is_complete(
   database: Database,
   table_name: Text,
@@ -28,22 +44,24 @@ pub proof fn a_readable_index_is_complete(
       if index.rollout.stage_in(view) is :public {
         index.rollout.stage.writes
           and index.rollout.previous_stage.writes
-          and if table.rows.get(key) is some(row) and row.get(index.column) is some(value) {
-            index.entries.has((value, key))
+          and if table.rows.get(key) is some(row) and row.has(index.columns.first) {
+            any values: Values {
+              index.entries.has((values, key)) and has_values(row, index.columns, values)
+            }
           }
       }
     }
   }
 }
 
-// If either version can read a unique index, no two rows have the same value in its column.
+// If either version can read a unique index, any two rows differ, or have a null, in one of its
+// columns.
 pub proof fn a_readable_unique_index_has_no_duplicates(
   database: Database,
   table_name: Text,
   view: View,
   key: Int,
   other: Int,
-  value: Text,
 ) {
   require database.keeps_unique() and key != other
   claim if database.tables.get(table_name) is some(table) {
@@ -52,7 +70,10 @@ pub proof fn a_readable_unique_index_has_no_duplicates(
           and index.rollout.stage_in(view) is :public
           and table.rows.get(key) is some(row)
           and table.rows.get(other) is some(other_row) {
-        not (row.get(index.column) == value and other_row.get(index.column) == value)
+        any column: Text {
+          index.columns.has(column)
+            and (not row.has(column) or row.get(column) != other_row.get(column))
+        }
       }
     }
   }

@@ -1,25 +1,29 @@
-// A secondary index on one column. Its entries are records of their own, which stay right only if
-// each writer keeps them so.
+// A secondary index on one or more columns. Its entries are records of their own, which stay right
+// only if each writer keeps them so.
+import bytes { Bytes }
 import sorted
+import ./columns { Columns, Values, values_in }
 import ./rollout { Rollout, View }
-import ./rows { Row, Rows, is_ascending, value_in }
+import ./rows { Row, Rows, is_ascending }
 
 pub data Index {
-  column: Text,
+  columns: Columns,
   is_unique: Bool = false,
   rollout: Rollout = Rollout.new(),
 
-  // A value and a key for each row whose column isn't null.
-  entries: sorted.SortedMap<(Text, Int), ()> = sorted.SortedMap.new(),
+  // The values and the key of each row whose first column isn't null.
+  entries: sorted.SortedMap<(Values, Int), ()> = sorted.SortedMap.new(),
 }
+
+pub Index is Bytes { columns as "column" }
 
 // True if any entry with this key matches the row, and there is one if there must be.
 pub spec fn Index.fits(self, key: Int, row: read Row?) -> Bool {
-  every value: Text {
-    if @entries.has((value, key)) {
-      value_in(row, @column) == value and not @rollout.must_lack(key)
+  every values: Values {
+    if @entries.has((values, key)) {
+      values_in(row, @columns) == values and not @rollout.must_lack(key)
     } else {
-      not (value_in(row, @column) == value and @rollout.must_have(key))
+      not (values_in(row, @columns) == values and @rollout.must_have(key))
     }
   }
 }
@@ -35,29 +39,32 @@ pub spec fn Index.is_sound_but_for(self, rows: Rows, key: Int, row: read Row?) -
     and every other: Int { other == key or @fits(other, rows.get(other)) }
 }
 
-// True unless the index is unique, and vouches for two rows that have the same value.
+// True unless the index is unique, and vouches for two rows that are duplicates.
 pub spec fn Index.keeps_unique(self, rows: Rows) -> Bool {
-  every key: Int, other: Int, value: Text {
+  every key: Int, other: Int, values: Values {
     if @is_unique
         and key != other
+        and not values.has_null()
         and @rollout.vouches_for(key)
         and @rollout.vouches_for(other)
-        and value_in(rows.get(key), @column) == value {
-      value_in(rows.get(other), @column) != value
+        and values_in(rows.get(key), @columns) == values {
+      values_in(rows.get(other), @columns) != values
     }
   }
 }
 
-// True if two entries have the same value.
+// True if two entries have the same values, and none of those is null.
 pub spec fn Index.has_shared_value(self) -> Bool {
-  not every value: Text, key: Int, other: Int {
-    key == other or not (@entries.has((value, key)) and @entries.has((value, other)))
+  not every values: Values, key: Int, other: Int {
+    key == other
+      or values.has_null()
+      or not (@entries.has((values, key)) and @entries.has((values, other)))
   }
 }
 
 // True if the indexes differ at most in their entries.
 pub spec fn Index.is_defined_as(self, other: Index) -> Bool {
-  @column == other.column and @is_unique == other.is_unique and @rollout == other.rollout
+  @columns == other.columns and @is_unique == other.is_unique and @rollout == other.rollout
 }
 
 // Does what a server with this view does to the index when it changes a row.
@@ -66,57 +73,77 @@ pub fn Index.maintain(edit self, view: View, key: Int, before: read Row?, after:
   claim @is_defined_as(old self)
   claim if (old @entries).is_valid() { @entries.is_valid() }
   claim if (old @entries).is_valid() {
-    every other: Int, value: Text {
-      @entries.has((value, other))
+    every other: Int, values: Values {
+      @entries.has((values, other))
         == if other != key {
-          (old @entries).has((value, other))
-        } else if @rollout.stage_in(view).writes and value_in(after, @column) == value {
+          (old @entries).has((values, other))
+        } else if @rollout.stage_in(view).writes and values_in(after, @columns) == values {
           true
-        } else if @rollout.stage_in(view).deletes and value_in(before, @column) == value {
+        } else if @rollout.stage_in(view).deletes and values_in(before, @columns) == values {
           false
         } else {
-          (old @entries).has((value, other))
+          (old @entries).has((values, other))
         }
     }
   }
 
   stage = @rollout.stage_in(view)
-  if stage.deletes and value_in(before, @column) is some(value) {
-    _ = @entries.remove((value, key))
-  }
+  if stage.deletes and @columns.read(before) is some(values) { _ = @entries.remove((values, key)) }
 
-  if stage.writes and value_in(after, @column) is some(value) { _ = @entries.put((value, key), ()) }
+  if stage.writes and @columns.read(after) is some(values) { _ = @entries.put((values, key), ()) }
 }
 
-// Returns the keys of the entries with this value, in order.
-pub fn Index.keys_with(self, value: Str) -> List<Int> {
+// Returns the keys of the entries with just these values, in order.
+pub fn Index.keys_with(self, values: Values) -> List<Int> {
   claim if @entries.is_valid() {
-    every key: Int { result.has(key) == @entries.has((Text(value), key)) }
+    every key: Int { result.has(key) == @entries.has((values, key)) }
   }
 
   claim if @entries.is_valid() { is_ascending(result) }
 
-  first = (Text(value), Int.min_value())
-  last = (Text(value), Int.max_value())
+  first = (values, Int.min_value())
+  last = (values, Int.max_value())
   matching = @entries.iter().at_least(first).at_most(last)
   prove if @entries.is_valid() { sorted.is_ascending(matching.entries()) } by {
     matching.is_ascending_when_valid()
   }
 
   prove if @entries.is_valid() {
-    every entry in matching.entries() { entry.key.0 == value }
+    every entry in matching.entries() { entry.key.0 == values }
   }
 
   matching.map(((_, key), _) => key)
 }
 
-// Two rows that have the same value.
-pub data Duplicate { value: Text, first_key: Int, second_key: Int }
+// Returns the keys of the entries that start with these values, in order.
+pub fn Index.keys_starting_with(self, leading: Values) -> List<Int> {
+  claim if @entries.is_valid() {
+    every key: Int {
+      result.has(key)
+        == any values: Values { @entries.has((values, key)) and values.starts_with(leading) }
+    }
+  }
+
+  claim is_ascending(result)
+
+  var keys = List<Int>()
+  for entry in @entries.iter().at_least((leading, Int.min_value())) {
+    if not entry.key.0.starts_with(leading) { break }
+    keys.push(entry.key.1)
+  }
+
+  keys.sort()
+  keys.dedup()
+  keys
+}
+
+// Two rows that have the same values, none of which is null.
+pub data Duplicate { values: Values, first_key: Int, second_key: Int }
 
 pub fn Index.duplicates(self) -> List<Duplicate> {
   claim if @entries.is_valid() { result.is_empty() == not @has_shared_value() }
 
-  var found = List<Duplicate>(), last: (Text, Int)? = none
+  var found = List<Duplicate>(), last: (Values, Int)? = none
   spec all = @entries.entries()
   for entry in @entries.iter() {
     invariant if @entries.is_valid() {
@@ -124,11 +151,13 @@ pub fn Index.duplicates(self) -> List<Duplicate> {
       0 <= done <= all.size
         and identical(_rest.entries(), all[done..])
         and (if done == 0 { last is none } else { last == all[done - 1].key })
-        and found.is_empty() == every at in 1..done { all[at - 1].key.0 != all[at].key.0 }
+        and found.is_empty() == every at in 1..done {
+          all[at - 1].key.0 != all[at].key.0 or all[at].key.0.has_null()
+        }
     }
 
-    if last is some((value, first_key)) and value == entry.key.0 {
-      found.push(Duplicate { value, first_key, second_key: entry.key.1 })
+    if last is some((values, first_key)) and values == entry.key.0 and not values.has_null() {
+      found.push(Duplicate { values, first_key, second_key: entry.key.1 })
     }
 
     last = entry.key
@@ -147,10 +176,10 @@ pub fn Index.duplicates(self) -> List<Duplicate> {
 
   prove if @entries.is_valid() {
     every at in 1..all.size {
-      (value, key) = all[at - 1].key
+      (values, key) = all[at - 1].key
       other = all[at].key.1
-      if all[at].key.0 == value {
-        key != other and @entries.has((value, key)) and @entries.has((value, other))
+      if all[at].key.0 == values {
+        key != other and @entries.has((values, key)) and @entries.has((values, other))
       }
     }
   }

@@ -310,7 +310,7 @@ fn Trial.check_records(edit self) {
     expect stored.rows.keys() == users.by_key.keys().sorted()
     for name, index in stored.indexes {
       right = users.entries(name)
-      expect index.entries.keys().all(entry => right.has(entry))
+      expect index.entries.keys().all(((values, key)) => right.has((values.first, key)))
       if readable.has(name) {
         expect index.entries.size == right.size and not users.violates(name)
       }

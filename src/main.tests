@@ -510,3 +510,64 @@ test "an audit reports every table, and a later clean one doesn't clear the exit
     expect repaired.exit_code == 1 and repaired.stdout.ends_with("audit: clean\n")
   })
 }
+
+// Runs a test's commands on a machine whose folder "db" has been created, and has no tables.
+fn with_empty_folder(scene: fn()) {
+  scenarios.run(main, autostart: false, () => {
+    expect run_command("db", input: "status").exit_code == 0
+    scene()
+  })
+}
+
+test "a backfill reverses an index for rows that agree in every column, but not for nulls"
+    with scenarios {
+  with_empty_folder(() => {
+    check_run(
+      "db --lease 1 --batch 2",
+      """
+        > create table t x y
+        created table t
+        > start a
+        a: started at version 1
+        > a: insert t 1 x=a
+        a: ok
+        > a: insert t 2 x=a
+        a: ok
+        > a: insert t 3 x=b y=p
+        a: ok
+        > a: insert t 4 x=b y=q
+        a: ok
+        > a: insert t 5 x=b y=p
+        a: ok
+        > want unique index t.i on x y
+        plan for index t.i: delete-only, write-only, backfill, public
+        > settle
+        tick 1: version 2: index t.i is delete-only
+        tick 2: version 3: index t.i is write-only
+        tick 3: version 4: index t.i is backfill
+        tick 4: backfill of index t.i: 2 rows
+        tick 5: backfill of index t.i: 2 rows
+        tick 6: backfill of index t.i: 1 row
+        tick 6: reversing index t.i: rows 3 and 5 both have "b" "p"
+        tick 6: version 5: index t.i is delete-only
+        tick 7: version 6: index t.i is purge
+        tick 8: purge of index t.i: 2 rows
+        tick 9: purge of index t.i: 2 rows
+        tick 10: purge of index t.i: 1 row, done
+        tick 10: version 7: index t.i is absent
+        > dump t
+        t 1 x="a"
+        t 2 x="a"
+        t 3 x="b" y="p"
+        t 4 x="b" y="q"
+        t 5 x="b" y="p"
+        > status
+        version 7, tick 10
+        table t (x y): 5 rows
+        server a: version 1, lease ended at tick 1
+        > audit
+        audit: clean
+        """,
+    )
+  })
+}

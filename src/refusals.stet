@@ -1,5 +1,5 @@
 // The reasons for which the engine turns a statement down. A refused statement changes nothing.
-import ./rows { quoted }
+import ./columns { Values }
 
 pub type Refusal =
   | too_far_behind(version: Int, current: Int)
@@ -19,7 +19,7 @@ pub type Refusal =
   | being_removed(Text)
   | field_is_indexed(field: Text, index: Text)
   | required(Text)
-  | duplicate(index: Text, value: Text)
+  | duplicate(index: Text, values: Values)
 
 pub fn Refusal.message(self) -> Text {
   match self {
@@ -40,6 +40,6 @@ pub fn Refusal.message(self) -> Text {
     :being_removed(name) => "{name} is being removed"
     :field_is_indexed(field, index) => "{field} is used by the index {index}"
     :required(name) => "{name} is required, and can't be null"
-    :duplicate(index, value) => "{index} already has {quoted(value)}"
+    :duplicate(index, values) => "{index} already has {values.spelled()}"
   }
 }

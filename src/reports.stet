@@ -36,7 +36,7 @@ pub fn sweep(database: Database, before: Progress, row_count: Int) -> List<Text>
   progress = "{rollout.stage.label} of {name}: {row_count.with_noun("row", "rows")}"
   if before.rollout.is_wanted and not rollout.is_wanted {
     pair = table.indexes[before.element.name].duplicates()[0]
-    reason = "rows {pair.first_key} and {pair.second_key} both have {quoted(pair.value)}"
+    reason = "rows {pair.first_key} and {pair.second_key} both have {pair.values.spelled()}"
     return [progress, "reversing {name}: {reason}"]
   }
 
@@ -53,7 +53,7 @@ pub fn dump(table_name: Str, table: Table) -> List<Text> {
   var lines = table.rows.iter().map((key, row) => row_line(table_name, key, row))
   for name, index in table.indexes {
     lines += index.entries.iter()
-      .map(((value, key), _) => "{table_name}.{name} {quoted(value)} -> {key}")
+      .map(((values, key), _) => "{table_name}.{name} {values.spelled()} -> {key}")
   }
 
   if lines.is_empty() { ["no records"] } else { lines }
@@ -74,7 +74,7 @@ fn table_status(table_name: Str, table: Table) -> List<Text> {
 
   for name, index in table.indexes {
     kind = if index.is_unique { "unique index" } else { "index" }
-    lines.push("  {kind} {name} on {index.column}: {rollout_status(index.rollout)}")
+    lines.push("  {kind} {name} on {index.columns.spelled()}: {rollout_status(index.rollout)}")
   }
 
   lines

@@ -1,4 +1,5 @@
 // Values that the tests of several modules start from.
+import ./columns { Columns, Values }
 import ./databases { Change, Database, Writes }
 import ./rows { Cells, Edit }
 import ./tables { Element }
@@ -9,6 +10,10 @@ pub const plan = Element { kind: :field, name: "plan" }
 pub fn cell(column: Str, value: Text?) -> Cells { Map.of_pairs([(Text(column), copy value)]) }
 
 pub fn named(name: Str) -> Cells { cell("name", Text(name)) }
+
+pub fn on(column: Str) -> Columns { Columns { first: column } }
+
+pub fn just(value: Str) -> Values { Values { first: value } }
 
 // Returns a commit of edits to the table of users.
 pub fn commit_at(version: Int, edits: [(Int, Edit)]) -> Change {

@@ -1,5 +1,6 @@
 // Reads a script, which has one statement on each line.
 import scan { Scanner }
+import ./columns { Columns }
 import ./databases { Change }
 import ./rows { Cells }
 import ./tables { Element, Kind }
@@ -25,6 +26,8 @@ pub type Action = refresh(delay: Ticks?) | begin | commit | abort | access(table
 pub type Access = select(Query) | insert(Int, Cells) | update(Int, Cells) | delete(Int)
 
 pub data SyntaxError { line: Int, column: Int, message: Text }
+
+const max_index_columns = 16
 
 const name_bytes = ascii_set_where(c => c is 'a'..='z' | 'A'..='Z' | '0'..='9' | '_')
 
@@ -108,7 +111,7 @@ fn wanted(edit input: Scanner) -> Change {
   match element.kind {
     :index => {
       keyword(edit input, "on")
-      :add_index(table, element.name, name(edit input, "a column"), is_unique)
+      :add_index(table, element.name, index_columns(edit input), is_unique)
     }
     :field => {
       if is_unique { fail input.error_at(start, "only an index can be unique") }
@@ -116,6 +119,22 @@ fn wanted(edit input: Scanner) -> Change {
       :add_field(table, element.name, spaced_value(edit input))
     }
   }
+}
+
+fn index_columns(edit input: Scanner) -> Columns {
+  var columns = Columns { first: name(edit input, "a column") }
+  while input.skip_to_token() is not none {
+    start = input.offset()
+    column = name(edit input, "a column")
+    if columns.has(column) { fail input.error_at(start, "{column} is given twice") }
+    if columns.count() == max_index_columns {
+      fail input.error_at(start, "an index can have at most {max_index_columns} columns")
+    }
+
+    columns.rest.push(column)
+  }
+
+  columns
 }
 
 // Reads "index users.by_name" or "field users.plan".

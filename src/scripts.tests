@@ -1,6 +1,6 @@
 import random
 import ./rows { quoted }
-import ./samples { by_name, cell, named }
+import ./samples { by_name, cell, named, on }
 
 fn mistake_in(script: Str) -> Text {
   _ = parse(script) catch e { return "{e.line}:{e.column}: {e.message}" }
@@ -10,9 +10,21 @@ fn mistake_in(script: Str) -> Text {
 test "statements about the schema" {
   expect parse("create table users name city") == [:alter(:create_table("users", ["name", "city"]))]
   expect parse("want unique index users.by_name on name")
-    == [:alter(:add_index("users", "by_name", "name", true))]
+    == [:alter(:add_index("users", "by_name", on("name"), true))]
   expect parse(`want field users.plan default ""`) == [:alter(:add_field("users", "plan", ""))]
   expect parse("drop index users.by_name") == [:alter(:drop("users", by_name))]
+}
+
+test "an index has 1 to 16 different columns" {
+  expect parse("want index t.i on z x y # three")
+    == [:alter(:add_index("t", "i", Columns { first: "z", rest: ["x", "y"] }, false))]
+  expect mistake_in("want index t.i on") == "1:18: expected a column"
+  expect mistake_in("want index t.i on x y x") == "1:23: x is given twice"
+  expect mistake_in("want index t.i on x y y") == "1:23: y is given twice"
+
+  widest = "want index t.i on a b c d e f g h i j k l m n o p"
+  expect mistake_in(widest) == "none"
+  expect mistake_in("{widest} q") == "1:51: an index can have at most 16 columns"
 }
 
 test "statements of servers" {
@@ -106,6 +118,7 @@ test "a damaged line is read or refused, without a panic" (position: u8, added: 
 const sample_lines: List<Text> = [
   "create table t x y",
   "want unique index t.i on x",
+  "want index t.i on x y z",
   "want field t.f default d",
   "drop field t.f",
   "start a",

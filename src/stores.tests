@@ -3,7 +3,7 @@ import error
 import random
 import system { FakeDisk }
 import ./engines { Engine, Settings }
-import ./samples { by_name, commit_at, named }
+import ./samples { by_name, commit_at, named, on }
 import ./scripts
 
 with Fs, Disk, FileInfo, FileControl = FakeDisk.new()
@@ -13,7 +13,7 @@ fn history() -> List<Change> {
   [
     :create_table("users", ["name"]),
     commit_at(1, [(1, :put(named("Ann"))), (2, :put(named("Bob")))]),
-    :add_index("users", "by_name", "name", true),
+    :add_index("users", "by_name", on("name"), true),
     :add_field("users", "plan", "free"),
     :publish_bounded,
     :publish_bounded,
@@ -68,7 +68,7 @@ fn random_lines(edit rng: random.Rng) -> Text {
   table = if rng.below(2) == 0 { "t" } else { "u" }
   key = rng.below(8) - 4
   name = "n{rng.below(9)}"
-  match rng.below(16) {
+  match rng.below(19) {
     0 => "want unique index {table}.by_name on name"
     1 => "want field {table}.plan default free"
     2 => "want index {table}.by_plan on plan"
@@ -79,6 +79,9 @@ fn random_lines(edit rng: random.Rng) -> Text {
     9 | 10 => "a: refresh"
     11 => "a: delete {table} {key}"
     12 => "a: update {table} {key} name=null plan={name}"
+    13 => "want index {table}.by_both on plan name"
+    14 => "want unique index {table}.by_both on name plan"
+    15 => "drop index {table}.by_both"
     else => "a: begin\na: insert t {key} name={name}\na: insert u {key} name={name}\na: commit"
   }
 }

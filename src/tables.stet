@@ -2,6 +2,7 @@
 part uniqueness
 
 import sorted
+import ./columns { Columns, Nullable, Values, values_in }
 import ./fields { Field }
 import ./indexes { Index }
 import ./refusals { Refusal }
@@ -56,6 +57,25 @@ pub spec fn Table.value_after(self, view: View, key: Int, change: Edit, column: 
   if @fields.get(column) is some(field) { field.stored_value(view, given) } else { given }
 }
 
+// The stored values of some columns. They're none if the first is null, or there's no such row.
+pub spec fn Table.values(self, key: Int, columns: Columns) -> Values? {
+  values_in(@rows.get(key), columns)
+}
+
+// The same, once a server with this view has made the edit to that row.
+pub spec fn Table.values_after(
+  self,
+  view: View,
+  key: Int,
+  change: Edit,
+  columns: Columns,
+) -> Values? {
+  Values {
+    first: try @value_after(view, key, change, columns.first),
+    rest: columns.rest.map(column => Nullable(@value_after(view, key, change, column))),
+  }
+}
+
 // True if the tables have the same columns, fields and indexes, at the same stages.
 pub spec fn Table.has_schema_of(self, other: Table) -> Bool {
   @columns == other.columns
@@ -108,7 +128,7 @@ pub spec fn Table.keeps_definitions_of(self, was: Table) -> Bool {
     })
     and every name, index in @indexes {
       if was.indexes.get(name) is some(earlier) {
-        index.column == earlier.column and index.is_unique == earlier.is_unique
+        index.columns == earlier.columns and index.is_unique == earlier.is_unique
       }
     }
 }
@@ -351,7 +371,7 @@ pub fn Table.advance(edit self, is_bounded: Bool = true) {
 
   prove if (old self).is_sound() { @is_sound() }
   prove if (old self).keeps_unique() {
-    every _, index in @indexes { @is_settled(index.column) }
+    every _, index in @indexes { @are_settled(index.columns) }
   }
 
   prove if (old self).is_sound() and (old self).keeps_unique() {
@@ -384,7 +404,7 @@ pub fn Table.reverse(edit self, element: Element) {
   claim if (old self).is_sound()
       and (old self).keeps_unique()
       and (element.kind is :index
-        or every _, index in old @indexes { index.column != element.name }) {
+        or every _, index in old @indexes { not index.columns.has(element.name) }) {
     @keeps_unique()
   }
 
@@ -473,9 +493,9 @@ fn Table.sweep_index(edit self, name: Str, size: Int) {
     invariant index.is_defined_as(before)
     invariant if was_sound { index.is_sound(@rows) }
     invariant if was_sound and index.rollout.stage.deletes {
-      every done: Int, value: Text {
-        if batch.keys[..at].has(done) and value_in(@rows.get(done), index.column) == value {
-          index.entries.has((value, done)) == index.rollout.stage.writes
+      every done: Int, values: Values {
+        if batch.keys[..at].has(done) and values_in(@rows.get(done), index.columns) == values {
+          index.entries.has((values, done)) == index.rollout.stage.writes
         }
       }
     }

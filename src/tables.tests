@@ -1,16 +1,18 @@
-import ./samples { by_name, cell, named, plan }
+import ./samples { by_name, cell, just, named, on, plan }
 
 // Returns a table with two rows, and an index that has been through this many versions.
 fn indexed_users(versions: Int) -> Table {
   var users = Table { columns: ["name"] }
   users.write(:current, 1, :put(named("Ann")))
   users.write(:current, 2, :put(named("Bob")))
-  users.indexes["by_name"] = Index { column: "name" }
+  users.indexes["by_name"] = Index { columns: on("name") }
   for _ in 0..versions { users.advance() }
   users
 }
 
-fn Table.entries(self) -> List<(Text, Int)> { @indexes["by_name"].entries.keys() }
+fn Table.entries(self) -> List<(Text, Int)> {
+  @indexes["by_name"].entries.keys().map(((values, key)) => (values.first, key))
+}
 
 test "a delete-only server adds no entry, but removes the one that a newer server wrote" {
   var users = indexed_users(2)
@@ -36,7 +38,7 @@ test "a backfill covers rows that change ahead of it and behind it" {
   users.advance()
   expect users.indexes["by_name"].rollout.stage == :public
   expect users.entries() == [("Amy", 1), ("Bob", 0), ("Bob", 2)]
-  expect users.indexes["by_name"].keys_with("Bob") == [0, 2]
+  expect users.indexes["by_name"].keys_with(just("Bob")) == [0, 2]
 }
 
 test "a purge empties an index before the index is removed" {

@@ -1,5 +1,6 @@
 // A transaction keeps the schema version that it began with, and holds its edits until it commits.
 // It takes no locks. Instead it commits only if everything that it read still reads the same.
+import ./columns { Values }
 import ./databases { Change, Database, Writes, check_edit }
 import ./lookups { Lookup }
 import ./refusals { Refusal }
@@ -40,7 +41,7 @@ spec fn Sight.selects(self, query: Query, key: Int) -> Bool {
   @has_row(key) and match query {
     :by_key(wanted) => key == wanted
     :by_index(name, value) =>
-      @table.indexes.get(name) is some(index) and @value(key, index.column) == value
+      @table.indexes.get(name) is some(index) and @value(key, index.columns.first) == value
     :all => true
   }
 }
@@ -158,7 +159,8 @@ pub fn Transaction.select(edit self, database: Database, table_name: Str, query:
   if not @writes.has(table_name) { return committed }
   edited_keys: List<Int> = match query {
     :by_key(key) => [key]
-    :by_index(name, value) => @keys_given(table, table_name, table.indexes[name].column, value)
+    :by_index(name, value) =>
+      @keys_given(table, table_name, table.indexes[name].columns.first, value)
     :all => @writes[table_name].keys()
   }
 
@@ -296,7 +298,8 @@ fn committed_answer(table: Table, view: View, query: Query) -> Answer {
 
   keys: List<Int> = match query {
     :by_key(key) => if table.rows.has(key) { [key] } else { [] }
-    :by_index(name, value) => table.readable_index(view, name).keys_with(value)
+    :by_index(name, value) =>
+      table.readable_index(view, name).keys_starting_with(Values { first: value })
     :all => table.rows.keys()
   }
 
@@ -372,7 +375,7 @@ fn selected_row(table: Table, view: View, query: Query, edits: Map<Int, Edit>, k
 
   is_selected = match query {
     :by_key(wanted) => key == wanted
-    :by_index(name, value) => row.get(table.indexes[name].column) == value
+    :by_index(name, value) => row.get(table.indexes[name].columns.first) == value
     :all => true
   }
 

@@ -1,5 +1,5 @@
 import ./samples {
-  by_name, cell, commit_at, commit_to, named, plan, roll_out, two_users, users_and_pets,
+  by_name, cell, commit_at, commit_to, named, on, plan, roll_out, two_users, users_and_pets,
 }
 
 fn commit(edit database: Database, take transaction: Transaction) {
@@ -9,7 +9,7 @@ fn commit(edit database: Database, take transaction: Transaction) {
 // Returns a database at version 5, which is the first that reads the index.
 fn indexed_users() -> Database {
   var database = two_users()
-  database.apply(:add_index("users", "by_name", "name", false))
+  database.apply(:add_index("users", "by_name", on("name"), false))
   roll_out(edit database, by_name)
   database
 }
@@ -100,7 +100,7 @@ test "a find returns the rows that have the value, whatever their keys" {
   var database = two_users(), reader = Transaction(5)
   keys = [Int.min_value(), -2, 0, Int.max_value()]
   database.apply(commit_at(1, keys.map(key => (key, :put(named("An"))))))
-  database.apply(:add_index("users", "by_name", "name", false))
+  database.apply(:add_index("users", "by_name", on("name"), false))
   roll_out(edit database, by_name)
   expect reader.keys(database, :by_index("by_name", "An")) == keys
   expect reader.keys(database, :by_index("by_name", "Ann")) == [1]

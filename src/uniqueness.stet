@@ -9,9 +9,15 @@ pub spec fn Table.is_settled(self, column: Text) -> Bool {
       and field.rollout.is_wanted)
 }
 
+pub spec fn Table.are_settled(self, columns: Columns) -> Bool {
+  every column: Text {
+    if columns.has(column) { @is_settled(column) }
+  }
+}
+
 // True if no unique index has let a duplicate through, and no field's sweep can make one.
 pub spec fn Table.keeps_unique(self) -> Bool {
-  every _, index in @indexes { @is_settled(index.column) and index.keeps_unique(@rows) }
+  every _, index in @indexes { @are_settled(index.columns) and index.keeps_unique(@rows) }
 }
 
 fn has_duplicate(index: Index, rows: Rows, keys: [Int]) -> Bool {
@@ -19,9 +25,10 @@ fn has_duplicate(index: Index, rows: Rows, keys: [Int]) -> Bool {
   claim if index.is_unique and index.entries.is_valid() and not result {
     every key in keys {
       every other: Int {
-        if value_in(rows.get(key), index.column) is some(value)
-            and index.entries.has((value, key))
-            and index.entries.has((value, other)) {
+        if values_in(rows.get(key), index.columns) is some(values)
+            and not values.has_null()
+            and index.entries.has((values, key))
+            and index.entries.has((values, other)) {
           other == key
         }
       }
@@ -29,21 +36,24 @@ fn has_duplicate(index: Index, rows: Rows, keys: [Int]) -> Bool {
   }
 
   index.is_unique and keys.any(key => {
-    value_in(rows.get(key), index.column) is some(value) and index.keys_with(value).size > 1
+    index.columns.read(rows.get(key)) is some(values)
+      and not values.has_null()
+      and index.keys_with(values).size > 1
   })
 }
 
-// True if the edits give a row a new value, which another row has too. That other row has to be
-// one that they also write, or else have its entry in the index.
+// True if the edits give a row new values, with no null, which another row has too. That other row
+// has to be one that they also write, or else have its entry in the index.
 pub spec fn Table.has_clash(self, view: View, index: Index, edits: Map<Int, Edit>) -> Bool {
   any key, change in edits {
-    @value_after(view, key, change, index.column) is some(value)
-      and @value(key, index.column) != value
+    @values_after(view, key, change, index.columns) is some(values)
+      and not values.has_null()
+      and @values(key, index.columns) != values
       and ((any other, made in edits {
-        other != key and @value_after(view, other, made, index.column) == value
+        other != key and @values_after(view, other, made, index.columns) == values
       })
         or any entry in index.entries.entries() {
-          entry.key.0 == value and not edits.has(entry.key.1)
+          entry.key.0 == values and not edits.has(entry.key.1)
         })
   }
 }
@@ -83,67 +93,71 @@ proof fn edits_keep_index_unique(
     and was.has_clash(view, index, edits))
   claim index.keeps_unique(now.rows)
 
-  // A row that gains a value has it to itself, among those that the index vouches for.
-  prove every key: Int, other: Int, value: Text {
+  // A row that gains values has them to itself, among those that the index vouches for.
+  prove every key: Int, other: Int, values: Values {
     if index.is_unique
         and key != other
+        and not values.has_null()
         and index.rollout.vouches_for(other)
-        and now.value(key, index.column) == value
-        and was.value(key, index.column) != value {
-      now.value(other, index.column) != value
+        and now.values(key, index.columns) == values
+        and was.values(key, index.columns) != values {
+      now.values(other, index.columns) != values
     }
   }
 }
 
-// Returns a value that these edits would give to a row while the index has it for another. A row
-// that keeps its value is let through, since a duplicate that's older than the index is for the
+// Returns values that these edits would give to a row while the index has them for another. A row
+// that keeps its values is let through, since a duplicate that's older than the index is for the
 // backfill to find.
-pub fn Table.clash(self, view: View, index: Index, edits: Map<Int, Edit>) -> Text? {
+pub fn Table.clash(self, view: View, index: Index, edits: Map<Int, Edit>) -> Values? {
   claim if @rows.is_valid() and index.entries.is_valid() {
     (result is not none) == @has_clash(view, index, edits)
   }
 
-  var holders = Map<Text, Int>(), gained = List<Text>()
+  var holders = Map<Values, Int>(), gained = List<Values>()
   for key, change in edits {
     invariant every _, count in holders { count >= 1 }
     invariant if @rows.is_valid() {
-      every value: Text {
-        holders.has(value) == any done, made in edits {
-          not _rest.has(done) and @value_after(view, done, made, index.column) == value
+      every values: Values {
+        holders.has(values) == any done, made in edits {
+          not _rest.has(done) and @values_after(view, done, made, index.columns) == values
         }
       }
     }
 
     invariant if @rows.is_valid() {
       every done, made in edits {
-        if not _rest.has(done) and @value_after(view, done, made, index.column) is some(value) {
-          holders.has(value)
-            and (holders[value] > 1) == any other, also in edits {
+        if not _rest.has(done) and @values_after(view, done, made, index.columns) is some(values) {
+          holders.has(values)
+            and (holders[values] > 1) == any other, also in edits {
               other != done
                 and not _rest.has(other)
-                and @value_after(view, other, also, index.column) == value
+                and @values_after(view, other, also, index.columns) == values
             }
         }
       }
     }
 
     invariant if @rows.is_valid() {
-      every value: Text {
-        gained.has(value) == any done, made in edits {
+      every values: Values {
+        gained.has(values) == any done, made in edits {
           not _rest.has(done)
-            and @value_after(view, done, made, index.column) == value
-            and @value(done, index.column) != value
+            and @values_after(view, done, made, index.columns) == values
+            and not values.has_null()
+            and @values(done, index.columns) != values
         }
       }
     }
 
     after = @row_after(view, key, change)
-    value = value_in(after, index.column) else continue
-    holders.increment(value)
-    if value_in(@rows.get(key), index.column) != value { gained.push(value) }
+    values = index.columns.read(after) else continue
+    holders.increment(values)
+    if not values.has_null() and index.columns.read(@rows.get(key)) != values {
+      gained.push(values)
+    }
   }
 
-  for at, value in gained {
+  for at, values in gained {
     invariant if index.entries.is_valid() {
       every checked in gained[..at] {
         holders.get(checked) == 1 and every key: Int {
@@ -152,14 +166,17 @@ pub fn Table.clash(self, view: View, index: Index, edits: Map<Int, Edit>) -> Tex
       }
     }
 
-    if holders[value] > 1 or index.keys_with(value).any(key => not edits.has(key)) { return value }
+    if holders[values] > 1 or index.keys_with(values).any(key => not edits.has(key)) {
+      return values
+    }
   }
 
   prove if @rows.is_valid() and index.entries.is_valid() {
     every key, change in edits {
-      if @value_after(view, key, change, index.column) is some(value)
-          and @value(key, index.column) != value {
-        gained.has(value) and holders.get(value) == 1
+      if @values_after(view, key, change, index.columns) is some(values)
+          and not values.has_null()
+          and @values(key, index.columns) != values {
+        gained.has(values) and holders.get(values) == 1
       }
     }
   }

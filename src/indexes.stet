@@ -88,9 +88,12 @@ pub fn Index.maintain(edit self, view: View, key: Int, before: read Row?, after:
   }
 
   stage = @rollout.stage_in(view)
-  if stage.deletes and @columns.read(before) is some(values) { _ = @entries.remove((values, key)) }
+  wanted: Values? = if stage.writes { @columns.read(after) } else { none }
+  if stage.deletes and @columns.read(before) is some(values) and wanted != values {
+    _ = @entries.remove((values, key))
+  }
 
-  if stage.writes and @columns.read(after) is some(values) { _ = @entries.put((values, key), ()) }
+  if wanted is some(values) { _ = @entries.put((values, key), ()) }
 }
 
 // Returns the keys of the entries with just these values, in order.

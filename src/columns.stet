@@ -34,6 +34,11 @@ pub fn Columns.count(self) -> Int { 1 + @rest.size }
 
 pub fn Columns.has(self, column: Str) -> Bool { @first == column or @rest.has(column) }
 
+// Returns the leading columns that these values are for.
+pub fn Columns.leading(self, values: Values) -> Columns {
+  Columns { first: @first, rest: @rest[..values.rest.size] }
+}
+
 pub fn Columns.spelled(self) -> Text { ([@first] + @rest).join(" ") }
 
 // What a row has in these columns. It's none if the first is null, or there's no row.
@@ -52,6 +57,8 @@ pub fn Columns.read(self, row: read Row?) -> Values? {
     rest: @rest.map(column => Nullable(value_in(row, column))),
   }
 }
+
+pub fn Values.count(self) -> Int { 1 + @rest.size }
 
 // Values with a null among them are never duplicates.
 pub fn Values.has_null(self) -> Bool { @rest.any(value => not value.is_set) }

@@ -82,12 +82,13 @@ fn Engine.perform(edit self, statement: Statement) {
   }
 }
 
-// Every change to the database goes through here, so that it's saved.
+// Every change to the database goes through here, so that it's saved and transactions notice it.
 fn Engine.apply(edit self, change: Change) {
   claim @changes_returned() == (old self).changes_returned()
   claim if succeeds { identical(@outcome.changes, old @outcome.changes + [change]) }
 
   @database.apply(change)
+  for _, edit server in @servers { server.notice(@database, change) }
   @outcome.changes.push(change)
 }
 

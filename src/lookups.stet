@@ -1,52 +1,71 @@
-// Sorts a transaction's edits to one table by what they do to one column, so that a find needn't
-// look at them all.
+// Files the rows that a transaction has edited in one table by what they'll have in some columns,
+// so that a find needn't look at them all.
+import ./columns { Columns, Values }
 import ./rows { Edit }
+import ./tables { Table }
 
-// A cleared column is null, unless it's a required field, which then has its default.
-pub type Effect = sets(Text) | clears | ignores
-
-fn effect_of(change: Edit, column: Str) -> Effect {
-  :put(cells) | :update(cells) = change else return :ignores
-  cell = cells.get(column) else return if change is :put(_) { :clears } else { :ignores }
-  if cell is some(value) { :sets(value) } else { :clears }
-}
-
-pub type Lookup { keys: Map<Effect, Set<Int>> = Map() }
-
-// True if the lookup has the key of each of these edits, under its effect on the column.
-pub spec fn Lookup.covers(self, column: Text, edits: Map<Int, Edit>) -> Bool {
-  every key, change in edits { @has(effect_of(change, column), key) }
-}
-
-spec fn Lookup.has(self, effect: Effect, key: Int) -> Bool {
-  @keys.get(effect) is some(keys) and keys.has(key)
-}
-
-// True if this lookup has the edit, and is as the earlier one was for every other row.
-pub spec fn Lookup.has_recorded(self, was: Lookup, column: Text, key: Int, change: Edit) -> Bool {
-  @has(effect_of(change, column), key) and every effect: Effect, other: Int {
-    other == key or @has(effect, other) == was.has(effect, other)
+pub type Lookup { keys: Map<Values, Set<Int>> = Map(), filed: Map<Int, Values> = Map() }
+  claim every key, values in @filed { @keys.get(values) is some(keys) and keys.has(key) }
+  claim every values, keys in @keys {
+    every key in keys { @filed.get(key) == values }
   }
+
+// True if the key is filed under what the edit makes of its stored row. The view doesn't matter,
+// since both versions write a field that's indexed.
+pub spec fn Lookup.has(self, table: Table, columns: Columns, key: Int, change: Edit) -> Bool {
+  @filed.get(key) == table.values_after(:current, key, change, columns)
 }
 
-pub fn Lookup.new(column: Text, edits: Map<Int, Edit>) -> Lookup {
-  claim result.covers(column, edits)
+// True if the lookup has each of these edits, and its columns are readable, so that no sweep will
+// change them.
+pub spec fn Lookup.covers(self, table: Table, columns: Columns, edits: Map<Int, Edit>) -> Bool {
+  (every column: Text {
+    if columns.has(column) { table.shows(:current, column) }
+  }) and every key, change in edits { @has(table, columns, key, change) }
+}
+
+// True if this lookup is as the earlier one was for every other row.
+pub spec fn Lookup.has_moved_only(self, was: Lookup, key: Int) -> Bool {
+  every other: Int { other == key or @filed.get(other) == was.filed.get(other) }
+}
+
+pub fn Lookup.new(table: Table, columns: Columns, edits: Map<Int, Edit>) -> Lookup {
+  claim if table.rows.is_valid() {
+    every key, change in edits { result.has(table, columns, key, change) }
+  }
 
   var lookup = Lookup {}
-  for key, change in edits { lookup.record(column, key, none, change) }
+  for key, change in edits { lookup.record(table, columns, key, change) }
   lookup
 }
 
-// Takes note of a row's edit, in place of any earlier one.
-pub fn Lookup.record(edit self, column: Text, key: Int, earlier: read Edit?, change: Edit) {
-  claim @has_recorded(old self, column, key, change)
+// Files a row afresh, once its edit or its stored values have changed.
+pub fn Lookup.record(edit self, table: Table, columns: Columns, key: Int, change: Edit) {
+  claim if table.rows.is_valid() { @has(table, columns, key, change) }
+  claim @has_moved_only(old self, key)
 
-  if earlier is some(was) { @keys[effect_of(was, column)].swap_remove(key) }
-  @keys.get_or_insert(effect_of(change, column), Set()).add(key)
+  if @filed.swap_remove(key) is some(values) { @keys[values].swap_remove(key) }
+  if columns.read(table.row_after(:current, key, change)) is some(values) {
+    @keys.get_or_insert(values, Set()).add(key)
+    @filed[key] = values
+  }
 }
 
-pub fn Lookup.keys_with(self, effect: Effect) -> List<Int> {
-  claim every key: Int { result.has(key) == @has(effect, key) }
+// Files afresh the edited rows that someone else has written.
+pub fn Lookup.refile(
+  edit self,
+  table: Table,
+  columns: Columns,
+  edits: Map<Int, Edit>,
+  written: Map<Int, Edit>,
+) {
+  for key, _ in written {
+    if edits.get(key) is some(change) { @record(table, columns, key, change) }
+  }
+}
 
-  if @keys.get(effect) is some(keys) { keys.keys() } else { [] }
+pub fn Lookup.keys_with(self, values: Values) -> List<Int> {
+  claim every key: Int { result.has(key) == (@filed.get(key) == values) }
+
+  if @keys.get(values) is some(keys) { keys.keys() } else { [] }
 }

@@ -571,3 +571,193 @@ test "a backfill reverses an index for rows that agree in every column, but not 
     )
   })
 }
+
+test "an email is unique within its tenant, and is found by one value or both" with scenarios {
+  with_empty_folder(() => {
+    check_run(
+      "db --lease 1",
+      """
+        > create table users tenant email name
+        created table users
+        > start a
+        a: started at version 1
+        > a: insert users 1 tenant=acme email=zoe@x.io name=Zoe
+        a: ok
+        > a: insert users 2 tenant=bolt email=zoe@x.io
+        a: ok
+        > a: insert users 3 tenant=acme email=ann@x.io
+        a: ok
+        > a: insert users 4 tenant=acme
+        a: ok
+        > a: insert users 5 tenant=acme
+        a: ok
+        > a: insert users 6 email=ann@x.io
+        a: ok
+        > want unique index users.login on tenant email
+        plan for index users.login: delete-only, write-only, backfill, public
+        > settle
+        tick 1: version 2: index users.login is delete-only
+        tick 2: version 3: index users.login is write-only
+        tick 3: version 4: index users.login is backfill
+        tick 4: backfill of index users.login: 6 rows, done
+        tick 4: version 5: index users.login is public
+        > a: refresh
+        a: at version 5
+        > a: find users.login acme
+        a: users 1 email="zoe@x.io" name="Zoe" tenant="acme"
+        a: users 3 email="ann@x.io" tenant="acme"
+        a: users 4 tenant="acme"
+        a: users 5 tenant="acme"
+        > a: find users.login acme zoe@x.io
+        a: users 1 email="zoe@x.io" name="Zoe" tenant="acme"
+        > a: find users.login ann@x.io
+        a: no rows
+        > a: find users.login acme zoe@x.io Zoe
+        a: refused: login has only 2 columns
+        > a: insert users 7 tenant=acme email=ann@x.io
+        a: refused: login already has "acme" "ann@x.io"
+        > a: insert users 7 tenant=acme
+        a: ok
+        > a: update users 2 tenant=acme
+        a: refused: login already has "acme" "zoe@x.io"
+        > a: update users 4 email=ann@x.io
+        a: refused: login already has "acme" "ann@x.io"
+        > a: update users 6 tenant=acme
+        a: refused: login already has "acme" "ann@x.io"
+        > dump users
+        users 1 email="zoe@x.io" name="Zoe" tenant="acme"
+        users 2 email="zoe@x.io" tenant="bolt"
+        users 3 email="ann@x.io" tenant="acme"
+        users 4 tenant="acme"
+        users 5 tenant="acme"
+        users 6 email="ann@x.io"
+        users 7 tenant="acme"
+        users.login "acme" null -> 4
+        users.login "acme" null -> 5
+        users.login "acme" null -> 7
+        users.login "acme" "ann@x.io" -> 3
+        users.login "acme" "zoe@x.io" -> 1
+        users.login "bolt" "zoe@x.io" -> 2
+        > status
+        version 5, tick 4
+        table users (tenant email name): 7 rows
+          unique index login on tenant email: public (backfill one version back)
+        server a: version 5, lease ends at tick 5
+        > audit
+        audit: clean
+        """,
+    )
+
+    check_run(
+      "db",
+      """
+        > start a
+        a: started at version 5
+        > start b
+        b: started at version 5
+        > a: begin
+        a: began at version 5
+        > a: update users 1 email=ann@x.io
+        a: ok
+        > a: update users 3 email=zoe@x.io
+        a: ok
+        > a: update users 5 tenant=bolt
+        a: ok
+        > a: find users.login bolt
+        a: users 2 email="zoe@x.io" tenant="bolt"
+        a: users 5 tenant="bolt"
+        > a: find users.login acme ann@x.io
+        a: users 1 email="ann@x.io" name="Zoe" tenant="acme"
+        > a: commit
+        a: committed
+        > a: begin
+        a: began at version 5
+        > a: find users.login bolt zoe@x.io
+        a: users 2 email="zoe@x.io" tenant="bolt"
+        > b: insert users 8 tenant=bolt email=bob@x.io
+        b: ok
+        > a: commit
+        a: committed
+        > a: begin
+        a: began at version 5
+        > a: find users.login cove
+        a: no rows
+        > b: insert users 9 tenant=cove
+        b: ok
+        > a: commit
+        a: refused: another transaction changed what this one read
+        > audit
+        audit: clean
+        """,
+    )
+  })
+}
+
+test "values are compared column by column, and a null is no text" with scenarios {
+  with_empty_folder(() => {
+    check_run(
+      "db",
+      """
+        > create table t x y
+        created table t
+        > want unique index t.i on x y
+        plan for index t.i: delete-only, write-only, backfill, public
+        > settle
+        tick 1: version 2: index t.i is delete-only
+        tick 2: version 3: index t.i is write-only
+        tick 3: version 4: index t.i is backfill
+        tick 4: backfill of index t.i: 0 rows, done
+        tick 4: version 5: index t.i is public
+        > start a
+        a: started at version 5
+        > a: insert t 1 x=ab y=c
+        a: ok
+        > a: insert t 2 x=a y=bc
+        a: ok
+        > a: insert t 3 x="a b" y=c
+        a: ok
+        > a: insert t 4 x=a y="b c"
+        a: ok
+        > a: insert t 5 x=a y="null"
+        a: ok
+        > a: insert t 6 x=a y=""
+        a: ok
+        > a: insert t 7 x=a
+        a: ok
+        > a: insert t 8 x="" y=a
+        a: ok
+        > a: insert t 9 x=a y=""
+        a: refused: i already has "a" ""
+        > a: find t.i a
+        a: t 2 x="a" y="bc"
+        a: t 4 x="a" y="b c"
+        a: t 5 x="a" y="null"
+        a: t 6 x="a" y=""
+        a: t 7 x="a"
+        > a: find t.i a ""
+        a: t 6 x="a" y=""
+        > a: find t.i a b
+        a: no rows
+        > dump t
+        t 1 x="ab" y="c"
+        t 2 x="a" y="bc"
+        t 3 x="a b" y="c"
+        t 4 x="a" y="b c"
+        t 5 x="a" y="null"
+        t 6 x="a" y=""
+        t 7 x="a"
+        t 8 x="" y="a"
+        t.i "" "a" -> 8
+        t.i "a" null -> 7
+        t.i "a" "" -> 6
+        t.i "a" "b c" -> 4
+        t.i "a" "bc" -> 2
+        t.i "a" "null" -> 5
+        t.i "a b" "c" -> 3
+        t.i "ab" "c" -> 1
+        > audit
+        audit: clean
+        """,
+    )
+  })
+}

@@ -8,6 +8,7 @@ pub type Refusal =
   | no_index(Text)
   | no_field(Text)
   | unreadable_index(Text)
+  | too_many_values(index: Text, column_count: Int)
   | no_row(Int)
   | row_exists(Int)
   | conflict
@@ -29,6 +30,7 @@ pub fn Refusal.message(self) -> Text {
     :no_index(name) => "there is no index {name}"
     :no_field(name) => "there is no required field {name}"
     :unreadable_index(name) => "there is no readable index {name}"
+    :too_many_values(index, count) => "{index} has only {count.with_noun("column", "columns")}"
     :no_row(key) => "there is no row {key}"
     :row_exists(key) => "row {key} already exists"
     :conflict => "another transaction changed what this one read"

@@ -1,6 +1,6 @@
 // Reads a script, which has one statement on each line.
 import scan { Scanner }
-import ./columns { Columns }
+import ./columns { Columns, Nullable, Values }
 import ./databases { Change }
 import ./rows { Cells }
 import ./tables { Element, Kind }
@@ -163,7 +163,7 @@ fn action(edit input: Scanner) -> Action {
     "find" => {
       table = name(edit input, "a table")
       input.expect_token(".")
-      :access(table, :select(:by_index(name(edit input, "an index"), spaced_value(edit input))))
+      :access(table, :select(:by_index(name(edit input, "an index"), leading_values(edit input))))
     }
     else => fail input.error_at(start, "expected something that a server does")
   }
@@ -191,6 +191,12 @@ fn value(edit input: Scanner) -> Text {
   word = input.eat_word(bare_bytes)
   if word.is_empty() or word == "null" { fail input.error_at(start, "expected a value") }
   word
+}
+
+fn leading_values(edit input: Scanner) -> Values {
+  var values = Values { first: spaced_value(edit input) }
+  while input.skip_to_token() is not none { values.rest.push(Nullable(spaced_value(edit input))) }
+  values
 }
 
 // Reads a value that's a word of its own. Otherwise the mistyped name "t.i-1" would find "-1".

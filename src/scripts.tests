@@ -1,6 +1,6 @@
 import random
 import ./rows { quoted }
-import ./samples { by_name, cell, named, on }
+import ./samples { by_name, cell, just, named, on }
 
 fn mistake_in(script: Str) -> Text {
   _ = parse(script) catch e { return "{e.line}:{e.column}: {e.message}" }
@@ -34,7 +34,16 @@ test "statements of servers" {
   expect parse("a: update users 1 name=null")
     == [:act("a", :access("users", :update(1, cell("name", none))))]
   expect parse(`a: find users.by_name "null"`)
-    == [:act("a", :access("users", :select(:by_index("by_name", "null"))))]
+    == [:act("a", :access("users", :select(:by_index("by_name", just("null")))))]
+}
+
+test "a find has one or more values, and none is a bare null" {
+  leading = Values { first: "a b", rest: [Nullable("c"), Nullable("null")] }
+  expect parse(`a: find t.i "a b" c "null" # three`)
+    == [:act("a", :access("t", :select(:by_index("i", leading))))]
+  expect mistake_in("a: find t.i") == "1:12: expected a value"
+  expect mistake_in("a: find t.i null") == "1:13: expected a value"
+  expect mistake_in("a: find t.i p null") == "1:15: expected a value"
 }
 
 test "blank lines and comments are skipped" {
@@ -90,7 +99,7 @@ test "a key needs a space or a tab just before it" {
 }
 
 test "a default, or a value to find, needs a space or a tab just before it" {
-  head = each("want field t.f default", "a: find t.i")
+  head = each("want field t.f default", "a: find t.i", `a: find t.i "p"`)
   word = each("-1", `"q"`)
   for gap in ["", "\r", " \u{c}"] {
     expect mistake_in("{head}{gap}{word}")
@@ -138,6 +147,7 @@ const sample_lines: List<Text> = [
   "a: get t -12",
   "a: scan t",
   "a: find t.i Oslo",
+  `a: find t.i Oslo "C#" -1`,
 ]
 
 const typos: List<Text> = ["", "#", "#", "#", " ", "\t", "\r", "\u{c}", `"`, `\`, "-", "1", "x"]

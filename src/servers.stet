@@ -1,4 +1,5 @@
 // An application server: the schema version that it knows, and the leases that it holds.
+import ./databases { Change, Database }
 import ./refusals { Refusal }
 import ./transactions { Transaction }
 
@@ -83,6 +84,11 @@ pub fn Server.begin(edit self) {
 }
 
 pub fn Server.open_transaction(self) -> edit Transaction? { @transaction }
+
+// Tells the open transaction, if there is one, of a change that the database has just had.
+pub fn Server.notice(edit self, database: Database, change: Change) {
+  if edit @transaction is some(open) { open.notice(database, change) }
+}
 
 // Hands over the open transaction, to be committed or dropped.
 pub fn Server.end(edit self) -> Transaction {

@@ -1,6 +1,6 @@
 // A transaction keeps the schema version that it began with, and holds its edits until it commits.
 // It takes no locks. Instead it commits only if everything that it read still reads the same.
-import ./columns { Values }
+import ./columns { Columns, Nullable, Values }
 import ./databases { Change, Database, Writes, check_edit }
 import ./lookups { Lookup }
 import ./refusals { Refusal }
@@ -8,12 +8,14 @@ import ./rollout { View }
 import ./rows { Cells, Edit, Row, is_ascending, value_in }
 import ./tables { Table }
 
-pub type Query = by_key(Int) | by_index(name: Text, value: Text) | all
+pub type Query = by_key(Int) | by_index(name: Text, leading: Values) | all
 
-// True unless the query needs an index that this view can't read.
+// True unless the query needs an index that this view can't read, or that has too few columns.
 spec fn Query.is_readable(self, table: Table, view: View) -> Bool {
-  if self is :by_index(name, _) {
-    table.indexes.get(name) is some(index) and index.rollout.stage_in(view) is :public
+  if self is :by_index(name, leading) {
+    table.indexes.get(name) is some(index)
+      and index.rollout.stage_in(view) is :public
+      and leading.rest.size <= index.columns.rest.size
   }
 }
 
@@ -35,13 +37,20 @@ spec fn Sight.value(self, key: Int, column: Text) -> Text? {
   @table.value_after(@view, key, change, column)
 }
 
+// True if the row with this key has these values in the first few of these columns.
+spec fn Sight.starts_with(self, key: Int, columns: Columns, leading: Values) -> Bool {
+  @value(key, columns.first) == leading.first
+    and leading.rest.size <= columns.rest.size
+    and every at, value in leading.rest { Nullable(@value(key, columns.rest[at])) == value }
+}
+
 // True if there's a row with this key, and the query asks for it. This looks at the row itself, and
 // not at any index entry.
 spec fn Sight.selects(self, query: Query, key: Int) -> Bool {
   @has_row(key) and match query {
     :by_key(wanted) => key == wanted
-    :by_index(name, value) =>
-      @table.indexes.get(name) is some(index) and @value(key, index.columns.first) == value
+    :by_index(name, leading) =>
+      @table.indexes.get(name) is some(index) and @starts_with(key, index.columns, leading)
     :all => true
   }
 }
@@ -68,19 +77,24 @@ pub type Transaction {
   // What each query found in the committed rows.
   reads: Map<(Text, Query), Answer> = Map(),
 
-  // One for each table and column that a find has searched since the table was edited.
-  lookups: Map<(Text, Text), Lookup> = Map(),
+  // One for each table and leading columns that a find has searched since the table was edited.
+  lookups: Map<(Text, Columns), Lookup> = Map(),
 }
-  claim every (table, column), lookup in @lookups {
-    @writes.get(table) is some(edits) and lookup.covers(column, edits)
-  }
-
   // A transaction keeps its version, and never forgets or revises what it has read.
   claim every method {
     @version == old @version and every asked, answer in old @reads {
       @reads.has(asked) and identical(@reads[asked], answer)
     }
   }
+
+// True if each lookup has every edited row under what it would have in this database.
+pub spec fn Transaction.is_in_step(self, database: Database) -> Bool {
+  every (name, columns), lookup in @lookups {
+    database.tables.get(name) is some(table)
+      and @writes.get(name) is some(edits)
+      and lookup.covers(table, columns, edits)
+  }
+}
 
 // True if the transaction has a record of this query, and would get the same answer now.
 spec fn Transaction.has_current_read(
@@ -145,52 +159,61 @@ pub fn Transaction.select(edit self, database: Database, table_name: Str, query:
   claim succeeds == (old self).may_ask(database, Text(table_name), query)
   claim if succeeds { @has_current_read(database, Text(table_name), query) }
   claim identical(@writes, old @writes)
-  claim if succeeds and database.is_sound() and database.keeps_unique() {
+  claim if succeeds
+      and database.is_sound()
+      and database.keeps_unique()
+      and (query is not :by_index(_, _) or (old self).is_in_step(database)) {
     is_answer(result, @sight(database, Text(table_name)), query)
   }
 
   view = database.view_at(@version)
   table = database.table(table_name)
   committed = committed_answer(table, view, query)
-  if @reads.get_or_insert((Text(table_name), query), committed) != committed {
+  if @reads.get_or_insert((Text(table_name), copy query), committed) != committed {
     fail Refusal.conflict
   }
 
   if not @writes.has(table_name) { return committed }
   edited_keys: List<Int> = match query {
     :by_key(key) => [key]
-    :by_index(name, value) =>
-      @keys_given(table, table_name, table.indexes[name].columns.first, value)
+    :by_index(name, leading) => @keys_given(table, table_name, table.indexes[name].columns, leading)
     :all => @writes[table_name].keys()
   }
 
   answer_among(keys_of(committed) + edited_keys, table, view, query, @writes[table_name])
 }
 
-// Returns the keys of the rows to which this transaction's edits may give a value.
+// Returns the keys of the rows that this transaction has edited, and leaves with these values.
 fn Transaction.keys_given(
   edit self,
   table: Table,
   table_name: Text,
-  column: Text,
-  value: Text,
+  columns: Columns,
+  leading: Values,
 ) -> List<Int> {
   claim identical(@writes, old @writes) and identical(@reads, old @reads)
-  claim if table.is_sound() and table.is_settled(column) {
-    every view: View, key: Int {
-      if @edit_of(table_name, key) is some(change)
-          and table.value_after(view, key, change, column) == value {
-        result.has(key) or table.value(key, column) == value
-      }
-    }
+
+  searched = (table_name, columns.leading(leading))
+  if not @lookups.has(searched) {
+    @lookups[searched] = Lookup(table, searched.1, @writes[table_name])
   }
 
-  searched = (table_name, column)
-  if not @lookups.has(searched) { @lookups[searched] = Lookup(column, @writes[table_name]) }
-  lookup = @lookups[searched]
-  var keys = lookup.keys_with(:sets(value))
-  if table.fields.get(column)?.default == value { keys += lookup.keys_with(:clears) }
-  keys
+  @lookups[searched].keys_with(leading)
+}
+
+// Keeps the lookups in step with a change that the database has just had. An update leaves other
+// columns as they're stored, so someone else's commit can alter what an edited row will have.
+pub fn Transaction.notice(edit self, database: Database, change: Change) {
+  match change {
+    :commit(_, writes) => for (table, columns), edit lookup in @lookups {
+      written = writes.get(table) else continue
+      lookup.refile(database.tables[table], columns, @writes[table], written)
+    }
+
+    // A column may be leaving. A transaction can't read after two versions, so it rebuilds once.
+    :publish_bounded | :publish_unbounded => @lookups.clear()
+    else => {}
+  }
 }
 
 pub fn Transaction.insert(edit self, database: Database, table: Str, key: Int, cells: Cells) {
@@ -276,17 +299,10 @@ fn Transaction.add_edit(edit self, database: Database, table: Str, key: Int, cha
   check_edit(database.table(table), database.view_at(@version), change)
   edit edits = @writes.get_or_insert(table, Map())
   combined = if edits.get(key) is some(earlier) { earlier.followed_by(change) } else { change }
-  for (searched, column), edit lookup in @lookups {
-    if searched == table { lookup.record(column, key, edits.get(key), combined) }
-  }
-
-  prove every (searched, column), lookup in @lookups {
-    (old @lookups).get((searched, column)) is some(was)
-      and if searched == table {
-        lookup.has_recorded(was, column, key, combined)
-      } else {
-        identical(lookup, was)
-      }
+  for (searched, columns), edit lookup in @lookups {
+    if searched == table {
+      lookup.record(database.tables[table], columns, key, combined)
+    }
   }
 
   edits[key] = combined
@@ -298,8 +314,14 @@ fn committed_answer(table: Table, view: View, query: Query) -> Answer {
 
   keys: List<Int> = match query {
     :by_key(key) => if table.rows.has(key) { [key] } else { [] }
-    :by_index(name, value) =>
-      table.readable_index(view, name).keys_starting_with(Values { first: value })
+    :by_index(name, leading) => {
+      index = table.readable_index(view, name)
+      if leading.count() > index.columns.count() {
+        fail Refusal.too_many_values(name, index.columns.count())
+      }
+
+      index.keys_starting_with(leading)
+    }
     :all => table.rows.keys()
   }
 
@@ -375,7 +397,8 @@ fn selected_row(table: Table, view: View, query: Query, edits: Map<Int, Edit>, k
 
   is_selected = match query {
     :by_key(wanted) => key == wanted
-    :by_index(name, value) => row.get(table.indexes[name].columns.first) == value
+    :by_index(name, leading) =>
+      table.indexes[name].columns.read(row) is some(values) and values.starts_with(leading)
     :all => true
   }
 

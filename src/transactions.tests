@@ -1,5 +1,5 @@
 import ./samples {
-  by_name, cell, commit_at, commit_to, named, on, plan, roll_out, two_users, users_and_pets,
+  by_name, cell, commit_at, commit_to, just, named, on, plan, roll_out, two_users, users_and_pets,
 }
 
 fn commit(edit database: Database, take transaction: Transaction) {
@@ -23,13 +23,13 @@ test "a transaction sees its own edits, and others see them once it commits" {
   writer.insert(database, "users", 0, named("Cy"))
   writer.update(database, "users", 0, named("Bob"))
   writer.delete(database, "users", 1)
-  expect writer.keys(database, :by_index("by_name", "Bob")) == [0, 2]
+  expect writer.keys(database, :by_index("by_name", just("Bob"))) == [0, 2]
   expect writer.keys(database, :all) == [0, 2]
 
   var before = Transaction(5), after = Transaction(5)
   expect before.keys(database, :all) == [1, 2]
   commit(edit database, writer)
-  expect after.keys(database, :by_index("by_name", "Bob")) == [0, 2]
+  expect after.keys(database, :by_index("by_name", just("Bob"))) == [0, 2]
 }
 
 test "of two transactions that write one row, the second to commit is refused" {
@@ -42,7 +42,7 @@ test "of two transactions that write one row, the second to commit is refused" {
 
 test "a row that joins a query's answer is a conflict" {
   var database = indexed_users(), reader = Transaction(5)
-  query = each(Query.by_key(3), Query.by_index("by_name", "Cy"), Query.all)
+  query = each(Query.by_key(3), Query.by_index("by_name", just("Cy")), Query.all)
   _ = reader.keys(database, query)
   database.apply(commit_at(5, [(3, :put(named("Cy")))]))
   expect reader.keys(database, query) fails Refusal.conflict
@@ -70,9 +70,10 @@ test "a change to a row or a table that a transaction didn't read is no conflict
 
 test "the version before an index is public can't read it" {
   var reader = Transaction(4)
-  expect reader.keys(indexed_users(), :by_index("by_name", "Ann")) fails Refusal.unreadable_index(
-    "by_name"
-  )
+  expect reader.keys(
+    indexed_users(),
+    :by_index("by_name", just("Ann")),
+  ) fails Refusal.unreadable_index("by_name")
 }
 
 test "a backfill isn't a conflict, and the field stays hidden from the open transaction" {
@@ -102,9 +103,9 @@ test "a find returns the rows that have the value, whatever their keys" {
   database.apply(commit_at(1, keys.map(key => (key, :put(named("An"))))))
   database.apply(:add_index("users", "by_name", on("name"), false))
   roll_out(edit database, by_name)
-  expect reader.keys(database, :by_index("by_name", "An")) == keys
-  expect reader.keys(database, :by_index("by_name", "Ann")) == [1]
-  expect reader.keys(database, :by_index("by_name", "A")).is_empty()
+  expect reader.keys(database, :by_index("by_name", just("An"))) == keys
+  expect reader.keys(database, :by_index("by_name", just("Ann"))) == [1]
+  expect reader.keys(database, :by_index("by_name", just("A"))).is_empty()
 }
 
 test "a row's edits add up, and one that's inserted again starts afresh" {
@@ -121,4 +122,31 @@ test "a row's edits add up, and one that's inserted again starts afresh" {
   commit(edit database, writer)
   var reader = Transaction(1)
   expect reader.select(database, "users", :all) == expected
+}
+
+// Returns a database at version 5, with an index on tenant and email, and one row with neither.
+fn tenant_users() -> Database {
+  var database = Database.new()
+  database.apply(:create_table("users", ["tenant", "email"]))
+  database.apply(commit_at(1, [(1, :put(Map()))]))
+  database.apply(
+    :add_index("users", "by_name", Columns { first: "tenant", rest: ["email"] }, false)
+  )
+  roll_out(edit database, by_name)
+  database
+}
+
+test "a find sees a row whose columns come from its own edit and from a later commit" {
+  var database = tenant_users(), writer = Transaction(5)
+  cells = [cell("tenant", "acme"), cell("email", "ann")]
+  login = Query.by_index("by_name", Values { first: "acme", rest: [Nullable("ann")] })
+  own = each(0, 1)
+  writer.update(database, "users", 1, cells[own])
+  expect writer.keys(database, login).is_empty()
+
+  change = commit_at(each(4, 5), [(1, :update(cells[1 - own]))])
+  database.apply(change)
+  writer.notice(database, change)
+  expect writer.keys(database, login) == [1]
+  expect commit(edit database, writer) fails Refusal.conflict
 }

@@ -255,3 +255,37 @@ test "status and dump show two changes partway through their backfills" {
     users.by_name "Ann" -> 1
     """)
 }
+
+test "a reversal names the first two duplicates in the order of a dump" {
+  check_transcript(
+    """
+      > create table t x y
+      created table t
+      > start a
+      a: started at version 1
+      > a: insert t 1 x=ab y=a
+      a: ok
+      > a: insert t 2 x=ab y=a
+      a: ok
+      > a: insert t 3 x=a
+      a: ok
+      > a: insert t 4 x=a
+      a: ok
+      > a: insert t 5 x=a y=z
+      a: ok
+      > a: insert t 6 x=a y=z
+      a: ok
+      > want unique index t.i on x y
+      plan for index t.i: delete-only, write-only, backfill, public
+      > tick 12
+      tick 1: version 2: index t.i is delete-only
+      tick 2: waiting for a until tick 10
+      tick 10: version 3: index t.i is write-only
+      tick 11: version 4: index t.i is backfill
+      tick 12: backfill of index t.i: 6 rows
+      tick 12: reversing index t.i: rows 5 and 6 both have "a" "z"
+      tick 12: version 5: index t.i is delete-only
+      """,
+    batch: 6,
+  )
+}

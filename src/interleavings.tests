@@ -2,9 +2,10 @@
 // the model.
 import bytes
 import random
+import ./columns { Values }
 import ./databases { Database }
 import ./engines { Engine, Settings }
-import ./model { Operation, Users }
+import ./model { Operation, Users, columns_of }
 import ./scripts
 
 const lease = 4
@@ -12,6 +13,17 @@ const table_names: List<Text> = ["t", "u"]
 
 // Few enough that operations often meet, with both ends of the range among them.
 const keys = [Int.min_value(), -2, -1, 0, 1, Int.max_value()]
+
+// The two indexes that a trial asks for, of which the second has the field, and how many values it
+// gives a column. With more columns it takes fewer values for rows to meet.
+data Mix { indexes: List<Text>, names: Int, plans: Int, teams: Int }
+
+const one_column = Mix { indexes: ["by_name", "by_plan"], names: 7, plans: 5, teams: 2 }
+
+const several_columns = [
+  Mix { indexes: ["by_team_name", "by_name_plan_team"], names: 3, plans: 2, teams: 2 },
+  Mix { indexes: ["by_name_team", "by_plan_team_name"], names: 2, plans: 2, teams: 2 },
+]
 
 // A schema version as a server read it, and the tick at which it did.
 data Reading { version: Int, tick: Int }
@@ -34,6 +46,7 @@ data Walk { next_key: Int = Int.min_value(), last_key: Int? }
 type Trial {
   engine: Engine,
   batch: Int,
+  mix: Mix,
   replayed: Database = Database.new(),
   tables: Map<Text, Users> = Map(),
   actors: Map<Text, Actor> = Map(),
@@ -97,7 +110,7 @@ fn Trial.commit(edit self, open: Open, reply: [Text]) {
     if not step.seen[0].contains("already has") { expect step.seen == expected }
   }
 
-  if reply[0].words().list() is ["refused:", index, "already", "has", _] {
+  if reply[0].words().list() is ["refused:", index, "already", "has", _, ..] {
     expect open.history.any(step => tables[step.table].violates(index))
   } else {
     @tables = tables
@@ -227,10 +240,10 @@ fn Trial.request(edit self, source: Str) -> Bool {
   false
 }
 
-fn Trial.want_index(edit self, table: Str, column: Str, is_unique: Bool) {
+fn Trial.want_index(edit self, table: Str, index: Str, is_unique: Bool) {
   kind = if is_unique { "unique index" } else { "index" }
-  if @request("want {kind} {table}.by_{column} on {column}") {
-    @tables[table].is_unique["by_{column}"] = is_unique
+  if @request("want {kind} {table}.{index} on {columns_of(index).join(" ")}") {
+    @tables[table].is_unique[index] = is_unique
   }
 }
 
@@ -239,30 +252,46 @@ fn Trial.alter(edit self, edit rng: random.Rng) {
   is_unique = rng.below(2) == 0
   default = "p{rng.below(2)}"
   match rng.below(9) {
-    0 | 1 => @want_index(table, "name", is_unique)
+    0 | 1 => @want_index(table, @mix.indexes[0], is_unique)
     2 | 3 => if @request("want field {table}.plan default {default}") {
       @tables[table].default_plan = default
       for _, edit user in @tables[table].by_key { user.plan = none }
     }
-    4 | 5 => @want_index(table, "plan", is_unique)
-    6 => _ = @request("drop index {table}.by_name")
-    7 => _ = @request("drop index {table}.by_plan")
+    4 | 5 => @want_index(table, @mix.indexes[1], is_unique)
+    6 => _ = @request("drop index {table}.{@mix.indexes[0]}")
+    7 => _ = @request("drop index {table}.{@mix.indexes[1]}")
     else => _ = @request("drop field {table}.plan")
   }
 }
 
-fn random_operation(edit rng: random.Rng) -> Operation {
+fn Mix.random_value(self, edit rng: random.Rng, column: Str) -> Text {
+  match column {
+    "name" => "n{rng.below(@names)}"
+    "team" => "t{rng.below(@teams)}"
+    else => "p{rng.below(@plans)}"
+  }
+}
+
+// Now and then it has a value too many.
+fn Mix.random_find(self, edit rng: random.Rng, index: Str) -> Operation {
+  values = columns_of(index).map(column => @random_value(edit rng, column))
+  if rng.below(12) == 0 { return :find(index, values + ["more"]) }
+  :find(index, values[..1 + rng.below(values.size)])
+}
+
+fn Mix.random_operation(self, edit rng: random.Rng) -> Operation {
   key = keys[rng.below(keys.size)]
-  word = "n{rng.below(7)}"
-  name: Text? = if rng.below(6) == 0 { none } else { word }
-  match rng.below(10) {
-    0 | 1 => :insert(key, name)
+  name: Text? = if rng.below(6) == 0 { none } else { @random_value(edit rng, "name") }
+  team: Text? = if rng.below(6) == 0 { none } else { @random_value(edit rng, "team") }
+  match rng.below(11) {
+    0 | 1 => :insert(key, name, team)
     2 | 3 => :rename(key, name)
-    4 => :set_plan(key, "p{rng.below(5)}")
+    4 => :set_plan(key, @random_value(edit rng, "plan"))
     5 => :delete(key)
     6 => :get(key)
-    7 => :find_name(word)
-    8 => :find_plan("p{rng.below(5)}")
+    7 => @random_find(edit rng, @indexes[0])
+    8 => @random_find(edit rng, @indexes[1])
+    9 => :set_team(key, team)
     else => :scan
   }
 }
@@ -295,8 +324,18 @@ fn Trial.act(edit self, server: Str, edit rng: random.Rng) {
       _ = @ask(server, "begin")
       @actors[server].open = Open { reading: @actors[server].reading, commits_before: @commits }
     }
-    else => @operate(server, table_names[rng.below(table_names.size)], random_operation(edit rng))
+    else =>
+      @operate(server, table_names[rng.below(table_names.size)], @mix.random_operation(edit rng))
   }
+}
+
+fn as_list(values: Values) -> List<Text?> {
+  var list: List<Text?> = [values.first]
+  for value in values.rest {
+    list.push(if value.is_set { value.text } else { none })
+  }
+
+  list
 }
 
 // Looks at the stored records directly, as well as through the engine's own audit.
@@ -310,7 +349,7 @@ fn Trial.check_records(edit self) {
     expect stored.rows.keys() == users.by_key.keys().sorted()
     for name, index in stored.indexes {
       right = users.entries(name)
-      expect index.entries.keys().all(((values, key)) => right.has((values.first, key)))
+      expect index.entries.keys().all(((values, key)) => right.has((as_list(values), key)))
       if readable.has(name) {
         expect index.entries.size == right.size and not users.violates(name)
       }
@@ -318,18 +357,18 @@ fn Trial.check_records(edit self) {
   }
 }
 
-fn new_trial(batch: Int) -> Trial {
-  var trial = Trial { engine: Engine(Database.new(), Settings { lease, batch }), batch }
+fn new_trial(batch: Int, mix: Mix) -> Trial {
+  var trial = Trial { engine: Engine(Database.new(), Settings { lease, batch }), batch, mix }
   for table in table_names {
-    _ = trial.run("create table {table} name")
+    _ = trial.run("create table {table} name team")
     trial.tables[table] = Users { table }
   }
 
   trial
 }
 
-test "random interleavings keep every rule" (seed: u32) {
-  var rng = random.new(u64(seed)), trial = new_trial(1 + rng.below(3))
+fn check_interleaving(seed: u32, mix: Mix) {
+  var rng = random.new(u64(seed)), trial = new_trial(1 + rng.below(3), mix)
   for _ in 0..4000 {
     match rng.below(20) {
       0 => trial.alter(edit rng)
@@ -347,11 +386,17 @@ test "random interleavings keep every rule" (seed: u32) {
   expect bytes.encode(trial.replayed) == bytes.encode(trial.engine.database)
 }
 
+test "random interleavings keep every rule" (seed: u32) { check_interleaving(seed, one_column) }
+
+test "random interleavings keep every rule for indexes of several columns" (seed: u32) {
+  check_interleaving(seed, several_columns[Int(seed) % several_columns.size])
+}
+
 // A wait is reported once in a statement, and so more often when each tick is one.
 fn without_waits(lines: [Text]) -> List<Text> { lines.filter(line => not line.contains("waiting")) }
 
 test "many ticks at once, or a settle, do what they do one at a time" (seed: u32) {
-  var rng = random.new(u64(seed)), trial = new_trial(2)
+  var rng = random.new(u64(seed)), trial = new_trial(2, one_column)
   for _ in 0..200 {
     if rng.below(5) == 0 { trial.alter(edit rng) } else { trial.act("s{rng.below(3)}", edit rng) }
     if rng.below(8) > 0 { continue }
@@ -363,5 +408,47 @@ test "many ticks at once, or a settle, do what they do one at a time" (seed: u32
     while count == 0 and trial.is_changing() { lines += trial.tick() }
     expect without_waits(at_once) == without_waits(lines)
     expect twin.run(:status).lines == trial.run("status")
+  }
+}
+
+// Returns whether a line of a scan has these values in the first few of these columns.
+fn shows_leading(line: Str, columns: [Text], values: [Text]) -> Bool {
+  for at, value in values {
+    if not line.contains(" {columns[at]}=\"{value}\"") { return false }
+  }
+
+  true
+}
+
+// The model checks what a transaction saw only if it commits. This one's rows are changed under it.
+test "a find agrees with its reader's scan, even in a transaction that can't commit" (seed: u32) {
+  mix = several_columns[Int(seed) % several_columns.size]
+  var rng = random.new(u64(seed)), trial = new_trial(1, mix)
+  for line in ["want field t.plan default p0", "settle"] { _ = trial.run(line) }
+  for index in mix.indexes { trial.want_index("t", index, is_unique: false) }
+  for line in ["settle", "want field t.more default m", "start a", "start b"] {
+    _ = trial.run(line)
+  }
+
+  for step in 0..400 {
+    if step % 20 == 0 {
+      for line in ["a: abort", "a: refresh", "b: refresh", "a: begin"] { _ = trial.run(line) }
+    }
+
+    if rng.below(40) == 0 { _ = trial.run("tick") }
+    operation = mix.random_operation(edit rng)
+    if operation is not :scan {
+      _ = trial.ask(["a", "b"][rng.below(2)], operation.source("t"))
+    }
+
+    // A scan of its own would make every later commit a conflict.
+    var twin = copy trial
+    scanned = twin.ask("a", "scan t")
+    find = mix.random_find(edit rng, mix.indexes[rng.below(2)])
+    found = trial.ask("a", find.source("t"))
+    if find is :find(index, values) and not found[0].starts_with("refused") {
+      expected = scanned.filter(line => shows_leading(line, columns_of(index), values))
+      expect found.filter(line => line != "no rows") == expected
+    }
   }
 }

@@ -1,31 +1,37 @@
-// A slow, plain account of what a script should see. Each table has a column `name`, a field
-// `plan` and no indexes. All that it knows of stages is what the engine has announced.
+// A slow, plain account of what a script should see. Each table has the columns `name` and `team`,
+// a field `plan` and no indexes. All that it knows of stages is what the engine has announced.
 
 pub type Operation =
-  | insert(key: Int, name: Text?)
+  | insert(key: Int, name: Text?, team: Text?)
   | rename(key: Int, name: Text?)
+  | set_team(key: Int, team: Text?)
   | set_plan(key: Int, plan: Text)
   | delete(key: Int)
   | get(key: Int)
-  | find_name(Text)
-  | find_plan(Text)
+  | find(index: Text, values: List<Text>)
   | scan
 
 pub fn Operation.source(self, table: Str) -> Text {
   match self {
-    :insert(key, name) => "insert {table} {key} name={name else "null"}"
+    :insert(key, name, team) =>
+      "insert {table} {key} name={name else "null"} team={team else "null"}"
     :rename(key, name) => "update {table} {key} name={name else "null"}"
+    :set_team(key, team) => "update {table} {key} team={team else "null"}"
     :set_plan(key, plan) => "update {table} {key} plan={plan}"
     :delete(key) => "delete {table} {key}"
     :get(key) => "get {table} {key}"
-    :find_name(name) => "find {table}.by_name {name}"
-    :find_plan(plan) => "find {table}.by_plan {plan}"
+    :find(index, values) => "find {table}.{index} {values.join(" ")}"
     :scan => "scan {table}"
   }
 }
 
+// An index is named for its columns, as in by_team_name.
+pub fn columns_of(index: Str) -> List<Text> {
+  index.trim_prefix("by_").split('_').map(column => Text(column))
+}
+
 // `plan` is none until a script sets it.
-pub data User { name: Text?, plan: Text? = none }
+pub data User { name: Text?, team: Text?, plan: Text? = none }
 
 pub data Users {
   table: Text,
@@ -40,24 +46,25 @@ pub data Users {
 pub fn Users.run(edit self, operation: Operation, readable: [Text]) -> List<Text> {
   sees_plan = readable.has("plan")
   match operation {
-    :insert(key, _) if @by_key.has(key) => return ["refused: row {key} already exists"]
-    :rename(key, _) | :set_plan(key, _) | :delete(key) if not @by_key.has(key) => {
+    :insert(key, _, _) if @by_key.has(key) => return ["refused: row {key} already exists"]
+    :rename(key, _) | :set_team(key, _) | :set_plan(key, _) | :delete(key)
+        if not @by_key.has(key) => {
       return ["refused: there is no row {key}"]
     }
     :set_plan(_, _) if not sees_plan => return ["refused: there is no readable column plan"]
-    :find_name(_) if not readable.has("by_name") => {
-      return ["refused: there is no readable index by_name"]
+    :find(index, _) if not readable.has(index) => {
+      return ["refused: there is no readable index {index}"]
     }
-    :find_plan(_) if not readable.has("by_plan") => {
-      return ["refused: there is no readable index by_plan"]
+    :find(index, values) if values.size > columns_of(index).size => {
+      return ["refused: {index} has only {columns_of(index).size.with_noun("column", "columns")}"]
     }
-    :insert(key, name) => @by_key[key] = User { name }
+    :insert(key, name, team) => @by_key[key] = User { name, team }
     :rename(key, name) => @by_key[key].name = name
+    :set_team(key, team) => @by_key[key].team = team
     :set_plan(key, plan) => @by_key[key].plan = plan
     :delete(key) => _ = @by_key.swap_remove(key)
     :get(wanted) => return @show(sees_plan, (key, _) => key == wanted)
-    :find_name(name) => return @show(sees_plan, (_, user) => user.name == name)
-    :find_plan(plan) => return @show(sees_plan, (_, user) => @plan_of(user) == plan)
+    :find(index, values) => return @show(sees_plan, (_, user) => @has_leading(user, index, values))
     :scan => return @show(sees_plan, (_, _) => true)
   }
 
@@ -66,17 +73,30 @@ pub fn Users.run(edit self, operation: Operation, readable: [Text]) -> List<Text
 
 pub fn Users.plan_of(self, user: User) -> Text { user.plan else @default_plan }
 
-// Returns the value and the key of each entry that a complete index would have.
-pub fn Users.entries(self, index: Str) -> List<(Text, Int)> {
-  @by_key.filter_map((key, user) => {
-    (if index == "by_name" { try user.name } else { @plan_of(user) }, key)
+fn Users.values_of(self, user: User, index: Str) -> List<Text?> {
+  columns_of(index).map(column => match column[..] {
+    "name" => user.name
+    "team" => user.team
+    else => some(@plan_of(user))
   })
 }
 
-// Returns whether the index is meant to be unique, and two rows have the same value for it.
+fn Users.has_leading(self, user: User, index: Str, values: [Text]) -> Bool {
+  @values_of(user, index)[..values.size] == values.map(value => some(copy value))
+}
+
+// Returns the values and the key of each entry that a complete index would have.
+pub fn Users.entries(self, index: Str) -> List<(List<Text?>, Int)> {
+  @by_key
+    .map((key, user) => (@values_of(user, index), key))
+    .filter(((values, _)) => values[0] is not none)
+}
+
+// Returns whether the index is meant to be unique, and two rows agree in all its columns, with no
+// null.
 pub fn Users.violates(self, index: Str) -> Bool {
-  values = @entries(index).map(((value, _)) => value)
-  @is_unique.get(index) == true and Set.of(values).size < values.size
+  whole = @entries(index).map(((values, _)) => values).filter(values => not values.has(none))
+  @is_unique.get(index) == true and Set.of(whole).size < whole.size
 }
 
 fn Users.show(self, sees_plan: Bool, matches: fn(Int, User) -> Bool) -> List<Text> {
@@ -87,6 +107,7 @@ fn Users.show(self, sees_plan: Bool, matches: fn(Int, User) -> Bool) -> List<Tex
     var line = "{@table} {key}"
     if user.name is some(name) { line.add(" name=\"{name}\"") }
     if sees_plan { line.add(" plan=\"{@plan_of(user)}\"") }
+    if user.team is some(team) { line.add(" team=\"{team}\"") }
     lines.push(line)
   }
 

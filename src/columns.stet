@@ -43,10 +43,21 @@ pub fn Columns.spelled(self) -> Text { ([@first] + @rest).join(" ") }
 
 // What a row has in these columns. It's none if the first is null, or there's no row.
 pub spec fn values_in(row: read Row?, columns: Columns) -> Values? {
+  opaque
   Values {
     first: try value_in(row, columns.first),
     rest: columns.rest.map(column => Nullable(value_in(row, column))),
   }
+}
+
+pub proof fn same_values(row: read Row?, other: read Row?, columns: Columns) {
+  require every column: Text {
+    if columns.has(column) { value_in(row, column) == value_in(other, column) }
+  }
+
+  claim identical(values_in(row, columns), values_in(other, columns))
+
+  prove columns.has(columns.first) and every column in columns.rest { columns.has(column) }
 }
 
 pub fn Columns.read(self, row: read Row?) -> Values? {
@@ -66,6 +77,13 @@ pub fn Values.has_null(self) -> Bool { @rest.any(value => not value.is_set) }
 // Returns whether these are the leading values, followed by none or more.
 pub fn Values.starts_with(self, leading: Values) -> Bool {
   @first == leading.first and @rest.starts_with(leading.rest)
+}
+
+// Whatever sorts between some leading values and a match for them is a match too.
+pub proof fn matches_are_adjacent(leading: Values, between: Values, later: Values) {
+  claim if leading <= between and between <= later and later.starts_with(leading) {
+    between.starts_with(leading)
+  }
 }
 
 // Spells the values as a script does.

@@ -140,6 +140,29 @@ spec fn Database.has_done_only(self, was: Database, change: Change) -> Bool {
   }
 }
 
+// True if the rows and the schema differ from the earlier ones only as this change allows.
+pub spec fn Database.results_from(self, was: Database, change: Change) -> Bool {
+  if change is :commit(version, writes) {
+    @has_only_writes(was, version, writes)
+  } else {
+    @keeps_data_of(was) and @has_done_only(was, change)
+  }
+}
+
+// Only a new version can take a field from its readers.
+pub proof fn keeps_readable_fields(was: Database, now: Database, change: Change, table: Text) {
+  require change is not :commit(_, _) | :publish_bounded | :publish_unbounded
+  require now.results_from(was, change) and was.tables.has(table)
+  claim now.tables[table].keeps_readable_fields_of(was.tables[table])
+
+  prove every name, field in was.tables[table].fields {
+    was.tables[table].rollout_of(Element { kind: :field, name }) == field.rollout
+      and if field.rollout.stage is :public {
+        now.tables[table].rollout_of(Element { kind: :field, name })?.stage == field.rollout.stage
+      }
+  }
+}
+
 pub fn Database.new() -> Database {
   claim result.is_sound() and result.keeps_unique()
 

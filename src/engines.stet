@@ -31,11 +31,19 @@ pub spec fn Engine.honors_leases(self) -> Bool {
   every _, server in @servers { not server.lags(@database.version - 1, @now) }
 }
 
+// True if the database and every open transaction are as the claims about transactions suppose.
+pub spec fn Engine.is_sound(self) -> Bool {
+  @database.is_sound()
+    and @database.keeps_unique()
+    and every _, server in @servers { server.is_in_step(@database) }
+}
+
 // How many of the database's changes aren't waiting in the outcome.
 spec fn Engine.changes_returned(self) -> Int { @database.change_count - @outcome.changes.size }
 
 pub fn Engine.new(take database: Database, settings: Settings) -> Engine {
   claim result.honors_leases()
+  claim if (old database).is_sound() and (old database).keeps_unique() { result.is_sound() }
 
   Engine { database, settings }
 }
@@ -46,6 +54,9 @@ pub fn Engine.run(edit self, statement: Statement) -> Outcome {
       and statement is not :alter(:publish_bounded | :publish_unbounded) {
     @honors_leases()
   }
+
+  // Every open transaction stays in step with the database, so that its finds are exact.
+  claim if (old self).is_sound() { @is_sound() }
 
   // It returns as many changes to be saved as it made.
   claim (old self).changes_returned() + result.changes.size == @database.change_count
@@ -59,6 +70,8 @@ pub fn Engine.run(edit self, statement: Statement) -> Outcome {
 }
 
 fn Engine.perform(edit self, statement: Statement) {
+  claim if (old self).is_sound() { @is_sound() }
+
   match statement {
     :alter(change) => {
       @apply(change)
@@ -85,11 +98,35 @@ fn Engine.perform(edit self, statement: Statement) {
 // Every change to the database goes through here, so that it's saved and transactions notice it.
 fn Engine.apply(edit self, change: Change) {
   claim @changes_returned() == (old self).changes_returned()
+  claim if (old self).is_sound() { @is_sound() }
   claim if succeeds { identical(@outcome.changes, old @outcome.changes + [change]) }
+  claim has_same_leases(@servers, old @servers)
 
   @database.apply(change)
-  for _, edit server in @servers { server.notice(@database, change) }
+  prove every _, server in @servers {
+    if (old self).is_sound() { server.is_in_step_but_for(@database, change) }
+  } by {
+    server.misses_nothing(old @database, @database, change)
+  }
+
+  notify(edit @servers, @database, change)
   @outcome.changes.push(change)
+}
+
+spec fn has_same_leases(now: Map<Text, Server>, was: Map<Text, Server>) -> Bool {
+  now.size == was.size and every at in 0..now.size {
+    now.key_at(at) == was.key_at(at) and now.value_at(at).has_leases_of(was.value_at(at))
+  }
+}
+
+fn notify(edit servers: Map<Text, Server>, database: Database, change: Change) {
+  claim has_same_leases(servers, old servers)
+  claim if database.is_sound()
+      and (every _, server in old servers { server.is_in_step_but_for(database, change) }) {
+    every _, server in servers { server.is_in_step(database) }
+  }
+
+  for _, edit server in servers { server.notice(database, change) }
 }
 
 fn Engine.say(edit self, take line: Text) { @outcome.lines.push(line) }
@@ -122,6 +159,7 @@ fn Engine.start(edit self, name: Str) {
 
 fn Engine.act(edit self, name: Str, action: Action) -> List<Text> {
   claim @changes_returned() == (old self).changes_returned()
+  claim if (old self).is_sound() { @is_sound() }
   claim if (old self).honors_leases() { @honors_leases() }
 
   // A server changes nothing while it's working more than one version behind.
@@ -165,6 +203,11 @@ fn Engine.act(edit self, name: Str, action: Action) -> List<Text> {
 
 // Outside a transaction, a statement is a transaction of its own.
 fn Engine.access(edit self, name: Str, table: Str, access: Access) -> List<Text> {
+  claim if (old self).is_sound() { @is_sound() }
+  claim before access_in(transaction, database, _, _) {
+    if (old self).is_sound() { transaction.is_in_step(database) }
+  }
+
   if edit @servers[name].open_transaction() is some(open) {
     return access_in(edit open, @database, table, access)
   }
@@ -193,6 +236,7 @@ fn access_in(
 
 fn Engine.commit(edit self, take transaction: Transaction) {
   claim @changes_returned() == (old self).changes_returned()
+  claim if (old self).is_sound() { @is_sound() }
 
   if transaction.finish(@database) is some(change) { @apply(change) }
 }

@@ -1,6 +1,6 @@
 // What `is_sound` and `keeps_unique` mean to a user, in terms of the stored records alone. Both are
 // true of a new database, and `Database.apply` keeps them so.
-import ./columns { Columns, Values }
+import ./columns { Columns, Values, same_values, values_in }
 import ./databases { Database }
 import ./rollout { View }
 import ./rows { Row }
@@ -18,6 +18,32 @@ spec fn has_values(row: Row, columns: Columns, values: Values) -> Bool {
     }
 }
 
+proof fn has_its_values(row: Row, columns: Columns) {
+  claim (values_in(row, columns) is not none) == row.has(columns.first)
+  claim if values_in(row, columns) is some(values) { has_values(row, columns, values) }
+}
+
+// True if the rows agree in each of these columns, and none of those is null.
+spec fn are_duplicates(row: Row, other: Row, columns: Columns) -> Bool {
+  every column: Text {
+    if columns.has(column) { row.has(column) and row.get(column) == other.get(column) }
+  }
+}
+
+proof fn duplicates_share_values(row: Row, other: Row, columns: Columns) {
+  claim if are_duplicates(row, other, columns) {
+    values_in(row, columns) is some(values)
+      and not values.has_null()
+      and values_in(other, columns) == values
+  }
+
+  if are_duplicates(row, other, columns) {
+    prove columns.has(columns.first) and every column in columns.rest { columns.has(column) }
+    same_values(row, other, columns)
+    has_its_values(row, columns)
+  }
+}
+
 // No index entry outlives its row, or any value that the row had.
 pub proof fn no_entry_is_orphaned(database: Database, table_name: Text, key: Int, values: Values) {
   require database.is_sound()
@@ -26,6 +52,14 @@ pub proof fn no_entry_is_orphaned(database: Database, table_name: Text, key: Int
       if index.entries.has((values, key)) {
         table.rows.get(key) is some(row) and has_values(row, index.columns, values)
       }
+    }
+  }
+
+  if database.tables.get(table_name) is some(table) and table.rows.get(key) is some(row) {
+    prove every _, index in table.indexes {
+      if index.entries.has((values, key)) { has_values(row, index.columns, values) }
+    } by {
+      has_its_values(row, index.columns)
     }
   }
 }
@@ -52,6 +86,18 @@ pub proof fn a_readable_index_is_complete(
       }
     }
   }
+
+  if database.tables.get(table_name) is some(table) and table.rows.get(key) is some(row) {
+    prove every _, index in table.indexes {
+      if index.rollout.stage_in(view) is :public and row.has(index.columns.first) {
+        values_in(row, index.columns) is some(values)
+          and index.entries.has((values, key))
+          and has_values(row, index.columns, values)
+      }
+    } by {
+      has_its_values(row, index.columns)
+    }
+  }
 }
 
 // If either version can read a unique index, any two rows differ, or have a null, in one of its
@@ -70,11 +116,20 @@ pub proof fn a_readable_unique_index_has_no_duplicates(
           and index.rollout.stage_in(view) is :public
           and table.rows.get(key) is some(row)
           and table.rows.get(other) is some(other_row) {
-        any column: Text {
-          index.columns.has(column)
-            and (not row.has(column) or row.get(column) != other_row.get(column))
-        }
+        not are_duplicates(row, other_row, index.columns)
       }
+    }
+  }
+
+  if database.tables.get(table_name) is some(table)
+      and table.rows.get(key) is some(row)
+      and table.rows.get(other) is some(other_row) {
+    prove every _, index in table.indexes {
+      if index.is_unique and index.rollout.stage_in(view) is :public {
+        not are_duplicates(row, other_row, index.columns)
+      }
+    } by {
+      duplicates_share_values(row, other_row, index.columns)
     }
   }
 }

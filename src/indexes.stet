@@ -2,7 +2,7 @@
 // only if each writer keeps them so.
 import bytes { Bytes }
 import sorted
-import ./columns { Columns, Values, values_in }
+import ./columns { Columns, Values, matches_are_adjacent, values_in }
 import ./rollout { Rollout, View }
 import ./rows { Row, Rows, is_ascending }
 
@@ -64,7 +64,7 @@ pub spec fn Index.has_shared_value(self) -> Bool {
 
 // True if the indexes differ at most in their entries.
 pub spec fn Index.is_defined_as(self, other: Index) -> Bool {
-  @columns == other.columns and @is_unique == other.is_unique and @rollout == other.rollout
+  identical(@columns, other.columns) and @is_unique == other.is_unique and @rollout == other.rollout
 }
 
 // Does what a server with this view does to the index when it changes a row.
@@ -94,6 +94,18 @@ pub fn Index.maintain(edit self, view: View, key: Int, before: read Row?, after:
   }
 
   if wanted is some(values) { _ = @entries.put((values, key), ()) }
+}
+
+// A change to one key's entries leaves the other rows' as right as they were.
+pub proof fn Index.fits_other_rows(self, was: Index, rows: Rows, key: Int) {
+  require was.is_sound(rows) and @is_defined_as(was)
+  require every other: Int, values: Values {
+    other == key or @entries.has((values, other)) == was.entries.has((values, other))
+  }
+
+  claim every other: Int { other == key or @fits(other, rows.get(other)) }
+
+  prove identical(@columns, was.columns)
 }
 
 // Returns the keys of the entries with just these values, in order.
@@ -130,13 +142,71 @@ pub fn Index.keys_starting_with(self, leading: Values) -> List<Int> {
   claim is_ascending(result)
 
   var keys = List<Int>()
-  for entry in @entries.iter().at_least((leading, Int.min_value())) {
+  onward = @entries.iter().at_least((leading, Int.min_value()))
+  spec all = onward.entries()
+  prove if @entries.is_valid() { sorted.is_ascending(all) } by { onward.is_ascending_when_valid() }
+  prove if @entries.is_valid() {
+    every values: Values, key: Int {
+      if @entries.has((values, key)) and values.starts_with(leading) {
+        any entry in all { entry.key == (values, key) }
+      }
+    }
+  }
+
+  prove if @entries.is_valid() {
+    every entry in all { leading <= entry.key.0 and @entries.has(entry.key) }
+  }
+
+  prove every later in 0..all.size {
+    every earlier in 0..later {
+      if @entries.is_valid() { all[earlier].key < all[later].key }
+    }
+  }
+
+  // The entries that match come first, so none is passed over by stopping at one that doesn't.
+  prove every later in 0..all.size {
+    every earlier in 0..later {
+      if @entries.is_valid() {
+        leading <= all[earlier].key.0 and all[earlier].key.0 <= all[later].key.0
+      }
+    }
+  }
+
+  prove every later in 0..all.size {
+    every earlier in 0..later {
+      if @entries.is_valid() and all[later].key.0.starts_with(leading) {
+        all[earlier].key.0.starts_with(leading)
+      }
+    }
+  } by {
+    matches_are_adjacent(leading, all[earlier].key.0, all[later].key.0)
+  }
+
+  for entry in onward {
+    invariant if @entries.is_valid() {
+      keys.size <= all.size
+        and identical(_rest.entries(), all[keys.size..])
+        and every at, key in keys { all[at].key.1 == key and all[at].key.0.starts_with(leading) }
+    }
+
     if not entry.key.0.starts_with(leading) { break }
     keys.push(entry.key.1)
   }
 
+  prove if @entries.is_valid() {
+    every at, entry in all {
+      if entry.key.0.starts_with(leading) { at < keys.size and keys.has(entry.key.1) }
+    }
+  }
+
+  prove if @entries.is_valid() {
+    every at, key in keys { @entries.has((all[at].key.0, key)) }
+  }
+
+  spec found = keys
   keys.sort()
   keys.dedup()
+  prove every key: Int { keys.has(key) == found.has(key) }
   keys
 }
 

@@ -1,6 +1,7 @@
 // Files the rows that a transaction has edited in one table by what they'll have in some columns,
 // so that a find needn't look at them all.
 import ./columns { Columns, Values }
+import ./rollout { View }
 import ./rows { Edit }
 import ./tables { Table }
 
@@ -19,9 +20,25 @@ pub spec fn Lookup.has(self, table: Table, columns: Columns, key: Int, change: E
 // True if the lookup has each of these edits, and its columns are readable, so that no sweep will
 // change them.
 pub spec fn Lookup.covers(self, table: Table, columns: Columns, edits: Map<Int, Edit>) -> Bool {
-  (every column: Text {
+  are_readable(table, columns) and every key, change in edits { @has(table, columns, key, change) }
+}
+
+// The same, apart from the rows that someone else has written.
+pub spec fn Lookup.covers_but_for(
+  self,
+  table: Table,
+  columns: Columns,
+  edits: Map<Int, Edit>,
+  written: Map<Int, Edit>,
+) -> Bool {
+  are_readable(table, columns)
+    and every key, change in edits { written.has(key) or @has(table, columns, key, change) }
+}
+
+spec fn are_readable(table: Table, columns: Columns) -> Bool {
+  every column: Text {
     if columns.has(column) { table.shows(:current, column) }
-  }) and every key, change in edits { @has(table, columns, key, change) }
+  }
 }
 
 // True if this lookup is as the earlier one was for every other row.
@@ -59,7 +76,16 @@ pub fn Lookup.refile(
   edits: Map<Int, Edit>,
   written: Map<Int, Edit>,
 ) {
+  claim if table.rows.is_valid() and (old self).covers_but_for(table, columns, edits, written) {
+    @covers(table, columns, edits)
+  }
+
   for key, _ in written {
+    invariant if table.rows.is_valid()
+        and (old self).covers_but_for(table, columns, edits, written) {
+      every edited, change in edits { _rest.has(edited) or @has(table, columns, edited, change) }
+    }
+
     if edits.get(key) is some(change) { @record(table, columns, key, change) }
   }
 }
@@ -68,4 +94,58 @@ pub fn Lookup.keys_with(self, values: Values) -> List<Int> {
   claim every key: Int { result.has(key) == (@filed.get(key) == values) }
 
   if @keys.get(values) is some(keys) { keys.keys() } else { [] }
+}
+
+// A commit leaves a lookup right for the rows that it didn't write.
+pub proof fn Lookup.outlasts_commit(
+  self,
+  was: Table,
+  now: Table,
+  columns: Columns,
+  edits: Map<Int, Edit>,
+  view: View,
+  written: Map<Int, Edit>,
+) {
+  require was.rows.is_valid() and now.rows.is_valid()
+  require @covers(was, columns, edits) and now.has_only_edits(was, view, written)
+  claim @covers_but_for(now, columns, edits, written)
+
+  prove every key, change in edits {
+    if not written.has(key) { @has(now, columns, key, change) }
+  } by {
+    files_alike(was, now, columns, key, change)
+  }
+}
+
+// A step of a schema change, other than a new version, leaves it right for every row.
+pub proof fn Lookup.outlasts_step(
+  self,
+  was: Table,
+  now: Table,
+  columns: Columns,
+  edits: Map<Int, Edit>,
+) {
+  require was.is_sound() and now.is_sound()
+  require @covers(was, columns, edits)
+    and now.keeps_data_of(was)
+    and now.keeps_readable_fields_of(was)
+  claim @covers(now, columns, edits)
+
+  prove every key, change in edits { @has(now, columns, key, change) } by {
+    files_alike(was, now, columns, key, change)
+  }
+}
+
+proof fn files_alike(was: Table, now: Table, columns: Columns, key: Int, change: Edit) {
+  require every column: Text {
+    if columns.has(column) {
+      now.value_after(:current, key, change, column)
+        == was.value_after(:current, key, change, column)
+    }
+  }
+
+  claim now.values_after(:current, key, change, columns)
+    == was.values_after(:current, key, change, columns)
+
+  prove columns.has(columns.first) and every column in columns.rest { columns.has(column) }
 }

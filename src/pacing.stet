@@ -4,6 +4,7 @@ part of engines
 // Lets time pass until the tick `end`, or if there's none, until every schema change is over.
 fn Engine.pass_time(edit self, end: Int?) {
   claim @changes_returned() == (old self).changes_returned()
+  claim if (old self).is_sound() { @is_sound() }
   claim if (old self).honors_leases() { @honors_leases() }
 
   var is_stuck = false, last_wait = ""
@@ -55,6 +56,7 @@ fn Engine.next_event(self, end: Int?) -> Int {
 fn Engine.deliver_refreshes(edit self) {
   claim if (old self).honors_leases() { @honors_leases() }
   claim @now == old @now
+  claim if (old self).is_sound() { @is_sound() }
 
   for name in @servers.keys() {
     if @servers[name].receive(@now) { @note("{name} is at version {@servers[name].lease.version}") }
@@ -64,6 +66,7 @@ fn Engine.deliver_refreshes(edit self) {
 // Takes each backfill and purge one batch further, and returns whether there were any.
 fn Engine.sweep(edit self) -> Bool {
   claim @changes_returned() == (old self).changes_returned()
+  claim if (old self).is_sound() { @is_sound() }
   claim @database.version == old @database.version
 
   sweeping = @database.elements().filter(each => each.rollout.needs_sweep())
@@ -78,6 +81,7 @@ fn Engine.sweep(edit self) -> Bool {
 
 fn Engine.publish(edit self) {
   claim @database.version == old @database.version + 1
+  claim if (old self).is_sound() { @is_sound() }
 
   // Every sweep that the engine begins has a last key.
   claim before Engine.apply(_, change) { change is :publish_bounded }

@@ -1,7 +1,7 @@
 // An application server: the schema version that it knows, and the leases that it holds.
 import ./databases { Change, Database }
 import ./refusals { Refusal }
-import ./transactions { Transaction }
+import ./transactions { Transaction, nothing_goes_unnoticed }
 
 // The engine's promise that a version can still commit before the tick `ends`.
 pub data Lease { version: Int, ends: Int }
@@ -35,6 +35,26 @@ pub spec fn Server.lags(self, version: Int, now: Int) -> Bool {
 
 // The version of the open transaction, or if there's none, of the server.
 pub spec fn Server.working_version(self) -> Int { @transaction?.version else @lease.version }
+
+// True if the servers differ at most in their transactions.
+pub spec fn Server.has_leases_of(self, other: Server) -> Bool {
+  identical(self, Server { ..other, transaction: @transaction })
+}
+
+pub spec fn Server.is_in_step(self, database: Database) -> Bool {
+  if @transaction is some(open) { open.is_in_step(database) }
+}
+
+pub spec fn Server.is_in_step_but_for(self, database: Database, change: Change) -> Bool {
+  if @transaction is some(open) { open.is_in_step_but_for(database, change) }
+}
+
+pub proof fn Server.misses_nothing(self, was: Database, now: Database, change: Change) {
+  require was.is_sound() and now.is_sound() and @is_in_step(was) and now.results_from(was, change)
+  claim @is_in_step_but_for(now, change)
+
+  if @transaction is some(open) { nothing_goes_unnoticed(open, was, now, change) }
+}
 
 pub fn Server.new(lease: Lease) -> Server { Server { lease } }
 
@@ -87,6 +107,12 @@ pub fn Server.open_transaction(self) -> edit Transaction? { @transaction }
 
 // Tells the open transaction, if there is one, of a change that the database has just had.
 pub fn Server.notice(edit self, database: Database, change: Change) {
+  claim if database.is_sound() and (old self).is_in_step_but_for(database, change) {
+    @is_in_step(database)
+  }
+
+  claim @has_leases_of(old self)
+
   if edit @transaction is some(open) { open.notice(database, change) }
 }
 

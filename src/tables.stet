@@ -2,7 +2,7 @@
 part uniqueness
 
 import sorted
-import ./columns { Columns, Nullable, Values, values_in }
+import ./columns { Columns, Nullable, Values, same_values, values_in }
 import ./fields { Field }
 import ./indexes { Index }
 import ./refusals { Refusal }
@@ -116,6 +116,17 @@ pub spec fn Table.keeps_data_of(self, was: Table) -> Bool {
       @value(key, column) == was.value(key, column)
     } else if @value(key, column) is some(value) {
       was.value(key, column) == value or was.fields.get(column)?.default == value
+    }
+  }
+}
+
+// True if the table still has each column that was public, with the same default.
+pub spec fn Table.keeps_readable_fields_of(self, was: Table) -> Bool {
+  @columns == was.columns and every name, earlier in was.fields {
+    if earlier.rollout.stage is :public {
+      @fields.get(name) is some(field)
+        and field.rollout.stage is :public
+        and field.default == earlier.default
     }
   }
 }
@@ -294,7 +305,12 @@ fn store_row(edit rows: Rows, edit indexes: Map<Text, Index>, view: View, key: I
       every i in 0..at { indexes.value_at(i).is_sound_but_for(rows, key, after) }
     }
 
+    spec was = indexes.value_at(at)
     indexes.value_at(at).maintain(view, key, rows.get(key), after)
+    prove if was_sound { was.fits(key, rows.get(key)) }
+    prove if was_sound { indexes.value_at(at).is_sound_but_for(rows, key, after) } by {
+      indexes.value_at(at).fits_other_rows(was, rows, key)
+    }
   }
 
   if after is some(row) { _ = rows.put(key, row) } else { _ = rows.remove(key) }
@@ -526,6 +542,12 @@ fn Table.sweep_field(edit self, name: Str, size: Int) {
     }
 
     @write(:current, key, :update(Map()))
+  }
+
+  prove every _, index in old @indexes {
+    if was_sound and (old self).keeps_unique() { index.keeps_unique(@rows) }
+  } by {
+    same_data_keeps_unique(old self, self, index)
   }
 
   @fields[name].rollout.record_sweep(batch.rest)

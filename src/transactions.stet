@@ -1,7 +1,7 @@
 // A transaction keeps the schema version that it began with, and holds its edits until it commits.
 // It takes no locks. Instead it commits only if everything that it read still reads the same.
 import ./columns { Columns, Nullable, Values }
-import ./databases { Change, Database, Writes, check_edit }
+import ./databases { Change, Database, Writes, check_edit, keeps_readable_fields }
 import ./lookups { Lookup }
 import ./refusals { Refusal }
 import ./rollout { View }
@@ -44,6 +44,29 @@ spec fn Sight.starts_with(self, key: Int, columns: Columns, leading: Values) -> 
     and every at, value in leading.rest { Nullable(@value(key, columns.rest[at])) == value }
 }
 
+// A stored row starts with some values exactly if its entry does.
+proof fn entry_starts_alike(table: Table, view: View, key: Int, columns: Columns, leading: Values) {
+  claim Sight { table, view }.starts_with(key, columns, leading)
+    == (table.values(key, columns) is some(values) and values.starts_with(leading))
+}
+
+// An edited row that starts with some values is filed under them.
+proof fn edit_starts_alike(
+  sight: Sight,
+  key: Int,
+  columns: Columns,
+  searched: Columns,
+  leading: Values,
+) {
+  require sight.table.are_settled(columns) and leading.rest.size <= columns.rest.size
+  require searched.first == columns.first and searched.rest == columns.rest[..leading.rest.size]
+  claim if sight.edits?.get(key) is some(change)
+      and sight.starts_with(key, columns, leading)
+      and sight.table.is_sound() {
+    sight.table.values_after(:current, key, change, searched) == leading
+  }
+}
+
 // True if there's a row with this key, and the query asks for it. This looks at the row itself, and
 // not at any index entry.
 spec fn Sight.selects(self, query: Query, key: Int) -> Bool {
@@ -68,6 +91,29 @@ spec fn is_answer(answer: Answer, sight: Sight, query: Query) -> Bool {
   is_ascending(keys)
     and (every key: Int { keys.has(key) == sight.selects(query, key) })
     and every (key, row) in answer { sight.shows(key, row) }
+}
+
+// A find has exactly the rows that the same reader's scan shows with those leading values.
+pub proof fn a_find_agrees_with_a_scan(
+  found: Answer,
+  scanned: Answer,
+  sight: Sight,
+  name: Text,
+  leading: Values,
+) {
+  require is_answer(found, sight, :by_index(name, leading)) and is_answer(scanned, sight, :all)
+  require not leading.has_null()
+    and sight.table.indexes.get(name) is some(index)
+    and leading.rest.size <= index.columns.rest.size
+    and sight.table.shows(sight.view, index.columns.first)
+    and every column in index.columns.rest { sight.table.shows(sight.view, column) }
+  claim every key in keys_of(found) { keys_of(scanned).has(key) }
+  claim every (key, row) in scanned {
+    columns = sight.table.indexes[name].columns
+    keys_of(found).has(key)
+      == (row.get(columns.first) == leading.first
+        and every at, value in leading.rest { row.get(columns.rest[at]) == value.text })
+  }
 }
 
 pub type Transaction {
@@ -96,6 +142,81 @@ pub spec fn Transaction.is_in_step(self, database: Database) -> Bool {
   }
 }
 
+spec fn Transaction.stays_in_step(self, was: Transaction, database: Database) -> Bool {
+  if database.is_sound() and database.keeps_unique() and was.is_in_step(database) {
+    @is_in_step(database)
+  }
+}
+
+// True if the transaction is in step, apart from the rows that someone else has written.
+spec fn Transaction.lacks_only(self, database: Database, writes: Writes) -> Bool {
+  every (name, columns), lookup in @lookups {
+    database.tables.get(name) is some(table)
+      and @writes.get(name) is some(edits)
+      and if writes.get(name) is some(written) {
+        lookup.covers_but_for(table, columns, edits, written)
+      } else {
+        lookup.covers(table, columns, edits)
+      }
+  }
+}
+
+// True if the transaction will be in step once it has noticed the database's last change.
+pub spec fn Transaction.is_in_step_but_for(self, database: Database, change: Change) -> Bool {
+  match change {
+    :commit(_, writes) => @lacks_only(database, writes)
+    :publish_bounded | :publish_unbounded => true
+    else => @is_in_step(database)
+  }
+}
+
+// A change puts a transaction out of step only in the ways that `notice` looks for.
+pub proof fn nothing_goes_unnoticed(
+  transaction: Transaction,
+  was: Database,
+  now: Database,
+  change: Change,
+) {
+  require was.is_sound()
+    and now.is_sound()
+    and transaction.is_in_step(was)
+    and now.results_from(was, change)
+  claim transaction.is_in_step_but_for(now, change)
+
+  match change {
+    :commit(version, writes) => {
+      prove every (name, columns), lookup in transaction.lookups {
+        if writes.has(name) {
+          lookup.covers_but_for(now.tables[name], columns, transaction.writes[name], writes[name])
+        }
+      } by {
+        lookup.outlasts_commit(
+          was.tables[name],
+          now.tables[name],
+          columns,
+          transaction.writes[name],
+          was.view_of(version),
+          writes[name],
+        )
+      }
+    }
+    :publish_bounded | :publish_unbounded => {}
+    else => {
+      prove every name, table in was.tables {
+        now.tables[name].keeps_readable_fields_of(table)
+      } by {
+        keeps_readable_fields(was, now, change, name)
+      }
+
+      prove every (name, columns), lookup in transaction.lookups {
+        lookup.covers(now.tables[name], columns, transaction.writes[name])
+      } by {
+        lookup.outlasts_step(was.tables[name], now.tables[name], columns, transaction.writes[name])
+      }
+    }
+  }
+}
+
 // True if the transaction has a record of this query, and would get the same answer now.
 spec fn Transaction.has_current_read(
   self,
@@ -109,7 +230,11 @@ spec fn Transaction.has_current_read(
     and now == answer
 }
 
-pub fn Transaction.new(version: Int) -> Transaction { Transaction { version } }
+pub fn Transaction.new(version: Int) -> Transaction {
+  claim every database: Database { result.is_in_step(database) }
+
+  Transaction { version }
+}
 
 spec fn Transaction.sight(self, database: Database, table: Text) -> Sight {
   Sight {
@@ -159,6 +284,7 @@ pub fn Transaction.select(edit self, database: Database, table_name: Str, query:
   claim succeeds == (old self).may_ask(database, Text(table_name), query)
   claim if succeeds { @has_current_read(database, Text(table_name), query) }
   claim identical(@writes, old @writes)
+  claim @stays_in_step(old self, database)
   claim if succeeds
       and database.is_sound()
       and database.keeps_unique()
@@ -176,7 +302,27 @@ pub fn Transaction.select(edit self, database: Database, table_name: Str, query:
   if not @writes.has(table_name) { return committed }
   edited_keys: List<Int> = match query {
     :by_key(key) => [key]
-    :by_index(name, leading) => @keys_given(table, table_name, table.indexes[name].columns, leading)
+    :by_index(name, leading) => {
+      columns = table.indexes[name].columns
+      searched = columns.leading(leading)
+      spec sight = @sight(database, Text(table_name))
+      prove if database.keeps_unique() {
+        table.are_settled(columns) and table.are_settled(searched)
+      }
+
+      prove every key: Int {
+        if table.is_sound()
+            and table.are_settled(columns)
+            and sight.edits?.get(key) is some(change)
+            and sight.starts_with(key, columns, leading) {
+          table.values_after(:current, key, change, searched) == leading
+        }
+      } by {
+        edit_starts_alike(sight, key, columns, searched, leading)
+      }
+
+      @keys_given(database, table_name, searched, leading)
+    }
     :all => @writes[table_name].keys()
   }
 
@@ -186,33 +332,75 @@ pub fn Transaction.select(edit self, database: Database, table_name: Str, query:
 // Returns the keys of the rows that this transaction has edited, and leaves with these values.
 fn Transaction.keys_given(
   edit self,
-  table: Table,
+  database: Database,
   table_name: Text,
   columns: Columns,
-  leading: Values,
+  values: Values,
 ) -> List<Int> {
   claim identical(@writes, old @writes) and identical(@reads, old @reads)
-
-  searched = (table_name, columns.leading(leading))
-  if not @lookups.has(searched) {
-    @lookups[searched] = Lookup(table, searched.1, @writes[table_name])
+  claim if (old self).is_in_step(database)
+      and database.tables.get(table_name) is some(table)
+      and table.rows.is_valid()
+      and table.are_settled(columns) {
+    @is_in_step(database) and every key: Int {
+      if @edit_of(table_name, key) is some(change) {
+        result.has(key) == (table.values_after(:current, key, change, columns) == values)
+      }
+    }
   }
 
-  @lookups[searched].keys_with(leading)
+  searched = (table_name, columns)
+  if not @lookups.has(searched) {
+    @lookups[searched] = Lookup(database.tables[table_name], columns, @writes[table_name])
+  }
+
+  @lookups[searched].keys_with(values)
 }
 
 // Keeps the lookups in step with a change that the database has just had. An update leaves other
 // columns as they're stored, so someone else's commit can alter what an edited row will have.
 pub fn Transaction.notice(edit self, database: Database, change: Change) {
+  claim if database.is_sound() and (old self).is_in_step_but_for(database, change) {
+    @is_in_step(database)
+  }
+
+  claim identical(@writes, old @writes)
+
   match change {
-    :commit(_, writes) => for (table, columns), edit lookup in @lookups {
-      written = writes.get(table) else continue
-      lookup.refile(database.tables[table], columns, @writes[table], written)
-    }
+    :commit(_, writes) => @notice_commit(database, writes)
 
     // A column may be leaving. A transaction can't read after two versions, so it rebuilds once.
     :publish_bounded | :publish_unbounded => @lookups.clear()
     else => {}
+  }
+}
+
+fn Transaction.notice_commit(edit self, database: Database, writes: Writes) {
+  claim if database.is_sound() and (old self).lacks_only(database, writes) { @is_in_step(database) }
+
+  spec was_close = database.is_sound() and @lacks_only(database, writes)
+  for at in 0..@lookups.size {
+    invariant @lookups.size == old @lookups.size
+    invariant every i in 0..@lookups.size {
+      identical(@lookups.key_at(i), (old @lookups).key_at(i))
+    }
+
+    invariant every i in at..@lookups.size {
+      identical(@lookups.value_at(i), (old @lookups).value_at(i))
+    }
+
+    invariant if was_close {
+      every i in 0..at {
+        (name, searched) = @lookups.key_at(i)
+        database.tables.get(name) is some(stored)
+          and @writes.get(name) is some(edits)
+          and @lookups.value_at(i).covers(stored, searched, edits)
+      }
+    }
+
+    (table, columns) = @lookups.key_at(at)
+    written = writes.get(table) else continue
+    @lookups.value_at(at).refile(database.tables[table], columns, @writes[table], written)
   }
 }
 
@@ -223,6 +411,7 @@ pub fn Transaction.insert(edit self, database: Database, table: Str, key: Int, c
 
   claim if succeeds { @has_added(old self, Text(table), key, :put(cells)) }
   claim if fails { identical(@writes, old @writes) }
+  claim @stays_in_step(old self, database)
   claim if succeeds { @has_current_read(database, Text(table), :by_key(key)) }
 
   if @has_row(database, table, key) { fail Refusal.row_exists(key) }
@@ -236,6 +425,7 @@ pub fn Transaction.update(edit self, database: Database, table: Str, key: Int, c
 
   claim if succeeds { @has_added(old self, Text(table), key, :update(cells)) }
   claim if fails { identical(@writes, old @writes) }
+  claim @stays_in_step(old self, database)
   claim if succeeds { @has_current_read(database, Text(table), :by_key(key)) }
 
   if not @has_row(database, table, key) { fail Refusal.no_row(key) }
@@ -249,6 +439,7 @@ pub fn Transaction.delete(edit self, database: Database, table: Str, key: Int) {
 
   claim if succeeds { @has_added(old self, Text(table), key, :delete) }
   claim if fails { identical(@writes, old @writes) }
+  claim @stays_in_step(old self, database)
   claim if succeeds { @has_current_read(database, Text(table), :by_key(key)) }
 
   if not @has_row(database, table, key) { fail Refusal.no_row(key) }
@@ -285,6 +476,7 @@ fn Transaction.has_row(edit self, database: Database, table: Str, key: Int) -> B
   claim succeeds == (old self).may_ask(database, Text(table), :by_key(key))
   claim if succeeds { @has_current_read(database, Text(table), :by_key(key)) }
   claim identical(@writes, old @writes)
+  claim @stays_in_step(old self, database)
   claim if succeeds and database.is_sound() and database.keeps_unique() {
     result == @sight(database, Text(table)).has_row(key)
   }
@@ -295,14 +487,43 @@ fn Transaction.has_row(edit self, database: Database, table: Str, key: Int) -> B
 fn Transaction.add_edit(edit self, database: Database, table: Str, key: Int, change: Edit) {
   claim if succeeds { @has_added(old self, Text(table), key, change) }
   claim if fails { identical(@writes, old @writes) }
+  claim @stays_in_step(old self, database)
 
   check_edit(database.table(table), database.view_at(@version), change)
   edit edits = @writes.get_or_insert(table, Map())
   combined = if edits.get(key) is some(earlier) { earlier.followed_by(change) } else { change }
-  for (searched, columns), edit lookup in @lookups {
-    if searched == table {
-      lookup.record(database.tables[table], columns, key, combined)
+  for at in 0..@lookups.size {
+    invariant @lookups.size == old @lookups.size
+    invariant every i in 0..@lookups.size {
+      identical(@lookups.key_at(i), (old @lookups).key_at(i))
     }
+
+    invariant every i in 0..@lookups.size {
+      lookup = @lookups.value_at(i)
+      if i < at and @lookups.key_at(i).0 == table {
+        lookup.has_moved_only((old @lookups).value_at(i), key)
+          and if database.is_sound() {
+            lookup.has(database.tables[table], @lookups.key_at(i).1, key, combined)
+          }
+      } else {
+        identical(lookup, (old @lookups).value_at(i))
+      }
+    }
+
+    (searched, columns) = @lookups.key_at(at)
+    if searched == table {
+      @lookups.value_at(at).record(database.tables[table], columns, key, combined)
+    }
+  }
+
+  prove every (searched, columns), lookup in @lookups {
+    (old @lookups).get((searched, columns)) is some(was)
+      and if searched == table {
+        lookup.has_moved_only(was, key)
+          and if database.is_sound() { lookup.has(database.tables[table], columns, key, combined) }
+      } else {
+        identical(lookup, was)
+      }
   }
 
   edits[key] = combined
@@ -318,6 +539,13 @@ fn committed_answer(table: Table, view: View, query: Query) -> Answer {
       index = table.readable_index(view, name)
       if leading.count() > index.columns.count() {
         fail Refusal.too_many_values(name, index.columns.count())
+      }
+
+      prove every key: Int {
+        Sight { table, view }.starts_with(key, index.columns, leading)
+          == (table.values(key, index.columns) is some(values) and values.starts_with(leading))
+      } by {
+        entry_starts_alike(table, view, key, index.columns, leading)
       }
 
       index.keys_starting_with(leading)

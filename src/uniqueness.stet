@@ -20,6 +20,18 @@ pub spec fn Table.keeps_unique(self) -> Bool {
   every _, index in @indexes { @are_settled(index.columns) and index.keeps_unique(@rows) }
 }
 
+// A step that keeps every readable value can't make a duplicate.
+proof fn same_data_keeps_unique(was: Table, now: Table, index: Index) {
+  require now.keeps_data_of(was) and was.are_settled(index.columns) and index.keeps_unique(was.rows)
+  claim index.keeps_unique(now.rows)
+
+  prove every key: Int {
+    identical(now.values(key, index.columns), was.values(key, index.columns))
+  } by {
+    same_values(now.rows.get(key), was.rows.get(key), index.columns)
+  }
+}
+
 fn has_duplicate(index: Index, rows: Rows, keys: [Int]) -> Bool {
   claim if index.entries.is_valid() and result { index.is_unique and index.has_shared_value() }
   claim if index.is_unique and index.entries.is_valid() and not result {

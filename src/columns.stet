@@ -50,16 +50,6 @@ pub spec fn values_in(row: read Row?, columns: Columns) -> Values? {
   }
 }
 
-pub proof fn same_values(row: read Row?, other: read Row?, columns: Columns) {
-  require every column: Text {
-    if columns.has(column) { value_in(row, column) == value_in(other, column) }
-  }
-
-  claim identical(values_in(row, columns), values_in(other, columns))
-
-  prove columns.has(columns.first) and every column in columns.rest { columns.has(column) }
-}
-
 pub fn Columns.read(self, row: read Row?) -> Values? {
   claim result == values_in(row, self)
 

@@ -1,6 +1,6 @@
 // What `is_sound` and `keeps_unique` mean to a user, in terms of the stored records alone. Both are
 // true of a new database, and `Database.apply` keeps them so.
-import ./columns { Columns, Values, same_values, values_in }
+import ./columns { Columns, Values, values_in }
 import ./databases { Database }
 import ./rollout { View }
 import ./rows { Row }
@@ -39,8 +39,6 @@ proof fn duplicates_share_values(row: Row, other: Row, columns: Columns) {
 
   if are_duplicates(row, other, columns) {
     prove columns.has(columns.first) and every column in columns.rest { columns.has(column) }
-    same_values(row, other, columns)
-    has_its_values(row, columns)
   }
 }
 

@@ -104,8 +104,6 @@ pub proof fn Index.fits_other_rows(self, was: Index, rows: Rows, key: Int) {
   }
 
   claim every other: Int { other == key or @fits(other, rows.get(other)) }
-
-  prove identical(@columns, was.columns)
 }
 
 // Returns the keys of the entries with just these values, in order.
@@ -144,17 +142,13 @@ pub fn Index.keys_starting_with(self, leading: Values) -> List<Int> {
   var keys = List<Int>()
   onward = @entries.iter().at_least((leading, Int.min_value()))
   spec all = onward.entries()
-  prove if @entries.is_valid() { sorted.is_ascending(all) } by { onward.is_ascending_when_valid() }
+  prove if @entries.is_valid() { sorted.is_ascending(all) }
   prove if @entries.is_valid() {
     every values: Values, key: Int {
       if @entries.has((values, key)) and values.starts_with(leading) {
         any entry in all { entry.key == (values, key) }
       }
     }
-  }
-
-  prove if @entries.is_valid() {
-    every entry in all { leading <= entry.key.0 and @entries.has(entry.key) }
   }
 
   prove every later in 0..all.size {
@@ -203,10 +197,8 @@ pub fn Index.keys_starting_with(self, leading: Values) -> List<Int> {
     every at, key in keys { @entries.has((all[at].key.0, key)) }
   }
 
-  spec found = keys
   keys.sort()
   keys.dedup()
-  prove every key: Int { keys.has(key) == found.has(key) }
   keys
 }
 

@@ -146,6 +146,4 @@ proof fn files_alike(was: Table, now: Table, columns: Columns, key: Int, change:
 
   claim now.values_after(:current, key, change, columns)
     == was.values_after(:current, key, change, columns)
-
-  prove columns.has(columns.first) and every column in columns.rest { columns.has(column) }
 }

@@ -2,7 +2,7 @@
 part uniqueness
 
 import sorted
-import ./columns { Columns, Nullable, Values, same_values, values_in }
+import ./columns { Columns, Nullable, Values, values_in }
 import ./fields { Field }
 import ./indexes { Index }
 import ./refusals { Refusal }

@@ -380,15 +380,6 @@ fn Transaction.notice_commit(edit self, database: Database, writes: Writes) {
 
   spec was_close = database.is_sound() and @lacks_only(database, writes)
   for at in 0..@lookups.size {
-    invariant @lookups.size == old @lookups.size
-    invariant every i in 0..@lookups.size {
-      identical(@lookups.key_at(i), (old @lookups).key_at(i))
-    }
-
-    invariant every i in at..@lookups.size {
-      identical(@lookups.value_at(i), (old @lookups).value_at(i))
-    }
-
     invariant if was_close {
       every i in 0..at {
         (name, searched) = @lookups.key_at(i)
@@ -582,7 +573,6 @@ fn answer_among(
 
   keys.sort()
   keys.dedup()
-  prove is_ascending(keys)
   prove every key: Int { keys.has(key) == (old keys).has(key) }
   var answer = Answer()
   for at, key in keys {

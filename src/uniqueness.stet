@@ -27,8 +27,6 @@ proof fn same_data_keeps_unique(was: Table, now: Table, index: Index) {
 
   prove every key: Int {
     identical(now.values(key, index.columns), was.values(key, index.columns))
-  } by {
-    same_values(now.rows.get(key), was.rows.get(key), index.columns)
   }
 }
 

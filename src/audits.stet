@@ -75,6 +75,9 @@ pub fn audit(table: Table) -> List<Finding> {
     findings += orphaned_entries(table, name, index)
     findings += missing_entries(table, name, index)
     findings += duplicate_entries(name, index)
+
+    // No entry is orphaned and none is missing, so the index is sound.
+    prove if is_well_formed(table) and findings.is_empty() { index.is_sound(table.rows) }
   }
 
   findings

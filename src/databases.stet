@@ -299,6 +299,10 @@ fn Database.drop(edit self, table_name: Str, element: Element) {
 // Makes the next schema version, in which each element that is ready takes one step. That is safe
 // at any time. Waiting for lagging servers only spares their transactions.
 fn Database.publish(edit self, is_bounded: Bool) {
+  claim every name, table in old @tables {
+    @tables.has(name) and @tables[name].follows(table, table.last_key(is_bounded))
+  }
+
   for _, edit table in @tables { table.advance(is_bounded) }
   @version += 1
 }

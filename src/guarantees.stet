@@ -30,16 +30,14 @@ spec fn are_duplicates(row: Row, other: Row, columns: Columns) -> Bool {
   }
 }
 
+// Those are exactly the rows that an index takes for duplicates.
 proof fn duplicates_share_values(row: Row, other: Row, columns: Columns) {
-  claim if are_duplicates(row, other, columns) {
-    values_in(row, columns) is some(values)
+  claim are_duplicates(row, other, columns)
+    == (values_in(row, columns) is some(values)
       and not values.has_null()
-      and values_in(other, columns) == values
-  }
+      and values_in(other, columns) == values)
 
-  if are_duplicates(row, other, columns) {
-    prove columns.has(columns.first) and every column in columns.rest { columns.has(column) }
-  }
+  prove columns.has(columns.first) and every column in columns.rest { columns.has(column) }
 }
 
 // No index entry outlives its row, or any value that the row had.

@@ -5,7 +5,7 @@ import ./databases { Change, Database, Writes, check_edit, keeps_readable_fields
 import ./lookups { Lookup }
 import ./refusals { Refusal }
 import ./rollout { View }
-import ./rows { Cells, Edit, Row, is_ascending, value_in }
+import ./rows { Cells, Edit, Row, is_ascending }
 import ./tables { Table }
 
 pub type Query = by_key(Int) | by_index(name: Text, leading: Values) | all

@@ -1,14 +1,18 @@
 # Notes
 
 ## Open questions about the spec
-None.
+- May `keep` call off the engine's own reversal of a unique index? Until a version moves the index, the
+  ticket has its backfill resume at the same row. But that row is past the duplicate, so the index could
+  become public with it, against rule 8. So it's "too late" just while two rows that the backfill has no
+  more to visit (ones that it passed, or above its last key) are duplicates. Once servers have mended
+  those, `keep` is accepted. The owner may prefer that a reversal can never be called off.
 
 ## Rules that must always hold
 1. A transaction that is more than one schema version behind can't commit.
 2. No index entry outlives its row, whichever permitted version deletes or changes the row.
 3. Nobody can read a new index or field until every writer maintains it and every older row has
    been filled in.
-4. A change that is dropped or reversed leaves nothing behind.
+4. A change that is dropped or reversed, and isn't kept, leaves nothing behind.
 5. A transaction commits whole or not at all, and as if it had run alone.
 6. Whatever was reported as done survives a kill or a power cut, and a change carries on from there.
 7. The engine never leaves a server behind while its lease lasts, and never waits for it longer.
@@ -24,6 +28,9 @@ None.
     whatever their later columns hold.
 14. Every rule about indexes holds for several columns, whichever permitted version changed whichever
     column.
+15. A field that's kept has every value that it had before the drop, apart from what servers have
+    written since.
+16. `keep` itself changes no row, no entry and no other element, and publishes no version.
 
 ## Other rules that a user would notice
 - The engine reverses a change only when the backfill of a unique index finds a duplicate, or
@@ -41,7 +48,8 @@ None.
 - An older folder opens with all that it reported, and its changes carry on. If it's from before sweeps
   had a last key, a backfill or a purge that it left under way goes on to the end of the table.
 - Once this program has added an index or saved a snapshot with one, any earlier build refuses the folder.
-  A build from before last keys also does after a new version, or a snapshot with a field.
+  A build from before last keys also does after a new version, or a snapshot with a field. One from before
+  `keep` may refuse a folder in which anything has been kept.
 - The clock starts at 0 in each run. A lease, a delay and a `tick` are from 1 to a billion ticks.
 - A new table is visible to every server at once, and takes no version.
 - Changes that are under way together share versions, and each moves as soon as it's ready.
@@ -73,6 +81,11 @@ None.
 - An insert that leaves out a required field gets its default. Setting the field to null is refused.
 - A field can be indexed only once it's public, and dropped only once its indexes are gone. A table and
   its first columns can't be dropped.
+- An element that was dropped while delete-only on its way in can be kept, until a version moves it.
+- A duplicate that a backfill has yet to reach doesn't stop a `keep`. The backfill reverses the index
+  when it gets there, even for a second time.
+- A field that's kept while write-only can't be indexed until it's public again. A row that was inserted
+  by a server that couldn't read the field has its default.
 - A dropped element's name is free again only when the element is absent.
 - Names are ASCII letters, digits and underscores, and case matters. A value can't hold a control
   character.

@@ -5,7 +5,8 @@
 import bytes { Bytes }
 
 // What a server does about an element at each stage. An element goes down this list as far as
-// `public`, and is removed by way of `write_only`, `delete_only` and `purge`.
+// `public`, and is removed by way of `write_only`, `delete_only` and `purge`. One that's kept after
+// the first of those steps still covers every row, so it goes straight back to `public`.
 //
 // Servers treat `backfill` as `write_only`, and `purge` as `delete_only`. Each still takes a
 // version of its own, since publishing it is what shuts out the writers from two stages back, who
@@ -40,6 +41,7 @@ pub table can_follow(earlier: Stage, later: Stage) -> Bool {
   :write_only or :backfill | :backfill or :delete_only => true
   :backfill or :public     | :public                   => true
   :public                  | :write_only               => true
+  :write_only              | :public                   => true
   :purge                   | :purge or :absent         => true
   _                        | _                         => false
 }
@@ -52,17 +54,18 @@ claim every earlier: Stage, later: Stage {
   }
 }
 
-table following_stage(stage: Stage, is_wanted: Bool, is_swept: Bool) -> Stage {
-  :absent                  | true  | _     => :delete_only
-  :delete_only             | true  | _     => :write_only
-  :write_only              | true  | _     => :backfill
-  :backfill                | true  | false => :backfill
-  :backfill or :public     | true  | _     => :public
-  :public                  | false | _     => :write_only
-  :write_only or :backfill | false | _     => :delete_only
-  :delete_only             | false | _     => :purge
-  :purge                   | _     | false => :purge
-  :purge or :absent        | _     | _     => :absent
+table following_stage(previous: Stage, stage: Stage, is_wanted: Bool, is_swept: Bool) -> Stage {
+  _       | :absent                  | true  | _     => :delete_only
+  _       | :delete_only             | true  | _     => :write_only
+  :public | :write_only              | true  | _     => :public
+  _       | :write_only              | true  | _     => :backfill
+  _       | :backfill                | true  | false => :backfill
+  _       | :backfill or :public     | true  | _     => :public
+  _       | :public                  | false | _     => :write_only
+  _       | :write_only or :backfill | false | _     => :delete_only
+  _       | :delete_only             | false | _     => :purge
+  _       | :purge                   | _     | false => :purge
+  _       | :purge or :absent        | _     | _     => :absent
 }
 
 pub type Rollout {
@@ -91,18 +94,19 @@ pub fn Rollout.stage_in(self, view: View) -> Stage {
 
 // Returns the stage that the next schema version would give the element.
 pub fn Rollout.next_stage(self) -> Stage {
-  following_stage(@stage, @is_wanted, @sweep is :finished)
+  following_stage(@previous_stage, @stage, @is_wanted, @sweep is :finished)
 }
 
 pub fn Rollout.is_ready(self) -> Bool { @next_stage() != @stage }
 
 // Returns the stages that are still to come, unless the element is reversed.
 pub fn Rollout.plan(self) -> List<Stage> {
-  var stages = List<Stage>(), stage = @stage
+  var stages = List<Stage>(), previous = @previous_stage, stage = @stage
   loop {
-    next = following_stage(stage, @is_wanted, true)
+    next = following_stage(previous, stage, @is_wanted, true)
     if next == stage { return stages }
     stages.push(next)
+    previous = stage
     stage = next
   }
 }
@@ -113,6 +117,12 @@ pub fn Rollout.needs_sweep(self) -> Bool {
 
 // Returns whether the element can be taken out of its table.
 pub fn Rollout.is_gone(self) -> Bool { @stage is :absent and not @is_wanted }
+
+// Returns whether a removal has taken the element to a stage that throws its data away. One that's
+// delete-only on its way in has none yet.
+pub fn Rollout.is_past_keeping(self) -> Bool {
+  not @stage.writes and @previous_stage is not :absent
+}
 
 // Returns whether a sweep has yet to visit the row with this key.
 pub fn Rollout.is_ahead(self, key: Int) -> Bool {
@@ -168,5 +178,7 @@ pub fn Rollout.advance(edit self, last_key: Int?) {
 }
 
 pub fn Rollout.reverse(edit self) { @is_wanted = false }
+
+pub fn Rollout.keep(edit self) { @is_wanted = true }
 
 pub fn Rollout.record_sweep(edit self, sweep: Sweep) { @sweep = sweep }

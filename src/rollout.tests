@@ -48,3 +48,38 @@ test "an element that's reversed on its way up is never readable" {
   expect not run_to_end(edit rollout).has(:public)
   expect rollout.is_gone()
 }
+
+test "an element that's kept before a version moves it is as it was" {
+  var rollout = after_versions(each(1..=4))
+  if rollout.needs_sweep() {
+    rollout.record_sweep(each(Sweep.resume_at(5), Sweep.finished))
+  }
+
+  before = rollout
+  rollout.reverse()
+  expect not rollout.is_past_keeping()
+
+  rollout.keep()
+  expect rollout == before
+}
+
+test "an element that has only gone from public to write-only returns without a backfill" {
+  var rollout = Rollout.new()
+  _ = run_to_end(edit rollout)
+  for _ in 0..2 {
+    rollout.reverse()
+    rollout.advance(last_key: 9)
+    expect rollout.stage == :write_only and not rollout.is_past_keeping()
+
+    rollout.keep()
+    expect rollout.plan() == [:public]
+    expect run_to_end(edit rollout) == [:public]
+  }
+}
+
+test "an element that never was public is past keeping after one step of its removal" {
+  var rollout = after_versions(each(1..=4))
+  rollout.reverse()
+  for _ in 0..each(1..=3) { rollout.advance(last_key: 9) }
+  expect rollout.is_past_keeping()
+}

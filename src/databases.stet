@@ -20,6 +20,7 @@ pub type Change =
   | add_index(table: Text, name: Text, columns: Columns, is_unique: Bool)
   | add_field(table: Text, name: Text, default: Text)
   | drop(table: Text, element: Element)
+  | keep(table: Text, element: Element)
   | publish_bounded
   | publish_unbounded
   | sweep(table: Text, element: Element, row_count: Size)
@@ -79,6 +80,8 @@ spec fn Database.allows(self, change: Change) -> Bool {
       and table.rollout_of(element)?.is_wanted == true
       and (element.kind is :index
         or every _, index in table.indexes { not index.columns.has(element.name) })
+    :keep(name, element) =>
+      @tables.get(name) is some(table) and table.rollout_of(element)?.is_wanted == false
     :publish_bounded | :publish_unbounded => true
     :sweep(name, element, _) =>
       @tables.get(name) is some(table) and table.rollout_of(element) is not none
@@ -117,6 +120,8 @@ spec fn Database.has_carried_out(self, was: Database, change: Change) -> Bool {
     :add_field(table, name, default) => @tables.get(table)?.fields.get(name) == Field { default }
     :drop(name, element) =>
       @tables.get(name) is some(table) and table.rollout_of(element)?.is_wanted != true
+    :keep(name, element) =>
+      @tables.get(name) is some(table) and table.rollout_of(element)?.is_wanted == true
     :publish_bounded | :publish_unbounded => every name, table in was.tables {
       @tables.has(name) and @tables[name].follows(table, table.last_key(change is :publish_bounded))
     }
@@ -133,7 +138,7 @@ spec fn Database.has_done_only(self, was: Database, change: Change) -> Bool {
         table.has_touched_only(earlier, Element { kind: :index, name: index })
       :add_field(named, field, _) if named == name =>
         table.has_touched_only(earlier, Element { kind: :field, name: field })
-      :drop(named, element) | :sweep(named, element, _) if named == name =>
+      :drop(named, element) | :keep(named, element) | :sweep(named, element, _) if named == name =>
         table.has_touched_only(earlier, element)
       else => table.has_schema_of(earlier)
     }
@@ -243,6 +248,7 @@ pub fn Database.apply(edit self, change: Change) {
     :add_index(table, name, columns, is_unique) => @add_index(table, name, columns, is_unique)
     :add_field(table, name, default) => @add_field(table, name, default)
     :drop(table, element) => @drop(table, element)
+    :keep(table, element) => @keep(table, element)
     :publish_bounded => @publish(is_bounded: true)
     :publish_unbounded => @publish(is_bounded: false)
     :sweep(table, element, row_count) => @sweep(table, element, row_count)
@@ -294,6 +300,12 @@ fn Database.drop(edit self, table_name: Str, element: Element) {
   }
 
   @tables[table_name].reverse(element)
+}
+
+fn Database.keep(edit self, table_name: Str, element: Element) {
+  rollout = @table(table_name).rollout_of(element) else fail no_element(element)
+  if rollout.is_wanted { fail Refusal.not_being_removed(element.name) }
+  @tables[table_name].keep(element)
 }
 
 // Makes the next schema version, in which each element that is ready takes one step. That is safe

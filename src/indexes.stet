@@ -202,6 +202,22 @@ pub fn Index.keys_starting_with(self, leading: Values) -> List<Int> {
   keys
 }
 
+// Returns whether a backfill that resumed would miss a duplicate, since neither row is ahead of it.
+// One that reversed its index has passed the row at which it did.
+pub fn Index.would_miss_duplicate(self) -> Bool {
+  if not (@is_unique and @rollout.stage is :backfill) { return false }
+
+  var last: Values? = none
+  for entry in @entries.iter() {
+    (values, key) = entry.key
+    if values.has_null() or @rollout.is_ahead(key) { continue }
+    if last == values { return true }
+    last = values
+  }
+
+  false
+}
+
 // Two rows that have the same values, none of which is null.
 pub data Duplicate { values: Values, first_key: Int, second_key: Int }
 

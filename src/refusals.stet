@@ -18,6 +18,8 @@ pub type Refusal =
   | no_transaction
   | name_taken(Text)
   | being_removed(Text)
+  | not_being_removed(Text)
+  | too_late_to_keep(Text)
   | field_is_indexed(field: Text, index: Text)
   | required(Text)
   | duplicate(index: Text, values: Values)
@@ -40,6 +42,8 @@ pub fn Refusal.message(self) -> Text {
     :already_running(name) => "server {name} is already running"
     :name_taken(name) => "the name {name} is taken"
     :being_removed(name) => "{name} is being removed"
+    :not_being_removed(name) => "{name} isn't being removed"
+    :too_late_to_keep(name) => "it's too late to keep {name}"
     :field_is_indexed(field, index) => "{field} is used by the index {index}"
     :required(name) => "{name} is required, and can't be null"
     :duplicate(index, values) => "{index} already has {values.spelled()}"

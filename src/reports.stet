@@ -16,7 +16,7 @@ pub fn alteration(database: Database, change: Change) -> Text {
     :create_table(name, _) => "created table {name}"
     :add_index(table, name, _, _) => plan(database, table, Element { kind: :index, name })
     :add_field(table, name, _) => plan(database, table, Element { kind: :field, name })
-    :drop(table, element) => plan(database, table, element)
+    :drop(table, element) | :keep(table, element) => plan(database, table, element)
     :publish_bounded | :publish_unbounded | :sweep(_, _, _) | :commit(_, _) =>
       panic("a script can't ask for these")
   }
@@ -25,7 +25,9 @@ pub fn alteration(database: Database, change: Change) -> Text {
 fn plan(database: Database, table: Str, element: Element) -> Text {
   name = element_name(table, element)
   rollout = database.tables[table].rollout_of(element) else return "{name} is withdrawn"
-  "plan for {name}: {rollout.plan().map(stage => stage.label).join(", ")}"
+  stages = rollout.plan()
+  if stages.is_empty() { return "{name} stays public" }
+  "plan for {name}: {stages.map(stage => stage.label).join(", ")}"
 }
 
 // Describes a batch that has just been swept, given where its element stood before.

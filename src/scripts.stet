@@ -85,6 +85,10 @@ fn statement(edit input: Scanner) -> Statement {
       (table, element) = element(edit input)
       :alter(:drop(table, element))
     }
+    "keep" => {
+      (table, element) = element(edit input)
+      :alter(:keep(table, element))
+    }
     "start" => :start(name(edit input, "a server"))
     "kill" => :kill(name(edit input, "a server"))
     "tick" => :tick(if input.skip_to_token() is none { 1 } else { ticks(edit input) })

@@ -13,6 +13,7 @@ test "statements about the schema" {
     == [:alter(:add_index("users", "by_name", on("name"), true))]
   expect parse(`want field users.plan default ""`) == [:alter(:add_field("users", "plan", ""))]
   expect parse("drop index users.by_name") == [:alter(:drop("users", by_name))]
+  expect parse("keep index users.by_name") == [:alter(:keep("users", by_name))]
 }
 
 test "an index has 1 to 16 different columns" {
@@ -29,6 +30,7 @@ test "an index has 1 to 16 different columns" {
 
 test "statements of servers" {
   expect parse("a: refresh after 3") == [:act("a", :refresh(3))]
+  expect parse("keep: begin") == [:act("keep", :begin)]
   expect parse(`a: insert users -1 name="A # b"`)
     == [:act("a", :access("users", :insert(-1, named("A # b"))))]
   expect parse("a: update users 1 name=null")
@@ -130,6 +132,7 @@ const sample_lines: List<Text> = [
   "want index t.i on x y z",
   "want field t.f default d",
   "drop field t.f",
+  "keep field t.f",
   "start a",
   "kill a",
   "tick 12",

@@ -432,6 +432,20 @@ pub fn Table.reverse(edit self, element: Element) {
   @remove_gone()
 }
 
+// Calls off an element's removal, unless it's too late.
+pub fn Table.keep(edit self, element: Element) {
+  rollout = @rollout_of(element) else panic("the element exists")
+  if rollout.is_past_keeping()
+      or (element.kind is :index and @indexes[element.name].would_miss_duplicate()) {
+    fail Refusal.too_late_to_keep(element.name)
+  }
+
+  match element.kind {
+    :index => @indexes[element.name].rollout.keep()
+    :field => @fields[element.name].rollout.keep()
+  }
+}
+
 // The rows that a sweep visits in one step, and where that leaves it.
 pub data Batch { keys: List<Int>, rest: Sweep }
 

@@ -43,6 +43,17 @@ data Actor {
 // A backfill or a purge that's under way. It has no last key if it began on an empty table.
 data Walk { next_key: Int = Int.min_value(), last_key: Int? }
 
+fn Walk.will_visit(self, key: Int) -> Bool { @last_key is some(last) and @next_key <= key <= last }
+
+// An element that's being removed, and what it was doing when that was planned.
+data Removal {
+  // Its stage at that time, and each that it has had since.
+  stages: List<Text>,
+  was_due: Bool,
+  walk: Walk?,
+  is_for_duplicate: Bool = false,
+}
+
 type Trial {
   engine: Engine,
   batch: Int,
@@ -53,6 +64,7 @@ type Trial {
   now: Int = 0,
   commits: Int = 0,
   walks: Map<Text, Walk> = Map(),
+  removals: Map<Text, Removal> = Map(),
 
   // Each element's stage in each version, from version 1.
   stages: List<Map<Text, Text>> = [Map()],
@@ -68,6 +80,20 @@ fn Trial.reading(self) -> Reading { Reading { version: @version(), tick: @now } 
 fn Trial.readable(self, version: Int, table: Str) -> List<Text> {
   public = @stages[version - 1].filter((_, stage) => stage == "public").keys()
   public.filter_map(element => Text(try element.strip_prefix("{table}.")))
+}
+
+fn Trial.stage(self, element: Str, versions_back: Int = 0) -> Text {
+  @stages[@version() - 1 - versions_back].get(element) else "absent"
+}
+
+// Returns the stages that are still to come for an element that servers know of, if it's wanted.
+fn Trial.way_to_public(self, element: Str) -> List<Text> {
+  match @stage(element)[..] {
+    "delete-only" => ["write-only", "backfill", "public"]
+    "write-only" if @stage(element, versions_back: 1) != "public" => ["backfill", "public"]
+    "write-only" | "backfill" => ["public"]
+    else => []
+  }
 }
 
 fn Trial.is_changing(self) -> Bool {
@@ -155,14 +181,20 @@ fn Trial.keys_for(self, element: Str) -> List<Int> {
 fn Trial.check_sweeps(edit self, lines: [Text]) {
   var expected = List<Text>()
   for element, walk in replace(edit @walks, Map()) {
-    ahead =
-      @keys_for(element).filter(key => walk.last_key is some(last) and walk.next_key <= key <= last)
+    ahead = @keys_for(element).filter(key => walk.will_visit(key))
     count = min(ahead.size, @batch).with_noun("row", "rows")
+    rest = ahead.get(@batch).map(next_key => Walk { ..walk, next_key })
     if lines.any(line => line.contains("reversing index {element}:")) {
       expected.push("{element}: {count}")
-    } else if ahead.get(@batch) is some(next_key) {
+      @removals[element] = Removal {
+        stages: ["backfill"],
+        was_due: rest is none,
+        walk: rest,
+        is_for_duplicate: true,
+      }
+    } else if rest is some(onward) {
       expected.push("{element}: {count}")
-      @walks[element] = Walk { ..walk, next_key }
+      @walks[element] = onward
     } else {
       expected.push("{element}: {count}, done")
     }
@@ -214,7 +246,13 @@ fn Trial.tick(edit self) -> List<Text> {
 fn Trial.record_version(edit self, moved: Map<Text, Text>) {
   var stages = @stages[@version() - 1]
   for element, stage in moved {
-    if stage == "public" { expect stages[element] == "backfill" }
+    if stage == "public" {
+      expect not @removals.has(element) and @way_to_public(element) == ["public"]
+    }
+
+    if stage == "backfill" { expect @way_to_public(element) == ["backfill", "public"] }
+    if edit @removals.get(element) is some(removal) { removal.stages.push(stage) }
+    if stage == "absent" { @removals.swap_remove(element) }
     stages[element] = stage
     if stage != "delete-only" and stage != "write-only" { @due.swap_remove(element) }
     if stage == "backfill" or stage == "purge" {
@@ -247,6 +285,57 @@ fn Trial.want_index(edit self, table: Str, index: Str, is_unique: Bool) {
   }
 }
 
+fn kind_of(name: Str) -> Str {
+  if name == "plan" { "field" } else { "index" }
+}
+
+fn Trial.drop(edit self, table: Str, name: Str) {
+  element = "{table}.{name}"
+  removal = Removal {
+    stages: [@stage(element)],
+    was_due: @due.has(element),
+    walk: @walks.get(element),
+  }
+
+  if @request("drop {kind_of(name)} {element}") { @removals[element] = removal }
+}
+
+fn Trial.is_too_late(self, table: Str, name: Str, removal: Removal) -> Bool {
+  if removal.stages.size > 1 { return removal.stages != ["public", "write-only"] }
+  by_key = @tables[table].by_key.filter((key, _) => removal.walk?.will_visit(key) != true)
+  removal.is_for_duplicate and Users { ..@tables[table], by_key }.violates(name)
+}
+
+// Returns what a keep should print, and takes note of one that should be accepted.
+fn Trial.expect_keep(edit self, table: Str, name: Str) -> Text {
+  element = "{table}.{name}"
+  removal = @removals.get(element) else {
+    if @stage(element) != "absent" or @due.has(element) {
+      return "refused: {name} isn't being removed"
+    }
+
+    return "refused: there is no {if name == "plan" { "required field" } else { "index" }} {name}"
+  }
+
+  if @is_too_late(table, name, removal) { return "refused: it's too late to keep {name}" }
+  if removal.walk is some(walk) { @walks[element] = walk }
+  if removal.stages.size == 1 and not removal.was_due { @due.swap_remove(element) }
+  @removals.swap_remove(element)
+
+  stages = @way_to_public(element)
+  if stages.is_empty() { return "{kind_of(name)} {element} stays public" }
+  "plan for {kind_of(name)} {element}: {stages.join(", ")}"
+}
+
+fn Trial.keep(edit self, edit rng: random.Rng) {
+  table = table_names[rng.below(table_names.size)]
+  name = (@mix.indexes + ["plan"])[rng.below(3)]
+  expected = @expect_keep(table, name)
+  records = @run("dump {table}")
+  expect @run("keep {kind_of(name)} {table}.{name}") == [expected]
+  expect @run("dump {table}") == records
+}
+
 fn Trial.alter(edit self, edit rng: random.Rng) {
   table = table_names[rng.below(table_names.size)]
   is_unique = rng.below(2) == 0
@@ -258,9 +347,9 @@ fn Trial.alter(edit self, edit rng: random.Rng) {
       for _, edit user in @tables[table].by_key { user.plan = none }
     }
     4 | 5 => @want_index(table, @mix.indexes[1], is_unique)
-    6 => _ = @request("drop index {table}.{@mix.indexes[0]}")
-    7 => _ = @request("drop index {table}.{@mix.indexes[1]}")
-    else => _ = @request("drop field {table}.plan")
+    6 => @drop(table, @mix.indexes[0])
+    7 => @drop(table, @mix.indexes[1])
+    else => @drop(table, "plan")
   }
 }
 
@@ -373,6 +462,7 @@ fn check_interleaving(seed: u32, mix: Mix) {
     match rng.below(20) {
       0 => trial.alter(edit rng)
       1..=5 => _ = trial.tick()
+      6 => trial.keep(edit rng)
       else => trial.act("s{rng.below(3)}", edit rng)
     }
 
@@ -399,6 +489,7 @@ test "many ticks at once, or a settle, do what they do one at a time" (seed: u32
   var rng = random.new(u64(seed)), trial = new_trial(2, one_column)
   for _ in 0..200 {
     if rng.below(5) == 0 { trial.alter(edit rng) } else { trial.act("s{rng.below(3)}", edit rng) }
+    if rng.below(5) == 0 { trial.keep(edit rng) }
     if rng.below(8) > 0 { continue }
 
     var twin = copy trial.engine, lines = List<Text>()

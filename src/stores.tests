@@ -68,7 +68,7 @@ fn random_lines(edit rng: random.Rng) -> Text {
   table = if rng.below(2) == 0 { "t" } else { "u" }
   key = rng.below(8) - 4
   name = "n{rng.below(9)}"
-  match rng.below(19) {
+  match rng.below(21) {
     0 => "want unique index {table}.by_name on name"
     1 => "want field {table}.plan default free"
     2 => "want index {table}.by_plan on plan"
@@ -82,6 +82,8 @@ fn random_lines(edit rng: random.Rng) -> Text {
     13 => "want index {table}.by_both on plan name"
     14 => "want unique index {table}.by_both on name plan"
     15 => "drop index {table}.by_both"
+    16 => "keep index {table}.by_name\nkeep index {table}.by_both"
+    17 => "keep field {table}.plan"
     else => "a: begin\na: insert t {key} name={name}\na: insert u {key} name={name}\na: commit"
   }
 }

@@ -80,8 +80,9 @@ spec fn Database.allows(self, change: Change) -> Bool {
       and table.rollout_of(element)?.is_wanted == true
       and (element.kind is :index
         or every _, index in table.indexes { not index.columns.has(element.name) })
-    :keep(name, element) =>
-      @tables.get(name) is some(table) and table.rollout_of(element)?.is_wanted == false
+    :keep(name, element) => @tables.get(name) is some(table)
+      and table.rollout_of(element)?.is_wanted == false
+      and table.can_keep(element)
     :publish_bounded | :publish_unbounded => true
     :sweep(name, element, _) =>
       @tables.get(name) is some(table) and table.rollout_of(element) is not none
@@ -120,8 +121,12 @@ spec fn Database.has_carried_out(self, was: Database, change: Change) -> Bool {
     :add_field(table, name, default) => @tables.get(table)?.fields.get(name) == Field { default }
     :drop(name, element) =>
       @tables.get(name) is some(table) and table.rollout_of(element)?.is_wanted != true
-    :keep(name, element) =>
-      @tables.get(name) is some(table) and table.rollout_of(element)?.is_wanted == true
+    :keep(name, element) => @tables.get(name) is some(table)
+      and was.tables.get(name) is some(earlier)
+      and table.has_only_kept(earlier, element)
+      and every other: Text {
+        other == name or identical(@tables.get(other), was.tables.get(other))
+      }
     :publish_bounded | :publish_unbounded => every name, table in was.tables {
       @tables.has(name) and @tables[name].follows(table, table.last_key(change is :publish_bounded))
     }

@@ -1,7 +1,7 @@
 // What `is_sound` and `keeps_unique` mean to a user, in terms of the stored records alone. Both are
 // true of a new database, and `Database.apply` keeps them so.
 import ./columns { Columns, Values, values_in }
-import ./databases { Database }
+import ./databases { Change, Database }
 import ./rollout { View }
 import ./rows { Row }
 
@@ -147,6 +147,26 @@ pub proof fn a_readable_field_is_complete(
       }
     }
   }
+}
+
+// While either version can read a field, as one can for as long as a field that was public can be
+// kept, only an edit that sets its value, or replaces or deletes its row, takes that value away.
+pub proof fn a_field_that_can_be_kept_has_its_values(
+  was: Database,
+  now: Database,
+  change: Change,
+  table_name: Text,
+  name: Text,
+  key: Int,
+) {
+  require was.is_sound() and now.results_from(was, change)
+  require was.tables.get(table_name)?.fields.get(name) is some(field)
+    and (field.rollout.stage is :public or field.rollout.previous_stage is :public)
+  require if change is :commit(_, writes) and writes.get(table_name)?.get(key) is some(made) {
+    made is :update(cells) and not cells.has(name)
+  }
+
+  claim now.tables[table_name].value(key, name) == was.tables[table_name].value(key, name)
 }
 
 // Once a field has left the schema, no row has a value for it.

@@ -62,6 +62,17 @@ pub spec fn Index.has_shared_value(self) -> Bool {
   }
 }
 
+// True if two such entries are both for rows that aren't ahead of the sweep.
+pub spec fn Index.has_passed_shared_value(self) -> Bool {
+  not every values: Values, key: Int, other: Int {
+    key == other
+      or values.has_null()
+      or @rollout.is_ahead(key)
+      or @rollout.is_ahead(other)
+      or not (@entries.has((values, key)) and @entries.has((values, other)))
+  }
+}
+
 // True if the indexes differ at most in their entries.
 pub spec fn Index.is_defined_as(self, other: Index) -> Bool {
   identical(@columns, other.columns) and @is_unique == other.is_unique and @rollout == other.rollout
@@ -202,17 +213,70 @@ pub fn Index.keys_starting_with(self, leading: Values) -> List<Int> {
   keys
 }
 
+spec fn Index.has_passed(self, entry: (Values, Int)) -> Bool {
+  not entry.0.has_null() and not @rollout.is_ahead(entry.1)
+}
+
 // Returns whether a backfill that resumed would miss a duplicate, since neither row is ahead of it.
 // One that reversed its index has passed the row at which it did.
 pub fn Index.would_miss_duplicate(self) -> Bool {
+  claim if @entries.is_valid() {
+    result == (@is_unique and @rollout.stage is :backfill and @has_passed_shared_value())
+  }
+
   if not (@is_unique and @rollout.stage is :backfill) { return false }
 
   var last: Values? = none
+  spec all = @entries.entries()
+  spec var done = 0
+  spec var last_at = -1
+  prove if @entries.is_valid() { sorted.is_ascending(all) }
   for entry in @entries.iter() {
+    invariant if @entries.is_valid() {
+      -1 <= last_at < done <= all.size
+        and identical(_rest.entries(), all[done..])
+        and (if last_at < 0 {
+          last is none
+        } else {
+          last == all[last_at].key.0 and @has_passed(all[last_at].key)
+        })
+        and every at in last_at + 1..done { not @has_passed(all[at].key) }
+    }
+
+    invariant if @entries.is_valid() {
+      every later in 0..done {
+        every earlier in 0..later {
+          if @has_passed(all[earlier].key) and @has_passed(all[later].key) {
+            all[earlier].key.0 != all[later].key.0
+          }
+        }
+      }
+    }
+
+    spec done += 1
     (values, key) = entry.key
     if values.has_null() or @rollout.is_ahead(key) { continue }
     if last == values { return true }
     last = values
+    spec last_at = done - 1
+  }
+
+  prove if @entries.is_valid() {
+    every entry in all {
+      every other in all {
+        if @has_passed(entry.key) and @has_passed(other.key) and entry.key.0 == other.key.0 {
+          entry.key.1 == other.key.1
+        }
+      }
+    }
+  }
+
+  prove if @entries.is_valid() {
+    every values: Values, key: Int {
+      if @entries.has((values, key)) {
+        any entry in all { entry.key == (values, key) }
+      }
+    }
   }
 
   false

@@ -154,6 +154,11 @@ pub spec fn Rollout.follows(self, was: Rollout, last_key: Int?) -> Bool {
     and @last_key == if @stage == was.stage { was.last_key } else { last_key }
 }
 
+// True if this is the earlier rollout, at the same place, and wanted.
+pub spec fn Rollout.resumes(self, was: Rollout) -> Bool {
+  self == Rollout { ..was, is_wanted: true }
+}
+
 // Moves to the next schema version. If that begins a stage, it gets this last key.
 pub fn Rollout.advance(edit self, last_key: Int?) {
   // The version that was current keeps its stage.
@@ -174,6 +179,25 @@ pub fn Rollout.advance(edit self, last_key: Int?) {
     Rollout { ..self, previous_stage: stage }
   } else {
     Rollout { ..self, stage, previous_stage: @stage, sweep: unswept, last_key }
+  }
+}
+
+// The stages alone tell how far a removal has gone. An element that's wanted never gets past
+// keeping, and any step of a removal takes it there, except the one from public to write-only.
+claim every was: Rollout, now: Rollout, last_key: Int? {
+  if now.follows(was, last_key) {
+    if was.is_wanted {
+      was.is_past_keeping() or not now.is_past_keeping()
+    } else if was.stage is not :absent {
+      now.is_past_keeping() == (was.stage is not :public)
+    }
+  }
+}
+
+// An element that either version can read is public in the next, unless it's being removed.
+claim every rollout: Rollout {
+  if rollout.is_wanted and (rollout.stage.reads or rollout.previous_stage.reads) {
+    rollout.next_stage() is :public and not rollout.needs_sweep()
   }
 }
 

@@ -432,8 +432,39 @@ pub fn Table.reverse(edit self, element: Element) {
   @remove_gone()
 }
 
+// True if it's not too late to keep the element.
+pub spec fn Table.can_keep(self, element: Element) -> Bool {
+  @rollout_of(element) is some(rollout)
+    and not rollout.is_past_keeping()
+    and if element.kind is :index
+        and rollout.stage is :backfill
+        and @indexes.get(element.name) is some(index) {
+          not (index.is_unique and index.has_passed_shared_value())
+        }
+}
+
+// True if the element is wanted where it stood, and no row, entry or other element has changed.
+pub spec fn Table.has_only_kept(self, was: Table, element: Element) -> Bool {
+  identical(@rows, was.rows)
+    and @keeps_definitions_of(was)
+    and (every name, earlier in was.indexes {
+      @indexes.get(name) is some(index) and identical(index.entries, earlier.entries)
+    })
+    and (every other: Element {
+      other == element or @rollout_of(other) == was.rollout_of(other)
+    })
+    and was.rollout_of(element) is some(before)
+    and @rollout_of(element) is some(rollout)
+    and rollout.resumes(before)
+}
+
 // Calls off an element's removal, unless it's too late.
 pub fn Table.keep(edit self, element: Element) {
+  claim if (old self).is_sound() { succeeds == (old self).can_keep(element) }
+  claim if succeeds { @has_only_kept(old self, element) } else { identical(self, old self) }
+  claim if (old self).is_sound() { @is_sound() }
+  claim if (old self).is_sound() and (old self).keeps_unique() { @keeps_unique() }
+
   rollout = @rollout_of(element) else panic("the element exists")
   if rollout.is_past_keeping()
       or (element.kind is :index and @indexes[element.name].would_miss_duplicate()) {

@@ -285,6 +285,13 @@ fn Trial.want_index(edit self, table: Str, index: Str, is_unique: Bool) {
   }
 }
 
+fn Trial.want_plan(edit self, table: Str, default: Str) {
+  if @request("want field {table}.plan default {default}") {
+    @tables[table].default_plan = default
+    for _, edit user in @tables[table].by_key { user.plan = none }
+  }
+}
+
 fn kind_of(name: Str) -> Str {
   if name == "plan" { "field" } else { "index" }
 }
@@ -327,13 +334,15 @@ fn Trial.expect_keep(edit self, table: Str, name: Str) -> Text {
   "plan for {kind_of(name)} {element}: {stages.join(", ")}"
 }
 
-fn Trial.keep(edit self, edit rng: random.Rng) {
-  table = table_names[rng.below(table_names.size)]
-  name = (@mix.indexes + ["plan"])[rng.below(3)]
+fn Trial.keep(edit self, table: Str, name: Str) {
   expected = @expect_keep(table, name)
   records = @run("dump {table}")
   expect @run("keep {kind_of(name)} {table}.{name}") == [expected]
   expect @run("dump {table}") == records
+}
+
+fn Trial.keep_any(edit self, edit rng: random.Rng) {
+  @keep(table_names[rng.below(table_names.size)], (@mix.indexes + ["plan"])[rng.below(3)])
 }
 
 fn Trial.alter(edit self, edit rng: random.Rng) {
@@ -342,10 +351,7 @@ fn Trial.alter(edit self, edit rng: random.Rng) {
   default = "p{rng.below(2)}"
   match rng.below(9) {
     0 | 1 => @want_index(table, @mix.indexes[0], is_unique)
-    2 | 3 => if @request("want field {table}.plan default {default}") {
-      @tables[table].default_plan = default
-      for _, edit user in @tables[table].by_key { user.plan = none }
-    }
+    2 | 3 => @want_plan(table, default)
     4 | 5 => @want_index(table, @mix.indexes[1], is_unique)
     6 => @drop(table, @mix.indexes[0])
     7 => @drop(table, @mix.indexes[1])
@@ -462,7 +468,7 @@ fn check_interleaving(seed: u32, mix: Mix) {
     match rng.below(20) {
       0 => trial.alter(edit rng)
       1..=5 => _ = trial.tick()
-      6 => trial.keep(edit rng)
+      6 => trial.keep_any(edit rng)
       else => trial.act("s{rng.below(3)}", edit rng)
     }
 
@@ -482,6 +488,34 @@ test "random interleavings keep every rule for indexes of several columns" (seed
   check_interleaving(seed, several_columns[Int(seed) % several_columns.size])
 }
 
+// The scripts above seldom keep an element in the few ticks that its backfill takes.
+test "elements that are often dropped, reversed and kept keep every rule" (seed: u32) {
+  var rng = random.new(u64(seed))
+  for _ in 0..20 {
+    mix = several_columns[rng.below(several_columns.size)]
+    var trial = new_trial(1 + rng.below(2), mix)
+    for server in ["s0", "s1"] { trial.act(server, edit rng) }
+    for key in keys {
+      name: Text? = if rng.below(3) == 0 { none } else { mix.random_value(edit rng, "name") }
+      trial.operate("s0", "t", :insert(key, name, mix.random_value(edit rng, "team")))
+    }
+
+    trial.want_index("t", mix.indexes[0], is_unique: true)
+    trial.want_plan("t", "p0")
+    for _ in 0..150 {
+      name = [mix.indexes[0], "plan"][rng.below(2)]
+      match rng.below(20) {
+        0 => trial.drop("t", name)
+        1..=7 => trial.keep("t", name)
+        8..=11 => _ = trial.tick()
+        else => trial.act("s{rng.below(2)}", edit rng)
+      }
+
+      trial.check_records()
+    }
+  }
+}
+
 // A wait is reported once in a statement, and so more often when each tick is one.
 fn without_waits(lines: [Text]) -> List<Text> { lines.filter(line => not line.contains("waiting")) }
 
@@ -489,7 +523,7 @@ test "many ticks at once, or a settle, do what they do one at a time" (seed: u32
   var rng = random.new(u64(seed)), trial = new_trial(2, one_column)
   for _ in 0..200 {
     if rng.below(5) == 0 { trial.alter(edit rng) } else { trial.act("s{rng.below(3)}", edit rng) }
-    if rng.below(5) == 0 { trial.keep(edit rng) }
+    if rng.below(5) == 0 { trial.keep_any(edit rng) }
     if rng.below(8) > 0 { continue }
 
     var twin = copy trial.engine, lines = List<Text>()

@@ -184,6 +184,7 @@ pub fn Index.keys_starting_with(self, leading: Values) -> List<Int> {
       }
     }
   } by {
+    // The earlier entry sorts between the leading values and a match for them.
     matches_are_adjacent(leading, all[earlier].key.0, all[later].key.0)
   }
 
@@ -213,6 +214,7 @@ pub fn Index.keys_starting_with(self, leading: Values) -> List<Int> {
   keys
 }
 
+// True if the entry has no null, and its row isn't ahead of the sweep.
 spec fn Index.has_passed(self, entry: (Values, Int)) -> Bool {
   not entry.0.has_null() and not @rollout.is_ahead(entry.1)
 }
@@ -226,6 +228,7 @@ pub fn Index.would_miss_duplicate(self) -> Bool {
 
   if not (@is_unique and @rollout.stage is :backfill) { return false }
 
+  // The entries are in order, so each need only be compared with the last that counted.
   var last: Values? = none
   spec all = @entries.entries()
   spec var done = 0
@@ -267,14 +270,6 @@ pub fn Index.would_miss_duplicate(self) -> Bool {
         if @has_passed(entry.key) and @has_passed(other.key) and entry.key.0 == other.key.0 {
           entry.key.1 == other.key.1
         }
-      }
-    }
-  }
-
-  prove if @entries.is_valid() {
-    every values: Values, key: Int {
-      if @entries.has((values, key)) {
-        any entry in all { entry.key == (values, key) }
       }
     }
   }

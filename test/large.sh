@@ -35,9 +35,18 @@ printf 'audit\nstatus\n' | "$PROGRAM" db > out
 grep -q 'audit: clean' out
 test "$(grep -c 'resumes at row' out)" = 3
 
+# A backfill that's dropped and kept stands where it did.
+printf 'drop index users.by_name\nkeep index users.by_name\n' | "$PROGRAM" db > kept
+printf 'audit\nstatus\n' | "$PROGRAM" db | cmp - out
+
 printf 'settle\naudit\nstart a\na: find users.by_city city7\n' | "$PROGRAM" db > out
 test "$(grep -c 'is public' out)" = 3
 test "$(grep -c 'city="city7" name=.* plan="free"' out)" = $((rows / 100))
+
+# Elements that are kept while write-only return without a backfill.
+printf 'drop index users.by_name\ndrop field users.plan\ntick\n' | "$PROGRAM" db > out
+printf 'keep index users.by_name\nkeep field users.plan\ntick\naudit\n' | "$PROGRAM" db > out
+test "$(grep -c 'is public' out)" = 2
 
 printf 'drop index users.by_name\ndrop index users.by_city\ndrop field users.plan\nsettle\n' |
   "$PROGRAM" db > out

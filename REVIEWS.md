@@ -1,5 +1,62 @@
 # Reviews
 
+## 2027-01-08, of b989302
+The code is as the last review found it, so that review's bug stands. This one found two more, both about
+speed, and both need a large table. No wrong answer or lost data was found.
+
+### Bug 1: a `find` in a transaction is slowed by every row that the transaction has taken out of its answer
+A transaction marks a million jobs as done. It then adds 500 more, and finds and finishes each:
+
+    awk -v n=1000000 -v m=500 'BEGIN {
+      print "create table jobs state\nwant index jobs.i on state\nsettle\nstart s\ns: begin"
+      for (i = 0; i < n; i++) print "s: insert jobs " i " state=todo"
+      print "s: commit\ns: begin"
+      for (i = 0; i < n; i++) print "s: update jobs " i " state=done"
+      for (i = n; i < n + m; i++)
+        print "s: insert jobs " i " state=todo\ns: find jobs.i todo\ns: update jobs " i " state=done"
+      print "s: commit"
+    }' | tmp/main db > /dev/null
+
+That should take a few seconds, since each `find` returns one row, and nobody else writes. It takes 192 s,
+which is about 0.4 s for each `find`. With `m=0` it takes 3 s. With a `commit` and a `begin` after the
+million updates it takes 5 s, and finds the same rows. README.md names only `scan`, `commit` and a first
+`find` as slow in a long transaction.
+
+### Bug 2: a unique index that has many entries with one value is slow to refuse a write
+Start from the folder that the last review's first command leaves, in which a write-only unique index has a
+million entries for "x". Then, with the default options:
+
+    awk 'BEGIN { print "start s"; for (i = 1; i <= 100000; i++) print "s: insert t -" i " a=x" }' |
+      tmp/main db > /dev/null
+
+Each insert is rightly refused with `u already has "x"`. That should take seconds, since one entry is
+enough to refuse it, and nothing is saved. It takes 236 s. The same inserts with a different value each
+take 7 s, though they're all saved. No purge runs here, so check this case too once that bug is mended.
+
+### For the owner to decide
+- **A script whose lines end in a lone CR can do the wrong thing, as well as nothing.**
+  `create table v a b\rstart s\rstatus\r` exits with 0, and makes a table with the columns
+  `a b start s status`, which can't be dropped.
+- **A value can't hold a direction mark,** such as U+200E or U+200F, which pasted Arabic or Hebrew text may
+  have. The whole script is unreadable, with "a value can't hold a control character", and no escape can
+  spell one.
+
+### What was tried
+- 4,000 random folders, each written by three runs drawn from this build and five earlier ones, oldest
+  first. After each run, this build showed the same status and dump, and then kept elements at random and
+  settled with a clean audit. Where the last two builds ran a script on a recent folder, this one printed
+  the same.
+- 1,950 real faults: a kill, an I/O error and a lasting full disk at each call that opens, reads, writes,
+  syncs or renames a file. The run had sweeps, keeps and snapshots, and began after a finished run or a
+  killed one. Every folder reopened with all that was printed, and at most one more statement.
+- Folders that have had a checkpoint: cuts, flipped bits, missing files, a backup copied over them, and all
+  343 mixes of the three files from seven dates. Only the known gap, a killed run's log cut short, lost rows
+  without a refusal.
+- Every Unicode character as a value. Each one that's accepted came back the same, and in order in its index.
+- Odd folder names, a damaged or linked tables.count, closed standard streams, and a script from a pipe.
+- Speed: keys that differ only in their high bits, falling keys, an emptied table, 50,000 delayed refreshes,
+  300 drops and keeps, a 50 MB value, and another server's commits during a long transaction.
+
 ## 2027-01-07, of 5f1f449
 One bug, which is about speed. No wrong answer or lost data was found, apart from the gaps below.
 

@@ -1001,3 +1001,36 @@ test "a keep without index or field makes a script unreadable" with scenarios {
     }
   })
 }
+
+test "a lone CR ends a statement" with scenarios {
+  with_empty_folder(() => {
+    expect run_command("db", input: "create table v a b\rstart s\rstatus\r") == CommandResult {
+      stdout: """
+        created table v
+        s: started at version 1
+        version 1, tick 0
+        table v (a b): 0 rows
+        server s: version 1, lease ends at tick 10
+
+        """,
+    }
+  })
+}
+
+test "a lone CR ends a comment, and line ends may be mixed" with scenarios {
+  script = "# hi\rcreate table v a\r# next\r\nstart s # one server\rs: insert v 1 a=x\r\r\n\ndump v"
+  with_empty_folder(() => {
+    expect run_command("db", input: script)
+      == CommandResult { stdout: "created table v\ns: started at version 1\ns: ok\nv 1 a=\"x\"\n" }
+  })
+}
+
+test "a lone CR counts toward a mistake's line, and a quoted value can't span one" with scenarios {
+  script = "status\rstatus\r\n\rs: insert v 1 a=\"x\ry\"\n"
+  with_empty_folder(() => {
+    expect run_command("db", input: script) == CommandResult {
+      exit_code: 2,
+      stderr: "steps: line 4, column 19: expected a closing quote\n",
+    }
+  })
+}

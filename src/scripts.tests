@@ -215,3 +215,62 @@ test "a statement about one row has a whole word for its table, and the next for
     }
   }
 }
+
+const line_ends: List<Text> = ["\n", "\r\n", "\r"]
+
+// Other programs end a line at each of these.
+const false_ends: List<Text> = ["\u{b}", "\u{c}", "\u{1e}", "\u{85}", "\u{2028}", "\u{2029}"]
+
+// Returns a line without its end. It may be blank, or have a comment or a mistake.
+fn any_line(edit rng: random.Rng) -> Text {
+  sample = sample_lines[rng.below(sample_lines.size)]
+  match rng.below(12) {
+    0 | 1 => ""
+    2 => "# {sample}"
+    3 => "{sample} # \"why"
+    4 => `a: find t.i "open`
+    5 => mistyped_line(edit rng).replace("\r", "")
+    else => sample
+  }
+}
+
+// What a script should come to: each line's statement, or else the first mistake.
+fn parse_each(lines: [Text]) -> List<Statement> {
+  var statements = List<Statement>()
+  for at, line in lines {
+    statements += parse(line) catch e { fail SyntaxError { ..e, line: at + 1 } }
+  }
+
+  statements
+}
+
+test "a script reads as its lines do alone, whatever mix of ends they have" (seed: u32) {
+  var rng = random.new(u64(seed))
+  for _ in 0..100 {
+    var lines = List<Text>(), script = ""
+    for left in reverse 0..rng.below(8) {
+      line = any_line(edit rng)
+      lines.push(line)
+      script.add(line)
+
+      // An LF straight after a CR would be part of the same end.
+      ends = line_ends.filter(end => end != "\n" or not script.ends_with("\r"))
+      if left > 0 or rng.below(2) == 0 { script.add(ends[rng.below(ends.size)]) }
+    }
+
+    if rng.below(4) == 0 { script = "\u{feff}{script}" }
+    statements = parse_each(lines) catch e {
+      expect mistake_in(script) == "{e.line}:{e.column}: {e.message}"
+      continue
+    }
+
+    expect parse(script) == statements
+  }
+}
+
+test "nothing else ends a line" {
+  other = each(false_ends)
+  expect parse("# hi{other}status").is_empty()
+  expect mistake_in("status{other}status").starts_with("1:")
+  expect mistake_in("# hi{other}\nfly") == "2:1: expected a statement"
+}

@@ -31,6 +31,7 @@
 15. A field that's kept has every value that it had before the drop, apart from what servers have
     written since.
 16. `keep` itself changes no row, no entry and no other element, and publishes no version.
+17. A script does the same thing whether its lines end in LF, CR LF or CR.
 
 ## Other rules that a user would notice
 - The engine reverses a change only when the backfill of a unique index finds a duplicate, or

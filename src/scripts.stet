@@ -39,7 +39,8 @@ const quote_or_hash = ascii_set(`"#`)
 
 pub fn parse(script: Str) -> List<Statement> {
   var statements = List<Statement>()
-  for index, line in script.lines() {
+  source = with_lf_ends(script)
+  for index, line in source.lines() {
     var input = scan.new(line, scan.Comments { line: "#" })
     {
       if line.has('#') { check_comment_start(line) }
@@ -53,6 +54,9 @@ pub fn parse(script: Str) -> List<Statement> {
 
   statements
 }
+
+// LF, CR LF and a lone CR each end one line, but `lines` knows only the first two.
+fn with_lf_ends(script: Str) -> Text { script.replace("\r\n", "\n").replace("\r", "\n") }
 
 // The scanner takes the first # outside quotes for a comment, so refuse one that can't start one.
 fn check_comment_start(line: Str) {

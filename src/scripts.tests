@@ -76,7 +76,7 @@ test "a # that's outside quotes and follows no space or tab is reported where it
     ("create table t x", " y"),
     ("a: ins", "ert t 1"),
     ("tick", "5"),
-    ("tick\r", ""),
+    ("tick\u{c}", ""),
     ("\u{c}", ""),
   )
 
@@ -92,7 +92,7 @@ test "a # after a space is a comment, even if it was meant for the value" {
 test "a key needs a space or a tab just before it" {
   head = "a: {each("insert", "update", "delete", "get")} t"
   key = each("-1", "+1")
-  for gap in ["", "\r", " \u{c}"] {
+  for gap in ["", "\u{c}", " \u{c}"] {
     expect mistake_in("{head}{gap}{key}")
       == "1:{head.size + gap.size + 1}: expected a space before the key"
   }
@@ -103,7 +103,7 @@ test "a key needs a space or a tab just before it" {
 test "a default, or a value to find, needs a space or a tab just before it" {
   head = each("want field t.f default", "a: find t.i", `a: find t.i "p"`)
   word = each("-1", `"q"`)
-  for gap in ["", "\r", " \u{c}"] {
+  for gap in ["", "\u{c}", " \u{c}"] {
     expect mistake_in("{head}{gap}{word}")
       == "1:{head.size + gap.size + 1}: expected a space before the value"
   }
@@ -167,7 +167,9 @@ fn mistyped_line(edit rng: random.Rng) -> Text {
   line
 }
 
-fn may_have_comment(line: Str) -> Bool {
+// A typo may be a CR, which ends any comment before it.
+fn may_end_in_comment(text: Str) -> Bool {
+  line = text.cut_last('\r').1 else text
   line.starts_with("#") or line.contains(" #") or line.contains("\t#")
 }
 
@@ -178,7 +180,7 @@ test "nothing in a line is ignored but spacing and a comment" (seed: u32) {
     line = mistyped_line(edit rng)
     for at in 0..=line.size {
       marked = line[..at] + "\u{1}" + line[at..]
-      if mistake_in(marked) == "none" { expect may_have_comment(line[..at]) }
+      if mistake_in(marked) == "none" { expect may_end_in_comment(line[..at]) }
     }
   }
 }
@@ -189,7 +191,8 @@ test "a comment changes no statement, whatever it holds" (seed: u32) {
     line = mistyped_line(edit rng)
     statements = parse(line) catch _ { continue }
     for blank in [" ", "\t"] {
-      expect parse("{line}{blank}#{mistyped_line(edit rng)}") == statements
+      comment = mistyped_line(edit rng).replace("\r", "")
+      expect parse("{line}{blank}#{comment}") == statements
     }
   }
 }

@@ -20,6 +20,9 @@ awk -v rows=$rows 'BEGIN {
   print "s: commit"
 }' | run db
 
+awk 'BEGIN { print "start s"; for (i = 1; i <= 100000; i++) print "s: insert t -" i " a=x" }' | run db
+test "$(grep -c 'refused: u already has "x"' out)" = 100000
+
 # Opening the folder replays these ticks.
 echo 'tick 100000' | run db --batch 1
 grep -q 'reversing index t.u: rows 0 and 1 both have "x"' out

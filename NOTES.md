@@ -32,6 +32,7 @@
     written since.
 16. `keep` itself changes no row, no entry and no other element, and publishes no version.
 17. A script does the same thing whether its lines end in LF, CR LF or CR.
+18. Writing a row, refusing it or sweeping it doesn't go through all the entries that share its value.
 
 ## Other rules that a user would notice
 - The engine reverses a change only when the backfill of a unique index finds a duplicate, or

@@ -186,7 +186,7 @@ test "a row may keep a duplicate value until the backfill finds it" {
   var database = before_backfill()
   database.apply(commit_at(3, [(3, :put(named("Ann")))]))
   database.apply(commit_at(3, [(1, :update(named("Ann")))]))
-  expect database.tables["users"].indexes["by_name"].keys_with(just("Ann")) == [1, 3]
+  expect database.tables["users"].indexes["by_name"].keys_starting_with(just("Ann")) == [1, 3]
 }
 
 test "a unique index refuses a duplicate in a commit that writes two tables" {

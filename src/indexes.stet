@@ -117,13 +117,12 @@ pub proof fn Index.fits_other_rows(self, was: Index, rows: Rows, key: Int) {
   claim every other: Int { other == key or @fits(other, rows.get(other)) }
 }
 
-// Returns the keys of the entries with just these values, in order.
-pub fn Index.keys_with(self, values: Values) -> List<Int> {
+// Returns whether a row that isn't ignored has an entry with just these values. It stops at the
+// first, since even a unique index may have any number of them before it's public.
+pub fn Index.holds(self, values: Values, is_ignored: fn(Int) -> Bool) -> Bool {
   claim if @entries.is_valid() {
-    every key: Int { result.has(key) == @entries.has((values, key)) }
+    result == any key: Int { @entries.has((values, key)) and not is_ignored(key) }
   }
-
-  claim if @entries.is_valid() { is_ascending(result) }
 
   first = (values, Int.min_value())
   last = (values, Int.max_value())
@@ -133,10 +132,12 @@ pub fn Index.keys_with(self, values: Values) -> List<Int> {
   }
 
   prove if @entries.is_valid() {
-    every entry in matching.entries() { entry.key.0 == values }
+    every entry in matching.entries() {
+      entry.key.0 == values and @entries.has((values, entry.key.1))
+    }
   }
 
-  matching.map(((_, key), _) => key)
+  matching.any(((_, key), _) => not is_ignored(key))
 }
 
 // Returns the keys of the entries that start with these values, in order.

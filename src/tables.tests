@@ -38,7 +38,7 @@ test "a backfill covers rows that change ahead of it and behind it" {
   users.advance()
   expect users.indexes["by_name"].rollout.stage == :public
   expect users.entries() == [("Amy", 1), ("Bob", 0), ("Bob", 2)]
-  expect users.indexes["by_name"].keys_with(just("Bob")) == [0, 2]
+  expect users.indexes["by_name"].keys_starting_with(just("Bob")) == [0, 2]
 }
 
 test "a purge empties an index before the index is removed" {

@@ -48,7 +48,8 @@ fn has_duplicate(index: Index, rows: Rows, keys: [Int]) -> Bool {
   index.is_unique and keys.any(key => {
     index.columns.read(rows.get(key)) is some(values)
       and not values.has_null()
-      and index.keys_with(values).size > 1
+      and index.holds(values, other => other == key)
+      and index.entries.has((values, key))
   })
 }
 
@@ -176,9 +177,7 @@ pub fn Table.clash(self, view: View, index: Index, edits: Map<Int, Edit>) -> Val
       }
     }
 
-    if holders[values] > 1 or index.keys_with(values).any(key => not edits.has(key)) {
-      return values
-    }
+    if holders[values] > 1 or index.holds(values, key => edits.has(key)) { return values }
   }
 
   prove if @rows.is_valid() and index.entries.is_valid() {

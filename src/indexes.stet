@@ -281,7 +281,8 @@ pub fn Index.would_miss_duplicate(self) -> Bool {
 // Two rows that have the same values, none of which is null.
 pub data Duplicate { values: Values, first_key: Int, second_key: Int }
 
-pub fn Index.duplicates(self) -> List<Duplicate> {
+// Returns them in the order of their entries.
+pub fn Index.duplicates(self, stops_at_first: Bool = false) -> List<Duplicate> {
   claim if @entries.is_valid() { result.is_empty() == not @has_shared_value() }
 
   var found = List<Duplicate>(), last: (Values, Int)? = none
@@ -299,6 +300,7 @@ pub fn Index.duplicates(self) -> List<Duplicate> {
 
     if last is some((values, first_key)) and values == entry.key.0 and not values.has_null() {
       found.push(Duplicate { values, first_key, second_key: entry.key.1 })
+      if stops_at_first { break }
     }
 
     last = entry.key

@@ -577,3 +577,48 @@ test "a find agrees with its reader's scan, even in a transaction that can't com
     }
   }
 }
+
+// Server c has no transaction and the same version as a, so it sees what a reads from the table.
+test "a repeated find is refused exactly while its committed answer differs from the first" (
+  seed: u32,
+) {
+  mix = several_columns[Int(seed) % several_columns.size]
+  var rng = random.new(u64(seed)), trial = new_trial(1, mix)
+  for line in ["want field t.plan default p0", "settle"] { _ = trial.run(line) }
+  for index in mix.indexes { trial.want_index("t", index, is_unique: false) }
+  for line in ["settle", "start a", "start b", "start c"] { _ = trial.run(line) }
+
+  for _ in 0..20 {
+    for line in ["a: abort", "a: refresh", "b: refresh", "c: refresh", "a: begin"] {
+      _ = trial.run(line)
+    }
+
+    finds = mix.indexes.map(index => mix.random_find(edit rng, index))
+    var first_answers = Map<Text, List<Text>>()
+    for _ in 0..30 {
+      operation = mix.random_operation(edit rng)
+      if rng.below(5) == 0 {
+        _ = trial.run(
+          ["tick", "tick", "want field t.more default m", "drop field t.more"][rng.below(4)]
+        )
+      } else if operation is not :scan | :find(_, _) {
+        _ = trial.ask(["a", "b"][rng.below(2)], operation.source(["t", "t", "u"][rng.below(3)]))
+      }
+
+      find = finds[rng.below(finds.size)]
+      source = find.source("t")
+      committed = trial.ask("c", source)
+      found = trial.ask("a", source)
+      if committed[0].starts_with("refused") {
+        expect found == committed
+      } else if first_answers.get_or_insert(source, committed) != committed {
+        expect found == ["refused: another transaction changed what this one read"]
+      } else if find is :find(index, values) {
+        var twin = copy trial
+        scanned = twin.ask("a", "scan t")
+        expected = scanned.filter(line => shows_leading(line, columns_of(index), values))
+        expect found.filter(line => line != "no rows") == expected
+      }
+    }
+  }
+}

@@ -1034,3 +1034,147 @@ test "a lone CR counts toward a mistake's line, and a quoted value can't span on
     }
   })
 }
+
+test "a value with several entries is refused, unless the commit takes them all away"
+    with scenarios {
+  with_empty_folder(() => {
+    check_run(
+      "db --lease 2 --batch 1",
+      """
+        > create table t a b
+        created table t
+        > start s
+        s: started at version 1
+        > s: insert t 1 a=x
+        s: ok
+        > s: insert t 2 a=x
+        s: ok
+        > s: insert t 3 a=x
+        s: ok
+        > want unique index t.u on a
+        plan for index t.u: delete-only, write-only, backfill, public
+        > tick
+        tick 1: version 2: index t.u is delete-only
+        > s: refresh
+        s: at version 2
+        > tick
+        tick 2: version 3: index t.u is write-only
+        > s: refresh
+        s: at version 3
+        > s: update t 1 b=y
+        s: ok
+        > s: update t 2 b=y
+        s: ok
+        > s: insert t -1 a=x
+        s: refused: u already has "x"
+        > s: begin
+        s: began at version 3
+        > s: delete t 1
+        s: ok
+        > s: insert t -1 a=x
+        s: ok
+        > s: commit
+        s: refused: u already has "x"
+        > s: begin
+        s: began at version 3
+        > s: delete t 1
+        s: ok
+        > s: update t 2 a=z
+        s: ok
+        > s: insert t -1 a=x
+        s: ok
+        > s: commit
+        s: committed
+        > s: update t 3 b=y
+        s: ok
+        > dump t
+        t -1 a="x"
+        t 2 a="z" b="y"
+        t 3 a="x" b="y"
+        t.u "x" -> -1
+        t.u "x" -> 3
+        t.u "z" -> 2
+        > kill s
+        s: killed
+        > settle
+        tick 3: version 4: index t.u is backfill
+        tick 4: backfill of index t.u: 1 row
+        tick 4: reversing index t.u: rows -1 and 3 both have "x"
+        tick 4: version 5: index t.u is delete-only
+        tick 5: version 6: index t.u is purge
+        tick 6: purge of index t.u: 1 row
+        tick 7: purge of index t.u: 1 row
+        tick 8: purge of index t.u: 1 row, done
+        tick 8: version 7: index t.u is absent
+        > dump t
+        t -1 a="x"
+        t 2 a="z" b="y"
+        t 3 a="x" b="y"
+        > audit
+        audit: clean
+        """,
+    )
+  })
+}
+
+test "a repeated find follows its own edits, until another commit changes its answer"
+    with scenarios {
+  with_empty_folder(() => {
+    check_run(
+      "db",
+      """
+        > create table jobs state
+        created table jobs
+        > want index jobs.i on state
+        plan for index jobs.i: delete-only, write-only, backfill, public
+        > settle
+        tick 1: version 2: index jobs.i is delete-only
+        tick 2: version 3: index jobs.i is write-only
+        tick 3: version 4: index jobs.i is backfill
+        tick 4: backfill of index jobs.i: 0 rows, done
+        tick 4: version 5: index jobs.i is public
+        > start s
+        s: started at version 5
+        > start o
+        o: started at version 5
+        > s: insert jobs 1 state=todo
+        s: ok
+        > s: insert jobs 2 state=todo
+        s: ok
+        > s: begin
+        s: began at version 5
+        > s: update jobs 1 state=done
+        s: ok
+        > s: delete jobs 2
+        s: ok
+        > s: find jobs.i todo
+        s: no rows
+        > s: insert jobs 3 state=todo
+        s: ok
+        > s: find jobs.i todo
+        s: jobs 3 state="todo"
+        > s: update jobs 3 state=done
+        s: ok
+        > s: update jobs 1 state=todo
+        s: ok
+        > s: find jobs.i todo
+        s: jobs 1 state="todo"
+        > o: insert jobs 8 state=held
+        o: ok
+        > s: find jobs.i todo
+        s: jobs 1 state="todo"
+        > o: insert jobs 9 state=todo
+        o: ok
+        > s: find jobs.i todo
+        s: refused: another transaction changed what this one read
+        > s: commit
+        s: refused: another transaction changed what this one read
+        > s: scan jobs
+        s: jobs 1 state="todo"
+        s: jobs 2 state="todo"
+        s: jobs 8 state="held"
+        s: jobs 9 state="todo"
+        """,
+    )
+  })
+}

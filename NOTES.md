@@ -13,7 +13,7 @@
 3. Nobody can read a new index or field until every writer maintains it and every older row has
    been filled in.
 4. A change that is dropped or reversed, and isn't kept, leaves nothing behind.
-5. A transaction commits whole or not at all, and as if it had run alone.
+5. A transaction commits whole or not at all, and as if it had run alone, however often it repeats a find.
 6. Whatever was reported as done survives a kill or a power cut, and a change carries on from there.
 7. The engine never leaves a server behind while its lease lasts, and never waits for it longer.
 8. While anybody can read a unique index, no two rows agree in all of its columns, unless one of those
@@ -33,6 +33,8 @@
 16. `keep` itself changes no row, no entry and no other element, and publishes no version.
 17. A script does the same thing whether its lines end in LF, CR LF or CR.
 18. Writing a row, refusing it or sweeping it doesn't go through all the entries that share its value.
+19. While nobody else changes the table or the schema, repeating a find doesn't get slower with the rows
+    that its transaction has deleted, or updated out of its answer.
 
 ## Other rules that a user would notice
 - The engine reverses a change only when the backfill of a unique index finds a duplicate, or

@@ -41,6 +41,16 @@ pub Change is Bytes {
 
 pub Database is Bytes { is_saved = true }
 
+// Returns whether the change may alter this table, or how a version sees it.
+pub fn Change.touches(self, table: Text) -> Bool {
+  match self {
+    :create_table(named, _) | :add_index(named, _, _, _) | :add_field(named, _, _) => named == table
+    :drop(named, _) | :keep(named, _) | :sweep(named, _, _) => named == table
+    :publish_bounded | :publish_unbounded => true
+    :commit(_, writes) => writes.has(table)
+  }
+}
+
 pub spec fn Database.is_sound(self) -> Bool {
   every _, table in @tables { table.is_sound() }
 }
@@ -150,13 +160,22 @@ spec fn Database.has_done_only(self, was: Database, change: Change) -> Bool {
   }
 }
 
+// True if each table that the change doesn't touch is as it was, at the same version.
+spec fn Database.keeps_untouched_tables(self, was: Database, change: Change) -> Bool {
+  every name: Text {
+    change.touches(name)
+      or (@version == was.version and identical(@tables.get(name), was.tables.get(name)))
+  }
+}
+
 // True if the rows and the schema differ from the earlier ones only as this change allows.
 pub spec fn Database.results_from(self, was: Database, change: Change) -> Bool {
-  if change is :commit(version, writes) {
-    @has_only_writes(was, version, writes)
-  } else {
-    @keeps_data_of(was) and @has_done_only(was, change)
-  }
+  @keeps_untouched_tables(was, change)
+    and if change is :commit(version, writes) {
+      @has_only_writes(was, version, writes)
+    } else {
+      @keeps_data_of(was) and @has_done_only(was, change)
+    }
 }
 
 // Only a new version can take a field from its readers.
@@ -242,6 +261,9 @@ pub fn Database.apply(edit self, change: Change) {
   claim if succeeds and (old self).is_sound() and change is :sweep(name, element, _) {
     @tables[name].reverses_only_for_duplicate((old @tables)[name], element)
   }
+
+  // A change leaves alone the tables that it doesn't touch.
+  claim if succeeds and (old self).is_sound() { @keeps_untouched_tables(old self, change) }
 
   // No row above its last key keeps a sweep from finishing.
   claim if succeeds and (old self).is_sound() and change is :sweep(name, element, _) {

@@ -116,6 +116,10 @@ pub proof fn a_find_agrees_with_a_scan(
   }
 }
 
+// Whether a find still has the committed rows that it first read. If so, this lists their keys, but
+// may leave out any that the transaction has edited.
+type Verdict = changed | unchanged(keys: List<Int>)
+
 pub type Transaction {
   pub readonly version: Int,
   writes: Writes = Map(),
@@ -125,6 +129,9 @@ pub type Transaction {
 
   // One for each table and leading columns that a find has searched since the table was edited.
   lookups: Map<(Text, Columns), Lookup> = Map(),
+
+  // One for each find in an edited table since a change last touched that table.
+  verdicts: Map<Text, Map<Query, Verdict>> = Map(),
 }
   // A transaction keeps its version, and never forgets or revises what it has read.
   claim every method {
@@ -133,8 +140,44 @@ pub type Transaction {
     }
   }
 
-// True if each lookup has every edited row under what it would have in this database.
+// True if nothing that the transaction keeps to speed up its finds is out of date.
 pub spec fn Transaction.is_in_step(self, database: Database) -> Bool {
+  @has_right_lookups(database) and every table: Text { @has_right_verdicts(database, table) }
+}
+
+// True if each of the table's verdicts is what reading this database would show.
+spec fn Transaction.has_right_verdicts(self, database: Database, table: Text) -> Bool {
+  every query: Query {
+    if @verdicts.get(table)?.get(query) is some(verdict) {
+      database.version - 1 <= @version <= database.version
+        and database.tables.get(table) is some(stored)
+        and query.is_readable(stored, database.view_of(@version))
+        and @reads.has((table, query))
+        and (verdict is :unchanged(_)) == @has_current_read(database, table, query)
+        and if verdict is :unchanged(keys) { @lists_unedited(database, table, query, keys) }
+    }
+  }
+}
+
+// True if each committed row that the query selects has one of these keys, or has been edited.
+spec fn Transaction.lists_unedited(
+  self,
+  database: Database,
+  table: Text,
+  query: Query,
+  keys: [Int],
+) -> Bool {
+  every key: Int {
+    if database.tables.get(table) is some(stored)
+        and stored.is_sound()
+        and Sight { table: stored, view: database.view_of(@version) }.selects(query, key) {
+      keys.has(key) or @edit_of(table, key) is not none
+    }
+  }
+}
+
+// True if each lookup has every edited row under what it would have in this database.
+spec fn Transaction.has_right_lookups(self, database: Database) -> Bool {
   every (name, columns), lookup in @lookups {
     database.tables.get(name) is some(table)
       and @writes.get(name) is some(edits)
@@ -148,7 +191,7 @@ spec fn Transaction.stays_in_step(self, was: Transaction, database: Database) ->
   }
 }
 
-// True if the transaction is in step, apart from the rows that someone else has written.
+// True if the lookups are right, apart from the rows that someone else has written.
 spec fn Transaction.lacks_only(self, database: Database, writes: Writes) -> Bool {
   every (name, columns), lookup in @lookups {
     database.tables.get(name) is some(table)
@@ -163,11 +206,14 @@ spec fn Transaction.lacks_only(self, database: Database, writes: Writes) -> Bool
 
 // True if the transaction will be in step once it has noticed the database's last change.
 pub spec fn Transaction.is_in_step_but_for(self, database: Database, change: Change) -> Bool {
-  match change {
-    :commit(_, writes) => @lacks_only(database, writes)
-    :publish_bounded | :publish_unbounded => true
-    else => @is_in_step(database)
-  }
+  (every table: Text {
+    change.touches(table) or @has_right_verdicts(database, table)
+  })
+    and match change {
+      :commit(_, writes) => @lacks_only(database, writes)
+      :publish_bounded | :publish_unbounded => true
+      else => @has_right_lookups(database)
+    }
 }
 
 // A change puts a transaction out of step only in the ways that `notice` looks for.
@@ -281,28 +327,25 @@ spec fn Transaction.has_added(self, was: Transaction, table: Text, key: Int, cha
 
 // Answers a query from the committed rows and this transaction's own edits.
 pub fn Transaction.select(edit self, database: Database, table_name: Str, query: Query) -> Answer {
-  claim succeeds == (old self).may_ask(database, Text(table_name), query)
-  claim if succeeds { @has_current_read(database, Text(table_name), query) }
+  spec is_up_to_date = query is not :by_index(_, _) or (old self).is_in_step(database)
+  claim if is_up_to_date {
+    succeeds == (old self).may_ask(database, Text(table_name), query)
+  }
+
+  claim if is_up_to_date and succeeds { @has_current_read(database, Text(table_name), query) }
   claim identical(@writes, old @writes)
   claim @stays_in_step(old self, database)
-  claim if succeeds
-      and database.is_sound()
-      and database.keeps_unique()
-      and (query is not :by_index(_, _) or (old self).is_in_step(database)) {
+  claim if is_up_to_date and succeeds and database.is_sound() and database.keeps_unique() {
     is_answer(result, @sight(database, Text(table_name)), query)
   }
 
   view = database.view_at(@version)
   table = database.table(table_name)
-  committed = committed_answer(table, view, query)
-  if @reads.get_or_insert((Text(table_name), copy query), committed) != committed {
-    fail Refusal.conflict
-  }
-
-  if not @writes.has(table_name) { return committed }
-  edited_keys: List<Int> = match query {
-    :by_key(key) => [key]
+  if not @writes.has(table_name) { return @read(database, table_name, query) }
+  keys = match query {
+    :by_key(key) => keys_of(@read(database, table_name, query)) + [key]
     :by_index(name, leading) => {
+      unedited = @unedited_keys(database, table_name, query)
       columns = table.indexes[name].columns
       searched = columns.leading(leading)
       spec sight = @sight(database, Text(table_name))
@@ -321,12 +364,66 @@ pub fn Transaction.select(edit self, database: Database, table_name: Str, query:
         edit_starts_alike(sight, key, columns, searched, leading)
       }
 
-      @keys_given(database, table_name, searched, leading)
+      unedited + @keys_given(database, table_name, searched, leading)
     }
-    :all => @writes[table_name].keys()
+    :all => keys_of(@read(database, table_name, query)) + @writes[table_name].keys()
   }
 
-  answer_among(keys_of(committed) + edited_keys, table, view, query, @writes[table_name])
+  answer_among(keys, table, view, query, @writes[table_name])
+}
+
+// Answers a query from the committed rows, unless they gave it another answer before.
+fn Transaction.read(edit self, database: Database, table: Str, query: Query) -> Answer {
+  claim succeeds == (old self).may_ask(database, Text(table), query)
+  claim if succeeds { @has_current_read(database, Text(table), query) }
+  claim if succeeds and database.is_sound() {
+    is_answer(
+      result,
+      Sight { table: database.tables[table], view: database.view_of(@version) },
+      query,
+    )
+  }
+
+  claim identical(self, Transaction { ..old self, reads: @reads })
+  claim if (old self).is_in_step(database) { @is_in_step(database) }
+
+  committed = committed_answer(database.table(table), database.view_at(@version), query)
+  if @reads.get_or_insert((Text(table), copy query), committed) != committed {
+    fail Refusal.conflict
+  }
+
+  committed
+}
+
+// Returns the keys of the rows that `read` would return, less those that this transaction has
+// edited. Until a change touches the table, a repeat reads nothing, and meets no key that it left
+// out before.
+fn Transaction.unedited_keys(
+  edit self,
+  database: Database,
+  table: Text,
+  query: Query,
+) -> List<Int> {
+  claim identical(@writes, old @writes)
+  spec was_in_step =
+    (old self).is_in_step(database) and database.version - 1 <= old @version <= database.version
+  claim if was_in_step { @is_in_step(database) }
+  claim if was_in_step { succeeds == (old self).may_ask(database, table, query) }
+  claim if was_in_step and succeeds { @has_current_read(database, table, query) }
+  claim if was_in_step and succeeds { @lists_unedited(database, table, query, result) }
+
+  if @verdicts.get(table)?.get(query) is none {
+    verdict = Verdict.unchanged(keys_of(@read(database, table, query))) catch :conflict { :changed }
+    @verdicts.get_or_insert(table, Map())[query] = verdict
+  }
+
+  prove if was_in_step { @is_in_step(database) }
+  if edit @verdicts[table][query] is :unchanged(keys) {
+    keys.retain(key => not @writes[table].has(key))
+    return keys
+  }
+
+  fail Refusal.conflict
 }
 
 // Returns the keys of the rows that this transaction has edited, and leaves with these values.
@@ -357,8 +454,8 @@ fn Transaction.keys_given(
   @lookups[searched].keys_with(values)
 }
 
-// Keeps the lookups in step with a change that the database has just had. An update leaves other
-// columns as they're stored, so someone else's commit can alter what an edited row will have.
+// Keeps the transaction in step with a change that the database has just had. An update leaves
+// other columns as they're stored, so someone else's commit can alter what an edited row will have.
 pub fn Transaction.notice(edit self, database: Database, change: Change) {
   claim if database.is_sound() and (old self).is_in_step_but_for(database, change) {
     @is_in_step(database)
@@ -366,6 +463,7 @@ pub fn Transaction.notice(edit self, database: Database, change: Change) {
 
   claim identical(@writes, old @writes)
 
+  @verdicts.retain((table, _) => not change.touches(table))
   match change {
     :commit(_, writes) => @notice_commit(database, writes)
 
@@ -376,7 +474,9 @@ pub fn Transaction.notice(edit self, database: Database, change: Change) {
 }
 
 fn Transaction.notice_commit(edit self, database: Database, writes: Writes) {
-  claim if database.is_sound() and (old self).lacks_only(database, writes) { @is_in_step(database) }
+  claim if database.is_sound() and (old self).lacks_only(database, writes) {
+    @has_right_lookups(database)
+  }
 
   spec was_close = database.is_sound() and @lacks_only(database, writes)
   for at in 0..@lookups.size {

@@ -1178,3 +1178,68 @@ test "a repeated find follows its own edits, until another commit changes its an
     )
   })
 }
+
+test "a direction mark is stored, compared and printed like any other character" with scenarios {
+  with_empty_folder(() => {
+    check_run(
+      "db",
+      """
+        > create table t a
+        created table t
+        > want unique index t.u on a
+        plan for index t.u: delete-only, write-only, backfill, public
+        > settle
+        tick 1: version 2: index t.u is delete-only
+        tick 2: version 3: index t.u is write-only
+        tick 3: version 4: index t.u is backfill
+        tick 4: backfill of index t.u: 0 rows, done
+        tick 4: version 5: index t.u is public
+        > start s
+        s: started at version 5
+        > s: insert t 1 a="x\u{200f}"
+        s: ok
+        > s: insert t 2 a="x\u{200e}"
+        s: ok
+        > s: insert t 3 a="x\u{61c}"
+        s: ok
+        > s: insert t 4 a=x
+        s: ok
+        > s: insert t 5 a="x\u{200f}"
+        s: refused: u already has "x\u{200f}"
+        """,
+    )
+
+    check_run(
+      "db",
+      """
+        > start s
+        s: started at version 5
+        > s: find t.u "x\u{200f}"
+        s: t 1 a="x\u{200f}"
+        > s: find t.u x
+        s: t 4 a="x"
+        > dump t
+        t 1 a="x\u{200f}"
+        t 2 a="x\u{200e}"
+        t 3 a="x\u{61c}"
+        t 4 a="x"
+        t.u "x" -> 4
+        t.u "x\u{61c}" -> 3
+        t.u "x\u{200e}" -> 2
+        t.u "x\u{200f}" -> 1
+        > audit
+        audit: clean
+        """,
+    )
+  })
+}
+
+test "a direction override still makes a script unreadable" with scenarios {
+  script = "create table t a\nstart s\ns: insert t 1 a=\"x\u{202e}y\"\n"
+  with_empty_folder(() => {
+    expect run_command("db", input: script) == CommandResult {
+      exit_code: 2,
+      stderr: "steps: line 3, column 19: a value can't hold a control character\n",
+    }
+  })
+}

@@ -111,9 +111,38 @@ test "a default, or a value to find, needs a space or a tab just before it" {
   expect parse("{head}\t{word}") == parse("{head} {word}")
 }
 
+// The characters that README.md says a value can't hold.
+fn is_forbidden(c: Char) -> Bool {
+  Int(c) is 0..=0x1f | 0x7f..=0x9f | 0x2028..=0x202e | 0x2066..=0x2069 | 0x10fe80..=0x10feff
+}
+
+test "a quoted value can hold every character but the forbidden ones" {
+  var allowed = ""
+  for code in 0..=0x10ffff {
+    c = Char.of(u32(code)) else continue
+    if not is_forbidden(c) {
+      allowed.push_char(c)
+    } else if c is '\n' | '\r' {
+      expect mistake_in("a: find t.i \"x{c}\"") == "1:15: expected a closing quote"
+    } else {
+      expect mistake_in("a: find t.i \"x{c}\"") == "1:15: a value can't hold a control character"
+    }
+  }
+
+  expect parse("want field t.f default {quoted(allowed)}")
+    == [:alter(:add_field("t", "f", allowed))]
+}
+
+test "a direction mark needs quotes" {
+  mark = each("\u{200e}", "\u{200f}", "\u{61c}")
+  line = "a: insert t 1 x=word"
+  at = each(0..=line.size)
+  expect parse(line[..at] + mark + line[at..]) fails SyntaxError { .. }
+}
+
 test "a printed value reads back" (text: Text) {
   line = "a: insert users 1 name={quoted(text)}"
-  if text.chars.any(c => c.is_unsafe_to_print() or c == '\n') {
+  if text.chars.any(is_forbidden) {
     expect parse(line) fails SyntaxError { .. }
   } else {
     expect parse(line) == [:act("a", :access("users", :insert(1, named(text))))]

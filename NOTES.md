@@ -91,7 +91,6 @@
 - A field that's kept while write-only can't be indexed until it's public again. A row that was inserted
   by a server that couldn't read the field has its default.
 - A dropped element's name is free again only when the element is absent.
-- Names are ASCII letters, digits and underscores, and case matters. A value can't hold a control
-  character.
+- Names are ASCII letters, digits and underscores, and case matters.
 - Like a key, each value of a `find` and the value after `default` needs a space or a tab before it. So
   `find t.i-1` and `default-1` make a script unreadable.

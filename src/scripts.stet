@@ -218,10 +218,15 @@ fn spaced_value(edit input: Scanner) -> Text {
   text
 }
 
+// Hebrew and Arabic text needs the three direction marks, which act only as an unseen letter would.
+fn is_allowed_in_value(c: Char) -> Bool {
+  not c.is_unsafe_to_print() or c is '\u{200e}' | '\u{200f}' | '\u{61c}'
+}
+
 fn rest_of_quoted(edit input: Scanner) -> Text {
   var text = ""
   loop {
-    text.add(input.eat_chars_while(c => c is not '"' | '\\' and not c.is_unsafe_to_print()))
+    text.add(input.eat_chars_while(c => c is not '"' | '\\' and is_allowed_in_value(c)))
     if input.eat(`"`) { return text }
     if input.eat(`\"`) {
       text.add(`"`)

@@ -1,11 +1,7 @@
 # Notes
 
 ## Open questions about the spec
-- May `keep` call off the engine's own reversal of a unique index? Until a version moves the index, the
-  ticket has its backfill resume at the same row. But that row is past the duplicate, so the index could
-  become public with it, against rule 8. So it's "too late" just while two rows that the backfill has no
-  more to visit (ones that it passed, or above its last key) are duplicates. Once servers have mended
-  those, `keep` is accepted. The owner may prefer that a reversal can never be called off.
+None.
 
 ## Rules that must always hold
 1. A transaction that is more than one schema version behind can't commit.
@@ -86,10 +82,12 @@
 - A field can be indexed only once it's public, and dropped only once its indexes are gone. A table and
   its first columns can't be dropped.
 - An element that was dropped while delete-only on its way in can be kept, until a version moves it.
+- Until a version moves it, a unique index that its backfill reversed can be kept once resuming would
+  miss no duplicate: that is, none between two rows that it has passed, or that are above its last key.
 - A duplicate that a backfill has yet to reach doesn't stop a `keep`. The backfill reverses the index
   when it gets there, even for a second time.
 - A field that's kept while write-only can't be indexed until it's public again. A row that was inserted
-  by a server that couldn't read the field has its default.
+  by a server that couldn't read the field has its default, even if that server had just deleted it.
 - A dropped element's name is free again only when the element is absent.
 - Names are ASCII letters, digits and underscores, and case matters.
 - Like a key, each value of a `find` and the value after `default` needs a space or a tab before it. So

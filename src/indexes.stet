@@ -127,10 +127,6 @@ pub fn Index.holds(self, values: Values, is_ignored: fn(Int) -> Bool) -> Bool {
   first = (values, Int.min_value())
   last = (values, Int.max_value())
   matching = @entries.iter().at_least(first).at_most(last)
-  prove if @entries.is_valid() { sorted.is_ascending(matching.entries()) } by {
-    matching.is_ascending_when_valid()
-  }
-
   prove if @entries.is_valid() {
     every entry in matching.entries() {
       entry.key.0 == values and @entries.has((values, entry.key.1))

@@ -10,6 +10,7 @@ fn Engine.pass_time(edit self, end: Int?) {
   var is_stuck = false, last_wait = ""
   while if end is some(last) { @now < last } else { @is_changing() } {
     invariant @changes_returned() == (old self).changes_returned()
+    invariant if (old self).is_sound() { @is_sound() }
 
     // After a tick in which nothing could be done, skip to the next at which something might be.
     @now = if is_stuck { @next_event(end) } else { @now + 1 }

@@ -130,7 +130,8 @@ pub type Transaction {
   // One for each table and leading columns that a find has searched since the table was edited.
   lookups: Map<(Text, Columns), Lookup> = Map(),
 
-  // One for each find in an edited table since a change last touched that table.
+  // One for each find that has met an edited row or a conflict since a change last touched its
+  // table.
   verdicts: Map<Text, Map<Query, Verdict>> = Map(),
 }
   // A transaction keeps its version, and never forgets or revises what it has read.
@@ -396,8 +397,7 @@ fn Transaction.read(edit self, database: Database, table: Str, query: Query) -> 
 }
 
 // Returns the keys of the rows that `read` would return, less those that this transaction has
-// edited. Until a change touches the table, a repeat reads nothing, and meets no key that it left
-// out before.
+// edited. Until a change touches the table, a repeat meets no key that was left out before.
 fn Transaction.unedited_keys(
   edit self,
   database: Database,
@@ -412,18 +412,27 @@ fn Transaction.unedited_keys(
   claim if was_in_step and succeeds { @has_current_read(database, table, query) }
   claim if was_in_step and succeeds { @lists_unedited(database, table, query, result) }
 
-  if @verdicts.get(table)?.get(query) is none {
-    verdict = Verdict.unchanged(keys_of(@read(database, table, query))) catch :conflict { :changed }
-    @verdicts.get_or_insert(table, Map())[query] = verdict
+  verdict: Verdict = @verdicts.get(table)?.get(query)
+    else (Verdict.unchanged(keys_of(@read(database, table, query))) catch :conflict { :changed })
+  :unchanged(keys) = verdict else {
+    @verdicts.get_or_insert(table, Map())[query] = :changed
+    fail Refusal.conflict
   }
 
-  prove if was_in_step { @is_in_step(database) }
-  if edit @verdicts[table][query] is :unchanged(keys) {
-    keys.retain(key => not @writes[table].has(key))
-    return keys
+  prove if was_in_step {
+    @is_in_step(database) and @lists_unedited(database, table, query, keys)
   }
 
-  fail Refusal.conflict
+  unedited = keys.filter(key => not @writes[table].has(key))
+  prove every key in keys { unedited.has(key) or @edit_of(table, key) is not none }
+  prove if was_in_step { @lists_unedited(database, table, query, unedited) }
+
+  // A find that has lost no key needs no verdict, since reading again costs only its answer.
+  if unedited.size < keys.size {
+    @verdicts.get_or_insert(table, Map())[query] = :unchanged(unedited)
+  }
+
+  unedited
 }
 
 // Returns the keys of the rows that this transaction has edited, and leaves with these values.

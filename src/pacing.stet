@@ -9,6 +9,7 @@ fn Engine.pass_time(edit self, end: Int?) {
 
   var is_stuck = false, last_wait = ""
   while if end is some(last) { @now < last } else { @is_changing() } {
+    // Each tick keeps the first two claims. The prover can find that out, but slowly.
     invariant @changes_returned() == (old self).changes_returned()
     invariant if (old self).is_sound() { @is_sound() }
 

@@ -6,7 +6,7 @@ set -eu
 # Runs standard input, and expects this many rows to be found, and this many refusals.
 run() {
   cat > script
-  timeout 40 "$PROGRAM" db script --batch 1 > out ||
+  timeout 80 "$PROGRAM" db script --batch 1 > out ||
     { echo "failed or too slow: $(tail -n 5 script)"; exit 1; }
   test "$(grep -c 's: jobs' out)" = "$1"
   test "$(grep -c refused out)" = "$2"

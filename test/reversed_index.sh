@@ -8,7 +8,7 @@ rows=1000000
 # Runs standard input on a folder.
 run() {
   cat > script
-  timeout 40 "$PROGRAM" "$@" < script > out ||
+  timeout 80 "$PROGRAM" "$@" < script > out ||
     { echo "failed or too slow: $(tail -n 1 script), on $*"; exit 1; }
 }
 

@@ -7,6 +7,7 @@ import server/scenarios {
 }
 import ./databases { Database }
 import ./samples { by_name }
+import ./transcripts { check_run }
 
 const setup = """
   create table users name
@@ -231,13 +232,6 @@ test "whatever befalls one file, a run finds all that was saved or is refused" (
       }
     }
   })
-}
-
-// Runs the lines that start with "> " as one script, and expects the others to be printed.
-fn check_run(arguments: Str, transcript: Str) {
-  script = transcript.lines().filter_map(line => Text(try line.strip_prefix("> "))).join("\n")
-  printed = transcript.lines().filter(line => not line.starts_with("> ")).join("\n")
-  expect run_command(arguments, input: script) == CommandResult { stdout: printed + "\n" }
 }
 
 test "rising keys delay neither a backfill nor a purge, even in a later run" with scenarios {

@@ -1,5 +1,6 @@
-import ./columns { Columns }
-import ./samples { by_name, cell, just, named, on, plan, roll_out, two_users }
+import ./samples {
+  by_name, cell, just, named, on, plan, roll_out, tenant_users, two_users, users_adding_index,
+}
 
 // Returns a copy of a healthy table, to damage.
 fn finished_users() -> Table {
@@ -42,9 +43,7 @@ test "a readable unique index can't have a value twice" {
 }
 
 test "a backfill doesn't answer for the rows that it has yet to reach" {
-  var users = copy two_users().tables["users"]
-  users.indexes["by_name"] = Index { columns: on("name") }
-  for _ in 0..3 { users.advance() }
+  var users = copy users_adding_index(3).tables["users"]
   users.sweep(by_name, 1)
   expect audit(users).is_empty()
 
@@ -53,9 +52,7 @@ test "a backfill doesn't answer for the rows that it has yet to reach" {
 }
 
 test "a row above the last key needs its entry in a backfill, and can't have one in a purge" {
-  var users = copy two_users().tables["users"]
-  users.indexes["by_name"] = Index { columns: on("name") }
-  for _ in 0..3 { users.advance() }
+  var users = copy users_adding_index(3).tables["users"]
   _ = users.rows.put(3, Map.of_pairs([("name", "Cy")]))
   expect audit(users) == [:missing_entry("by_name", 3, just("Cy"))]
 
@@ -94,22 +91,13 @@ test "a duplicate is found in an index that only one of the two versions can rea
 }
 
 // Returns a table with a public unique index on two columns, and two rows of acme with no email.
-fn tenant_users() -> Table {
-  var users = Table { columns: ["tenant", "email"] }
-  for key in 1..=2 { users.write(:current, key, :put(cell("tenant", "acme"))) }
-  users.indexes["by_name"] = Index {
-    columns: Columns { first: "tenant", rest: ["email"] },
-    is_unique: true,
-  }
-
-  for _ in 0..3 { users.advance() }
-  users.sweep(by_name, 9)
-  users.advance()
-  users
+fn acme_users() -> Table {
+  acme = cell("tenant", "acme")
+  tenant_users([acme, acme], is_unique: true).tables["users"]
 }
 
 test "an entry that's wrong only in a later column is found" {
-  var users = tenant_users()
+  var users = acme_users()
   _ = users.rows.put(1, Map.of_pairs([("tenant", "acme"), ("email", "")]))
   expect messages(users) == [
     `by_name has an orphaned entry "acme" null -> 1`,
@@ -118,7 +106,7 @@ test "an entry that's wrong only in a later column is found" {
 }
 
 test "entries that agree in every column are duplicates, unless they have a null" {
-  var users = tenant_users()
+  var users = acme_users()
   expect audit(users).is_empty()
 
   for key in 1..=2 { users.write(:current, key, :update(cell("email", "null"))) }

@@ -1,5 +1,6 @@
 import ./samples {
-  by_name, cell, commit_at, commit_to, just, named, on, plan, roll_out, two_users, users_and_pets,
+  by_name, cell, commit_at, commit_to, indexed_users, just, named, on, plan, roll_out, two_users,
+  users_adding_index, users_and_pets,
 }
 
 test "a transaction commits from one version behind, but not from two" {
@@ -109,9 +110,7 @@ test "dropping a field leaves an index of the same name alone" {
 const unique_names = Change.add_index("users", "by_name", on("name"), true)
 
 test "a unique index refuses a second row with a value, but lets two rows swap theirs" {
-  var database = two_users()
-  database.apply(unique_names)
-  roll_out(edit database, by_name)
+  var database = indexed_users(is_unique: true)
 
   expect database.apply(commit_at(5, [(3, :put(named("Ann")))])) fails Refusal.duplicate(
     "by_name",
@@ -126,9 +125,7 @@ test "a unique index refuses a second row with a value, but lets two rows swap t
 }
 
 test "a duplicate that a delete-only server slipped in reverses a unique index" {
-  var database = two_users()
-  database.apply(unique_names)
-  for _ in 0..2 { database.apply(:publish_bounded) }
+  var database = users_adding_index(2, is_unique: true)
   database.apply(commit_at(3, [(3, :put(named("Cy")))]))
   database.apply(commit_at(2, [(4, :put(named("Cy")))]))
 
@@ -138,16 +135,8 @@ test "a duplicate that a delete-only server slipped in reverses a unique index" 
   expect database.tables["users"].indexes["by_name"].rollout.stage == :delete_only
 }
 
-// Returns a database at version 3, whose unique index is write-only and has no entry yet.
-fn before_backfill() -> Database {
-  var database = two_users()
-  database.apply(unique_names)
-  for _ in 0..2 { database.apply(:publish_bounded) }
-  database
-}
-
 test "a value that only an older row has is accepted, and the backfill then reverses the index" {
-  var database = before_backfill()
+  var database = users_adding_index(2, is_unique: true)
   database.apply(commit_at(3, [(each(0, 3), :put(named("Bob")))]))
 
   database.apply(:publish_bounded)
@@ -158,7 +147,7 @@ test "a value that only an older row has is accepted, and the backfill then reve
 }
 
 test "a backfill protects the values that it has filled in, and not yet the others" {
-  var database = before_backfill()
+  var database = users_adding_index(2, is_unique: true)
   database.apply(:publish_bounded)
   database.apply(:sweep("users", by_name, 1))
 
@@ -171,7 +160,7 @@ test "a backfill protects the values that it has filled in, and not yet the othe
 }
 
 test "a write-only index refuses the value of a row that was written before, or in the same commit" {
-  var database = before_backfill()
+  var database = users_adding_index(2, is_unique: true)
   database.apply(commit_at(3, [(3, :put(named("Cy")))]))
   expect database.apply(commit_at(3, [(4, :put(named("Cy")))])) fails Refusal.duplicate(
     "by_name",
@@ -183,7 +172,7 @@ test "a write-only index refuses the value of a row that was written before, or 
 }
 
 test "a row may keep a duplicate value until the backfill finds it" {
-  var database = before_backfill()
+  var database = users_adding_index(2, is_unique: true)
   database.apply(commit_at(3, [(3, :put(named("Ann")))]))
   database.apply(commit_at(3, [(1, :update(named("Ann")))]))
   expect database.tables["users"].indexes["by_name"].keys_starting_with(just("Ann")) == [1, 3]

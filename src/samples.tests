@@ -49,3 +49,31 @@ pub fn roll_out(edit database: Database, element: Element) {
   database.apply(:sweep("users", element, 100))
   database.apply(:publish_bounded)
 }
+
+// Returns `two_users` with an index by name, which has been through this many versions and no
+// sweep.
+pub fn users_adding_index(versions: Int, is_unique: Bool = false) -> Database {
+  var database = two_users()
+  database.apply(:add_index("users", "by_name", on("name"), is_unique))
+  for _ in 0..versions { database.apply(:publish_bounded) }
+  database
+}
+
+// Returns `two_users` at version 5, which is the first that reads its index by name.
+pub fn indexed_users(is_unique: Bool = false) -> Database {
+  var database = users_adding_index(0, is_unique)
+  roll_out(edit database, by_name)
+  database
+}
+
+// Returns a database at version 5, with these users from key 1 on, and a public index on tenant and
+// email.
+pub fn tenant_users(users: [Cells], is_unique: Bool = false) -> Database {
+  var database = Database.new()
+  database.apply(:create_table("users", ["tenant", "email"]))
+  for at, cells in users { database.apply(commit_at(1, [(at + 1, :put(cells))])) }
+  columns = Columns { first: "tenant", rest: ["email"] }
+  database.apply(:add_index("users", "by_name", columns, is_unique))
+  roll_out(edit database, by_name)
+  database
+}

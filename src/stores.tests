@@ -22,7 +22,8 @@ fn history() -> List<Change> {
   ]
 }
 
-// Returns the database's bytes as they were when the store was closed.
+// Saves each change of `history` and returns the database's bytes. It leaves the store unclosed, as
+// a run that's killed does.
 fn save_history(checkpoint_size: Int) -> List<u8> {
   var (store, database) = open("db")
   store.log.set_checkpoint_size(checkpoint_size)

@@ -1,21 +1,11 @@
-import ./samples { by_name, cell, just, named, on, plan }
-
-// Returns a table with two rows, and an index that has been through this many versions.
-fn indexed_users(versions: Int) -> Table {
-  var users = Table { columns: ["name"] }
-  users.write(:current, 1, :put(named("Ann")))
-  users.write(:current, 2, :put(named("Bob")))
-  users.indexes["by_name"] = Index { columns: on("name") }
-  for _ in 0..versions { users.advance() }
-  users
-}
+import ./samples { by_name, cell, just, named, plan, users_adding_index }
 
 fn Table.entries(self) -> List<(Text, Int)> {
   @indexes["by_name"].entries.keys().map(((values, key)) => (values.first, key))
 }
 
 test "a delete-only server adds no entry, but removes the one that a newer server wrote" {
-  var users = indexed_users(2)
+  var users = copy users_adding_index(2).tables["users"]
   users.write(:previous, 3, :put(named("Cy")))
   users.write(:current, 4, :put(named("Di")))
   expect users.entries() == [("Di", 4)]
@@ -25,7 +15,7 @@ test "a delete-only server adds no entry, but removes the one that a newer serve
 }
 
 test "a backfill covers rows that change ahead of it and behind it" {
-  var users = indexed_users(3)
+  var users = copy users_adding_index(3).tables["users"]
   users.sweep(by_name, 1)
   expect users.entries() == [("Ann", 1)]
 
@@ -42,7 +32,7 @@ test "a backfill covers rows that change ahead of it and behind it" {
 }
 
 test "a purge empties an index before the index is removed" {
-  var users = indexed_users(3)
+  var users = copy users_adding_index(3).tables["users"]
   users.sweep(by_name, 9)
   users.reverse(by_name)
   users.advance()
@@ -55,7 +45,7 @@ test "a purge empties an index before the index is removed" {
 }
 
 test "a null has no entry" {
-  var users = indexed_users(3)
+  var users = copy users_adding_index(3).tables["users"]
   users.sweep(by_name, 9)
   users.write(:current, 1, :update(cell("name", none)))
   expect users.entries() == [("Bob", 2)]

@@ -1,17 +1,10 @@
 import ./samples {
-  by_name, cell, commit_at, commit_to, just, named, on, plan, roll_out, two_users, users_and_pets,
+  by_name, cell, commit_at, commit_to, indexed_users, just, named, on, plan, roll_out, tenant_users,
+  two_users, users_and_pets,
 }
 
 fn commit(edit database: Database, take transaction: Transaction) {
   if transaction.finish(database) is some(change) { database.apply(change) }
-}
-
-// Returns a database at version 5, which is the first that reads the index.
-fn indexed_users() -> Database {
-  var database = two_users()
-  database.apply(:add_index("users", "by_name", on("name"), false))
-  roll_out(edit database, by_name)
-  database
 }
 
 fn Transaction.keys(edit self, database: Database, query: Query) -> List<Int> {
@@ -124,20 +117,8 @@ test "a row's edits add up, and one that's inserted again starts afresh" {
   expect reader.select(database, "users", :all) == expected
 }
 
-// Returns a database at version 5, with an index on tenant and email, and one row with neither.
-fn tenant_users() -> Database {
-  var database = Database.new()
-  database.apply(:create_table("users", ["tenant", "email"]))
-  database.apply(commit_at(1, [(1, :put(Map()))]))
-  database.apply(
-    :add_index("users", "by_name", Columns { first: "tenant", rest: ["email"] }, false)
-  )
-  roll_out(edit database, by_name)
-  database
-}
-
 test "a find sees a row whose columns come from its own edit and from a later commit" {
-  var database = tenant_users(), writer = Transaction(5)
+  var database = tenant_users([Cells()]), writer = Transaction(5)
   cells = [cell("tenant", "acme"), cell("email", "ann")]
   login = Query.by_index("by_name", Values { first: "acme", rest: [Nullable("ann")] })
   own = each(0, 1)

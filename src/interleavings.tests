@@ -545,19 +545,36 @@ fn shows_leading(line: Str, columns: [Text], values: [Text]) -> Bool {
   true
 }
 
+fn Trial.run_all(edit self, sources: [Str]) {
+  for source in sources { _ = @run(source) }
+}
+
+// Returns a trial in which table t has its field and both indexes, all public, and no server runs.
+fn indexed_trial(mix: Mix) -> Trial {
+  var trial = new_trial(1, mix)
+  trial.run_all(["want field t.plan default p0", "settle"])
+  for index in mix.indexes { trial.want_index("t", index, is_unique: false) }
+  trial.run_all(["settle"])
+  trial
+}
+
+// Expects what server a found to be the lines of its own scan that have those values. A copy of the
+// trial does the scan, which would make every later commit a conflict.
+fn check_against_scan(take trial: Trial, find: Operation, found: [Text]) {
+  :find(index, values) = find else panic("it's a find")
+  expected = trial.ask("a", "scan t").filter(line => shows_leading(line, columns_of(index), values))
+  expect found.filter(line => line != "no rows") == expected
+}
+
 // The model checks what a transaction saw only if it commits. This one's rows are changed under it.
 test "a find agrees with its reader's scan, even in a transaction that can't commit" (seed: u32) {
   mix = several_columns[Int(seed) % several_columns.size]
-  var rng = random.new(u64(seed)), trial = new_trial(1, mix)
-  for line in ["want field t.plan default p0", "settle"] { _ = trial.run(line) }
-  for index in mix.indexes { trial.want_index("t", index, is_unique: false) }
-  for line in ["settle", "want field t.more default m", "start a", "start b"] {
-    _ = trial.run(line)
-  }
+  var rng = random.new(u64(seed)), trial = indexed_trial(mix)
+  trial.run_all(["want field t.more default m", "start a", "start b"])
 
   for step in 0..400 {
     if step % 20 == 0 {
-      for line in ["a: abort", "a: refresh", "b: refresh", "a: begin"] { _ = trial.run(line) }
+      trial.run_all(["a: abort", "a: refresh", "b: refresh", "a: begin"])
     }
 
     if rng.below(40) == 0 { _ = trial.run("tick") }
@@ -566,15 +583,10 @@ test "a find agrees with its reader's scan, even in a transaction that can't com
       _ = trial.ask(["a", "b"][rng.below(2)], operation.source("t"))
     }
 
-    // A scan of its own would make every later commit a conflict.
-    var twin = copy trial
-    scanned = twin.ask("a", "scan t")
+    before = trial
     find = mix.random_find(edit rng, mix.indexes[rng.below(2)])
     found = trial.ask("a", find.source("t"))
-    if find is :find(index, values) and not found[0].starts_with("refused") {
-      expected = scanned.filter(line => shows_leading(line, columns_of(index), values))
-      expect found.filter(line => line != "no rows") == expected
-    }
+    if not found[0].starts_with("refused") { check_against_scan(before, find, found) }
   }
 }
 
@@ -583,16 +595,11 @@ test "a repeated find is refused exactly while its committed answer differs from
   seed: u32,
 ) {
   mix = several_columns[Int(seed) % several_columns.size]
-  var rng = random.new(u64(seed)), trial = new_trial(1, mix)
-  for line in ["want field t.plan default p0", "settle"] { _ = trial.run(line) }
-  for index in mix.indexes { trial.want_index("t", index, is_unique: false) }
-  for line in ["settle", "start a", "start b", "start c"] { _ = trial.run(line) }
+  var rng = random.new(u64(seed)), trial = indexed_trial(mix)
+  trial.run_all(["start a", "start b", "start c"])
 
   for _ in 0..20 {
-    for line in ["a: abort", "a: refresh", "b: refresh", "c: refresh", "a: begin"] {
-      _ = trial.run(line)
-    }
-
+    trial.run_all(["a: abort", "a: refresh", "b: refresh", "c: refresh", "a: begin"])
     finds = mix.indexes.map(index => mix.random_find(edit rng, index))
     var first_answers = Map<Text, List<Text>>()
     for _ in 0..30 {
@@ -613,11 +620,8 @@ test "a repeated find is refused exactly while its committed answer differs from
         expect found == committed
       } else if first_answers.get_or_insert(source, committed) != committed {
         expect found == ["refused: another transaction changed what this one read"]
-      } else if find is :find(index, values) {
-        var twin = copy trial
-        scanned = twin.ask("a", "scan t")
-        expected = scanned.filter(line => shows_leading(line, columns_of(index), values))
-        expect found.filter(line => line != "no rows") == expected
+      } else {
+        check_against_scan(trial, find, found)
       }
     }
   }

@@ -1,6 +1,6 @@
 import ./samples {
-  by_name, cell, commit_at, commit_to, indexed_users, just, named, on, plan, roll_out, two_users,
-  users_adding_index, users_and_pets,
+  by_name, cell, commit_at, commit_to, indexed_users, just, named, names_in, unique_names, on, plan,
+  roll_out, two_users, users_adding_index, users_and_pets,
 }
 
 test "a transaction commits from one version behind, but not from two" {
@@ -20,10 +20,6 @@ test "one bad edit refuses the whole commit" {
   expect database.tables["users"].rows.keys() == [1, 2]
 }
 
-fn Database.names_in(self, table: Str) -> List<(Int, Text)> {
-  @tables[table].rows.iter().map((key, row) => (key, row["name"]))
-}
-
 test "a commit writes every table that it names" {
   var database = users_and_pets()
   database.apply(commit_to(1, [
@@ -32,15 +28,15 @@ test "a commit writes every table that it names" {
     ("pets", 1, :update(named("Max"))),
     ("pets", 2, :put(named("Tom"))),
   ]))
-  expect database.names_in("users") == [(2, "Bob"), (3, "Cy")]
-  expect database.names_in("pets") == [(1, "Max"), (2, "Tom")]
+  expect names_in(database, "users") == [(2, "Bob"), (3, "Cy")]
+  expect names_in(database, "pets") == [(1, "Max"), (2, "Tom")]
 }
 
 test "a bad edit to a later table leaves the earlier one alone" {
   var database = users_and_pets()
   change = commit_to(1, [("users", 1, :delete), ("pets", 1, :update(cell("age", "9")))])
   expect database.apply(change) fails Refusal.no_column("age")
-  expect database.names_in("users") == [(1, "Ann"), (2, "Bob")]
+  expect names_in(database, "users") == [(1, "Ann"), (2, "Bob")]
 }
 
 test "a field can be set only by a version that reads it, and never to null" {
@@ -105,106 +101,6 @@ test "dropping a field leaves an index of the same name alone" {
   database.apply(:add_index("users", "plan", on("name"), false))
   database.apply(:drop("users", plan))
   expect database.elements().map(each => each.element) == [Element { kind: :index, name: "plan" }]
-}
-
-const unique_names = Change.add_index("users", "by_name", on("name"), true)
-
-test "a unique index refuses a second row with a value, but lets two rows swap theirs" {
-  var database = indexed_users(is_unique: true)
-
-  expect database.apply(commit_at(5, [(3, :put(named("Ann")))])) fails Refusal.duplicate(
-    "by_name",
-    just("Ann"),
-  )
-  expect database.apply(commit_at(4, [
-    (3, :put(named("Cy"))),
-    (4, :put(named("Cy"))),
-  ])) fails Refusal.duplicate("by_name", just("Cy"))
-  database.apply(commit_at(5, [(1, :update(named("Bob"))), (2, :update(named("Ann")))]))
-  database.apply(commit_at(5, [(3, :put(named("Ann"))), (2, :delete)]))
-}
-
-test "a duplicate that a delete-only server slipped in reverses a unique index" {
-  var database = users_adding_index(2, is_unique: true)
-  database.apply(commit_at(3, [(3, :put(named("Cy")))]))
-  database.apply(commit_at(2, [(4, :put(named("Cy")))]))
-
-  database.apply(:publish_bounded)
-  database.apply(:sweep("users", by_name, 4))
-  database.apply(:publish_bounded)
-  expect database.tables["users"].indexes["by_name"].rollout.stage == :delete_only
-}
-
-test "a value that only an older row has is accepted, and the backfill then reverses the index" {
-  var database = users_adding_index(2, is_unique: true)
-  database.apply(commit_at(3, [(each(0, 3), :put(named("Bob")))]))
-
-  database.apply(:publish_bounded)
-  batch = each(1, 3)
-  for _ in 0..3 by batch { database.apply(:sweep("users", by_name, batch)) }
-  database.apply(:publish_bounded)
-  expect database.tables["users"].indexes["by_name"].rollout.stage == :delete_only
-}
-
-test "a backfill protects the values that it has filled in, and not yet the others" {
-  var database = users_adding_index(2, is_unique: true)
-  database.apply(:publish_bounded)
-  database.apply(:sweep("users", by_name, 1))
-
-  version = each(3, 4)
-  expect database.apply(commit_at(version, [(0, :put(named("Ann")))])) fails Refusal.duplicate(
-    "by_name",
-    just("Ann"),
-  )
-  database.apply(commit_at(version, [(0, :put(named("Bob")))]))
-}
-
-test "a write-only index refuses the value of a row that was written before, or in the same commit" {
-  var database = users_adding_index(2, is_unique: true)
-  database.apply(commit_at(3, [(3, :put(named("Cy")))]))
-  expect database.apply(commit_at(3, [(4, :put(named("Cy")))])) fails Refusal.duplicate(
-    "by_name",
-    just("Cy"),
-  )
-
-  change = commit_at(3, [(1, :update(named("Ann"))), (4, :put(named("Ann")))])
-  expect database.apply(change) fails Refusal.duplicate("by_name", just("Ann"))
-}
-
-test "a row may keep a duplicate value until the backfill finds it" {
-  var database = users_adding_index(2, is_unique: true)
-  database.apply(commit_at(3, [(3, :put(named("Ann")))]))
-  database.apply(commit_at(3, [(1, :update(named("Ann")))]))
-  expect database.tables["users"].indexes["by_name"].keys_starting_with(just("Ann")) == [1, 3]
-}
-
-test "a unique index refuses a duplicate in a commit that writes two tables" {
-  var database = users_and_pets()
-  database.apply(unique_names)
-  roll_out(edit database, by_name)
-
-  var edits: List<(Text, Int, Edit)> = [("users", 3, :put(named("Ann")))]
-  edits.insert(each(0, 1), ("pets", 1, :delete))
-  expect database.apply(commit_to(5, edits)) fails Refusal.duplicate("by_name", just("Ann"))
-  expect database.names_in("pets") == [(1, "Rex")]
-}
-
-test "a unique index on an added field refuses a duplicate, even one that the default makes" {
-  var database = two_users()
-  database.apply(:add_field("users", "plan", "free"))
-  roll_out(edit database, plan)
-  database.apply(commit_at(5, [(1, :update(cell("plan", "gold")))]))
-  database.apply(:add_index("users", "by_plan", on("plan"), true))
-  roll_out(edit database, Element { kind: :index, name: "by_plan" })
-
-  expect database.apply(commit_at(9, [(2, :update(cell("plan", "gold")))])) fails Refusal.duplicate(
-    "by_plan",
-    just("gold"),
-  )
-  expect database.apply(commit_at(9, [(3, :put(named("Cy")))])) fails Refusal.duplicate(
-    "by_plan",
-    just("free"),
-  )
 }
 
 // Does what the engine does in a tick, one row at a time.

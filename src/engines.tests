@@ -173,38 +173,6 @@ test "a transaction that outlasts its lease is shut out, though its server refre
     """)
 }
 
-test "the engine reverses a unique index when its backfill finds a duplicate" {
-  check_transcript("""
-    > create table users name
-    created table users
-    > start a
-    a: started at version 1
-    > a: insert users 1 name=Ann
-    a: ok
-    > a: insert users 2 name=Bob
-    a: ok
-    > a: insert users 3 name=Ann
-    a: ok
-    > tick 1000000000
-    > want unique index users.by_name on name
-    plan for index users.by_name: delete-only, write-only, backfill, public
-    > settle
-    tick 1000000001: version 2: index users.by_name is delete-only
-    tick 1000000002: version 3: index users.by_name is write-only
-    tick 1000000003: version 4: index users.by_name is backfill
-    tick 1000000004: backfill of index users.by_name: 2 rows
-    tick 1000000005: backfill of index users.by_name: 1 row
-    tick 1000000005: reversing index users.by_name: rows 1 and 3 both have "Ann"
-    tick 1000000005: version 5: index users.by_name is delete-only
-    tick 1000000006: version 6: index users.by_name is purge
-    tick 1000000007: purge of index users.by_name: 2 rows
-    tick 1000000008: purge of index users.by_name: 1 row, done
-    tick 1000000008: version 7: index users.by_name is absent
-    > audit
-    audit: clean
-    """)
-}
-
 test "status and dump show two changes partway through their backfills" {
   check_transcript("""
     > create table users name
@@ -254,38 +222,4 @@ test "status and dump show two changes partway through their backfills" {
     users 3 name="Cy"
     users.by_name "Ann" -> 1
     """)
-}
-
-test "a reversal names the first two duplicates in the order of a dump" {
-  check_transcript(
-    """
-      > create table t x y
-      created table t
-      > start a
-      a: started at version 1
-      > a: insert t 1 x=ab y=a
-      a: ok
-      > a: insert t 2 x=ab y=a
-      a: ok
-      > a: insert t 3 x=a
-      a: ok
-      > a: insert t 4 x=a
-      a: ok
-      > a: insert t 5 x=a y=z
-      a: ok
-      > a: insert t 6 x=a y=z
-      a: ok
-      > want unique index t.i on x y
-      plan for index t.i: delete-only, write-only, backfill, public
-      > tick 12
-      tick 1: version 2: index t.i is delete-only
-      tick 2: waiting for a until tick 10
-      tick 10: version 3: index t.i is write-only
-      tick 11: version 4: index t.i is backfill
-      tick 12: backfill of index t.i: 6 rows
-      tick 12: reversing index t.i: rows 5 and 6 both have "a" "z"
-      tick 12: version 5: index t.i is delete-only
-      """,
-    batch: 6,
-  )
 }

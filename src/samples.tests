@@ -7,6 +7,8 @@ import ./tables { Element }
 pub const by_name = Element { kind: :index, name: "by_name" }
 pub const plan = Element { kind: :field, name: "plan" }
 
+pub const unique_names = Change.add_index("users", "by_name", on("name"), true)
+
 pub fn cell(column: Str, value: Text?) -> Cells { Map.of_pairs([(Text(column), copy value)]) }
 
 pub fn named(name: Str) -> Cells { cell("name", Text(name)) }
@@ -76,4 +78,9 @@ pub fn tenant_users(users: [Cells], is_unique: Bool = false) -> Database {
   database.apply(:add_index("users", "by_name", columns, is_unique))
   roll_out(edit database, by_name)
   database
+}
+
+// Returns the key and the name of each row in a table.
+pub fn names_in(database: Database, table: Str) -> List<(Int, Text)> {
+  database.tables[table].rows.iter().map((key, row) => (key, row["name"]))
 }

@@ -506,184 +506,10 @@ test "an audit reports every table, and a later clean one doesn't clear the exit
 }
 
 // Runs a test's commands on a machine whose folder "db" has been created, and has no tables.
-fn with_empty_folder(scene: fn()) {
+pub fn with_empty_folder(scene: fn()) {
   scenarios.run(main, autostart: false, () => {
     expect run_command("db", input: "status").exit_code == 0
     scene()
-  })
-}
-
-test "a backfill reverses an index for rows that agree in every column, but not for nulls"
-    with scenarios {
-  with_empty_folder(() => {
-    check_run(
-      "db --lease 1 --batch 2",
-      """
-        > create table t x y
-        created table t
-        > start a
-        a: started at version 1
-        > a: insert t 1 x=a
-        a: ok
-        > a: insert t 2 x=a
-        a: ok
-        > a: insert t 3 x=b y=p
-        a: ok
-        > a: insert t 4 x=b y=q
-        a: ok
-        > a: insert t 5 x=b y=p
-        a: ok
-        > want unique index t.i on x y
-        plan for index t.i: delete-only, write-only, backfill, public
-        > settle
-        tick 1: version 2: index t.i is delete-only
-        tick 2: version 3: index t.i is write-only
-        tick 3: version 4: index t.i is backfill
-        tick 4: backfill of index t.i: 2 rows
-        tick 5: backfill of index t.i: 2 rows
-        tick 6: backfill of index t.i: 1 row
-        tick 6: reversing index t.i: rows 3 and 5 both have "b" "p"
-        tick 6: version 5: index t.i is delete-only
-        tick 7: version 6: index t.i is purge
-        tick 8: purge of index t.i: 2 rows
-        tick 9: purge of index t.i: 2 rows
-        tick 10: purge of index t.i: 1 row, done
-        tick 10: version 7: index t.i is absent
-        > dump t
-        t 1 x="a"
-        t 2 x="a"
-        t 3 x="b" y="p"
-        t 4 x="b" y="q"
-        t 5 x="b" y="p"
-        > status
-        version 7, tick 10
-        table t (x y): 5 rows
-        server a: version 1, lease ended at tick 1
-        > audit
-        audit: clean
-        """,
-    )
-  })
-}
-
-test "an email is unique within its tenant, and is found by one value or both" with scenarios {
-  with_empty_folder(() => {
-    check_run(
-      "db --lease 1",
-      """
-        > create table users tenant email name
-        created table users
-        > start a
-        a: started at version 1
-        > a: insert users 1 tenant=acme email=zoe@x.io name=Zoe
-        a: ok
-        > a: insert users 2 tenant=bolt email=zoe@x.io
-        a: ok
-        > a: insert users 3 tenant=acme email=ann@x.io
-        a: ok
-        > a: insert users 4 tenant=acme
-        a: ok
-        > a: insert users 5 tenant=acme
-        a: ok
-        > a: insert users 6 email=ann@x.io
-        a: ok
-        > want unique index users.login on tenant email
-        plan for index users.login: delete-only, write-only, backfill, public
-        > settle
-        tick 1: version 2: index users.login is delete-only
-        tick 2: version 3: index users.login is write-only
-        tick 3: version 4: index users.login is backfill
-        tick 4: backfill of index users.login: 6 rows, done
-        tick 4: version 5: index users.login is public
-        > a: refresh
-        a: at version 5
-        > a: find users.login acme
-        a: users 1 email="zoe@x.io" name="Zoe" tenant="acme"
-        a: users 3 email="ann@x.io" tenant="acme"
-        a: users 4 tenant="acme"
-        a: users 5 tenant="acme"
-        > a: find users.login acme zoe@x.io
-        a: users 1 email="zoe@x.io" name="Zoe" tenant="acme"
-        > a: find users.login ann@x.io
-        a: no rows
-        > a: find users.login acme zoe@x.io Zoe
-        a: refused: login has only 2 columns
-        > a: insert users 7 tenant=acme email=ann@x.io
-        a: refused: login already has "acme" "ann@x.io"
-        > a: insert users 7 tenant=acme
-        a: ok
-        > a: update users 2 tenant=acme
-        a: refused: login already has "acme" "zoe@x.io"
-        > a: update users 4 email=ann@x.io
-        a: refused: login already has "acme" "ann@x.io"
-        > a: update users 6 tenant=acme
-        a: refused: login already has "acme" "ann@x.io"
-        > dump users
-        users 1 email="zoe@x.io" name="Zoe" tenant="acme"
-        users 2 email="zoe@x.io" tenant="bolt"
-        users 3 email="ann@x.io" tenant="acme"
-        users 4 tenant="acme"
-        users 5 tenant="acme"
-        users 6 email="ann@x.io"
-        users 7 tenant="acme"
-        users.login "acme" null -> 4
-        users.login "acme" null -> 5
-        users.login "acme" null -> 7
-        users.login "acme" "ann@x.io" -> 3
-        users.login "acme" "zoe@x.io" -> 1
-        users.login "bolt" "zoe@x.io" -> 2
-        > status
-        version 5, tick 4
-        table users (tenant email name): 7 rows
-          unique index login on tenant email: public (backfill one version back)
-        server a: version 5, lease ends at tick 5
-        > audit
-        audit: clean
-        """,
-    )
-
-    check_run(
-      "db",
-      """
-        > start a
-        a: started at version 5
-        > start b
-        b: started at version 5
-        > a: begin
-        a: began at version 5
-        > a: update users 1 email=ann@x.io
-        a: ok
-        > a: update users 3 email=zoe@x.io
-        a: ok
-        > a: update users 5 tenant=bolt
-        a: ok
-        > a: find users.login bolt
-        a: users 2 email="zoe@x.io" tenant="bolt"
-        a: users 5 tenant="bolt"
-        > a: find users.login acme ann@x.io
-        a: users 1 email="ann@x.io" name="Zoe" tenant="acme"
-        > a: commit
-        a: committed
-        > a: begin
-        a: began at version 5
-        > a: find users.login bolt zoe@x.io
-        a: users 2 email="zoe@x.io" tenant="bolt"
-        > b: insert users 8 tenant=bolt email=bob@x.io
-        b: ok
-        > a: commit
-        a: committed
-        > a: begin
-        a: began at version 5
-        > a: find users.login cove
-        a: no rows
-        > b: insert users 9 tenant=cove
-        b: ok
-        > a: commit
-        a: refused: another transaction changed what this one read
-        > audit
-        audit: clean
-        """,
-    )
   })
 }
 
@@ -808,88 +634,6 @@ test "a lone CR counts toward a mistake's line, and a quoted value can't span on
       exit_code: 2,
       stderr: "steps: line 4, column 19: expected a closing quote\n",
     }
-  })
-}
-
-test "a value with several entries is refused, unless the commit takes them all away"
-    with scenarios {
-  with_empty_folder(() => {
-    check_run(
-      "db --lease 2 --batch 1",
-      """
-        > create table t a b
-        created table t
-        > start s
-        s: started at version 1
-        > s: insert t 1 a=x
-        s: ok
-        > s: insert t 2 a=x
-        s: ok
-        > s: insert t 3 a=x
-        s: ok
-        > want unique index t.u on a
-        plan for index t.u: delete-only, write-only, backfill, public
-        > tick
-        tick 1: version 2: index t.u is delete-only
-        > s: refresh
-        s: at version 2
-        > tick
-        tick 2: version 3: index t.u is write-only
-        > s: refresh
-        s: at version 3
-        > s: update t 1 b=y
-        s: ok
-        > s: update t 2 b=y
-        s: ok
-        > s: insert t -1 a=x
-        s: refused: u already has "x"
-        > s: begin
-        s: began at version 3
-        > s: delete t 1
-        s: ok
-        > s: insert t -1 a=x
-        s: ok
-        > s: commit
-        s: refused: u already has "x"
-        > s: begin
-        s: began at version 3
-        > s: delete t 1
-        s: ok
-        > s: update t 2 a=z
-        s: ok
-        > s: insert t -1 a=x
-        s: ok
-        > s: commit
-        s: committed
-        > s: update t 3 b=y
-        s: ok
-        > dump t
-        t -1 a="x"
-        t 2 a="z" b="y"
-        t 3 a="x" b="y"
-        t.u "x" -> -1
-        t.u "x" -> 3
-        t.u "z" -> 2
-        > kill s
-        s: killed
-        > settle
-        tick 3: version 4: index t.u is backfill
-        tick 4: backfill of index t.u: 1 row
-        tick 4: reversing index t.u: rows -1 and 3 both have "x"
-        tick 4: version 5: index t.u is delete-only
-        tick 5: version 6: index t.u is purge
-        tick 6: purge of index t.u: 1 row
-        tick 7: purge of index t.u: 1 row
-        tick 8: purge of index t.u: 1 row, done
-        tick 8: version 7: index t.u is absent
-        > dump t
-        t -1 a="x"
-        t 2 a="z" b="y"
-        t 3 a="x" b="y"
-        > audit
-        audit: clean
-        """,
-    )
   })
 }
 

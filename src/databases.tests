@@ -1,6 +1,6 @@
 import ./samples {
   by_name, cell, commit_at, commit_to, indexed_users, just, named, names_in, unique_names, on, plan,
-  roll_out, two_users, users_adding_index, users_and_pets,
+  roll_out, step, two_users, users_adding_index, users_and_pets,
 }
 
 test "a transaction commits from one version behind, but not from two" {
@@ -103,25 +103,16 @@ test "dropping a field leaves an index of the same name alone" {
   expect database.elements().map(each => each.element) == [Element { kind: :index, name: "plan" }]
 }
 
-// Does what the engine does in a tick, one row at a time.
-fn Database.step(edit self) {
-  for each in @elements() {
-    if each.rollout.needs_sweep() { @apply(:sweep(each.table, each.element, 1)) }
-  }
-
-  @apply(:publish_bounded)
-}
-
 test "an index and a field that are dropped at any stage leave nothing behind" {
   var database = users_and_pets()
   database.apply(unique_names)
   database.apply(:add_field("users", "plan", "free"))
-  for _ in 0..each(0..=6) { database.step() }
+  for _ in 0..each(0..=6) { step(edit database) }
   database.apply(commit_at(database.version - each(0, 1), [(0, :put(named("Cy")))]))
 
   database.apply(:drop("users", by_name))
   database.apply(:drop("users", plan))
-  for _ in 0..6 { database.step() }
+  for _ in 0..6 { step(edit database) }
   expect database.elements().is_empty()
   expect database.tables["users"].rows.values().map(row => row.keys())
     == [["name"], ["name"], ["name"]]
@@ -141,69 +132,4 @@ test "each of an index's columns is checked in order, and kept from being droppe
   database.apply(:drop("users", by_name))
   database.apply(:drop("users", plan))
   expect database.apply(unknown) fails Refusal.being_removed("plan")
-}
-
-test "keep undoes a drop, at any stage, and changes nothing else" {
-  var database = users_and_pets()
-  database.apply(unique_names)
-  database.apply(:add_field("users", "plan", "free"))
-  for _ in 0..each(1..=6) { database.step() }
-  before = database
-
-  element = each(by_name, plan)
-  database.apply(:drop("users", element))
-  database.apply(:keep("users", element))
-  expect database.tables == before.tables and database.version == before.version
-  expect database.apply(:keep("users", element)) fails Refusal.not_being_removed(element.name)
-}
-
-test "a kept field can't be indexed until it's public again" {
-  var database = two_users()
-  database.apply(:add_field("users", "plan", "free"))
-  roll_out(edit database, plan)
-  database.apply(:drop("users", plan))
-  database.step()
-  database.apply(:keep("users", plan))
-
-  index_plan = Change.add_index("users", "by_plan", on("plan"), false)
-  expect database.apply(index_plan) fails Refusal.no_column("plan")
-  database.step()
-  database.apply(index_plan)
-}
-
-// Returns a database at version 4, whose backfill has reversed its unique index at row 1. Rows 1
-// and 2 are both Ann, as is any with these other keys. All have their entries, and the last key
-// is 2.
-fn reversed_at_first_row(other_keys: [Int]) -> Database {
-  var database = two_users()
-  database.apply(commit_at(1, [(2, :update(named("Ann")))]))
-  database.apply(unique_names)
-  for _ in 0..3 { database.apply(:publish_bounded) }
-  for key in other_keys { database.apply(commit_at(4, [(key, :put(named("Ann")))])) }
-  database.apply(commit_at(4, [(2, :update(named("Ann")))]))
-  database.apply(:sweep("users", by_name, 1 + other_keys.count(key => key < 1)))
-  database
-}
-
-fn Database.index_rollout(self) -> Rollout { @tables["users"].indexes["by_name"].rollout }
-
-test "a reversed index can't be kept while its backfill would miss a duplicate" {
-  other = each(0, 3)
-  var database = reversed_at_first_row([other])
-  expect database.apply(:keep("users", by_name)) fails Refusal.too_late_to_keep("by_name")
-  database.apply(commit_at(4, [(2, :delete)]))
-  expect database.apply(:keep("users", by_name)) fails Refusal.too_late_to_keep("by_name")
-
-  mend = each(Edit.delete, Edit.update(named("Cy")), Edit.update(cell("name", none)))
-  database.apply(commit_at(each(3, 4), [(each(1, other), mend)]))
-  database.apply(:keep("users", by_name))
-  database.step()
-  expect database.index_rollout().stage == :public
-}
-
-test "a kept index is reversed again by a duplicate that's still ahead of its backfill" {
-  var database = reversed_at_first_row([])
-  database.apply(:keep("users", by_name))
-  database.step()
-  expect database.index_rollout().stage == :delete_only
 }

@@ -1,5 +1,15 @@
 // A removal can be called off until it has thrown something away.
-import ./transcripts { check_transcript }
+import server/scenarios { power_loss, run_command }
+import ./databases { Change, Database }
+import ./main { with_empty_folder, with_users }
+import ./refusals { Refusal }
+import ./rollout { Rollout }
+import ./rows { Edit }
+import ./samples {
+  by_name, cell, commit_at, named, on, plan, roll_out, step, two_users, unique_names,
+  users_and_pets,
+}
+import ./transcripts { check_run, check_transcript }
 
 test "an index that's kept before a version moves it stays public, and can be dropped again" {
   check_transcript("""
@@ -255,4 +265,139 @@ test "keep refuses what's missing, isn't being removed, or has gone too far" {
     > audit
     audit: clean
     """)
+}
+
+test "keep undoes a drop, at any stage, and changes nothing else" {
+  var database = users_and_pets()
+  database.apply(unique_names)
+  database.apply(:add_field("users", "plan", "free"))
+  for _ in 0..each(1..=6) { step(edit database) }
+  before = database
+
+  element = each(by_name, plan)
+  database.apply(:drop("users", element))
+  database.apply(:keep("users", element))
+  expect database.tables == before.tables and database.version == before.version
+  expect database.apply(:keep("users", element)) fails Refusal.not_being_removed(element.name)
+}
+
+test "a kept field can't be indexed until it's public again" {
+  var database = two_users()
+  database.apply(:add_field("users", "plan", "free"))
+  roll_out(edit database, plan)
+  database.apply(:drop("users", plan))
+  step(edit database)
+  database.apply(:keep("users", plan))
+
+  index_plan = Change.add_index("users", "by_plan", on("plan"), false)
+  expect database.apply(index_plan) fails Refusal.no_column("plan")
+  step(edit database)
+  database.apply(index_plan)
+}
+
+// Returns a database at version 4, whose backfill has reversed its unique index at row 1. Rows 1
+// and 2 are both Ann, as is any with these other keys. All have their entries, and the last key
+// is 2.
+fn reversed_at_first_row(other_keys: [Int]) -> Database {
+  var database = two_users()
+  database.apply(commit_at(1, [(2, :update(named("Ann")))]))
+  database.apply(unique_names)
+  for _ in 0..3 { database.apply(:publish_bounded) }
+  for key in other_keys { database.apply(commit_at(4, [(key, :put(named("Ann")))])) }
+  database.apply(commit_at(4, [(2, :update(named("Ann")))]))
+  database.apply(:sweep("users", by_name, 1 + other_keys.count(key => key < 1)))
+  database
+}
+
+fn Database.index_rollout(self) -> Rollout { @tables["users"].indexes["by_name"].rollout }
+
+test "a reversed index can't be kept while its backfill would miss a duplicate" {
+  other = each(0, 3)
+  var database = reversed_at_first_row([other])
+  expect database.apply(:keep("users", by_name)) fails Refusal.too_late_to_keep("by_name")
+  database.apply(commit_at(4, [(2, :delete)]))
+  expect database.apply(:keep("users", by_name)) fails Refusal.too_late_to_keep("by_name")
+
+  mend = each(Edit.delete, Edit.update(named("Cy")), Edit.update(cell("name", none)))
+  database.apply(commit_at(each(3, 4), [(each(1, other), mend)]))
+  database.apply(:keep("users", by_name))
+  step(edit database)
+  expect database.index_rollout().stage == :public
+}
+
+test "a kept index is reversed again by a duplicate that's still ahead of its backfill" {
+  var database = reversed_at_first_row([])
+  database.apply(:keep("users", by_name))
+  step(edit database)
+  expect database.index_rollout().stage == :delete_only
+}
+
+test "an index that's kept while write-only becomes public in a later run" with scenarios {
+  with_empty_folder(() => {
+    check_run(
+      "db",
+      """
+        > create table users tenant email
+        created table users
+        > want unique index users.login on tenant email
+        plan for index users.login: delete-only, write-only, backfill, public
+        > settle
+        tick 1: version 2: index users.login is delete-only
+        tick 2: version 3: index users.login is write-only
+        tick 3: version 4: index users.login is backfill
+        tick 4: backfill of index users.login: 0 rows, done
+        tick 4: version 5: index users.login is public
+        > start a
+        a: started at version 5
+        > a: insert users 1 tenant=acme email=ann
+        a: ok
+        > drop index users.login
+        plan for index users.login: write-only, delete-only, purge, absent
+        > tick
+        tick 5: version 6: index users.login is write-only
+        > a: refresh
+        a: at version 6
+        > a: insert users 2 tenant=acme
+        a: ok
+        > keep index users.login
+        plan for index users.login: public
+        > a: find users.login acme
+        a: refused: there is no readable index login
+        """,
+    )
+
+    check_run(
+      "db",
+      """
+        > status
+        version 6, tick 0
+        table users (tenant email): 2 rows
+          unique index login on tenant email: write-only (public one version back)
+        > settle
+        tick 1: version 7: index users.login is public
+        > start a
+        a: started at version 7
+        > a: find users.login acme
+        a: users 1 email="ann" tenant="acme"
+        a: users 2 tenant="acme"
+        > audit
+        audit: clean
+        """,
+    )
+  })
+}
+
+test "whatever interrupts a run, a keep that was printed holds" with scenarios {
+  with_users(() => {
+    gold = "want field users.plan default free\nsettle\nstart a\na: update users 1 plan=gold"
+    expect run_command("db --lease 1", input: "{gold}\ndrop field users.plan\ntick").exit_code == 0
+    first = simulate(() => run_command("db", input: "keep field users.plan\ntick"))
+    power_loss()
+
+    found = run_command("db", input: "settle\ndump users\naudit")
+    expect found.exit_code == 0
+    is_kept = found.stdout.contains(`users 1 name="Ann" plan="gold"`)
+    expect is_kept != found.stdout.contains("field users.plan is absent")
+    if first.stdout.contains("plan for field") { expect is_kept }
+  })
 }

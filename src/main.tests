@@ -46,7 +46,7 @@ fn damage(_: Str) -> u8 {
 }
 
 // Runs a test's commands on a machine whose folder "db" has two users.
-fn with_users(scene: fn()) {
+pub fn with_users(scene: fn()) {
   files: List<(Str, [u8])> = [
     ("swap", swap),
     ("show", show),
@@ -522,76 +522,6 @@ test "a repeated column, or values that run together, make a script unreadable" 
   with_empty_folder(() => {
     expect run_command("db", input: "create table t x y\n{script}\n")
       == CommandResult { exit_code: 2, stderr: "steps: {message}\n" }
-  })
-}
-
-test "an index that's kept while write-only becomes public in a later run" with scenarios {
-  with_empty_folder(() => {
-    check_run(
-      "db",
-      """
-        > create table users tenant email
-        created table users
-        > want unique index users.login on tenant email
-        plan for index users.login: delete-only, write-only, backfill, public
-        > settle
-        tick 1: version 2: index users.login is delete-only
-        tick 2: version 3: index users.login is write-only
-        tick 3: version 4: index users.login is backfill
-        tick 4: backfill of index users.login: 0 rows, done
-        tick 4: version 5: index users.login is public
-        > start a
-        a: started at version 5
-        > a: insert users 1 tenant=acme email=ann
-        a: ok
-        > drop index users.login
-        plan for index users.login: write-only, delete-only, purge, absent
-        > tick
-        tick 5: version 6: index users.login is write-only
-        > a: refresh
-        a: at version 6
-        > a: insert users 2 tenant=acme
-        a: ok
-        > keep index users.login
-        plan for index users.login: public
-        > a: find users.login acme
-        a: refused: there is no readable index login
-        """,
-    )
-
-    check_run(
-      "db",
-      """
-        > status
-        version 6, tick 0
-        table users (tenant email): 2 rows
-          unique index login on tenant email: write-only (public one version back)
-        > settle
-        tick 1: version 7: index users.login is public
-        > start a
-        a: started at version 7
-        > a: find users.login acme
-        a: users 1 email="ann" tenant="acme"
-        a: users 2 tenant="acme"
-        > audit
-        audit: clean
-        """,
-    )
-  })
-}
-
-test "whatever interrupts a run, a keep that was printed holds" with scenarios {
-  with_users(() => {
-    gold = "want field users.plan default free\nsettle\nstart a\na: update users 1 plan=gold"
-    expect run_command("db --lease 1", input: "{gold}\ndrop field users.plan\ntick").exit_code == 0
-    first = simulate(() => run_command("db", input: "keep field users.plan\ntick"))
-    power_loss()
-
-    found = run_command("db", input: "settle\ndump users\naudit")
-    expect found.exit_code == 0
-    is_kept = found.stdout.contains(`users 1 name="Ann" plan="gold"`)
-    expect is_kept != found.stdout.contains("field users.plan is absent")
-    if first.stdout.contains("plan for field") { expect is_kept }
   })
 }
 

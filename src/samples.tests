@@ -84,3 +84,12 @@ pub fn tenant_users(users: [Cells], is_unique: Bool = false) -> Database {
 pub fn names_in(database: Database, table: Str) -> List<(Int, Text)> {
   database.tables[table].rows.iter().map((key, row) => (key, row["name"]))
 }
+
+// Does what the engine does in a tick, one row at a time.
+pub fn step(edit database: Database) {
+  for each in database.elements() {
+    if each.rollout.needs_sweep() { database.apply(:sweep(each.table, each.element, 1)) }
+  }
+
+  database.apply(:publish_bounded)
+}

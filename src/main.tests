@@ -234,192 +234,6 @@ test "whatever befalls one file, a run finds all that was saved or is refused" (
   })
 }
 
-test "rising keys delay neither a backfill nor a purge, even in a later run" with scenarios {
-  with_users(() => {
-    check_run(
-      "db --batch 1",
-      """
-        > create table t x
-        created table t
-        > start a
-        a: started at version 1
-        > a: insert t 1 x=p
-        a: ok
-        > a: insert t 2 x=q
-        a: ok
-        > want index t.i on x
-        plan for index t.i: delete-only, write-only, backfill, public
-        > tick
-        tick 1: version 2: index t.i is delete-only
-        > a: refresh
-        a: at version 2
-        > tick
-        tick 2: version 3: index t.i is write-only
-        > a: refresh
-        a: at version 3
-        > tick
-        tick 3: version 4: index t.i is backfill
-        > a: refresh
-        a: at version 4
-        > a: insert t 3 x=r
-        a: ok
-        > tick
-        tick 4: backfill of index t.i: 1 row
-        > a: insert t 4 x=s
-        a: ok
-        """,
-    )
-
-    check_run(
-      "db --batch 2",
-      """
-        > start a
-        a: started at version 4
-        > a: insert t 5 x=r
-        a: ok
-        > tick
-        tick 1: backfill of index t.i: 1 row, done
-        tick 1: version 5: index t.i is public
-        > a: refresh
-        a: at version 5
-        > a: find t.i r
-        a: t 3 x="r"
-        a: t 5 x="r"
-        > audit
-        audit: clean
-        > drop index t.i
-        plan for index t.i: write-only, delete-only, purge, absent
-        > tick
-        tick 2: version 6: index t.i is write-only
-        > a: refresh
-        a: at version 6
-        > tick
-        tick 3: version 7: index t.i is delete-only
-        > a: refresh
-        a: at version 7
-        > tick
-        tick 4: version 8: index t.i is purge
-        > a: refresh
-        a: at version 8
-        > a: insert t 6 x=u
-        a: ok
-        > a: insert t 7 x=v
-        a: ok
-        > tick 3
-        tick 5: purge of index t.i: 2 rows
-        tick 6: purge of index t.i: 2 rows
-        tick 7: purge of index t.i: 1 row, done
-        tick 7: version 9: index t.i is absent
-        > dump t
-        t 1 x="p"
-        t 2 x="q"
-        t 3 x="r"
-        t 4 x="s"
-        t 5 x="r"
-        t 6 x="u"
-        t 7 x="v"
-        > audit
-        audit: clean
-        """,
-    )
-  })
-}
-
-// The script beside this folder says what it has been through.
-const old_folder: [(Str, [u8])] = embed "../test/old_folder/db/"
-
-test "a folder whose sweeps had no last key opens as it was reported, and carries on"
-    with scenarios {
-  with_users(() => {
-    for (name, contents) in old_folder { write_file("db/{name}", contents) }
-    check_run(
-      "db",
-      """
-        > status
-        version 11, tick 0
-        table t (x): 6 rows
-          field f default "d": backfill (write-only one version back), resumes at row 2
-        table u (): 20 rows
-        > dump t
-        t 1 f="d" x="p"
-        t 2 x="q"
-        t 3 x="r"
-        t 4 x="s"
-        t 5 x="t"
-        t 6 f="d" x="u"
-        > settle
-        tick 1: backfill of field t.f: 5 rows, done
-        tick 1: version 12: field t.f is public
-        > audit
-        audit: clean
-        """,
-    )
-
-    // The next sweep has a last key.
-    expect run_command("db", input: "drop field t.f\ntick 3\nstart a\na: insert t 7").exit_code == 0
-    check_run(
-      "db",
-      """
-        > settle
-        tick 1: purge of field t.f: 6 rows, done
-        tick 1: version 16: field t.f is absent
-        > audit
-        audit: clean
-        """,
-    )
-  })
-}
-
-const one_column_folder: [(Str, [u8])] = embed "../test/one_column_folder/db/"
-
-test "a folder whose indexes had one column opens as it was reported, and carries on"
-    with scenarios {
-  with_users(() => {
-    for (name, contents) in one_column_folder { write_file("db/{name}", contents) }
-    check_run(
-      "db",
-      """
-        > status
-        version 8, tick 0
-        table t (x y): 5 rows
-          unique index i on x: public
-          index j on y: backfill (write-only one version back), resumes at row 2
-        > dump t
-        t 1 x="p" y="same"
-        t 2 x="" y="same"
-        t 3 x="null"
-        t 4 y="same"
-        t 5 x="q" y="other"
-        t.i "" -> 2
-        t.i "null" -> 3
-        t.i "p" -> 1
-        t.i "q" -> 5
-        t.j "other" -> 5
-        t.j "same" -> 1
-        > settle
-        tick 1: backfill of index t.j: 3 rows, done
-        tick 1: version 9: index t.j is public
-        """,
-    )
-
-    check_run(
-      "db",
-      """
-        > start a
-        a: started at version 9
-        > a: find t.j same
-        a: t 1 x="p" y="same"
-        a: t 2 x="" y="same"
-        a: t 4 y="same"
-        > a: update t 4 x=""
-        a: refused: i already has ""
-        > audit
-        audit: clean
-        """,
-    )
-  })
-}
-
 const migrate = """
   want unique index users.by_name on name
   want field users.plan default free

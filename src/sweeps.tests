@@ -1,5 +1,7 @@
 // A backfill or a purge stops at its last key, however the table grows.
-import ./transcripts { check_transcript }
+import server/scenarios
+import ./main { with_users }
+import ./transcripts { check_run, check_transcript }
 
 test "a backfill visits a row that's added ahead of it, and ends though its last row is deleted" {
   check_transcript("""
@@ -157,4 +159,95 @@ test "a duplicate above the last key reverses a unique index, whose purge has it
       """,
     batch: 1,
   )
+}
+
+test "rising keys delay neither a backfill nor a purge, even in a later run" with scenarios {
+  with_users(() => {
+    check_run(
+      "db --batch 1",
+      """
+        > create table t x
+        created table t
+        > start a
+        a: started at version 1
+        > a: insert t 1 x=p
+        a: ok
+        > a: insert t 2 x=q
+        a: ok
+        > want index t.i on x
+        plan for index t.i: delete-only, write-only, backfill, public
+        > tick
+        tick 1: version 2: index t.i is delete-only
+        > a: refresh
+        a: at version 2
+        > tick
+        tick 2: version 3: index t.i is write-only
+        > a: refresh
+        a: at version 3
+        > tick
+        tick 3: version 4: index t.i is backfill
+        > a: refresh
+        a: at version 4
+        > a: insert t 3 x=r
+        a: ok
+        > tick
+        tick 4: backfill of index t.i: 1 row
+        > a: insert t 4 x=s
+        a: ok
+        """,
+    )
+
+    check_run(
+      "db --batch 2",
+      """
+        > start a
+        a: started at version 4
+        > a: insert t 5 x=r
+        a: ok
+        > tick
+        tick 1: backfill of index t.i: 1 row, done
+        tick 1: version 5: index t.i is public
+        > a: refresh
+        a: at version 5
+        > a: find t.i r
+        a: t 3 x="r"
+        a: t 5 x="r"
+        > audit
+        audit: clean
+        > drop index t.i
+        plan for index t.i: write-only, delete-only, purge, absent
+        > tick
+        tick 2: version 6: index t.i is write-only
+        > a: refresh
+        a: at version 6
+        > tick
+        tick 3: version 7: index t.i is delete-only
+        > a: refresh
+        a: at version 7
+        > tick
+        tick 4: version 8: index t.i is purge
+        > a: refresh
+        a: at version 8
+        > a: insert t 6 x=u
+        a: ok
+        > a: insert t 7 x=v
+        a: ok
+        > tick 3
+        tick 5: purge of index t.i: 2 rows
+        tick 6: purge of index t.i: 2 rows
+        tick 7: purge of index t.i: 1 row, done
+        tick 7: version 9: index t.i is absent
+        > dump t
+        t 1 x="p"
+        t 2 x="q"
+        t 3 x="r"
+        t 4 x="s"
+        t 5 x="r"
+        t 6 x="u"
+        t 7 x="v"
+        > audit
+        audit: clean
+        """,
+    )
+  })
 }

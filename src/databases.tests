@@ -1,6 +1,6 @@
 import ./samples {
-  by_name, cell, commit_at, commit_to, indexed_users, just, named, names_in, unique_names, on, plan,
-  roll_out, step, two_users, users_adding_index, users_and_pets,
+  by_name, cell, commit_at, commit_to, named, names_in, on, plan, roll_out, step, two_users,
+  unique_names, users_and_pets,
 }
 
 test "a transaction commits from one version behind, but not from two" {

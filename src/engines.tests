@@ -223,3 +223,104 @@ test "status and dump show two changes partway through their backfills" {
     users.by_name "Ann" -> 1
     """)
 }
+
+test "a transaction commits from one version behind, and from two can't even read" {
+  check_transcript(
+    """
+      > create table t x
+      created table t
+      > start a
+      a: started at version 1
+      > start b
+      b: started at version 1
+      > a: begin
+      a: began at version 1
+      > a: insert t 1 x=p
+      a: ok
+      > b: begin
+      b: began at version 1
+      > b: insert t 2 x=q
+      b: ok
+      > want index t.i on x
+      plan for index t.i: delete-only, write-only, backfill, public
+      > tick
+      tick 1: version 2: index t.i is delete-only
+      > a: commit
+      a: committed
+      > a: refresh
+      a: at version 2
+      > b: refresh
+      b: at version 2
+      > tick 3
+      tick 2: waiting for b until tick 3
+      tick 3: version 3: index t.i is write-only
+      tick 4: version 4: index t.i is backfill
+      > status
+      version 4, tick 4
+      table t (x): 1 row
+        index i on x: backfill (write-only one version back)
+      server a: version 2, lease ended at tick 4
+      server b: version 2, lease ended at tick 4, transaction at version 1
+      > b: get t 2
+      b: refused: version 1 is too far behind version 4
+      > b: commit
+      b: refused: version 1 is too far behind version 4
+      > b: scan t
+      b: refused: version 2 is too far behind version 4
+      > audit
+      audit: clean
+      """,
+    lease: 3,
+  )
+}
+
+test "starting a killed server ends its old leases" {
+  check_transcript("""
+    > create table t x
+    created table t
+    > start a
+    a: started at version 1
+    > start b
+    b: started at version 1
+    > want field t.f default d
+    plan for field t.f: delete-only, write-only, backfill, public
+    > tick
+    tick 1: version 2: field t.f is delete-only
+    > a: refresh after 2
+    a: version 2 will arrive at tick 3
+    > kill b
+    b: killed
+    > tick 2
+    tick 2: waiting for a until tick 10, b until tick 10
+    tick 3: a is at version 2
+    tick 3: waiting for b until tick 10
+    > b: refresh
+    b: refused: server b isn't running
+    > start a
+    refused: server a is already running
+    > start b
+    b: started at version 2
+    > tick
+    tick 4: version 3: field t.f is write-only
+    > status
+    version 3, tick 4
+    table t (x): 0 rows
+      field f default "d": write-only (delete-only one version back)
+    server a: version 2, lease ends at tick 11
+    server b: version 2, lease ends at tick 13
+    > a: insert t 1 x=p
+    a: ok
+    > b: insert t 2 x=q
+    b: ok
+    > b: refresh
+    b: at version 3
+    > b: insert t 3 x=r
+    b: ok
+    > dump t
+    t 1 x="p"
+    t 2 x="q"
+    t 3 f="d" x="r"
+    > audit
+    audit: clean
+    """)
+}

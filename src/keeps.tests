@@ -401,3 +401,107 @@ test "whatever interrupts a run, a keep that was printed holds" with scenarios {
     if first.stdout.contains("plan for field") { expect is_kept }
   })
 }
+
+test "a reversed index can be kept once a server has mended its duplicate" {
+  check_transcript("""
+    > create table t x
+    created table t
+    > start a
+    a: started at version 1
+    > a: insert t 1 x=p
+    a: ok
+    > a: insert t 2 x=p
+    a: ok
+    > a: insert t 3 x=q
+    a: ok
+    > want unique index t.u on x
+    plan for index t.u: delete-only, write-only, backfill, public
+    > tick
+    tick 1: version 2: index t.u is delete-only
+    > a: refresh
+    a: at version 2
+    > tick
+    tick 2: version 3: index t.u is write-only
+    > a: refresh
+    a: at version 3
+    > tick 2
+    tick 3: version 4: index t.u is backfill
+    tick 4: backfill of index t.u: 2 rows
+    tick 4: reversing index t.u: rows 1 and 2 both have "p"
+    tick 4: waiting for a until tick 12
+    > keep index t.u
+    refused: it's too late to keep u
+    > a: update t 2 x=r
+    a: ok
+    > keep index t.u
+    plan for index t.u: public
+    > a: refresh
+    a: at version 4
+    > settle
+    tick 5: backfill of index t.u: 1 row, done
+    tick 5: version 5: index t.u is public
+    > dump t
+    t 1 x="p"
+    t 2 x="r"
+    t 3 x="q"
+    t.u "p" -> 1
+    t.u "q" -> 3
+    t.u "r" -> 2
+    > audit
+    audit: clean
+    """)
+}
+
+test "a kept field has its default in a row that was inserted again while it was write-only" {
+  check_transcript("""
+    > create table t x
+    created table t
+    > want field t.x default d
+    refused: the name x is taken
+    > want field t.f default d
+    plan for field t.f: delete-only, write-only, backfill, public
+    > settle
+    tick 1: version 2: field t.f is delete-only
+    tick 2: version 3: field t.f is write-only
+    tick 3: version 4: field t.f is backfill
+    tick 4: backfill of field t.f: 0 rows, done
+    tick 4: version 5: field t.f is public
+    > start a
+    a: started at version 5
+    > a: insert t 1 f=mine
+    a: ok
+    > a: insert t 2 f=mine
+    a: ok
+    > a: update t 1 f=null
+    a: refused: f is required, and can't be null
+    > drop field t.f
+    plan for field t.f: write-only, delete-only, purge, absent
+    > tick
+    tick 5: version 6: field t.f is write-only
+    > a: refresh
+    a: at version 6
+    > a: update t 1 f=new
+    a: refused: there is no readable column f
+    > a: update t 1 x=p
+    a: ok
+    > a: begin
+    a: began at version 6
+    > a: delete t 2
+    a: ok
+    > a: insert t 2 x=q
+    a: ok
+    > a: commit
+    a: committed
+    > keep field t.f
+    plan for field t.f: public
+    > settle
+    tick 6: version 7: field t.f is public
+    > a: refresh
+    a: at version 7
+    > a: scan t
+    a: t 1 f="mine" x="p"
+    a: t 2 f="d" x="q"
+    > audit
+    audit: clean
+    """)
+}

@@ -1,9 +1,7 @@
-// These tests run the real main on a simulated machine.
+// The command's options and exit codes. These tests run the real main on a simulated machine, as
+// those in other files do through `with_users` and `with_empty_folder`.
 import bytes
-import server/scenarios {
-  CommandResult, check_all_or_nothing, check_concurrent, power_loss, read_file_bytes, run_command,
-  write_file,
-}
+import server/scenarios { CommandResult, run_command }
 import ./databases { Database }
 import ./samples { by_name }
 import ./transcripts { check_run }
@@ -53,6 +51,14 @@ pub fn with_users(scene: fn()) {
   ]
   scenarios.run(main, autostart: false, files: files, other_programs: damage, () => {
     expect run_command("db", input: setup).exit_code == 0
+    scene()
+  })
+}
+
+// Runs a test's commands on a machine whose folder "db" has been created, and has no tables.
+pub fn with_empty_folder(scene: fn()) {
+  scenarios.run(main, autostart: false, () => {
+    expect run_command("db", input: "status").exit_code == 0
     scene()
   })
 }
@@ -136,14 +142,6 @@ test "an audit reports every table, and a later clean one doesn't clear the exit
     repair = "audit\ndrop index users.by_name\ndrop index pets.by_name\nsettle\naudit"
     repaired = run_command("db", input: repair)
     expect repaired.exit_code == 1 and repaired.stdout.ends_with("audit: clean\n")
-  })
-}
-
-// Runs a test's commands on a machine whose folder "db" has been created, and has no tables.
-pub fn with_empty_folder(scene: fn()) {
-  scenarios.run(main, autostart: false, () => {
-    expect run_command("db", input: "status").exit_code == 0
-    scene()
   })
 }
 

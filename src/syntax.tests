@@ -1,6 +1,6 @@
 // How the command reads comments, spacing, line ends and unusual characters, and what it says of a
 // script that it can't read. The parser's own tests are in scripts.tests.
-import server/scenarios { CommandResult, run_command }
+import server/scenarios { CommandResult, run_command, write_file }
 import ./main { with_empty_folder, with_users }
 import ./transcripts { check_run }
 
@@ -168,5 +168,57 @@ test "a direction override still makes a script unreadable" with scenarios {
       exit_code: 2,
       stderr: "steps: line 3, column 19: a value can't hold a control character\n",
     }
+  })
+}
+
+test "a script file may have the lowest and highest keys and escapes, but no key past those"
+    with scenarios {
+  script = """
+    create table t x
+    start a
+    a: insert t 9223372036854775807 x="say \\"hi\\" \\\\ bye"
+    a: insert t -9223372036854775808 x="null"
+    a: insert t 0 x=null
+    a: insert t 0
+    a: delete t 5
+    want index t.i on x
+    kill a
+    settle
+    dump t
+    audit
+    """
+
+  with_empty_folder(() => {
+    write_file("script.txt", script)
+    expect run_command("db script.txt --lease 1 --batch 1") == CommandResult {
+      stdout: """
+        created table t
+        a: started at version 1
+        a: ok
+        a: ok
+        a: ok
+        a: refused: row 0 already exists
+        a: refused: there is no row 5
+        plan for index t.i: delete-only, write-only, backfill, public
+        a: killed
+        tick 1: version 2: index t.i is delete-only
+        tick 2: version 3: index t.i is write-only
+        tick 3: version 4: index t.i is backfill
+        tick 4: backfill of index t.i: 1 row
+        tick 5: backfill of index t.i: 1 row
+        tick 6: backfill of index t.i: 1 row, done
+        tick 6: version 5: index t.i is public
+        t -9223372036854775808 x="null"
+        t 0
+        t 9223372036854775807 x="say \\"hi\\" \\\\ bye"
+        t.i "null" -> -9223372036854775808
+        t.i "say \\"hi\\" \\\\ bye" -> 9223372036854775807
+        audit: clean
+
+        """,
+    }
+
+    too_high = run_command("db", input: "start a\na: delete t 0\na: get t 9223372036854775808\n")
+    expect too_high.exit_code == 2 and too_high.stdout == "" and too_high.stderr.contains("64-bit")
   })
 }

@@ -1,7 +1,10 @@
+import server/scenarios
+import ./main { with_empty_folder }
 import ./samples {
   by_name, cell, commit_at, commit_to, indexed_users, just, named, on, plan, roll_out, tenant_users,
   two_users, users_and_pets,
 }
+import ./transcripts { check_run }
 
 fn commit(edit database: Database, take transaction: Transaction) {
   if transaction.finish(database) is some(change) { database.apply(change) }
@@ -130,4 +133,76 @@ test "a find sees a row whose columns come from its own edit and from a later co
   writer.notice(database, change)
   expect writer.keys(database, login) == [1]
   expect commit(edit database, writer) fails Refusal.conflict
+}
+
+test "of two commits that cross, a later run finds the first, and nothing of an open transaction"
+    with scenarios {
+  with_empty_folder(() => {
+    check_run(
+      "db",
+      """
+        > create table t x
+        created table t
+        > create table u x
+        created table u
+        > start a
+        a: started at version 1
+        > start b
+        b: started at version 1
+        > a: insert t 1 x=on
+        a: ok
+        > a: insert u 1 x=on
+        a: ok
+        > a: begin
+        a: began at version 1
+        > b: begin
+        b: began at version 1
+        > a: begin
+        a: refused: a transaction is already open
+        > a: get t 1
+        a: t 1 x="on"
+        > b: get u 1
+        b: u 1 x="on"
+        > a: update u 1 x=off
+        a: ok
+        > b: update t 1 x=off
+        b: ok
+        > a: commit
+        a: committed
+        > b: commit
+        b: refused: another transaction changed what this one read
+        > b: commit
+        b: refused: no transaction is open
+        > b: begin
+        b: began at version 1
+        > b: delete t 1
+        b: ok
+        > b: abort
+        b: aborted
+        > a: begin
+        a: began at version 1
+        > a: delete t 1
+        a: ok
+        > a: delete u 1
+        a: ok
+        """,
+    )
+
+    check_run(
+      "db",
+      """
+        > start a
+        a: started at version 1
+        > a: scan t
+        a: t 1 x="on"
+        > a: scan u
+        a: u 1 x="off"
+        > status
+        version 1, tick 0
+        table t (x): 1 row
+        table u (x): 1 row
+        server a: version 1, lease ends at tick 10
+        """,
+    )
+  })
 }

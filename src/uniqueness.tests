@@ -3,8 +3,8 @@
 import server/scenarios
 import ./main { with_empty_folder }
 import ./samples {
-  cell, commit_at, commit_to, indexed_users, just, named, on, roll_out, two_users, unique_names,
-  users_adding_index, users_and_pets, names_in, by_name, plan,
+  by_name, cell, commit_at, commit_to, indexed_users, just, named, names_in, on, plan, roll_out,
+  two_users, unique_names, users_adding_index, users_and_pets,
 }
 import ./transcripts { check_run, check_transcript }
 

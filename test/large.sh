@@ -1,6 +1,7 @@
 #!/bin/sh
 # Changes the schema of a large table, and kills the real process in the middle of the backfill.
 set -eu
+. "$(dirname "$0")/helpers.sh"
 
 rows=200000
 
@@ -13,7 +14,7 @@ awk -v rows=$rows 'BEGIN {
     if (i % 1000 == 999) print "a: commit"
   }
 }' | "$PROGRAM" db > out
-test "$(grep -c 'a: committed' out)" = $((rows / 1000))
+expect_lines $((rows / 1000)) 'a: committed'
 
 # This prints far more than a pipe holds, so it can't finish once its reader has stopped.
 awk 'BEGIN {
@@ -33,23 +34,23 @@ exec 3<&-
 
 printf 'audit\nstatus\n' | "$PROGRAM" db > out
 grep -q 'audit: clean' out
-test "$(grep -c 'resumes at row' out)" = 3
+expect_lines 3 'resumes at row'
 
 # A backfill that's dropped and kept stands where it did.
 printf 'drop index users.by_name\nkeep index users.by_name\n' | "$PROGRAM" db > kept
 printf 'audit\nstatus\n' | "$PROGRAM" db | cmp - out
 
 printf 'settle\naudit\nstart a\na: find users.by_city city7\n' | "$PROGRAM" db > out
-test "$(grep -c 'is public' out)" = 3
-test "$(grep -c 'city="city7" name=.* plan="free"' out)" = $((rows / 100))
+expect_lines 3 'is public'
+expect_lines $((rows / 100)) 'city="city7" name=.* plan="free"'
 
 # Elements that are kept while write-only return without a backfill.
 printf 'drop index users.by_name\ndrop field users.plan\ntick\n' | "$PROGRAM" db > out
 printf 'keep index users.by_name\nkeep field users.plan\ntick\naudit\n' | "$PROGRAM" db > out
-test "$(grep -c 'is public' out)" = 2
+expect_lines 2 'is public'
 
 printf 'drop index users.by_name\ndrop index users.by_city\ndrop field users.plan\nsettle\n' |
   "$PROGRAM" db > out
 printf 'dump users\n' | "$PROGRAM" db > out
 test "$(wc -l < out)" -eq $rows
-test "$(grep -c plan= out)" = 0
+expect_lines 0 plan=

@@ -2,6 +2,7 @@
 # A statement mustn't get slower as its transaction grows. Each case takes about a second, and would
 # take many minutes if a statement looked at all the earlier reads or edits.
 set -eu
+. "$(dirname "$0")/helpers.sh"
 
 rows=200000
 
@@ -20,19 +21,13 @@ END
 repeat() {
   rows_found=$1
   shift
-  printf 'a: %s\n' "$@" | awk -v rows=$rows '
-    { round = round $0 "\n" }
-    END {
-      print "start a\na: begin"
-      count = split(round, parts, "N")
-      for (key = 0; key < rows; key++) {
-        for (i = 1; i <= count; i++) printf "%s%s", parts[i], (i < count ? key : "")
-      }
-      print "a: commit"
-    }' > script
-  timeout 30 "$PROGRAM" db script > out || { echo "failed or too slow: $*"; exit 1; }
-  test "$(grep -c refused out)" = 0
-  test "$(grep -c 'a: users' out)" = $((rows * rows_found))
+  {
+    printf 'start a\na: begin\n'
+    for_keys 0 1 $((rows - 1)) "$(printf 'a: %s\n' "$@")"
+    echo 'a: commit'
+  } | run_within 30 db
+  expect_lines 0 refused
+  expect_lines $((rows * rows_found)) 'a: users'
 }
 
 repeat 0 'find users.by_name userN' 'insert users N name=userN plan=gold' 'find users.by_plan free'

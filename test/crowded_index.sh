@@ -1,27 +1,17 @@
 #!/bin/sh
-# Nearly all rows share their values, and have their entries. For each kind of index, this writes them
-# in every way as its stage changes, and sweeps them one at a time. Each run takes a second or two, and
-# would take minutes if a write, a refusal or a sweep's visit went through the other entries.
+# Nearly all rows have the same values, and have their entries. For each kind of index, this writes
+# them in every way as its stage changes, and sweeps them one at a time. Each run takes a second or
+# two, and would take minutes if a write, a refusal or a sweep's visit went through the other entries.
 set -eu
+. "$(dirname "$0")/helpers.sh"
 
 rows=200000
-shared='a=x b=y'
-
-# Prints a statement for every $1th key N, from key $2.
-for_keys() {
-  awk -v step="$1" -v first="$2" -v line="s: $3\n" -v rows=$rows 'BEGIN {
-    count = split(line, parts, "N")
-    for (key = first; key <= rows; key += step) {
-      for (i = 1; i <= count; i++) printf "%s%s", parts[i], (i < count ? key : "")
-    }
-  }'
-}
+crowded='a=x b=y'
 
 # Runs standard input on a folder.
 run() {
-  { echo 'start s'; cat; echo audit; } > script
-  timeout 30 "$PROGRAM" "$1" script --batch 1 --lease 1 > out ||
-    { echo "failed or too slow: $index, from $stage"; exit 1; }
+  { echo 'start s'; cat; echo audit; } | run_within 30 "$1" --batch 1 --lease 1 ||
+    { echo "that was for $index, from $stage"; exit 1; }
 }
 
 # Runs the statements after $1, which take the index to that stage.
@@ -33,22 +23,22 @@ move_to() {
   stage=$wanted
 }
 
-# Writes to a copy of the folder. $1 says whether the index refuses a row that gains the shared values.
+# Writes to a copy of the folder. $1 says whether the index refuses a row that gains those values.
 write_rows() {
   mkdir -p copy
   cp db/tables.* copy
   {
     if [ "$1" = accepts ]; then echo 's: begin'; fi
-    for_keys 2 1 "insert t -N $shared"
-    for_keys 2 1 "update t 0 $shared c=N"
+    for_keys 1 2 $rows "s: insert t -N $crowded"
+    for_keys 1 2 $rows "s: update t 0 $crowded c=N"
     if [ "$1" = refuses ]; then echo 's: begin'; fi
-    for_keys 3 1 'update t N c=again'
-    for_keys 3 2 'update t N a=N'
-    for_keys 3 3 'delete t N'
+    for_keys 1 3 $rows 's: update t N c=again'
+    for_keys 2 3 $rows 's: update t N a=N'
+    for_keys 3 3 $rows 's: delete t N'
     echo 's: commit'
   } | run copy
   if [ "$1" = refuses ]; then refusals=$rows; else refusals=0; fi
-  test "$(grep -c refused out)" = $refusals
+  expect_lines $refusals refused
   grep -q committed out
 }
 
@@ -59,9 +49,9 @@ fill() {
   rm -rf db
   {
     printf 'create table t a b c\ns: begin\ns: insert t 0\n'
-    for_keys 1 1 "insert t N $shared"
+    for_keys 1 1 $rows "s: insert t N $crowded"
     printf 's: commit\nwant %s\ntick 2\ns: refresh\ns: begin\n' "$index"
-    for_keys 1 1 'update t N c=once'
+    for_keys 1 1 $rows 's: update t N c=once'
     echo 's: commit'
   } | run db
   stage=write-only

@@ -1,5 +1,5 @@
 #!/bin/sh
-# Tests the output and exit codes of the built program, $PROGRAM. It runs in an empty folder.
+# The built program, $PROGRAM, exits with the right code, and says why, on real files.
 set -eu
 
 # Runs a command, saves what it prints in the files out and err, and checks its exit code.

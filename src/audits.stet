@@ -48,13 +48,13 @@ pub fn audit(table: Table) -> List<Finding> {
   }
 
   // It raises no false alarm.
-  claim if table.is_sound() and table.keeps_unique() { result.is_empty() }
+  claim if table.is_sound() and table.upholds_uniqueness() { result.is_empty() }
 
   var findings = unknown_columns(table)
   spec columns_are_known = findings.is_empty()
   for name, field in table.fields {
     invariant if findings.is_empty() { columns_are_known }
-    invariant if table.is_sound() and table.keeps_unique() { findings.is_empty() }
+    invariant if table.is_sound() and table.upholds_uniqueness() { findings.is_empty() }
     invariant if is_well_formed(table) and findings.is_empty() {
       every done, each in table.fields { _rest.has(done) or each.is_sound(done, table.rows) }
     }
@@ -65,7 +65,7 @@ pub fn audit(table: Table) -> List<Finding> {
   spec fields_are_sound = findings.is_empty()
   for name, index in table.indexes {
     invariant if findings.is_empty() { fields_are_sound }
-    invariant if table.is_sound() and table.keeps_unique() { findings.is_empty() }
+    invariant if table.is_sound() and table.upholds_uniqueness() { findings.is_empty() }
     invariant if is_well_formed(table) and findings.is_empty() {
       every done, each in table.indexes {
         _rest.has(done) or (each.is_sound(table.rows) and not shows_duplicate(each))

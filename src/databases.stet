@@ -6,7 +6,7 @@ import ./indexes { Index }
 import ./refusals { Refusal }
 import ./rollout { Rollout, View }
 import ./rows { Edit }
-import ./tables { Element, Table, edits_keep_unique }
+import ./tables { Element, Table, edits_uphold_uniqueness }
 
 // A transaction's edits, by table and key.
 pub type Writes = Map<Text, Map<Int, Edit>>
@@ -55,8 +55,8 @@ pub spec fn Database.is_sound(self) -> Bool {
   every _, table in @tables { table.is_sound() }
 }
 
-pub spec fn Database.keeps_unique(self) -> Bool {
-  every _, table in @tables { table.keeps_unique() }
+pub spec fn Database.upholds_uniqueness(self) -> Bool {
+  every _, table in @tables { table.upholds_uniqueness() }
 }
 
 // The view of a version that may commit.
@@ -83,7 +83,7 @@ spec fn Database.allows(self, change: Change) -> Bool {
       and every at, column in columns { not columns[..at].has(column) }
     :add_index(table_name, name, columns, _) => @tables.get(table_name) is some(table)
       and not table.indexes.has(name)
-      and table.are_settled(columns)
+      and table.are_indexable(columns)
     :add_field(table_name, name, _) =>
       @tables.get(table_name) is some(table) and not table.knows(name)
     :drop(name, element) => @tables.get(name) is some(table)
@@ -115,8 +115,8 @@ pub spec fn Database.has_only_writes(self, was: Database, version: Int, writes: 
 }
 
 // True if every table of the earlier database is still there, with its rows and readable values.
-pub spec fn Database.keeps_data_of(self, was: Database) -> Bool {
-  every name, table in was.tables { @tables.has(name) and @tables[name].keeps_data_of(table) }
+pub spec fn Database.preserves_data_of(self, was: Database) -> Bool {
+  every name, table in was.tables { @tables.has(name) and @tables[name].preserves_data_of(table) }
 }
 
 // True if the schema is as a change to it asked. Sweeps and commits ask nothing of it.
@@ -148,7 +148,7 @@ spec fn Database.has_carried_out(self, was: Database, change: Change) -> Bool {
 spec fn Database.has_done_only(self, was: Database, change: Change) -> Bool {
   every name, earlier in was.tables {
     @tables.get(name) is some(table) and match change {
-      :publish_bounded | :publish_unbounded => table.keeps_definitions_of(earlier)
+      :publish_bounded | :publish_unbounded => table.preserves_definitions_of(earlier)
       :add_index(named, index, _, _) if named == name =>
         table.has_touched_only(earlier, Element { kind: :index, name: index })
       :add_field(named, field, _) if named == name =>
@@ -161,7 +161,7 @@ spec fn Database.has_done_only(self, was: Database, change: Change) -> Bool {
 }
 
 // True if each table that the change doesn't touch is as it was, at the same version.
-spec fn Database.keeps_untouched_tables(self, was: Database, change: Change) -> Bool {
+spec fn Database.preserves_untouched_tables(self, was: Database, change: Change) -> Bool {
   every name: Text {
     change.touches(name)
       or (@version == was.version and identical(@tables.get(name), was.tables.get(name)))
@@ -170,19 +170,24 @@ spec fn Database.keeps_untouched_tables(self, was: Database, change: Change) -> 
 
 // True if the rows and the schema differ from the earlier ones only as this change allows.
 pub spec fn Database.results_from(self, was: Database, change: Change) -> Bool {
-  @keeps_untouched_tables(was, change)
+  @preserves_untouched_tables(was, change)
     and if change is :commit(version, writes) {
       @has_only_writes(was, version, writes)
     } else {
-      @keeps_data_of(was) and @has_done_only(was, change)
+      @preserves_data_of(was) and @has_done_only(was, change)
     }
 }
 
 // Only a new version can take a field from its readers.
-pub proof fn keeps_readable_fields(was: Database, now: Database, change: Change, table: Text) {
+pub proof fn only_a_version_hides_a_field(
+  was: Database,
+  now: Database,
+  change: Change,
+  table: Text,
+) {
   require change is not :commit(_, _) | :publish_bounded | :publish_unbounded
   require now.results_from(was, change) and was.tables.has(table)
-  claim now.tables[table].keeps_readable_fields_of(was.tables[table])
+  claim now.tables[table].preserves_readable_fields_of(was.tables[table])
 
   prove every name, field in was.tables[table].fields {
     was.tables[table].rollout_of(Element { kind: :field, name }) == field.rollout
@@ -193,7 +198,7 @@ pub proof fn keeps_readable_fields(was: Database, now: Database, change: Change,
 }
 
 pub fn Database.new() -> Database {
-  claim result.is_sound() and result.keeps_unique()
+  claim result.is_sound() and result.upholds_uniqueness()
 
   Database {}
 }
@@ -242,7 +247,7 @@ pub fn Database.apply(edit self, change: Change) {
   claim if (old self).is_sound() { @is_sound() }
 
   // Nor does any let a duplicate into a unique index that is, or may become, readable.
-  claim if (old self).is_sound() and (old self).keeps_unique() { @keeps_unique() }
+  claim if (old self).is_sound() and (old self).upholds_uniqueness() { @upholds_uniqueness() }
 
   // A change is refused exactly if there's a reason.
   claim if (old self).is_sound() { succeeds == (old self).allows(change) }
@@ -253,7 +258,7 @@ pub fn Database.apply(edit self, change: Change) {
   }
 
   // No step of a schema change adds a row, loses one, or alters a value that anyone can read.
-  claim if (old self).is_sound() and change is not :commit(_, _) { @keeps_data_of(old self) }
+  claim if (old self).is_sound() and change is not :commit(_, _) { @preserves_data_of(old self) }
 
   // The schema changes as it was asked to, and in no other way.
   claim if succeeds { @has_carried_out(old self, change) }
@@ -263,7 +268,7 @@ pub fn Database.apply(edit self, change: Change) {
   }
 
   // A change leaves alone the tables that it doesn't touch.
-  claim if succeeds and (old self).is_sound() { @keeps_untouched_tables(old self, change) }
+  claim if succeeds and (old self).is_sound() { @preserves_untouched_tables(old self, change) }
 
   // No row above its last key keeps a sweep from finishing.
   claim if succeeds and (old self).is_sound() and change is :sweep(name, element, _) {
@@ -353,7 +358,7 @@ fn Database.sweep(edit self, table_name: Str, element: Element, row_count: Size)
 
 fn Database.commit(edit self, version: Int, writes: Writes) {
   claim if (old self).is_sound() { @is_sound() }
-  claim if (old self).is_sound() and (old self).keeps_unique() { @keeps_unique() }
+  claim if (old self).is_sound() and (old self).upholds_uniqueness() { @upholds_uniqueness() }
   claim if succeeds { old @version - 1 <= version <= old @version }
   claim if fails { identical(self, old self) }
   claim if (old self).is_sound() { succeeds == (old self).accepts(version, writes) }
@@ -394,11 +399,11 @@ fn Database.commit(edit self, version: Int, writes: Writes) {
     @tables[table_name].write_all(view, edits)
   }
 
-  spec was_unique = (old self).is_sound() and (old self).keeps_unique()
+  spec was_unique = (old self).is_sound() and (old self).upholds_uniqueness()
   prove every name, _ in writes {
-    if was_unique { @tables[name].keeps_unique() }
+    if was_unique { @tables[name].upholds_uniqueness() }
   } by {
-    edits_keep_unique((old @tables)[name], @tables[name], view, writes[name])
+    edits_uphold_uniqueness((old @tables)[name], @tables[name], view, writes[name])
   }
 }
 

@@ -34,7 +34,7 @@ pub spec fn Engine.honors_leases(self) -> Bool {
 // True if the database and every open transaction are as the claims about transactions suppose.
 pub spec fn Engine.is_sound(self) -> Bool {
   @database.is_sound()
-    and @database.keeps_unique()
+    and @database.upholds_uniqueness()
     and every _, server in @servers { server.is_in_step(@database) }
 }
 
@@ -43,7 +43,7 @@ spec fn Engine.changes_returned(self) -> Int { @database.change_count - @outcome
 
 pub fn Engine.new(take database: Database, settings: Settings) -> Engine {
   claim result.honors_leases()
-  claim if (old database).is_sound() and (old database).keeps_unique() { result.is_sound() }
+  claim if (old database).is_sound() and (old database).upholds_uniqueness() { result.is_sound() }
 
   Engine { database, settings }
 }

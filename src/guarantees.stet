@@ -1,5 +1,5 @@
-// What `is_sound` and `keeps_unique` mean to a user, in terms of the stored records alone. Both are
-// true of a new database, and `Database.apply` keeps them so.
+// What `is_sound` and `upholds_uniqueness` mean to a user, in terms of the stored records alone.
+// Both are true of a new database, and `Database.apply` preserves them.
 import ./columns { Columns, Values, values_in }
 import ./databases { Change, Database }
 import ./rollout { View }
@@ -105,7 +105,7 @@ pub proof fn a_readable_unique_index_has_no_duplicates(
   key: Int,
   other: Int,
 ) {
-  require database.keeps_unique() and key != other
+  require database.upholds_uniqueness() and key != other
   claim if database.tables.get(table_name) is some(table) {
     every _, index in table.indexes {
       if index.is_unique

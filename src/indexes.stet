@@ -40,7 +40,7 @@ pub spec fn Index.is_sound_but_for(self, rows: Rows, key: Int, row: read Row?) -
 }
 
 // True unless the index is unique, and vouches for two rows that are duplicates.
-pub spec fn Index.keeps_unique(self, rows: Rows) -> Bool {
+pub spec fn Index.upholds_uniqueness(self, rows: Rows) -> Bool {
   every key: Int, other: Int, values: Values {
     if @is_unique
         and key != other
@@ -73,15 +73,15 @@ pub spec fn Index.has_passed_shared_value(self) -> Bool {
   }
 }
 
-// True if the indexes differ at most in their entries.
-pub spec fn Index.is_defined_as(self, other: Index) -> Bool {
+// True if the indexes have the same columns, uniqueness, stages and progress.
+pub spec fn Index.differs_only_in_entries(self, other: Index) -> Bool {
   identical(@columns, other.columns) and @is_unique == other.is_unique and @rollout == other.rollout
 }
 
 // Does what a server with this view does to the index when it changes a row.
 pub fn Index.maintain(edit self, view: View, key: Int, before: read Row?, after: read Row?) {
   claim if (old @entries).is_valid() and (old self).fits(key, before) { @fits(key, after) }
-  claim @is_defined_as(old self)
+  claim @differs_only_in_entries(old self)
   claim if (old @entries).is_valid() { @entries.is_valid() }
   claim if (old @entries).is_valid() {
     every other: Int, values: Values {
@@ -109,7 +109,7 @@ pub fn Index.maintain(edit self, view: View, key: Int, before: read Row?, after:
 
 // A change to one key's entries leaves the other rows' as right as they were.
 pub proof fn Index.fits_other_rows(self, was: Index, rows: Rows, key: Int) {
-  require was.is_sound(rows) and @is_defined_as(was)
+  require was.is_sound(rows) and @differs_only_in_entries(was)
   require every other: Int, values: Values {
     other == key or @entries.has((values, other)) == was.entries.has((values, other))
   }

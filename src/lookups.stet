@@ -127,8 +127,8 @@ pub proof fn Lookup.outlasts_step(
 ) {
   require was.is_sound() and now.is_sound()
   require @covers(was, columns, edits)
-    and now.keeps_data_of(was)
-    and now.keeps_readable_fields_of(was)
+    and now.preserves_data_of(was)
+    and now.preserves_readable_fields_of(was)
   claim @covers(now, columns, edits)
 
   prove every key, change in edits { @has(now, columns, key, change) } by {

@@ -85,7 +85,7 @@ pub spec fn Table.has_schema_of(self, other: Table) -> Bool {
 
 spec fn has_same_indexes(now: Map<Text, Index>, was: Map<Text, Index>) -> Bool {
   now.size == was.size and every at in 0..now.size {
-    now.key_at(at) == was.key_at(at) and now.value_at(at).is_defined_as(was.value_at(at))
+    now.key_at(at) == was.key_at(at) and now.value_at(at).differs_only_in_entries(was.value_at(at))
   }
 }
 
@@ -110,7 +110,7 @@ pub spec fn Table.has_only_edits(self, was: Table, view: View, edits: Map<Int, E
 
 // True if this table has the same rows as the earlier one, with the same value in each column that
 // either version could read. Any other value that's new is its field's default.
-pub spec fn Table.keeps_data_of(self, was: Table) -> Bool {
+pub spec fn Table.preserves_data_of(self, was: Table) -> Bool {
   (every key: Int { @rows.has(key) == was.rows.has(key) }) and every key: Int, column: Text {
     if was.shows(:current, column) or was.shows(:previous, column) {
       @value(key, column) == was.value(key, column)
@@ -121,7 +121,7 @@ pub spec fn Table.keeps_data_of(self, was: Table) -> Bool {
 }
 
 // True if the table still has each column that was public, with the same default.
-pub spec fn Table.keeps_readable_fields_of(self, was: Table) -> Bool {
+pub spec fn Table.preserves_readable_fields_of(self, was: Table) -> Bool {
   @columns == was.columns and every name, earlier in was.fields {
     if earlier.rollout.stage is :public {
       @fields.get(name) is some(field)
@@ -132,7 +132,7 @@ pub spec fn Table.keeps_readable_fields_of(self, was: Table) -> Bool {
 }
 
 // True if the tables have the same columns, and define alike each element that they both have.
-pub spec fn Table.keeps_definitions_of(self, was: Table) -> Bool {
+pub spec fn Table.preserves_definitions_of(self, was: Table) -> Bool {
   @columns == was.columns
     and (every name, field in @fields {
       if was.fields.get(name) is some(earlier) { field.default == earlier.default }
@@ -148,7 +148,7 @@ pub spec fn Table.keeps_definitions_of(self, was: Table) -> Bool {
 // Even this one keeps its stages and its last key if a server may know of it, since only a new
 // version changes those.
 pub spec fn Table.has_touched_only(self, was: Table, element: Element) -> Bool {
-  @keeps_definitions_of(was)
+  @preserves_definitions_of(was)
     and (if was.rollout_of(element) is some(earlier) and earlier.stage is not :absent {
       @rollout_of(element) is some(rollout)
         and rollout.stage == earlier.stage
@@ -357,9 +357,9 @@ pub fn Table.last_key(self, is_bounded: Bool) -> Int? {
 // Moves to the next schema version.
 pub fn Table.advance(edit self, is_bounded: Bool = true) {
   claim @follows(old self, (old self).last_key(is_bounded))
-  claim @keeps_definitions_of(old self)
+  claim @preserves_definitions_of(old self)
   claim if (old self).is_sound() { @is_sound() }
-  claim if (old self).is_sound() and (old self).keeps_unique() { @keeps_unique() }
+  claim if (old self).is_sound() and (old self).upholds_uniqueness() { @upholds_uniqueness() }
   claim identical(@rows, old @rows)
 
   last_key = @last_key(is_bounded)
@@ -386,12 +386,12 @@ pub fn Table.advance(edit self, is_bounded: Bool = true) {
   }
 
   prove if (old self).is_sound() { @is_sound() }
-  prove if (old self).keeps_unique() {
-    every _, index in @indexes { @are_settled(index.columns) }
+  prove if (old self).upholds_uniqueness() {
+    every _, index in @indexes { @are_indexable(index.columns) }
   }
 
-  prove if (old self).is_sound() and (old self).keeps_unique() {
-    every _, index in @indexes { index.keeps_unique(@rows) }
+  prove if (old self).is_sound() and (old self).upholds_uniqueness() {
+    every _, index in @indexes { index.upholds_uniqueness(@rows) }
   }
 
   @remove_gone()
@@ -404,8 +404,8 @@ fn Table.remove_gone(edit self) {
   }
 
   claim if (old self).is_sound() { @is_sound() }
-  claim if (old self).is_sound() and (old self).keeps_unique() { @keeps_unique() }
-  claim @keeps_definitions_of(old self)
+  claim if (old self).is_sound() and (old self).upholds_uniqueness() { @upholds_uniqueness() }
+  claim @preserves_definitions_of(old self)
 
   @fields.retain((_, field) => not field.rollout.is_gone())
   @indexes.retain((_, index) => not index.rollout.is_gone())
@@ -418,10 +418,10 @@ pub fn Table.reverse(edit self, element: Element) {
   claim if (old self).is_sound() { @is_sound() }
   claim identical(@rows, old @rows)
   claim if (old self).is_sound()
-      and (old self).keeps_unique()
+      and (old self).upholds_uniqueness()
       and (element.kind is :index
         or every _, index in old @indexes { not index.columns.has(element.name) }) {
-    @keeps_unique()
+    @upholds_uniqueness()
   }
 
   match element.kind {
@@ -446,7 +446,7 @@ pub spec fn Table.can_keep(self, element: Element) -> Bool {
 // True if the element is wanted where it stood, and no row, entry or other element has changed.
 pub spec fn Table.has_only_kept(self, was: Table, element: Element) -> Bool {
   identical(@rows, was.rows)
-    and @keeps_definitions_of(was)
+    and @preserves_definitions_of(was)
     and (every name, earlier in was.indexes {
       @indexes.get(name) is some(index) and identical(index.entries, earlier.entries)
     })
@@ -463,7 +463,7 @@ pub fn Table.keep(edit self, element: Element) {
   claim if (old self).is_sound() { succeeds == (old self).can_keep(element) }
   claim if succeeds { @has_only_kept(old self, element) } else { identical(self, old self) }
   claim if (old self).is_sound() { @is_sound() }
-  claim if (old self).is_sound() and (old self).keeps_unique() { @keeps_unique() }
+  claim if (old self).is_sound() and (old self).upholds_uniqueness() { @upholds_uniqueness() }
 
   rollout = @rollout_of(element) else panic("the element exists")
   if rollout.is_past_keeping()
@@ -527,8 +527,8 @@ pub fn Table.sweep(edit self, element: Element, size: Int) {
   claim if (old self).is_sound() { @reverses_only_for_duplicate(old self, element) }
   claim if (old self).is_sound() { @stops_at_last_key(element) }
   claim @has_touched_only(old self, element)
-  claim if (old self).is_sound() { @is_sound() and @keeps_data_of(old self) }
-  claim if (old self).is_sound() and (old self).keeps_unique() { @keeps_unique() }
+  claim if (old self).is_sound() { @is_sound() and @preserves_data_of(old self) }
+  claim if (old self).is_sound() and (old self).upholds_uniqueness() { @upholds_uniqueness() }
 
   match element.kind {
     :index => @sweep_index(element.name, size)
@@ -540,7 +540,7 @@ pub fn Table.sweep(edit self, element: Element, size: Int) {
 fn Table.sweep_index(edit self, name: Str, size: Int) {
   claim @has_touched_only(old self, Element { kind: :index, name })
   claim if (old self).is_sound() { @is_sound() }
-  claim if (old self).is_sound() and (old self).keeps_unique() { @keeps_unique() }
+  claim if (old self).is_sound() and (old self).upholds_uniqueness() { @upholds_uniqueness() }
   claim identical(@rows, old @rows)
   claim if (old self).is_sound() {
     @reverses_only_for_duplicate(old self, Element { kind: :index, name })
@@ -551,7 +551,7 @@ fn Table.sweep_index(edit self, name: Str, size: Int) {
   spec before = index
   spec was_sound = (old self).is_sound()
   for at, key in batch.keys {
-    invariant index.is_defined_as(before)
+    invariant index.differs_only_in_entries(before)
     invariant if was_sound { index.is_sound(@rows) }
     invariant if was_sound and index.rollout.stage.deletes {
       every done: Int, values: Values {
@@ -571,15 +571,15 @@ fn Table.sweep_index(edit self, name: Str, size: Int) {
 fn Table.sweep_field(edit self, name: Str, size: Int) {
   claim @has_touched_only(old self, Element { kind: :field, name })
   claim @fields[name].rollout.is_wanted == (old @fields)[name].rollout.is_wanted
-  claim if (old self).is_sound() { @is_sound() and @keeps_data_of(old self) }
-  claim if (old self).is_sound() and (old self).keeps_unique() { @keeps_unique() }
+  claim if (old self).is_sound() { @is_sound() and @preserves_data_of(old self) }
+  claim if (old self).is_sound() and (old self).upholds_uniqueness() { @upholds_uniqueness() }
 
   batch = @next_batch(@fields[name].rollout, size)
   spec was_sound = (old self).is_sound()
   spec stage = @fields[name].rollout.stage
   for at, key in batch.keys {
     invariant @has_schema_of(old self)
-    invariant if was_sound { @is_sound() and @keeps_data_of(old self) }
+    invariant if was_sound { @is_sound() and @preserves_data_of(old self) }
     invariant if was_sound and stage.deletes {
       every done in batch.keys[..at] {
         if @rows.get(done) is some(row) { row.has(name) == stage.writes }
@@ -590,9 +590,9 @@ fn Table.sweep_field(edit self, name: Str, size: Int) {
   }
 
   prove every _, index in old @indexes {
-    if was_sound and (old self).keeps_unique() { index.keeps_unique(@rows) }
+    if was_sound and (old self).upholds_uniqueness() { index.upholds_uniqueness(@rows) }
   } by {
-    same_data_keeps_unique(old self, self, index)
+    same_data_upholds_uniqueness(old self, self, index)
   }
 
   @fields[name].rollout.record_sweep(batch.rest)

@@ -1,7 +1,7 @@
 // A transaction keeps the schema version that it began with, and holds its edits until it commits.
 // It takes no locks. Instead it commits only if everything that it read still reads the same.
 import ./columns { Columns, Nullable, Values }
-import ./databases { Change, Database, Writes, check_edit, keeps_readable_fields }
+import ./databases { Change, Database, Writes, check_edit, only_a_version_hides_a_field }
 import ./lookups { Lookup }
 import ./refusals { Refusal }
 import ./rollout { View }
@@ -58,7 +58,7 @@ proof fn edit_starts_alike(
   searched: Columns,
   leading: Values,
 ) {
-  require sight.table.are_settled(columns) and leading.rest.size <= columns.rest.size
+  require sight.table.are_indexable(columns) and leading.rest.size <= columns.rest.size
   require searched.first == columns.first and searched.rest == columns.rest[..leading.rest.size]
   claim if sight.edits?.get(key) is some(change)
       and sight.starts_with(key, columns, leading)
@@ -187,7 +187,7 @@ spec fn Transaction.has_right_lookups(self, database: Database) -> Bool {
 }
 
 spec fn Transaction.stays_in_step(self, was: Transaction, database: Database) -> Bool {
-  if database.is_sound() and database.keeps_unique() and was.is_in_step(database) {
+  if database.is_sound() and database.upholds_uniqueness() and was.is_in_step(database) {
     @is_in_step(database)
   }
 }
@@ -250,9 +250,9 @@ pub proof fn nothing_goes_unnoticed(
     :publish_bounded | :publish_unbounded => {}
     else => {
       prove every name, table in was.tables {
-        now.tables[name].keeps_readable_fields_of(table)
+        now.tables[name].preserves_readable_fields_of(table)
       } by {
-        keeps_readable_fields(was, now, change, name)
+        only_a_version_hides_a_field(was, now, change, name)
       }
 
       prove every (name, columns), lookup in transaction.lookups {
@@ -336,7 +336,7 @@ pub fn Transaction.select(edit self, database: Database, table_name: Str, query:
   claim if is_up_to_date and succeeds { @has_current_read(database, Text(table_name), query) }
   claim identical(@writes, old @writes)
   claim @stays_in_step(old self, database)
-  claim if is_up_to_date and succeeds and database.is_sound() and database.keeps_unique() {
+  claim if is_up_to_date and succeeds and database.is_sound() and database.upholds_uniqueness() {
     is_answer(result, @sight(database, Text(table_name)), query)
   }
 
@@ -350,13 +350,13 @@ pub fn Transaction.select(edit self, database: Database, table_name: Str, query:
       columns = table.indexes[name].columns
       searched = columns.leading(leading)
       spec sight = @sight(database, Text(table_name))
-      prove if database.keeps_unique() {
-        table.are_settled(columns) and table.are_settled(searched)
+      prove if database.upholds_uniqueness() {
+        table.are_indexable(columns) and table.are_indexable(searched)
       }
 
       prove every key: Int {
         if table.is_sound()
-            and table.are_settled(columns)
+            and table.are_indexable(columns)
             and sight.edits?.get(key) is some(change)
             and sight.starts_with(key, columns, leading) {
           table.values_after(:current, key, change, searched) == leading
@@ -447,7 +447,7 @@ fn Transaction.keys_given(
   claim if (old self).is_in_step(database)
       and database.tables.get(table_name) is some(table)
       and table.rows.is_valid()
-      and table.are_settled(columns) {
+      and table.are_indexable(columns) {
     @is_in_step(database) and every key: Int {
       if @edit_of(table_name, key) is some(change) {
         result.has(key) == (table.values_after(:current, key, change, columns) == values)
@@ -505,7 +505,7 @@ fn Transaction.notice_commit(edit self, database: Database, writes: Writes) {
 }
 
 pub fn Transaction.insert(edit self, database: Database, table: Str, key: Int, cells: Cells) {
-  claim if database.is_sound() and database.keeps_unique() {
+  claim if database.is_sound() and database.upholds_uniqueness() {
     succeeds == (old self).accepts(database, Text(table), key, :put(cells))
   }
 
@@ -519,7 +519,7 @@ pub fn Transaction.insert(edit self, database: Database, table: Str, key: Int, c
 }
 
 pub fn Transaction.update(edit self, database: Database, table: Str, key: Int, cells: Cells) {
-  claim if database.is_sound() and database.keeps_unique() {
+  claim if database.is_sound() and database.upholds_uniqueness() {
     succeeds == (old self).accepts(database, Text(table), key, :update(cells))
   }
 
@@ -533,7 +533,7 @@ pub fn Transaction.update(edit self, database: Database, table: Str, key: Int, c
 }
 
 pub fn Transaction.delete(edit self, database: Database, table: Str, key: Int) {
-  claim if database.is_sound() and database.keeps_unique() {
+  claim if database.is_sound() and database.upholds_uniqueness() {
     succeeds == (old self).accepts(database, Text(table), key, :delete)
   }
 
@@ -577,7 +577,7 @@ fn Transaction.has_row(edit self, database: Database, table: Str, key: Int) -> B
   claim if succeeds { @has_current_read(database, Text(table), :by_key(key)) }
   claim identical(@writes, old @writes)
   claim @stays_in_step(old self, database)
-  claim if succeeds and database.is_sound() and database.keeps_unique() {
+  claim if succeeds and database.is_sound() and database.upholds_uniqueness() {
     result == @sight(database, Text(table)).has_row(key)
   }
 

@@ -2,28 +2,32 @@
 part of tables
 
 // True if the column is here to stay, so that no backfill or purge will change it.
-pub spec fn Table.is_settled(self, column: Text) -> Bool {
+pub spec fn Table.is_indexable(self, column: Text) -> Bool {
   @columns.has(column)
     or (@fields.get(column) is some(field)
       and field.rollout.stage is :public
       and field.rollout.is_wanted)
 }
 
-pub spec fn Table.are_settled(self, columns: Columns) -> Bool {
+pub spec fn Table.are_indexable(self, columns: Columns) -> Bool {
   every column: Text {
-    if columns.has(column) { @is_settled(column) }
+    if columns.has(column) { @is_indexable(column) }
   }
 }
 
 // True if no unique index has let a duplicate through, and no field's sweep can make one.
-pub spec fn Table.keeps_unique(self) -> Bool {
-  every _, index in @indexes { @are_settled(index.columns) and index.keeps_unique(@rows) }
+pub spec fn Table.upholds_uniqueness(self) -> Bool {
+  every _, index in @indexes {
+    @are_indexable(index.columns) and index.upholds_uniqueness(@rows)
+  }
 }
 
-// A step that keeps every readable value can't make a duplicate.
-proof fn same_data_keeps_unique(was: Table, now: Table, index: Index) {
-  require now.keeps_data_of(was) and was.are_settled(index.columns) and index.keeps_unique(was.rows)
-  claim index.keeps_unique(now.rows)
+// A step that preserves every readable value can't make a duplicate.
+proof fn same_data_upholds_uniqueness(was: Table, now: Table, index: Index) {
+  require now.preserves_data_of(was)
+    and was.are_indexable(index.columns)
+    and index.upholds_uniqueness(was.rows)
+  claim index.upholds_uniqueness(now.rows)
 
   prove every key: Int {
     identical(now.values(key, index.columns), was.values(key, index.columns))
@@ -80,29 +84,29 @@ pub spec fn Table.is_duplicate(self, view: View, edits: Map<Int, Edit>) -> Bool 
 
 // Edits that no unique index has to refuse can't make a duplicate among the rows that it vouches
 // for.
-pub proof fn edits_keep_unique(was: Table, now: Table, view: View, edits: Map<Int, Edit>) {
-  require was.is_sound() and was.keeps_unique() and not was.is_duplicate(view, edits)
+pub proof fn edits_uphold_uniqueness(was: Table, now: Table, view: View, edits: Map<Int, Edit>) {
+  require was.is_sound() and was.upholds_uniqueness() and not was.is_duplicate(view, edits)
   require now.has_only_edits(was, view, edits)
-  claim now.keeps_unique()
+  claim now.upholds_uniqueness()
 
-  prove every _, index in was.indexes { index.keeps_unique(now.rows) } by {
-    edits_keep_index_unique(was, now, view, edits, index)
+  prove every _, index in was.indexes { index.upholds_uniqueness(now.rows) } by {
+    edits_uphold_index_uniqueness(was, now, view, edits, index)
   }
 }
 
-proof fn edits_keep_index_unique(
+proof fn edits_uphold_index_uniqueness(
   was: Table,
   now: Table,
   view: View,
   edits: Map<Int, Edit>,
   index: Index,
 ) {
-  require was.rows.is_valid() and index.is_sound(was.rows) and index.keeps_unique(was.rows)
+  require was.rows.is_valid() and index.is_sound(was.rows) and index.upholds_uniqueness(was.rows)
   require now.has_only_edits(was, view, edits)
   require not (index.is_unique
     and index.rollout.stage_in(view).writes
     and was.has_clash(view, index, edits))
-  claim index.keeps_unique(now.rows)
+  claim index.upholds_uniqueness(now.rows)
 
   // A row that gains values has them to itself, among those that the index vouches for.
   prove every key: Int, other: Int, values: Values {

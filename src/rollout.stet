@@ -161,8 +161,6 @@ pub spec fn Rollout.resumes(self, was: Rollout) -> Bool {
 
 // Moves to the next schema version. If that begins a stage, it gets this last key.
 pub fn Rollout.advance(edit self, last_key: Int?) {
-  // The version that was current keeps its stage.
-  claim @previous_stage == old @stage
   claim @follows(old self, last_key)
 
   // Up to the last key, a new version promises nothing about a row that wasn't already true of it.

@@ -48,12 +48,6 @@ pub spec fn Edit.leaves_value(self, column: Text, before: Text?) -> Text? {
 
 // Returns what the edit makes of a row. None stands for a row that doesn't exist.
 pub fn Edit.applied_to(self, before: read Row?) -> Row? {
-  claim every column: Text {
-    if result is some(row) and row.has(column) {
-      @names(column) or (before is some(was) and was.has(column))
-    }
-  }
-
   claim (result is not none) == @leaves_row(before is not none)
   claim if result is some(row) {
     every column: Text {

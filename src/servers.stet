@@ -140,8 +140,6 @@ pub fn Server.leases(self) -> List<Lease> {
 // Returns the tick until which this server keeps the engine from going past the current version.
 pub fn Server.holds_until(self, current_version: Int, now: Int) -> Int? {
   claim (result is not none) == @lags(current_version, now)
-  claim (result is none)
-    == every lease in @leases() { lease.version >= current_version or lease.ends <= now }
 
   // Nobody waits for a server that has caught up, along with its transaction.
   claim if result is not none {

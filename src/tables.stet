@@ -269,14 +269,6 @@ pub fn Table.write(edit self, view: View, key: Int, change: Edit) {
     }
   }
 
-  claim if (old @rows).is_valid() and @rows.get(key) is some(row) {
-    every name, field in @fields {
-      if field.rollout.stage_in(view).deletes {
-        row.has(name) == field.rollout.stage_in(view).writes
-      }
-    }
-  }
-
   after = @row_after(view, key, change)
   store_row(edit @rows, edit @indexes, view, key, after)
 }

@@ -59,7 +59,12 @@ pub spec fn Database.upholds_uniqueness(self) -> Bool {
   every _, table in @tables { table.upholds_uniqueness() }
 }
 
-// The view of a version that may commit.
+// True if a server at this version may still read and commit: it's at most one version behind.
+pub spec fn Database.permits_version(self, version: Int) -> Bool {
+  @version - 1 <= version <= @version
+}
+
+// The view of such a version.
 pub spec fn Database.view_of(self, version: Int) -> View {
   if version == @version { :current } else { :previous }
 }
@@ -67,7 +72,7 @@ pub spec fn Database.view_of(self, version: Int) -> View {
 // True if there's no reason to refuse a commit.
 pub spec fn Database.accepts(self, version: Int, writes: Writes) -> Bool {
   view = @view_of(version)
-  @version - 1 <= version <= @version and every name, edits in writes {
+  @permits_version(version) and every name, edits in writes {
     @tables.get(name) is some(table)
       and (every _, change in edits {
         table.allows(view, change) and not table.clears_field(change)
@@ -205,7 +210,7 @@ pub fn Database.new() -> Database {
 
 // Returns the view of a server at this version, or refuses a version that may no longer be used.
 pub fn Database.view_at(self, version: Int) -> View {
-  claim succeeds == (@version - 1 <= version <= @version)
+  claim succeeds == @permits_version(version)
   claim if succeeds { result == @view_of(version) }
 
   if version == @version { return :current }
@@ -234,10 +239,7 @@ pub fn Database.elements(self) -> List<Progress> {
 // Makes a change, or refuses it.
 pub fn Database.apply(edit self, change: Change) {
   // No transaction commits from more than one version behind, and a refusal changes nothing.
-  claim if succeeds and change is :commit(version, _) {
-    old @version - 1 <= version <= old @version
-  }
-
+  claim if succeeds and change is :commit(version, _) { (old self).permits_version(version) }
   claim if fails { identical(self, old self) }
   claim @version
     == old @version + if change is :publish_bounded | :publish_unbounded { 1 } else { 0 }
@@ -359,7 +361,7 @@ fn Database.sweep(edit self, table_name: Str, element: Element, row_count: Size)
 fn Database.commit(edit self, version: Int, writes: Writes) {
   claim if (old self).is_sound() { @is_sound() }
   claim if (old self).is_sound() and (old self).upholds_uniqueness() { @upholds_uniqueness() }
-  claim if succeeds { old @version - 1 <= version <= old @version }
+  claim if succeeds { (old self).permits_version(version) }
   claim if fails { identical(self, old self) }
   claim if (old self).is_sound() { succeeds == (old self).accepts(version, writes) }
   claim if succeeds and (old self).is_sound() { @has_only_writes(old self, version, writes) }

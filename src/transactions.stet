@@ -150,7 +150,7 @@ pub spec fn Transaction.is_in_step(self, database: Database) -> Bool {
 spec fn Transaction.has_right_verdicts(self, database: Database, table: Text) -> Bool {
   every query: Query {
     if @verdicts.get(table)?.get(query) is some(verdict) {
-      database.version - 1 <= @version <= database.version
+      database.permits_version(@version)
         and database.tables.get(table) is some(stored)
         and query.is_readable(stored, database.view_of(@version))
         and @reads.has((table, query))
@@ -293,7 +293,7 @@ spec fn Transaction.sight(self, database: Database, table: Text) -> Sight {
 
 // True if there's no reason to refuse a query.
 spec fn Transaction.may_ask(self, database: Database, table_name: Text, query: Query) -> Bool {
-  database.version - 1 <= @version <= database.version
+  database.permits_version(@version)
     and database.tables.get(table_name) is some(table)
     and query.is_readable(table, database.view_of(@version))
     and if @reads.has((table_name, query)) { @has_current_read(database, table_name, query) }
@@ -405,8 +405,7 @@ fn Transaction.unedited_keys(
   query: Query,
 ) -> List<Int> {
   claim identical(@writes, old @writes)
-  spec was_in_step =
-    (old self).is_in_step(database) and database.version - 1 <= old @version <= database.version
+  spec was_in_step = (old self).is_in_step(database) and database.permits_version(old @version)
   claim if was_in_step { @is_in_step(database) }
   claim if was_in_step { succeeds == (old self).may_ask(database, table, query) }
   claim if was_in_step and succeeds { @has_current_read(database, table, query) }
@@ -551,10 +550,9 @@ pub fn Transaction.finish(take self, database: Database) -> Change? {
   // It's refused exactly if it's too far behind, or if anything that it read, from any table, would
   // read differently now.
   claim succeeds
-    == (database.version - 1 <= old @version <= database.version
-      and every (table, query), _ in old @reads {
-        (old self).has_current_read(database, table, query)
-      })
+    == (database.permits_version(old @version) and every (table, query), _ in old @reads {
+      (old self).has_current_read(database, table, query)
+    })
 
   // It hands over all of its edits, under the version that it began with.
   claim if succeeds {

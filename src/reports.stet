@@ -1,10 +1,10 @@
 // The words in which the engine shows rows and schemas.
 import ./databases { Change, Database, Progress }
+import ./queries { Answer }
 import ./rollout { Rollout }
 import ./rows { Row, quoted }
 import ./servers { Server }
 import ./tables { Element, Table }
-import ./transactions { Answer }
 
 pub fn element_name(table: Str, element: Element) -> Text {
   "{element.kind.name} {table}.{element.name}"

@@ -2,9 +2,9 @@
 import scan { Scanner }
 import ./columns { Columns, Nullable, Values }
 import ./databases { Change }
+import ./queries { Query }
 import ./rows { Cells }
 import ./tables { Element, Kind }
-import ./transactions { Query }
 
 // A length of time on the script's clock.
 pub type Ticks = Int where 1 <= it <= 1_000_000_000

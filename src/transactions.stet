@@ -1,54 +1,12 @@
 // A transaction keeps the schema version that it began with, and holds its edits until it commits.
 // It takes no locks. Instead it commits only if everything that it read still reads the same.
-import ./columns { Columns, Nullable, Values }
+import ./answers { answer_among, committed_answer }
+import ./columns { Columns, Values }
 import ./databases { Change, Database, Writes, check_edit, only_a_version_hides_a_field }
 import ./lookups { Lookup }
+import ./queries { Answer, Query, Sight, is_answer, keys_of }
 import ./refusals { Refusal }
-import ./rollout { View }
-import ./rows { Cells, Edit, Row, is_ascending }
-import ./tables { Table }
-
-pub type Query = by_key(Int) | by_index(name: Text, leading: Values) | all
-
-// True unless the query needs an index that this view can't read, or that has too few columns.
-spec fn Query.is_readable(self, table: Table, view: View) -> Bool {
-  if self is :by_index(name, leading) {
-    table.indexes.get(name) is some(index)
-      and index.rollout.stage_in(view) is :public
-      and leading.rest.size <= index.columns.rest.size
-  }
-}
-
-// Rows in the order of their keys, with just the columns that their reader may see.
-pub type Answer = List<(Int, Row)>
-
-fn keys_of(answer: Answer) -> List<Int> { answer.map(((key, _)) => key) }
-
-// A table as one transaction sees it: through its version, and with its own edits, if it has any.
-spec data Sight { table: Table, view: View, edits: Map<Int, Edit>? = none }
-
-spec fn Sight.has_row(self, key: Int) -> Bool {
-  is_stored = @table.rows.has(key)
-  if @edits?.get(key) is some(change) { change.leaves_row(is_stored) } else { is_stored }
-}
-
-spec fn Sight.value(self, key: Int, column: Text) -> Text? {
-  change = @edits?.get(key) else return @table.value(key, column)
-  @table.value_after(@view, key, change, column)
-}
-
-// True if the row with this key has these values in the first few of these columns.
-spec fn Sight.starts_with(self, key: Int, columns: Columns, leading: Values) -> Bool {
-  @value(key, columns.first) == leading.first
-    and leading.rest.size <= columns.rest.size
-    and every at, value in leading.rest { Nullable(@value(key, columns.rest[at])) == value }
-}
-
-// A stored row starts with some values exactly if its entry does.
-proof fn entry_starts_alike(table: Table, view: View, key: Int, columns: Columns, leading: Values) {
-  claim Sight { table, view }.starts_with(key, columns, leading)
-    == (table.values(key, columns) is some(values) and values.starts_with(leading))
-}
+import ./rows { Cells, Edit }
 
 // An edited row that starts with some values is filed under them.
 proof fn edit_starts_alike(
@@ -64,55 +22,6 @@ proof fn edit_starts_alike(
       and sight.starts_with(key, columns, leading)
       and sight.table.is_sound() {
     sight.table.values_after(:current, key, change, searched) == leading
-  }
-}
-
-// True if there's a row with this key, and the query asks for it. This looks at the row itself, and
-// not at any index entry.
-spec fn Sight.selects(self, query: Query, key: Int) -> Bool {
-  @has_row(key) and match query {
-    :by_key(wanted) => key == wanted
-    :by_index(name, leading) =>
-      @table.indexes.get(name) is some(index) and @starts_with(key, index.columns, leading)
-    :all => true
-  }
-}
-
-// True if the row has this key's values for just the columns that can be read.
-spec fn Sight.shows(self, key: Int, row: Row) -> Bool {
-  every column: Text {
-    row.get(column) == if @table.shows(@view, column) { @value(key, column) } else { none }
-  }
-}
-
-// True if the answer has the rows that the query selects and no others, once each and in order.
-spec fn is_answer(answer: Answer, sight: Sight, query: Query) -> Bool {
-  keys = keys_of(answer)
-  is_ascending(keys)
-    and (every key: Int { keys.has(key) == sight.selects(query, key) })
-    and every (key, row) in answer { sight.shows(key, row) }
-}
-
-// A find has exactly the rows that the same reader's scan shows with those leading values.
-pub proof fn a_find_agrees_with_a_scan(
-  found: Answer,
-  scanned: Answer,
-  sight: Sight,
-  name: Text,
-  leading: Values,
-) {
-  require is_answer(found, sight, :by_index(name, leading)) and is_answer(scanned, sight, :all)
-  require not leading.has_null()
-    and sight.table.indexes.get(name) is some(index)
-    and leading.rest.size <= index.columns.rest.size
-    and sight.table.shows(sight.view, index.columns.first)
-    and every column in index.columns.rest { sight.table.shows(sight.view, column) }
-  claim every key in keys_of(found) { keys_of(scanned).has(key) }
-  claim every (key, row) in scanned {
-    columns = sight.table.indexes[name].columns
-    keys_of(found).has(key)
-      == (row.get(columns.first) == leading.first
-        and every at, value in leading.rest { row.get(columns.rest[at]) == value.text })
   }
 }
 
@@ -625,107 +534,4 @@ fn Transaction.add_edit(edit self, database: Database, table: Str, key: Int, cha
   }
 
   edits[key] = combined
-}
-
-fn committed_answer(table: Table, view: View, query: Query) -> Answer {
-  claim if succeeds and table.is_sound() { is_answer(result, Sight { table, view }, query) }
-  claim succeeds == query.is_readable(table, view)
-
-  keys: List<Int> = match query {
-    :by_key(key) => if table.rows.has(key) { [key] } else { [] }
-    :by_index(name, leading) => {
-      index = table.readable_index(view, name)
-      if leading.count() > index.columns.count() {
-        fail Refusal.too_many_values(name, index.columns.count())
-      }
-
-      prove every key: Int {
-        Sight { table, view }.starts_with(key, index.columns, leading)
-          == (table.values(key, index.columns) is some(values) and values.starts_with(leading))
-      } by {
-        entry_starts_alike(table, view, key, index.columns, leading)
-      }
-
-      index.keys_starting_with(leading)
-    }
-    :all => table.rows.keys()
-  }
-
-  prove if table.is_sound() { is_ascending(keys) } by { table.rows.is_ascending_when_valid() }
-  prove if table.is_sound() {
-    every key: Int { keys.has(key) == Sight { table, view }.selects(query, key) }
-  }
-
-  keys.map(key => {
-    row = table.rows.get(key) else panic("no index entry outlives its row")
-    (key, table.visible_part(view, row))
-  })
-}
-
-// Answers a query from an edited table, by looking at just the rows with these keys.
-fn answer_among(
-  take keys: List<Int>,
-  table: Table,
-  view: View,
-  query: Query,
-  edits: Map<Int, Edit>,
-) -> Answer {
-  spec sight = Sight { table, view, edits }
-  claim if table.rows.is_valid()
-      and (every key: Int {
-        if sight.selects(query, key) { (old keys).has(key) }
-      }) {
-    is_answer(result, sight, query)
-  }
-
-  keys.sort()
-  keys.dedup()
-  prove every key: Int { keys.has(key) == (old keys).has(key) }
-  var answer = Answer()
-  for at, key in keys {
-    invariant is_ascending(keys_of(answer))
-    invariant every (found, _) in answer {
-      every later in at..keys.size { found < keys[later] }
-    }
-
-    invariant if table.rows.is_valid() {
-      every (found, row) in answer { sight.selects(query, found) and sight.shows(found, row) }
-    }
-
-    invariant if table.rows.is_valid() {
-      every done in keys[..at] {
-        if sight.selects(query, done) { keys_of(answer).has(done) }
-      }
-    }
-
-    if selected_row(table, view, query, edits, key) is some(row) { answer.push((key, row)) }
-  }
-
-  answer
-}
-
-// Returns the visible part of the row with this key, if the query asks for it once it's edited.
-fn selected_row(table: Table, view: View, query: Query, edits: Map<Int, Edit>, key: Int) -> Row? {
-  claim if table.rows.is_valid() {
-    (result is not none) == Sight { table, view, edits }.selects(query, key)
-  }
-
-  claim if table.rows.is_valid() and result is some(row) {
-    Sight { table, view, edits }.shows(key, row)
-  }
-
-  row = if edits.get(key) is some(change) {
-    try table.row_after(view, key, change)
-  } else {
-    try table.rows.get(key)
-  }
-
-  is_selected = match query {
-    :by_key(wanted) => key == wanted
-    :by_index(name, leading) =>
-      table.indexes[name].columns.read(row) is some(values) and values.starts_with(leading)
-    :all => true
-  }
-
-  if is_selected { table.visible_part(view, row) } else { none }
 }

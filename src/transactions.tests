@@ -123,7 +123,7 @@ test "a row's edits add up, and one that's inserted again starts afresh" {
 test "a find sees a row whose columns come from its own edit and from a later commit" {
   var database = tenant_users([Cells()]), writer = Transaction(5)
   cells = [cell("tenant", "acme"), cell("email", "ann")]
-  login = Query.by_index("by_name", Values { first: "acme", rest: [Nullable("ann")] })
+  login = Query.by_index("by_name", Values { first: "acme", rest: [columns.Nullable("ann")] })
   own = each(0, 1)
   writer.update(database, "users", 1, cells[own])
   expect writer.keys(database, login).is_empty()

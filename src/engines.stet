@@ -35,7 +35,7 @@ pub spec fn Engine.honors_leases(self) -> Bool {
 pub spec fn Engine.is_sound(self) -> Bool {
   @database.is_sound()
     and @database.upholds_uniqueness()
-    and every _, server in @servers { server.is_in_step(@database) }
+    and every _, server in @servers { server.has_valid_caches(@database) }
 }
 
 // How many of the database's changes aren't waiting in the outcome.
@@ -55,7 +55,7 @@ pub fn Engine.run(edit self, statement: Statement) -> Outcome {
     @honors_leases()
   }
 
-  // Every open transaction stays in step with the database, so that its finds are exact.
+  // Every open transaction's caches stay valid, so that its finds are exact.
   claim if (old self).is_sound() { @is_sound() }
 
   // It returns as many changes to be saved as it made.
@@ -104,7 +104,7 @@ fn Engine.apply(edit self, change: Change) {
 
   @database.apply(change)
   prove every _, server in @servers {
-    if (old self).is_sound() { server.is_in_step_but_for(@database, change) }
+    if (old self).is_sound() { server.has_valid_caches_but_for(@database, change) }
   } by {
     server.misses_nothing(old @database, @database, change)
   }
@@ -122,8 +122,8 @@ spec fn has_same_leases(now: Map<Text, Server>, was: Map<Text, Server>) -> Bool 
 fn notify(edit servers: Map<Text, Server>, database: Database, change: Change) {
   claim has_same_leases(servers, old servers)
   claim if database.is_sound()
-      and (every _, server in old servers { server.is_in_step_but_for(database, change) }) {
-    every _, server in servers { server.is_in_step(database) }
+      and (every _, server in old servers { server.has_valid_caches_but_for(database, change) }) {
+    every _, server in servers { server.has_valid_caches(database) }
   }
 
   for _, edit server in servers { server.notice(database, change) }
@@ -205,7 +205,7 @@ fn Engine.act(edit self, name: Str, action: Action) -> List<Text> {
 fn Engine.access(edit self, name: Str, table: Str, access: Access) -> List<Text> {
   claim if (old self).is_sound() { @is_sound() }
   claim before access_in(transaction, database, _, _) {
-    if (old self).is_sound() { transaction.is_in_step(database) }
+    if (old self).is_sound() { transaction.has_valid_caches(database) }
   }
 
   if edit @servers[name].open_transaction() is some(open) {

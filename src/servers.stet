@@ -41,17 +41,20 @@ pub spec fn Server.has_leases_of(self, other: Server) -> Bool {
   identical(self, Server { ..other, transaction: @transaction })
 }
 
-pub spec fn Server.is_in_step(self, database: Database) -> Bool {
-  if @transaction is some(open) { open.is_in_step(database) }
+pub spec fn Server.has_valid_caches(self, database: Database) -> Bool {
+  if @transaction is some(open) { open.has_valid_caches(database) }
 }
 
-pub spec fn Server.is_in_step_but_for(self, database: Database, change: Change) -> Bool {
-  if @transaction is some(open) { open.is_in_step_but_for(database, change) }
+pub spec fn Server.has_valid_caches_but_for(self, database: Database, change: Change) -> Bool {
+  if @transaction is some(open) { open.has_valid_caches_but_for(database, change) }
 }
 
 pub proof fn Server.misses_nothing(self, was: Database, now: Database, change: Change) {
-  require was.is_sound() and now.is_sound() and @is_in_step(was) and now.results_from(was, change)
-  claim @is_in_step_but_for(now, change)
+  require was.is_sound()
+    and now.is_sound()
+    and @has_valid_caches(was)
+    and now.results_from(was, change)
+  claim @has_valid_caches_but_for(now, change)
 
   if @transaction is some(open) { nothing_goes_unnoticed(open, was, now, change) }
 }
@@ -107,8 +110,8 @@ pub fn Server.open_transaction(self) -> edit Transaction? { @transaction }
 
 // Tells the open transaction, if there is one, of a change that the database has just had.
 pub fn Server.notice(edit self, database: Database, change: Change) {
-  claim if database.is_sound() and (old self).is_in_step_but_for(database, change) {
-    @is_in_step(database)
+  claim if database.is_sound() and (old self).has_valid_caches_but_for(database, change) {
+    @has_valid_caches(database)
   }
 
   claim @has_leases_of(old self)

@@ -25,9 +25,9 @@ proof fn edit_starts_alike(
   }
 }
 
-// Whether a find still has the committed rows that it first read. If so, this lists their keys, but
-// may leave out any that the transaction has edited.
-type Verdict = changed | unchanged(keys: List<Int>)
+// The keys of the committed rows that a find has read, less some that the transaction has edited.
+// It's `conflict` if those rows no longer read the same, so that the find has to be refused.
+type Shortlist = keys(List<Int>) | conflict
 
 pub type Transaction {
   pub readonly version: Int,
@@ -41,7 +41,7 @@ pub type Transaction {
 
   // One for each find that has met an edited row or a conflict since a change last touched its
   // table.
-  verdicts: Map<Text, Map<Query, Verdict>> = Map(),
+  shortlists: Map<Text, Map<Query, Shortlist>> = Map(),
 }
   // A transaction keeps its version, and never forgets or revises what it has read.
   claim every method {
@@ -51,20 +51,20 @@ pub type Transaction {
   }
 
 // True if nothing that the transaction keeps to speed up its finds is out of date.
-pub spec fn Transaction.is_in_step(self, database: Database) -> Bool {
-  @has_right_lookups(database) and every table: Text { @has_right_verdicts(database, table) }
+pub spec fn Transaction.has_valid_caches(self, database: Database) -> Bool {
+  @has_valid_lookups(database) and every table: Text { @has_valid_shortlists(database, table) }
 }
 
-// True if each of the table's verdicts is what reading this database would show.
-spec fn Transaction.has_right_verdicts(self, database: Database, table: Text) -> Bool {
+// True if each of the table's shortlists is what reading this database would show.
+spec fn Transaction.has_valid_shortlists(self, database: Database, table: Text) -> Bool {
   every query: Query {
-    if @verdicts.get(table)?.get(query) is some(verdict) {
+    if @shortlists.get(table)?.get(query) is some(shortlist) {
       database.permits_version(@version)
         and database.tables.get(table) is some(stored)
         and query.is_readable(stored, database.view_of(@version))
         and @reads.has((table, query))
-        and (verdict is :unchanged(_)) == @has_current_read(database, table, query)
-        and if verdict is :unchanged(keys) { @lists_unedited(database, table, query, keys) }
+        and (shortlist is :keys(_)) == @has_current_read(database, table, query)
+        and if shortlist is :keys(keys) { @lists_unedited(database, table, query, keys) }
     }
   }
 }
@@ -87,7 +87,7 @@ spec fn Transaction.lists_unedited(
 }
 
 // True if each lookup has every edited row under what it would have in this database.
-spec fn Transaction.has_right_lookups(self, database: Database) -> Bool {
+spec fn Transaction.has_valid_lookups(self, database: Database) -> Bool {
   every (name, columns), lookup in @lookups {
     database.tables.get(name) is some(table)
       and @writes.get(name) is some(edits)
@@ -95,14 +95,14 @@ spec fn Transaction.has_right_lookups(self, database: Database) -> Bool {
   }
 }
 
-spec fn Transaction.stays_in_step(self, was: Transaction, database: Database) -> Bool {
-  if database.is_sound() and database.upholds_uniqueness() and was.is_in_step(database) {
-    @is_in_step(database)
+spec fn Transaction.preserves_valid_caches(self, was: Transaction, database: Database) -> Bool {
+  if database.is_sound() and database.upholds_uniqueness() and was.has_valid_caches(database) {
+    @has_valid_caches(database)
   }
 }
 
-// True if the lookups are right, apart from the rows that someone else has written.
-spec fn Transaction.lacks_only(self, database: Database, writes: Writes) -> Bool {
+// True if the lookups are valid, apart from the rows that someone else has written.
+spec fn Transaction.has_valid_lookups_but_for(self, database: Database, writes: Writes) -> Bool {
   every (name, columns), lookup in @lookups {
     database.tables.get(name) is some(table)
       and @writes.get(name) is some(edits)
@@ -114,19 +114,19 @@ spec fn Transaction.lacks_only(self, database: Database, writes: Writes) -> Bool
   }
 }
 
-// True if the transaction will be in step once it has noticed the database's last change.
-pub spec fn Transaction.is_in_step_but_for(self, database: Database, change: Change) -> Bool {
+// True if the caches will be valid once the transaction has noticed the database's last change.
+pub spec fn Transaction.has_valid_caches_but_for(self, database: Database, change: Change) -> Bool {
   (every table: Text {
-    change.touches(table) or @has_right_verdicts(database, table)
+    change.touches(table) or @has_valid_shortlists(database, table)
   })
     and match change {
-      :commit(_, writes) => @lacks_only(database, writes)
+      :commit(_, writes) => @has_valid_lookups_but_for(database, writes)
       :publish_bounded | :publish_unbounded => true
-      else => @has_right_lookups(database)
+      else => @has_valid_lookups(database)
     }
 }
 
-// A change puts a transaction out of step only in the ways that `notice` looks for.
+// A change spoils the caches only in the ways that `notice` looks for.
 pub proof fn nothing_goes_unnoticed(
   transaction: Transaction,
   was: Database,
@@ -135,9 +135,9 @@ pub proof fn nothing_goes_unnoticed(
 ) {
   require was.is_sound()
     and now.is_sound()
-    and transaction.is_in_step(was)
+    and transaction.has_valid_caches(was)
     and now.results_from(was, change)
-  claim transaction.is_in_step_but_for(now, change)
+  claim transaction.has_valid_caches_but_for(now, change)
 
   match change {
     :commit(version, writes) => {
@@ -187,7 +187,7 @@ spec fn Transaction.has_current_read(
 }
 
 pub fn Transaction.new(version: Int) -> Transaction {
-  claim every database: Database { result.is_in_step(database) }
+  claim every database: Database { result.has_valid_caches(database) }
 
   Transaction { version }
 }
@@ -237,14 +237,14 @@ spec fn Transaction.has_added(self, was: Transaction, table: Text, key: Int, cha
 
 // Answers a query from the committed rows and this transaction's own edits.
 pub fn Transaction.select(edit self, database: Database, table_name: Str, query: Query) -> Answer {
-  spec is_up_to_date = query is not :by_index(_, _) or (old self).is_in_step(database)
+  spec is_up_to_date = query is not :by_index(_, _) or (old self).has_valid_caches(database)
   claim if is_up_to_date {
     succeeds == (old self).may_ask(database, Text(table_name), query)
   }
 
   claim if is_up_to_date and succeeds { @has_current_read(database, Text(table_name), query) }
   claim identical(@writes, old @writes)
-  claim @stays_in_step(old self, database)
+  claim @preserves_valid_caches(old self, database)
   claim if is_up_to_date and succeeds and database.is_sound() and database.upholds_uniqueness() {
     is_answer(result, @sight(database, Text(table_name)), query)
   }
@@ -274,7 +274,7 @@ pub fn Transaction.select(edit self, database: Database, table_name: Str, query:
         edit_starts_alike(sight, key, columns, searched, leading)
       }
 
-      unedited + @keys_given(database, table_name, searched, leading)
+      unedited + @keys_edited_to(database, table_name, searched, leading)
     }
     :all => keys_of(@read(database, table_name, query)) + @writes[table_name].keys()
   }
@@ -295,7 +295,7 @@ fn Transaction.read(edit self, database: Database, table: Str, query: Query) -> 
   }
 
   claim identical(self, Transaction { ..old self, reads: @reads })
-  claim if (old self).is_in_step(database) { @is_in_step(database) }
+  claim if (old self).has_valid_caches(database) { @has_valid_caches(database) }
 
   committed = committed_answer(database.table(table), database.view_at(@version), query)
   if @reads.get_or_insert((Text(table), copy query), committed) != committed {
@@ -314,37 +314,37 @@ fn Transaction.unedited_keys(
   query: Query,
 ) -> List<Int> {
   claim identical(@writes, old @writes)
-  spec was_in_step = (old self).is_in_step(database) and database.permits_version(old @version)
-  claim if was_in_step { @is_in_step(database) }
-  claim if was_in_step { succeeds == (old self).may_ask(database, table, query) }
-  claim if was_in_step and succeeds { @has_current_read(database, table, query) }
-  claim if was_in_step and succeeds { @lists_unedited(database, table, query, result) }
+  spec was_valid = (old self).has_valid_caches(database) and database.permits_version(old @version)
+  claim if was_valid { @has_valid_caches(database) }
+  claim if was_valid { succeeds == (old self).may_ask(database, table, query) }
+  claim if was_valid and succeeds { @has_current_read(database, table, query) }
+  claim if was_valid and succeeds { @lists_unedited(database, table, query, result) }
 
-  verdict: Verdict = @verdicts.get(table)?.get(query)
-    else (Verdict.unchanged(keys_of(@read(database, table, query))) catch :conflict { :changed })
-  :unchanged(keys) = verdict else {
-    @verdicts.get_or_insert(table, Map())[query] = :changed
+  shortlist: Shortlist = @shortlists.get(table)?.get(query)
+    else (Shortlist.keys(keys_of(@read(database, table, query))) catch :conflict { :conflict })
+  :keys(keys) = shortlist else {
+    @shortlists.get_or_insert(table, Map())[query] = :conflict
     fail Refusal.conflict
   }
 
-  prove if was_in_step {
-    @is_in_step(database) and @lists_unedited(database, table, query, keys)
+  prove if was_valid {
+    @has_valid_caches(database) and @lists_unedited(database, table, query, keys)
   }
 
   unedited = keys.filter(key => not @writes[table].has(key))
   prove every key in keys { unedited.has(key) or @edit_of(table, key) is not none }
-  prove if was_in_step { @lists_unedited(database, table, query, unedited) }
+  prove if was_valid { @lists_unedited(database, table, query, unedited) }
 
-  // A find that has lost no key needs no verdict, since reading again costs only its answer.
+  // A find that has lost no key needs no shortlist, since reading again costs only its answer.
   if unedited.size < keys.size {
-    @verdicts.get_or_insert(table, Map())[query] = :unchanged(unedited)
+    @shortlists.get_or_insert(table, Map())[query] = :keys(unedited)
   }
 
   unedited
 }
 
 // Returns the keys of the rows that this transaction has edited, and leaves with these values.
-fn Transaction.keys_given(
+fn Transaction.keys_edited_to(
   edit self,
   database: Database,
   table_name: Text,
@@ -352,11 +352,11 @@ fn Transaction.keys_given(
   values: Values,
 ) -> List<Int> {
   claim identical(@writes, old @writes) and identical(@reads, old @reads)
-  claim if (old self).is_in_step(database)
+  claim if (old self).has_valid_caches(database)
       and database.tables.get(table_name) is some(table)
       and table.rows.is_valid()
       and table.are_indexable(columns) {
-    @is_in_step(database) and every key: Int {
+    @has_valid_caches(database) and every key: Int {
       if @edit_of(table_name, key) is some(change) {
         result.has(key) == (table.values_after(:current, key, change, columns) == values)
       }
@@ -371,16 +371,16 @@ fn Transaction.keys_given(
   @lookups[searched].keys_with(values)
 }
 
-// Keeps the transaction in step with a change that the database has just had. An update leaves
-// other columns as they're stored, so someone else's commit can alter what an edited row will have.
+// Brings the caches up to date with a change that the database has just had. An update leaves other
+// columns as they're stored, so someone else's commit can alter what an edited row will have.
 pub fn Transaction.notice(edit self, database: Database, change: Change) {
-  claim if database.is_sound() and (old self).is_in_step_but_for(database, change) {
-    @is_in_step(database)
+  claim if database.is_sound() and (old self).has_valid_caches_but_for(database, change) {
+    @has_valid_caches(database)
   }
 
   claim identical(@writes, old @writes)
 
-  @verdicts.retain((table, _) => not change.touches(table))
+  @shortlists.retain((table, _) => not change.touches(table))
   match change {
     :commit(_, writes) => @notice_commit(database, writes)
 
@@ -391,13 +391,13 @@ pub fn Transaction.notice(edit self, database: Database, change: Change) {
 }
 
 fn Transaction.notice_commit(edit self, database: Database, writes: Writes) {
-  claim if database.is_sound() and (old self).lacks_only(database, writes) {
-    @has_right_lookups(database)
+  claim if database.is_sound() and (old self).has_valid_lookups_but_for(database, writes) {
+    @has_valid_lookups(database)
   }
 
-  spec was_close = database.is_sound() and @lacks_only(database, writes)
+  spec was_valid = database.is_sound() and @has_valid_lookups_but_for(database, writes)
   for at in 0..@lookups.size {
-    invariant if was_close {
+    invariant if was_valid {
       every i in 0..at {
         (name, searched) = @lookups.key_at(i)
         database.tables.get(name) is some(stored)
@@ -419,7 +419,7 @@ pub fn Transaction.insert(edit self, database: Database, table: Str, key: Int, c
 
   claim if succeeds { @has_added(old self, Text(table), key, :put(cells)) }
   claim if fails { identical(@writes, old @writes) }
-  claim @stays_in_step(old self, database)
+  claim @preserves_valid_caches(old self, database)
   claim if succeeds { @has_current_read(database, Text(table), :by_key(key)) }
 
   if @has_row(database, table, key) { fail Refusal.row_exists(key) }
@@ -433,7 +433,7 @@ pub fn Transaction.update(edit self, database: Database, table: Str, key: Int, c
 
   claim if succeeds { @has_added(old self, Text(table), key, :update(cells)) }
   claim if fails { identical(@writes, old @writes) }
-  claim @stays_in_step(old self, database)
+  claim @preserves_valid_caches(old self, database)
   claim if succeeds { @has_current_read(database, Text(table), :by_key(key)) }
 
   if not @has_row(database, table, key) { fail Refusal.no_row(key) }
@@ -447,7 +447,7 @@ pub fn Transaction.delete(edit self, database: Database, table: Str, key: Int) {
 
   claim if succeeds { @has_added(old self, Text(table), key, :delete) }
   claim if fails { identical(@writes, old @writes) }
-  claim @stays_in_step(old self, database)
+  claim @preserves_valid_caches(old self, database)
   claim if succeeds { @has_current_read(database, Text(table), :by_key(key)) }
 
   if not @has_row(database, table, key) { fail Refusal.no_row(key) }
@@ -483,7 +483,7 @@ fn Transaction.has_row(edit self, database: Database, table: Str, key: Int) -> B
   claim succeeds == (old self).may_ask(database, Text(table), :by_key(key))
   claim if succeeds { @has_current_read(database, Text(table), :by_key(key)) }
   claim identical(@writes, old @writes)
-  claim @stays_in_step(old self, database)
+  claim @preserves_valid_caches(old self, database)
   claim if succeeds and database.is_sound() and database.upholds_uniqueness() {
     result == @sight(database, Text(table)).has_row(key)
   }
@@ -494,7 +494,7 @@ fn Transaction.has_row(edit self, database: Database, table: Str, key: Int) -> B
 fn Transaction.add_edit(edit self, database: Database, table: Str, key: Int, change: Edit) {
   claim if succeeds { @has_added(old self, Text(table), key, change) }
   claim if fails { identical(@writes, old @writes) }
-  claim @stays_in_step(old self, database)
+  claim @preserves_valid_caches(old self, database)
 
   check_edit(database.table(table), database.view_at(@version), change)
   edit edits = @writes.get_or_insert(table, Map())

@@ -2,6 +2,9 @@
 // edits: a shortlist has the committed rows that it may select, and a lookup has the edited ones.
 part of transactions
 
+// Each lookup is for one table, and some leading columns of an index.
+type Lookups = Map<(Text, Columns), Lookup>
+
 // True if nothing that the transaction keeps to speed up its finds is out of date.
 pub spec fn Transaction.has_valid_caches(self, database: Database) -> Bool {
   @has_valid_lookups(database) and every table: Text { @has_valid_shortlists(database, table) }
@@ -110,6 +113,40 @@ fn Transaction.keys_edited_to(
   }
 
   @lookups[searched].keys_with(values)
+}
+
+// Files a row afresh in each of its table's lookups, now that the transaction has this edit for it.
+fn refile_row(edit lookups: Lookups, database: Database, table: Str, key: Int, change: Edit) {
+  claim every (searched, columns), lookup in lookups {
+    (old lookups).get((searched, columns)) is some(was)
+      and if searched == table {
+        lookup.has_moved_only(was, key)
+          and if database.is_sound() { lookup.has(database.tables[table], columns, key, change) }
+      } else {
+        identical(lookup, was)
+      }
+  }
+
+  for at in 0..lookups.size {
+    invariant lookups.size == (old lookups).size
+    invariant every i in 0..lookups.size { identical(lookups.key_at(i), (old lookups).key_at(i)) }
+    invariant every i in 0..lookups.size {
+      lookup = lookups.value_at(i)
+      if i < at and lookups.key_at(i).0 == table {
+        lookup.has_moved_only((old lookups).value_at(i), key)
+          and if database.is_sound() {
+            lookup.has(database.tables[table], lookups.key_at(i).1, key, change)
+          }
+      } else {
+        identical(lookup, (old lookups).value_at(i))
+      }
+    }
+
+    (searched, columns) = lookups.key_at(at)
+    if searched == table {
+      lookups.value_at(at).record(database.tables[table], columns, key, change)
+    }
+  }
 }
 
 // Brings the caches up to date with a change that the database has just had. An update leaves other

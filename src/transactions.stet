@@ -19,7 +19,7 @@ pub type Transaction {
 
   // The rest are caches, which finds.stet explains. There's a lookup for each table and leading
   // columns that a find has searched since the table was edited.
-  lookups: Map<(Text, Columns), Lookup> = Map(),
+  lookups: Lookups = Map(),
 
   // There's a shortlist for each find that has met an edited row or a conflict since a change last
   // touched its table.
@@ -174,40 +174,7 @@ fn Transaction.add_edit(edit self, database: Database, table: Str, key: Int, cha
   check_edit(database.table(table), database.view_at(@version), change)
   edit edits = @writes.get_or_insert(table, Map())
   combined = if edits.get(key) is some(earlier) { earlier.followed_by(change) } else { change }
-  for at in 0..@lookups.size {
-    invariant @lookups.size == old @lookups.size
-    invariant every i in 0..@lookups.size {
-      identical(@lookups.key_at(i), (old @lookups).key_at(i))
-    }
-
-    invariant every i in 0..@lookups.size {
-      lookup = @lookups.value_at(i)
-      if i < at and @lookups.key_at(i).0 == table {
-        lookup.has_moved_only((old @lookups).value_at(i), key)
-          and if database.is_sound() {
-            lookup.has(database.tables[table], @lookups.key_at(i).1, key, combined)
-          }
-      } else {
-        identical(lookup, (old @lookups).value_at(i))
-      }
-    }
-
-    (searched, columns) = @lookups.key_at(at)
-    if searched == table {
-      @lookups.value_at(at).record(database.tables[table], columns, key, combined)
-    }
-  }
-
-  prove every (searched, columns), lookup in @lookups {
-    (old @lookups).get((searched, columns)) is some(was)
-      and if searched == table {
-        lookup.has_moved_only(was, key)
-          and if database.is_sound() { lookup.has(database.tables[table], columns, key, combined) }
-      } else {
-        identical(lookup, was)
-      }
-  }
-
+  refile_row(edit @lookups, database, table, key, combined)
   edits[key] = combined
 }
 

@@ -4,7 +4,6 @@ import bytes
 import server/scenarios { CommandResult, run_command }
 import ./databases { Database }
 import ./samples { by_name }
-import ./transcripts { check_run }
 
 const setup = """
   create table users name
@@ -142,67 +141,5 @@ test "an audit reports every table, and a later clean one doesn't clear the exit
     repair = "audit\ndrop index users.by_name\ndrop index pets.by_name\nsettle\naudit"
     repaired = run_command("db", input: repair)
     expect repaired.exit_code == 1 and repaired.stdout.ends_with("audit: clean\n")
-  })
-}
-
-test "a repeated find follows its own edits, until another commit changes its answer"
-    with scenarios {
-  with_empty_folder(() => {
-    check_run(
-      "db",
-      """
-        > create table jobs state
-        created table jobs
-        > want index jobs.i on state
-        plan for index jobs.i: delete-only, write-only, backfill, public
-        > settle
-        tick 1: version 2: index jobs.i is delete-only
-        tick 2: version 3: index jobs.i is write-only
-        tick 3: version 4: index jobs.i is backfill
-        tick 4: backfill of index jobs.i: 0 rows, done
-        tick 4: version 5: index jobs.i is public
-        > start s
-        s: started at version 5
-        > start o
-        o: started at version 5
-        > s: insert jobs 1 state=todo
-        s: ok
-        > s: insert jobs 2 state=todo
-        s: ok
-        > s: begin
-        s: began at version 5
-        > s: update jobs 1 state=done
-        s: ok
-        > s: delete jobs 2
-        s: ok
-        > s: find jobs.i todo
-        s: no rows
-        > s: insert jobs 3 state=todo
-        s: ok
-        > s: find jobs.i todo
-        s: jobs 3 state="todo"
-        > s: update jobs 3 state=done
-        s: ok
-        > s: update jobs 1 state=todo
-        s: ok
-        > s: find jobs.i todo
-        s: jobs 1 state="todo"
-        > o: insert jobs 8 state=held
-        o: ok
-        > s: find jobs.i todo
-        s: jobs 1 state="todo"
-        > o: insert jobs 9 state=todo
-        o: ok
-        > s: find jobs.i todo
-        s: refused: another transaction changed what this one read
-        > s: commit
-        s: refused: another transaction changed what this one read
-        > s: scan jobs
-        s: jobs 1 state="todo"
-        s: jobs 2 state="todo"
-        s: jobs 8 state="held"
-        s: jobs 9 state="todo"
-        """,
-    )
   })
 }

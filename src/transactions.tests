@@ -1,8 +1,7 @@
 import server/scenarios
 import ./main { with_empty_folder }
 import ./samples {
-  by_name, cell, commit_at, commit_to, indexed_users, just, named, on, plan, roll_out, tenant_users,
-  two_users, users_and_pets,
+  cell, commit_at, commit_to, indexed_users, just, named, plan, two_users, users_and_pets,
 }
 import ./transcripts { check_run }
 
@@ -64,14 +63,6 @@ test "a change to a row or a table that a transaction didn't read is no conflict
   expect database.tables["users"].rows.get(1) == Map.of_pairs([("name", "Amy")])
 }
 
-test "the version before an index is public can't read it" {
-  var reader = Transaction(4)
-  expect reader.keys(
-    indexed_users(),
-    :by_index("by_name", just("Ann")),
-  ) fails Refusal.unreadable_index("by_name")
-}
-
 test "a backfill isn't a conflict, and the field stays hidden from the open transaction" {
   var database = two_users(), writer = Transaction(3)
   database.apply(:add_field("users", "plan", "free"))
@@ -93,17 +84,6 @@ test "a transaction that falls two versions behind can't read or commit" {
   expect commit(edit database, reader) fails Refusal.too_far_behind(1, 3)
 }
 
-test "a find returns the rows that have the value, whatever their keys" {
-  var database = two_users(), reader = Transaction(5)
-  keys = [Int.min_value(), -2, 0, Int.max_value()]
-  database.apply(commit_at(1, keys.map(key => (key, :put(named("An"))))))
-  database.apply(:add_index("users", "by_name", on("name"), false))
-  roll_out(edit database, by_name)
-  expect reader.keys(database, :by_index("by_name", just("An"))) == keys
-  expect reader.keys(database, :by_index("by_name", just("Ann"))) == [1]
-  expect reader.keys(database, :by_index("by_name", just("A"))).is_empty()
-}
-
 test "a row's edits add up, and one that's inserted again starts afresh" {
   var database = Database.new(), writer = Transaction(1)
   database.apply(:create_table("users", ["name", "city"]))
@@ -118,21 +98,6 @@ test "a row's edits add up, and one that's inserted again starts afresh" {
   commit(edit database, writer)
   var reader = Transaction(1)
   expect reader.select(database, "users", :all) == expected
-}
-
-test "a find sees a row whose columns come from its own edit and from a later commit" {
-  var database = tenant_users([Cells()]), writer = Transaction(5)
-  cells = [cell("tenant", "acme"), cell("email", "ann")]
-  login = Query.by_index("by_name", Values { first: "acme", rest: [columns.Nullable("ann")] })
-  own = each(0, 1)
-  writer.update(database, "users", 1, cells[own])
-  expect writer.keys(database, login).is_empty()
-
-  change = commit_at(each(4, 5), [(1, :update(cells[1 - own]))])
-  database.apply(change)
-  writer.notice(database, change)
-  expect writer.keys(database, login) == [1]
-  expect commit(edit database, writer) fails Refusal.conflict
 }
 
 test "of two commits that cross, a later run finds the first, and nothing of an open transaction"

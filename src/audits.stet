@@ -33,7 +33,7 @@ spec fn is_well_formed(table: Table) -> Bool {
 spec fn shows_duplicate(index: Index) -> Bool {
   index.is_unique
     and (index.rollout.stage is :public or index.rollout.previous_stage is :public)
-    and index.has_shared_value()
+    and index.has_duplicate()
 }
 
 // A row that a backfill has yet to reach isn't missing anything, and what a purge has yet to reach

@@ -77,7 +77,7 @@ pub spec fn Database.accepts(self, version: Int, writes: Writes) -> Bool {
       and (every _, change in edits {
         table.allows(view, change) and not table.clears_field(change)
       })
-      and not table.is_duplicate(view, edits)
+      and not table.must_refuse_duplicate(view, edits)
   }
 }
 
@@ -379,7 +379,7 @@ fn Database.commit(edit self, version: Int, writes: Writes) {
   }
 
   prove if @is_sound() {
-    every table_name, edits in writes { not @tables[table_name].is_duplicate(view, edits) }
+    every table_name, edits in writes { not @tables[table_name].must_refuse_duplicate(view, edits) }
   }
 
   for table_name, edits in writes {
@@ -422,11 +422,13 @@ pub fn check_edit(table: Table, view: View, change: Edit) {
 }
 
 fn check_unique(table: Table, view: View, edits: Map<Int, Edit>) {
-  claim if table.is_sound() { fails == table.is_duplicate(view, edits) }
+  claim if table.is_sound() { fails == table.must_refuse_duplicate(view, edits) }
 
   for name, index in table.indexes {
     if not (index.is_unique and index.rollout.stage_in(view).writes) { continue }
-    if table.clash(view, index, edits) is some(value) { fail Refusal.duplicate(name, value) }
+    if table.duplicate_made_by(view, index, edits) is some(value) {
+      fail Refusal.duplicate(name, value)
+    }
   }
 }
 

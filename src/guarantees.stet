@@ -31,7 +31,7 @@ spec fn are_duplicates(row: Row, other: Row, columns: Columns) -> Bool {
 }
 
 // Those are exactly the rows that an index takes for duplicates.
-proof fn duplicates_share_values(row: Row, other: Row, columns: Columns) {
+proof fn index_sees_same_duplicates(row: Row, other: Row, columns: Columns) {
   claim are_duplicates(row, other, columns)
     == (values_in(row, columns) is some(values)
       and not values.has_null()
@@ -125,7 +125,7 @@ pub proof fn a_readable_unique_index_has_no_duplicates(
         not are_duplicates(row, other_row, index.columns)
       }
     } by {
-      duplicates_share_values(row, other_row, index.columns)
+      index_sees_same_duplicates(row, other_row, index.columns)
     }
   }
 }

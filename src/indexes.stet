@@ -53,8 +53,8 @@ pub spec fn Index.upholds_uniqueness(self, rows: Rows) -> Bool {
   }
 }
 
-// True if two entries have the same values, and none of those is null.
-pub spec fn Index.has_shared_value(self) -> Bool {
+// True if two entries are duplicates: they have the same values, and none of those is null.
+pub spec fn Index.has_duplicate(self) -> Bool {
   not every values: Values, key: Int, other: Int {
     key == other
       or values.has_null()
@@ -62,8 +62,8 @@ pub spec fn Index.has_shared_value(self) -> Bool {
   }
 }
 
-// True if two such entries are both for rows that aren't ahead of the sweep.
-pub spec fn Index.has_passed_shared_value(self) -> Bool {
+// True if two duplicates are both for rows that aren't ahead of the sweep.
+pub spec fn Index.has_passed_duplicate(self) -> Bool {
   not every values: Values, key: Int, other: Int {
     key == other
       or values.has_null()
@@ -220,7 +220,7 @@ spec fn Index.has_passed(self, entry: (Values, Int)) -> Bool {
 // One that reversed its index has passed the row at which it did.
 pub fn Index.would_miss_duplicate(self) -> Bool {
   claim if @entries.is_valid() {
-    result == (@is_unique and @rollout.stage is :backfill and @has_passed_shared_value())
+    result == (@is_unique and @rollout.stage is :backfill and @has_passed_duplicate())
   }
 
   if not (@is_unique and @rollout.stage is :backfill) { return false }
@@ -279,7 +279,7 @@ pub data Duplicate { values: Values, first_key: Int, second_key: Int }
 
 // Returns them in the order of their entries.
 pub fn Index.duplicates(self, stops_at_first: Bool = false) -> List<Duplicate> {
-  claim if @entries.is_valid() { result.is_empty() == not @has_shared_value() }
+  claim if @entries.is_valid() { result.is_empty() == not @has_duplicate() }
 
   var found = List<Duplicate>(), last: (Values, Int)? = none
   spec all = @entries.entries()

@@ -139,7 +139,7 @@ pub fn Rollout.must_lack(self, key: Int) -> Bool {
   not @stage.deletes or not @previous_stage.deletes or (@stage is :purge and not @is_ahead(key))
 }
 
-// True if a unique index vouches that this row shares its value with no other that it vouches for.
+// True if a unique index vouches that this row is a duplicate of no other that it vouches for.
 // A backfill that has been reversed no longer vouches for the rows that it passed.
 pub spec fn Rollout.vouches_for(self, key: Int) -> Bool {
   @must_have(key) and (@is_wanted or @stage.reads or @previous_stage.reads)

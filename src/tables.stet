@@ -169,7 +169,7 @@ pub spec fn Table.reverses_only_for_duplicate(self, was: Table, element: Element
       and @indexes.get(element.name) is some(index)
       and not index.rollout.is_wanted
       and index.is_unique
-      and index.has_shared_value())
+      and index.has_duplicate())
 }
 
 // True if the element's sweep is finished, or is at a row that isn't above its last key.
@@ -431,7 +431,7 @@ pub spec fn Table.can_keep(self, element: Element) -> Bool {
     and if element.kind is :index
         and rollout.stage is :backfill
         and @indexes.get(element.name) is some(index) {
-          not (index.is_unique and index.has_passed_shared_value())
+          not (index.is_unique and index.has_passed_duplicate())
         }
 }
 
@@ -557,7 +557,7 @@ fn Table.sweep_index(edit self, name: Str, size: Int) {
   }
 
   index.rollout.record_sweep(batch.rest)
-  if has_duplicate(index, @rows, batch.keys) { index.rollout.reverse() }
+  if batch_has_duplicate(index, @rows, batch.keys) { index.rollout.reverse() }
 }
 
 fn Table.sweep_field(edit self, name: Str, size: Int) {

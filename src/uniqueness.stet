@@ -34,8 +34,9 @@ proof fn same_data_upholds_uniqueness(was: Table, now: Table, index: Index) {
   }
 }
 
-fn has_duplicate(index: Index, rows: Rows, keys: [Int]) -> Bool {
-  claim if index.entries.is_valid() and result { index.is_unique and index.has_shared_value() }
+// Returns whether the index is unique, and a row with one of these keys is a duplicate in it.
+fn batch_has_duplicate(index: Index, rows: Rows, keys: [Int]) -> Bool {
+  claim if index.entries.is_valid() and result { index.is_unique and index.has_duplicate() }
   claim if index.is_unique and index.entries.is_valid() and not result {
     every key in keys {
       every other: Int {
@@ -59,7 +60,7 @@ fn has_duplicate(index: Index, rows: Rows, keys: [Int]) -> Bool {
 
 // True if the edits give a row new values, with no null, which another row has too. That other row
 // has to be one that they also write, or else have its entry in the index.
-pub spec fn Table.has_clash(self, view: View, index: Index, edits: Map<Int, Edit>) -> Bool {
+pub spec fn Table.makes_duplicate(self, view: View, index: Index, edits: Map<Int, Edit>) -> Bool {
   any key, change in edits {
     @values_after(view, key, change, index.columns) is some(values)
       and not values.has_null()
@@ -74,18 +75,18 @@ pub spec fn Table.has_clash(self, view: View, index: Index, edits: Map<Int, Edit
 }
 
 // True if a unique index has to refuse the edits. One that their writer doesn't write yet can't.
-pub spec fn Table.is_duplicate(self, view: View, edits: Map<Int, Edit>) -> Bool {
+pub spec fn Table.must_refuse_duplicate(self, view: View, edits: Map<Int, Edit>) -> Bool {
   any _, index in @indexes {
     index.is_unique
       and index.rollout.stage_in(view) is :write_only | :backfill | :public
-      and @has_clash(view, index, edits)
+      and @makes_duplicate(view, index, edits)
   }
 }
 
 // Edits that no unique index has to refuse can't make a duplicate among the rows that it vouches
 // for.
 pub proof fn edits_uphold_uniqueness(was: Table, now: Table, view: View, edits: Map<Int, Edit>) {
-  require was.is_sound() and was.upholds_uniqueness() and not was.is_duplicate(view, edits)
+  require was.is_sound() and was.upholds_uniqueness() and not was.must_refuse_duplicate(view, edits)
   require now.has_only_edits(was, view, edits)
   claim now.upholds_uniqueness()
 
@@ -105,7 +106,7 @@ proof fn edits_uphold_index_uniqueness(
   require now.has_only_edits(was, view, edits)
   require not (index.is_unique
     and index.rollout.stage_in(view).writes
-    and was.has_clash(view, index, edits))
+    and was.makes_duplicate(view, index, edits))
   claim index.upholds_uniqueness(now.rows)
 
   // A row that gains values has them to itself, among those that the index vouches for.
@@ -124,9 +125,9 @@ proof fn edits_uphold_index_uniqueness(
 // Returns values that these edits would give to a row while the index has them for another. A row
 // that keeps its values is let through, since a duplicate that's older than the index is for the
 // backfill to find.
-pub fn Table.clash(self, view: View, index: Index, edits: Map<Int, Edit>) -> Values? {
+pub fn Table.duplicate_made_by(self, view: View, index: Index, edits: Map<Int, Edit>) -> Values? {
   claim if @rows.is_valid() and index.entries.is_valid() {
-    (result is not none) == @has_clash(view, index, edits)
+    (result is not none) == @makes_duplicate(view, index, edits)
   }
 
   var holders = Map<Values, Int>(), gained = List<Values>()

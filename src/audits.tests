@@ -42,6 +42,19 @@ test "a readable unique index can't have a value twice" {
   expect messages(users) == [`by_name has a duplicate entry "Ann" -> 3`]
 }
 
+test "every row that's a duplicate of an earlier one is reported, in the order of the entries" {
+  var users = finished_users()
+  for (key, name) in [(0, "Bob"), (3, "Ann"), (4, "Ann"), (5, "Amy")] {
+    users.write(:current, key, :put(named(name)))
+  }
+
+  expect messages(users) == [
+    `by_name has a duplicate entry "Ann" -> 3`,
+    `by_name has a duplicate entry "Ann" -> 4`,
+    `by_name has a duplicate entry "Bob" -> 2`,
+  ]
+}
+
 test "a backfill doesn't answer for the rows that it has yet to reach" {
   var users = copy users_adding_index(3).tables["users"]
   users.sweep(by_name, 1)

@@ -1,5 +1,7 @@
 // A secondary index on one or more columns. Its entries are records of their own, which stay right
 // only if each writer keeps them so.
+part duplicates
+
 import bytes { Bytes }
 import sorted
 import ./columns { Columns, Values, matches_are_adjacent, values_in }
@@ -50,26 +52,6 @@ pub spec fn Index.upholds_uniqueness(self, rows: Rows) -> Bool {
         and values_in(rows.get(key), @columns) == values {
       values_in(rows.get(other), @columns) != values
     }
-  }
-}
-
-// True if two entries are duplicates: they have the same values, and none of those is null.
-pub spec fn Index.has_duplicate(self) -> Bool {
-  not every values: Values, key: Int, other: Int {
-    key == other
-      or values.has_null()
-      or not (@entries.has((values, key)) and @entries.has((values, other)))
-  }
-}
-
-// True if two duplicates are both for rows that aren't ahead of the sweep.
-pub spec fn Index.has_passed_duplicate(self) -> Bool {
-  not every values: Values, key: Int, other: Int {
-    key == other
-      or values.has_null()
-      or @rollout.is_ahead(key)
-      or @rollout.is_ahead(other)
-      or not (@entries.has((values, key)) and @entries.has((values, other)))
   }
 }
 
@@ -209,119 +191,4 @@ pub fn Index.keys_starting_with(self, leading: Values) -> List<Int> {
   keys.sort()
   keys.dedup()
   keys
-}
-
-// True if the entry has no null, and its row isn't ahead of the sweep.
-spec fn Index.has_passed(self, entry: (Values, Int)) -> Bool {
-  not entry.0.has_null() and not @rollout.is_ahead(entry.1)
-}
-
-// Returns whether a backfill that resumed would miss a duplicate, since neither row is ahead of it.
-// One that reversed its index has passed the row at which it did.
-pub fn Index.would_miss_duplicate(self) -> Bool {
-  claim if @entries.is_valid() {
-    result == (@is_unique and @rollout.stage is :backfill and @has_passed_duplicate())
-  }
-
-  if not (@is_unique and @rollout.stage is :backfill) { return false }
-
-  // The entries are in order, so each need only be compared with the last that counted.
-  var last: Values? = none
-  spec all = @entries.entries()
-  spec var done = 0
-  spec var last_at = -1
-  prove if @entries.is_valid() { sorted.is_ascending(all) }
-  for entry in @entries.iter() {
-    invariant if @entries.is_valid() {
-      -1 <= last_at < done <= all.size
-        and identical(_rest.entries(), all[done..])
-        and (if last_at < 0 {
-          last is none
-        } else {
-          last == all[last_at].key.0 and @has_passed(all[last_at].key)
-        })
-        and every at in last_at + 1..done { not @has_passed(all[at].key) }
-    }
-
-    invariant if @entries.is_valid() {
-      every later in 0..done {
-        every earlier in 0..later {
-          if @has_passed(all[earlier].key) and @has_passed(all[later].key) {
-            all[earlier].key.0 != all[later].key.0
-          }
-        }
-      }
-    }
-
-    spec done += 1
-    (values, key) = entry.key
-    if values.has_null() or @rollout.is_ahead(key) { continue }
-    if last == values { return true }
-    last = values
-    spec last_at = done - 1
-  }
-
-  prove if @entries.is_valid() {
-    every entry in all {
-      every other in all {
-        if @has_passed(entry.key) and @has_passed(other.key) and entry.key.0 == other.key.0 {
-          entry.key.1 == other.key.1
-        }
-      }
-    }
-  }
-
-  false
-}
-
-// Two rows that have the same values, none of which is null.
-pub data Duplicate { values: Values, first_key: Int, second_key: Int }
-
-// Returns them in the order of their entries.
-pub fn Index.duplicates(self, stops_at_first: Bool = false) -> List<Duplicate> {
-  claim if @entries.is_valid() { result.is_empty() == not @has_duplicate() }
-
-  var found = List<Duplicate>(), last: (Values, Int)? = none
-  spec all = @entries.entries()
-  for entry in @entries.iter() {
-    invariant if @entries.is_valid() {
-      done = all.size - _rest.entries().size
-      0 <= done <= all.size
-        and identical(_rest.entries(), all[done..])
-        and (if done == 0 { last is none } else { last == all[done - 1].key })
-        and found.is_empty() == every at in 1..done {
-          all[at - 1].key.0 != all[at].key.0 or all[at].key.0.has_null()
-        }
-    }
-
-    if last is some((values, first_key)) and values == entry.key.0 and not values.has_null() {
-      found.push(Duplicate { values, first_key, second_key: entry.key.1 })
-      if stops_at_first { break }
-    }
-
-    last = entry.key
-  }
-
-  // The entries are in order, so those that share a value are side by side.
-  prove if @entries.is_valid() { sorted.is_ascending(all) }
-
-  prove if @entries.is_valid() {
-    every later in 0..all.size {
-      every earlier in 0..later {
-        if all[earlier].key.0 == all[later].key.0 { all[later - 1].key.0 == all[later].key.0 }
-      }
-    }
-  }
-
-  prove if @entries.is_valid() {
-    every at in 1..all.size {
-      (values, key) = all[at - 1].key
-      other = all[at].key.1
-      if all[at].key.0 == values {
-        key != other and @entries.has((values, key)) and @entries.has((values, other))
-      }
-    }
-  }
-
-  found
 }

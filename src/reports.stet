@@ -37,7 +37,8 @@ pub fn sweep(database: Database, before: Progress, row_count: Int) -> List<Text>
   rollout = table.rollout_of(before.element) else panic("a sweep removes no element")
   progress = "{rollout.stage.label} of {name}: {row_count.with_noun("row", "rows")}"
   if before.rollout.is_wanted and not rollout.is_wanted {
-    pair = table.indexes[before.element.name].duplicates(stops_at_first: true)[0]
+    pair = table.indexes[before.element.name].first_duplicate(_ => false)
+      else panic("a backfill reverses an index only for a duplicate")
     reason = "rows {pair.first_key} and {pair.second_key} both have {pair.values.spelled()}"
     return [progress, "reversing {name}: {reason}"]
   }

@@ -459,7 +459,7 @@ pub fn Table.keep(edit self, element: Element) {
 
   rollout = @rollout_of(element) else panic("the element exists")
   if rollout.is_past_keeping()
-      or (element.kind is :index and @indexes[element.name].would_miss_duplicate()) {
+      or (element.kind is :index and would_miss_duplicate(@indexes[element.name])) {
     fail Refusal.too_late_to_keep(element.name)
   }
 

@@ -197,3 +197,16 @@ pub fn Table.duplicate_made_by(self, view: View, index: Index, edits: Map<Int, E
 
   none
 }
+
+// Returns whether a backfill that resumed would miss a duplicate, since neither row is ahead of it.
+// One that reversed its index has passed the row at which it did.
+fn would_miss_duplicate(index: Index) -> Bool {
+  claim if index.entries.is_valid() {
+    result
+      == (index.is_unique and index.rollout.stage is :backfill and index.has_passed_duplicate())
+  }
+
+  index.is_unique
+    and index.rollout.stage is :backfill
+    and index.first_duplicate(key => index.rollout.is_ahead(key)) is not none
+}

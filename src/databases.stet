@@ -370,7 +370,7 @@ fn Database.commit(edit self, version: Int, writes: Writes) {
   for table_name, edits in writes {
     table = @table(table_name)
     for _, change in edits { check_edit(table, view, change) }
-    check_unique(table, view, edits)
+    table.check_unique(view, edits)
   }
 
   prove every table_name, edits in writes {
@@ -417,17 +417,6 @@ pub fn check_edit(table: Table, view: View, change: Edit) {
     for column, cell in cells {
       if not table.shows(view, column) { fail Refusal.no_column(column) }
       if cell is none and table.fields.has(column) { fail Refusal.required(column) }
-    }
-  }
-}
-
-fn check_unique(table: Table, view: View, edits: Map<Int, Edit>) {
-  claim if table.is_sound() { fails == table.must_refuse_duplicate(view, edits) }
-
-  for name, index in table.indexes {
-    if not (index.is_unique and index.rollout.stage_in(view).writes) { continue }
-    if table.duplicate_made_by(view, index, edits) is some(value) {
-      fail Refusal.duplicate(name, value)
     }
   }
 }

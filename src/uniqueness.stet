@@ -1,4 +1,8 @@
-// The two checks that keep an index unique: one in its backfill, and one on each commit.
+// The three checks that keep duplicates out of a unique index:
+//
+// - `check_unique` refuses a commit that would make one.
+// - `batch_has_duplicate` has a backfill reverse the index for one that was there already.
+// - `would_miss_duplicate` refuses a `keep` if the backfill would then never meet one.
 part of tables
 
 // True if the column is here to stay, so that no backfill or purge will change it.
@@ -22,15 +26,12 @@ pub spec fn Table.upholds_uniqueness(self) -> Bool {
   }
 }
 
-// A step that preserves every readable value can't make a duplicate.
-proof fn same_data_upholds_uniqueness(was: Table, now: Table, index: Index) {
-  require now.preserves_data_of(was)
-    and was.are_indexable(index.columns)
-    and index.upholds_uniqueness(was.rows)
-  claim index.upholds_uniqueness(now.rows)
+pub fn Table.check_unique(self, view: View, edits: Map<Int, Edit>) {
+  claim if @is_sound() { fails == @must_refuse_duplicate(view, edits) }
 
-  prove every key: Int {
-    identical(now.values(key, index.columns), was.values(key, index.columns))
+  for name, index in @indexes {
+    if not (index.is_unique and index.rollout.stage_in(view).writes) { continue }
+    if @duplicate_made_by(view, index, edits) is some(value) { fail Refusal.duplicate(name, value) }
   }
 }
 
@@ -58,9 +59,22 @@ fn batch_has_duplicate(index: Index, rows: Rows, keys: [Int]) -> Bool {
   })
 }
 
+// Returns whether a backfill that resumed would miss a duplicate, since neither row is ahead of it.
+// One that reversed its index has passed the row at which it did.
+fn would_miss_duplicate(index: Index) -> Bool {
+  claim if index.entries.is_valid() {
+    result
+      == (index.is_unique and index.rollout.stage is :backfill and index.has_passed_duplicate())
+  }
+
+  index.is_unique
+    and index.rollout.stage is :backfill
+    and index.first_duplicate(key => index.rollout.is_ahead(key)) is not none
+}
+
 // True if the edits give a row new values, with no null, which another row has too. That other row
 // has to be one that they also write, or else have its entry in the index.
-pub spec fn Table.makes_duplicate(self, view: View, index: Index, edits: Map<Int, Edit>) -> Bool {
+spec fn Table.makes_duplicate(self, view: View, index: Index, edits: Map<Int, Edit>) -> Bool {
   any key, change in edits {
     @values_after(view, key, change, index.columns) is some(values)
       and not values.has_null()
@@ -83,49 +97,10 @@ pub spec fn Table.must_refuse_duplicate(self, view: View, edits: Map<Int, Edit>)
   }
 }
 
-// Edits that no unique index has to refuse can't make a duplicate among the rows that it vouches
-// for.
-pub proof fn edits_uphold_uniqueness(was: Table, now: Table, view: View, edits: Map<Int, Edit>) {
-  require was.is_sound() and was.upholds_uniqueness() and not was.must_refuse_duplicate(view, edits)
-  require now.has_only_edits(was, view, edits)
-  claim now.upholds_uniqueness()
-
-  prove every _, index in was.indexes { index.upholds_uniqueness(now.rows) } by {
-    edits_uphold_index_uniqueness(was, now, view, edits, index)
-  }
-}
-
-proof fn edits_uphold_index_uniqueness(
-  was: Table,
-  now: Table,
-  view: View,
-  edits: Map<Int, Edit>,
-  index: Index,
-) {
-  require was.rows.is_valid() and index.is_sound(was.rows) and index.upholds_uniqueness(was.rows)
-  require now.has_only_edits(was, view, edits)
-  require not (index.is_unique
-    and index.rollout.stage_in(view).writes
-    and was.makes_duplicate(view, index, edits))
-  claim index.upholds_uniqueness(now.rows)
-
-  // A row that gains values has them to itself, among those that the index vouches for.
-  prove every key: Int, other: Int, values: Values {
-    if index.is_unique
-        and key != other
-        and not values.has_null()
-        and index.rollout.vouches_for(other)
-        and now.values(key, index.columns) == values
-        and was.values(key, index.columns) != values {
-      now.values(other, index.columns) != values
-    }
-  }
-}
-
 // Returns values that these edits would give to a row while the index has them for another. A row
 // that keeps its values is let through, since a duplicate that's older than the index is for the
 // backfill to find.
-pub fn Table.duplicate_made_by(self, view: View, index: Index, edits: Map<Int, Edit>) -> Values? {
+fn Table.duplicate_made_by(self, view: View, index: Index, edits: Map<Int, Edit>) -> Values? {
   claim if @rows.is_valid() and index.entries.is_valid() {
     (result is not none) == @makes_duplicate(view, index, edits)
   }
@@ -198,15 +173,53 @@ pub fn Table.duplicate_made_by(self, view: View, index: Index, edits: Map<Int, E
   none
 }
 
-// Returns whether a backfill that resumed would miss a duplicate, since neither row is ahead of it.
-// One that reversed its index has passed the row at which it did.
-fn would_miss_duplicate(index: Index) -> Bool {
-  claim if index.entries.is_valid() {
-    result
-      == (index.is_unique and index.rollout.stage is :backfill and index.has_passed_duplicate())
-  }
+// Edits that no unique index has to refuse can't make a duplicate among the rows that it vouches
+// for.
+pub proof fn edits_uphold_uniqueness(was: Table, now: Table, view: View, edits: Map<Int, Edit>) {
+  require was.is_sound() and was.upholds_uniqueness() and not was.must_refuse_duplicate(view, edits)
+  require now.has_only_edits(was, view, edits)
+  claim now.upholds_uniqueness()
 
-  index.is_unique
-    and index.rollout.stage is :backfill
-    and index.first_duplicate(key => index.rollout.is_ahead(key)) is not none
+  prove every _, index in was.indexes { index.upholds_uniqueness(now.rows) } by {
+    edits_uphold_index_uniqueness(was, now, view, edits, index)
+  }
+}
+
+proof fn edits_uphold_index_uniqueness(
+  was: Table,
+  now: Table,
+  view: View,
+  edits: Map<Int, Edit>,
+  index: Index,
+) {
+  require was.rows.is_valid() and index.is_sound(was.rows) and index.upholds_uniqueness(was.rows)
+  require now.has_only_edits(was, view, edits)
+  require not (index.is_unique
+    and index.rollout.stage_in(view).writes
+    and was.makes_duplicate(view, index, edits))
+  claim index.upholds_uniqueness(now.rows)
+
+  // A row that gains values has them to itself, among those that the index vouches for.
+  prove every key: Int, other: Int, values: Values {
+    if index.is_unique
+        and key != other
+        and not values.has_null()
+        and index.rollout.vouches_for(other)
+        and now.values(key, index.columns) == values
+        and was.values(key, index.columns) != values {
+      now.values(other, index.columns) != values
+    }
+  }
+}
+
+// A step that preserves every readable value can't make a duplicate.
+proof fn same_data_upholds_uniqueness(was: Table, now: Table, index: Index) {
+  require now.preserves_data_of(was)
+    and was.are_indexable(index.columns)
+    and index.upholds_uniqueness(was.rows)
+  claim index.upholds_uniqueness(now.rows)
+
+  prove every key: Int {
+    identical(now.values(key, index.columns), was.values(key, index.columns))
+  }
 }

@@ -49,11 +49,8 @@ pub fn Engine.new(take database: Database, settings: Settings) -> Engine {
 }
 
 pub fn Engine.run(edit self, statement: Statement) -> Outcome {
-  // No server is left behind while its lease lasts. A script has no way to ask for a version.
-  claim if (old self).honors_leases()
-      and statement is not :alter(:publish_bounded | :publish_unbounded) {
-    @honors_leases()
-  }
+  // No server is left behind while its lease lasts.
+  claim if (old self).honors_leases() { @honors_leases() }
 
   // Every open transaction's caches stay valid, so that its finds are exact.
   claim if (old self).is_sound() { @is_sound() }
@@ -73,9 +70,9 @@ fn Engine.perform(edit self, statement: Statement) {
   claim if (old self).is_sound() { @is_sound() }
 
   match statement {
-    :alter(change) => {
-      @apply(change)
-      @say(reports.alteration(@database, change))
+    :alter(alteration) => {
+      @apply(alteration.change())
+      @say(reports.alteration(@database, alteration))
     }
     :start(name) => @start(name)
     :kill(name) => {

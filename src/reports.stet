@@ -1,5 +1,6 @@
 // The words in which the engine shows rows and schemas.
-import ./databases { Change, Database, Progress }
+import ./alterations { Alteration }
+import ./databases { Database, Progress }
 import ./queries { Answer }
 import ./rollout { Rollout }
 import ./rows { Row, quoted }
@@ -11,14 +12,12 @@ pub fn element_name(table: Str, element: Element) -> Text {
 }
 
 // Describes a change to the schema that has just been accepted.
-pub fn alteration(database: Database, change: Change) -> Text {
-  match change {
+pub fn alteration(database: Database, asked: Alteration) -> Text {
+  match asked {
     :create_table(name, _) => "created table {name}"
     :add_index(table, name, _, _) => plan(database, table, Element { kind: :index, name })
     :add_field(table, name, _) => plan(database, table, Element { kind: :field, name })
     :drop(table, element) | :keep(table, element) => plan(database, table, element)
-    :publish_bounded | :publish_unbounded | :sweep(_, _, _) | :commit(_, _) =>
-      panic("a script can't ask for these")
   }
 }
 

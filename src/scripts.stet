@@ -1,7 +1,7 @@
 // Reads a script, which has one statement on each line.
 import scan { Scanner }
+import ./alterations { Alteration }
 import ./columns { Columns, Nullable, Values }
-import ./databases { Change }
 import ./queries { Query }
 import ./rows { Cells }
 import ./tables { Element, Kind }
@@ -10,7 +10,7 @@ import ./tables { Element, Kind }
 pub type Ticks = Int where 1 <= it <= 1_000_000_000
 
 pub type Statement =
-  | alter(Change)
+  | alter(Alteration)
   | start(server: Text)
   | kill(server: Text)
   | act(server: Text, action: Action)
@@ -104,7 +104,7 @@ fn statement(edit input: Scanner) -> Statement {
   }
 }
 
-fn new_table(edit input: Scanner) -> Change {
+fn new_table(edit input: Scanner) -> Alteration {
   keyword(edit input, "table")
   table = name(edit input, "a table")
   var columns = List<Text>()
@@ -112,7 +112,7 @@ fn new_table(edit input: Scanner) -> Change {
   :create_table(table, columns)
 }
 
-fn wanted(edit input: Scanner) -> Change {
+fn wanted(edit input: Scanner) -> Alteration {
   is_unique = input.eat_keyword("unique", name_bytes)
   start = token_start(edit input)
   (table, element) = element(edit input)

@@ -70,7 +70,7 @@ test "a row above the last key needs its entry in a backfill, and can't have one
   expect audit(users) == [:missing_entry("by_name", 3, just("Cy"))]
 
   users.reverse(by_name)
-  for _ in 0..2 { users.advance() }
+  for _ in 0..2 { users.advance(users.highest_key()) }
   users.write(:current, 4, :put(named("Di")))
   _ = users.indexes["by_name"].entries.put((just("Di"), 4), ())
   expect audit(users) == [:orphaned_entry("by_name", 4, just("Di"))]
@@ -96,10 +96,10 @@ test "a duplicate is found in an index that only one of the two versions can rea
   var users = finished_users()
   users.write(:current, 3, :put(named("Ann")))
   users.reverse(by_name)
-  users.advance()
+  users.advance(users.highest_key())
   expect audit(users) == [:duplicate_entry("by_name", 3, just("Ann"))]
 
-  users.advance()
+  users.advance(users.highest_key())
   expect audit(users).is_empty()
 }
 

@@ -41,13 +41,16 @@ pub Change is Bytes {
 
 pub Database is Bytes { is_saved = true }
 
+// Returns whether the change makes a new schema version.
+pub fn Change.is_publish(self) -> Bool { self is :publish_bounded | :publish_unbounded }
+
 // Returns whether the change may alter this table, or how a version sees it.
 pub fn Change.touches(self, table: Text) -> Bool {
   match self {
     :create_table(named, _) | :add_index(named, _, _, _) | :add_field(named, _, _) => named == table
     :drop(named, _) | :keep(named, _) | :sweep(named, _, _) => named == table
-    :publish_bounded | :publish_unbounded => true
     :commit(_, writes) => writes.has(table)
+    else => @is_publish()
   }
 }
 
@@ -98,10 +101,10 @@ spec fn Database.allows(self, change: Change) -> Bool {
     :keep(name, element) => @tables.get(name) is some(table)
       and table.rollout_of(element)?.is_wanted == false
       and table.can_keep(element)
-    :publish_bounded | :publish_unbounded => true
     :sweep(name, element, _) =>
       @tables.get(name) is some(table) and table.rollout_of(element) is not none
     :commit(version, writes) => @accepts(version, writes)
+    else => change.is_publish()
   }
 }
 
@@ -124,6 +127,13 @@ pub spec fn Database.preserves_data_of(self, was: Database) -> Bool {
   every name, table in was.tables { @tables.has(name) and @tables[name].preserves_data_of(table) }
 }
 
+// True if each table of the earlier database has moved on by a version, with its last key.
+spec fn Database.follows(self, was: Database, last_key_of: fn(Table) -> Int?) -> Bool {
+  every name, table in was.tables {
+    @tables.has(name) and @tables[name].follows(table, last_key_of(table))
+  }
+}
+
 // True if the schema is as a change to it asked. Sweeps and commits ask nothing of it.
 spec fn Database.has_carried_out(self, was: Database, change: Change) -> Bool {
   match change {
@@ -142,9 +152,8 @@ spec fn Database.has_carried_out(self, was: Database, change: Change) -> Bool {
       and every other: Text {
         other == name or identical(@tables.get(other), was.tables.get(other))
       }
-    :publish_bounded | :publish_unbounded => every name, table in was.tables {
-      @tables.has(name) and @tables[name].follows(table, table.last_key(change is :publish_bounded))
-    }
+    :publish_bounded => @follows(was, table => table.highest_key())
+    :publish_unbounded => @follows(was, _ => Int.max_value())
     :sweep(_, _, _) | :commit(_, _) => true
   }
 }
@@ -153,7 +162,7 @@ spec fn Database.has_carried_out(self, was: Database, change: Change) -> Bool {
 spec fn Database.has_done_only(self, was: Database, change: Change) -> Bool {
   every name, earlier in was.tables {
     @tables.get(name) is some(table) and match change {
-      :publish_bounded | :publish_unbounded => table.preserves_definitions_of(earlier)
+      _ if change.is_publish() => table.preserves_definitions_of(earlier)
       :add_index(named, index, _, _) if named == name =>
         table.has_touched_only(earlier, Element { kind: :index, name: index })
       :add_field(named, field, _) if named == name =>
@@ -190,7 +199,7 @@ pub proof fn only_a_version_hides_a_field(
   change: Change,
   table: Text,
 ) {
-  require change is not :commit(_, _) | :publish_bounded | :publish_unbounded
+  require change is not :commit(_, _) and not change.is_publish()
   require now.results_from(was, change) and was.tables.has(table)
   claim now.tables[table].preserves_readable_fields_of(was.tables[table])
 
@@ -241,8 +250,7 @@ pub fn Database.apply(edit self, change: Change) {
   // No transaction commits from more than one version behind, and a refusal changes nothing.
   claim if succeeds and change is :commit(version, _) { (old self).permits_version(version) }
   claim if fails { identical(self, old self) }
-  claim @version
-    == old @version + if change is :publish_bounded | :publish_unbounded { 1 } else { 0 }
+  claim @version == old @version + if change.is_publish() { 1 } else { 0 }
   claim if succeeds { @change_count == old @change_count + 1 }
 
   // No change, in any order and from either version, leaves anything missing or orphaned.
@@ -283,8 +291,8 @@ pub fn Database.apply(edit self, change: Change) {
     :add_field(table, name, default) => @add_field(table, name, default)
     :drop(table, element) => @drop(table, element)
     :keep(table, element) => @keep(table, element)
-    :publish_bounded => @publish(is_bounded: true)
-    :publish_unbounded => @publish(is_bounded: false)
+    :publish_bounded => @publish(table => table.highest_key())
+    :publish_unbounded => @publish(_ => Int.max_value())
     :sweep(table, element, row_count) => @sweep(table, element, row_count)
     :commit(version, writes) => @commit(version, writes)
   }
@@ -344,12 +352,10 @@ fn Database.keep(edit self, table_name: Str, element: Element) {
 
 // Makes the next schema version, in which each element that is ready takes one step. That is safe
 // at any time. Waiting for lagging servers only spares their transactions.
-fn Database.publish(edit self, is_bounded: Bool) {
-  claim every name, table in old @tables {
-    @tables.has(name) and @tables[name].follows(table, table.last_key(is_bounded))
-  }
+fn Database.publish(edit self, last_key_of: fn(Table) -> Int?) {
+  claim @follows(old self, last_key_of)
 
-  for _, edit table in @tables { table.advance(is_bounded) }
+  for _, edit table in @tables { table.advance(last_key_of(table)) }
   @version += 1
 }
 

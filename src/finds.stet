@@ -163,7 +163,7 @@ pub fn Transaction.notice(edit self, database: Database, change: Change) {
     :commit(_, writes) => @notice_commit(database, writes)
 
     // A column may be leaving. A transaction can't read after two versions, so it rebuilds once.
-    :publish_bounded | :publish_unbounded => @lookups.clear()
+    _ if change.is_publish() => @lookups.clear()
     else => {}
   }
 }
@@ -197,7 +197,7 @@ pub spec fn Transaction.has_valid_caches_but_for(self, database: Database, chang
   })
     and match change {
       :commit(_, writes) => @has_valid_lookups_but_for(database, writes)
-      :publish_bounded | :publish_unbounded => true
+      _ if change.is_publish() => true
       else => @has_valid_lookups(database)
     }
 }
@@ -245,7 +245,7 @@ pub proof fn nothing_goes_unnoticed(
         )
       }
     }
-    :publish_bounded | :publish_unbounded => {}
+    _ if change.is_publish() => {}
     else => {
       prove every name, table in was.tables {
         now.tables[name].preserves_readable_fields_of(table)

@@ -333,28 +333,29 @@ pub fn Table.write_all(edit self, view: View, edits: Map<Int, Edit>) {
   }
 }
 
-// Returns the last key for a stage that begins now. Only an old log has stages that aren't bounded.
-pub fn Table.last_key(self, is_bounded: Bool) -> Int? {
-  claim if @rows.is_valid() {
-    every key: Int {
-      if @rows.has(key) { result is some(last) and key <= last }
-    }
+// True if no row is above this last key, so that a sweep which stops there misses none.
+pub spec fn Table.ends_by(self, last_key: Int?) -> Bool {
+  every key: Int {
+    if @rows.has(key) { last_key is some(last) and key <= last }
   }
-
-  claim if @rows.is_valid() and is_bounded and result is some(last) { @rows.has(last) }
-
-  if is_bounded { @rows.last()?.key } else { Int.max_value() }
 }
 
-// Moves to the next schema version.
-pub fn Table.advance(edit self, is_bounded: Bool = true) {
-  claim @follows(old self, (old self).last_key(is_bounded))
+pub fn Table.highest_key(self) -> Int? {
+  claim if @rows.is_valid() { @ends_by(result) }
+  claim if @rows.is_valid() and result is some(last) { @rows.has(last) }
+
+  @rows.last()?.key
+}
+
+// Moves to the next schema version. Each stage that begins gets this last key.
+pub fn Table.advance(edit self, last_key: Int?) {
+  spec was_sound = (old self).is_sound() and (old self).ends_by(last_key)
+  claim @follows(old self, last_key)
   claim @preserves_definitions_of(old self)
-  claim if (old self).is_sound() { @is_sound() }
-  claim if (old self).is_sound() and (old self).upholds_uniqueness() { @upholds_uniqueness() }
+  claim if was_sound { @is_sound() }
+  claim if was_sound and (old self).upholds_uniqueness() { @upholds_uniqueness() }
   claim identical(@rows, old @rows)
 
-  last_key = @last_key(is_bounded)
   for _, edit field in @fields { field.rollout.advance(last_key) }
   prove every name: Text { @fields.has(name) == (old @fields).has(name) }
   prove every name, field in @fields {
@@ -369,20 +370,20 @@ pub fn Table.advance(edit self, is_bounded: Bool = true) {
       and identical(index, Index { ..was, rollout: index.rollout })
   }
 
-  prove if (old self).is_sound() {
+  prove if was_sound {
     every _, index in @indexes { index.is_sound(@rows) }
   }
 
-  prove if (old self).is_sound() {
+  prove if was_sound {
     every name, field in @fields { field.is_sound(name, @rows) }
   }
 
-  prove if (old self).is_sound() { @is_sound() }
+  prove if was_sound { @is_sound() }
   prove if (old self).upholds_uniqueness() {
     every _, index in @indexes { @are_indexable(index.columns) }
   }
 
-  prove if (old self).is_sound() and (old self).upholds_uniqueness() {
+  prove if was_sound and (old self).upholds_uniqueness() {
     every _, index in @indexes { index.upholds_uniqueness(@rows) }
   }
 

@@ -21,11 +21,11 @@ test "a backfill covers rows that change ahead of it and behind it" {
 
   users.write(:previous, 0, :put(named("Bob")))
   users.write(:previous, 1, :update(named("Amy")))
-  users.advance()
+  users.advance(users.highest_key())
   expect users.indexes["by_name"].rollout.stage == :backfill
 
   users.sweep(by_name, 1)
-  users.advance()
+  users.advance(users.highest_key())
   expect users.indexes["by_name"].rollout.stage == :public
   expect users.entries() == [("Amy", 1), ("Bob", 0), ("Bob", 2)]
   expect users.indexes["by_name"].keys_starting_with(just("Bob")) == [0, 2]
@@ -35,12 +35,12 @@ test "a purge empties an index before the index is removed" {
   var users = copy users_adding_index(3).tables["users"]
   users.sweep(by_name, 9)
   users.reverse(by_name)
-  users.advance()
-  users.advance()
+  users.advance(users.highest_key())
+  users.advance(users.highest_key())
   users.sweep(by_name, 9)
   expect users.entries().is_empty()
 
-  users.advance()
+  users.advance(users.highest_key())
   expect users.indexes.is_empty()
 }
 
@@ -56,7 +56,7 @@ fn users_with_plan(versions: Int) -> Table {
   var users = Table { columns: ["name"] }
   users.write(:current, 1, :put(named("Ann")))
   users.fields["plan"] = Field { default: "free" }
-  for _ in 0..versions { users.advance() }
+  for _ in 0..versions { users.advance(users.highest_key()) }
   users
 }
 
@@ -75,7 +75,7 @@ test "a write-only server fills in a field that it can't read, and a delete-only
 test "a lagging server keeps the value that a newer one gave a field" {
   var users = users_with_plan(3)
   users.sweep(plan, 9)
-  users.advance()
+  users.advance(users.highest_key())
   expect users.plans() == ["free"]
   expect users.shows(:current, "plan") and not users.shows(:previous, "plan")
 
@@ -88,10 +88,10 @@ test "a purge takes a field out of the rows" {
   var users = users_with_plan(3)
   users.sweep(plan, 9)
   users.reverse(plan)
-  users.advance()
-  users.advance()
+  users.advance(users.highest_key())
+  users.advance(users.highest_key())
   users.sweep(plan, 9)
-  users.advance()
+  users.advance(users.highest_key())
   expect users.plans() == [none]
   expect users.elements().is_empty()
 }

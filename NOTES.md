@@ -39,10 +39,6 @@ Runs and files:
   log looks like a write torn by a power cut, and isn't refused.
 - The tables, the schema and the progress of each change are in files. Servers, leases and open
   transactions end with the run, and the clock starts at 0 in each run.
-- An older folder opens with all that it reported, and its changes carry on. If it's from before sweeps
-  had a last key, a backfill or a purge that it left under way goes on to the end of the table.
-- A build from before last keys refuses a folder once this program has published a version in it, or
-  saved a snapshot with a field.
 
 Scripts:
 

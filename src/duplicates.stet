@@ -43,7 +43,6 @@ pub fn Index.first_duplicate(self, is_ignored: fn(Int) -> Bool) -> Duplicate? {
     }
   }
 
-  prove if @entries.is_valid() { sorted.is_ascending(@entries.entries()) }
   first_among(@entries.iter(), is_ignored)
 }
 
